@@ -1,0 +1,121 @@
+// A straight street and the lighting columns that stand in it.
+import json { Json }
+
+// More columns than this can't be told apart on a drawing.
+pub const max_columns = 30
+
+pub type Metres = Decimal(1)
+
+pub type StreetName = Text
+  where not it.is_blank() and it.size <= 60, "Give a name of up to 60 letters."
+
+pub type Length = Int where 20 <= it <= 400, "Enter whole metres, from 20 to 400."
+pub type RoadWidth = Metres where 3 <= it <= 15, "Enter 3 to 15 metres."
+pub type PavementWidth = Metres where 1 <= it <= 5, "Enter 1 to 5 metres."
+pub type GardenDepth = Metres where 0 <= it <= 15, "Enter 0 to 15 metres."
+pub type ColumnHeight = Metres where 4 <= it <= 12, "Enter 4 to 12 metres."
+
+// Left and right are as seen from the start of the street.
+pub table Side | label: Str | sign: F64 {
+  left         | "Left"     | -1.0
+  right        | "Right"    | 1.0
+}
+
+// A column stands at the kerb, `position` metres from the start of the street.
+pub data Column { position: Metres, side: Side }
+
+// Both sides of the road have the same pavement and the same depth of front garden.
+pub data Layout {
+  length: Length,
+  road: RoadWidth,
+  pavement: PavementWidth,
+  garden: GardenDepth,
+  column_height: ColumnHeight,
+}
+
+// These three are distances from the middle of the road, in metres.
+pub fn Layout.to_kerb(self) -> F64 { F64(@road) / 2.0 }
+pub fn Layout.to_gardens(self) -> F64 { @to_kerb() + F64(@pavement) }
+pub fn Layout.to_houses(self) -> F64 { @to_gardens() + F64(@garden) }
+
+pub fn Layout.has_room_for(self, column: Column) -> Bool {
+  0 <= column.position.units <= @length * 10
+}
+
+pub type Refusal = outside(Column) | occupied(Column) | missing | too_many
+
+pub type Street {
+  pub name: StreetName,
+  pub readonly layout: Layout,
+  // These are in the order that they were entered, which moving one doesn't change.
+  pub readonly columns: List<Column>,
+}
+  claim @columns.size <= max_columns
+  claim every column in @columns { @layout.has_room_for(column) }
+  // A column that was entered twice would double its light.
+  // allow(slow-guard): The first claim keeps the list short.
+  claim every later in 0..@columns.size {
+    every earlier in 0..later { @columns[earlier] != @columns[later] }
+  }
+
+pub Street is Json
+
+pub fn Street.new(name: StreetName, layout: Layout) -> Street {
+  Street { name, layout, columns: [] }
+}
+
+pub fn Street.add(edit self, column: Column) {
+  claim if fails { identical(self, old self) } else { @columns == old @columns + [column] }
+
+  @check_place(column)
+  if @columns.size == max_columns { fail Refusal.too_many }
+  @columns.push(column)
+}
+
+pub fn Street.move(edit self, from: Column, to: Column) {
+  claim if fails { identical(self, old self) } else { @columns.has(to) }
+  claim @columns.size == old @columns.size
+
+  index = @columns.find(from) else fail Refusal.missing
+  if to == from { return }
+  @check_place(to)
+  @columns[index] = to
+}
+
+pub fn Street.remove(edit self, column: Column) {
+  index = @columns.find(column) else return
+  _ = @columns.remove(index)
+}
+
+// A street can't be cut short while a column stands in the part that would go.
+pub fn Street.set_layout(edit self, layout: Layout) {
+  claim @columns == old @columns
+
+  for column in @columns {
+    if not layout.has_room_for(column) { fail Refusal.outside(column) }
+  }
+
+  @layout = layout
+}
+
+fn Street.check_place(self, column: Column) {
+  if not @layout.has_room_for(column) { fail Refusal.outside(column) }
+  if @columns.has(column) { fail Refusal.occupied(column) }
+}
+
+// The columns as someone walking from the start would pass them.
+pub fn Street.in_order(self) -> List<Column> {
+  @columns.sorted_by(column => (column.position.units, Int(column.side)))
+}
+
+// Columns are numbered from 1, in that order.
+pub fn Street.number_of(self, column: Column) -> Int {
+  place = (column.position.units, Int(column.side))
+  1 + @columns.count(other => (other.position.units, Int(other.side)) < place)
+}
+
+// The distance along the street from each column to the next, whichever side that's on.
+pub fn Street.gaps(self) -> List<Metres> {
+  ordered = @in_order()
+  List.filled_by(max(ordered.size - 1, 0), i => ordered[i + 1].position - ordered[i].position)
+}

@@ -1,0 +1,53 @@
+const layout = Layout { length: 100, road: 6, pavement: 2, garden: 3, column_height: 6 }
+
+fn left(position: Metres) -> Column { Column { position, side: :left } }
+fn right(position: Metres) -> Column { Column { position, side: :right } }
+
+fn street_with(columns: [Column]) -> Street {
+  var street = Street("Test Street", layout)
+  for column in columns { street.add(column) }
+  street
+}
+
+test "columns are numbered along the street, whatever order they were entered in" {
+  street = street_with([right(70), right(10.5), left(70)])
+  expect street.in_order() == [right(10.5), left(70), right(70)]
+  expect street.columns.map(column => street.number_of(column)) == [3, 1, 2]
+  expect street.gaps() == [59.5, 0]
+  expect street_with([]).gaps().is_empty()
+}
+
+test "a column may stand at either end, but not beyond" {
+  expect street_with([left(0), left(100)]).columns.size == 2
+  expect street_with([left(100.1)]) fails Refusal.outside(_)
+  expect street_with([left(-0.1)]) fails Refusal.outside(_)
+}
+
+test "a column can't be added or moved onto another" {
+  var street = street_with([left(10), left(40)])
+  expect street.add(left(10)) fails Refusal.occupied(_)
+  expect street.move(left(40), left(10)) fails Refusal.occupied(_)
+  street.move(left(40), left(40))
+  street.move(left(40), right(10))
+  expect street.columns == [left(10), right(10)]
+}
+
+test "a column that has been removed can't be moved" {
+  var street = street_with([left(10), left(40)])
+  street.remove(left(10))
+  street.remove(left(10))
+  expect street.columns == [left(40)]
+  expect street.move(left(10), left(20)) fails Refusal.missing
+}
+
+test "shortening the street never loses a column" {
+  var street = street_with([left(80)])
+  expect street.set_layout(Layout { ..layout, length: 79 }) fails Refusal.outside(_)
+  street.set_layout(Layout { ..layout, length: 80 })
+  expect street.layout.length == 80
+}
+
+test "a street takes thirty columns" {
+  var street = street_with(List.filled_by(30, i => left(Metres(i))))
+  expect street.add(right(1)) fails Refusal.too_many
+}
