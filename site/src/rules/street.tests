@@ -1,13 +1,4 @@
-const layout = Layout { length: 100, road: 6, pavement: 2, garden: 3, column_height: 6 }
-
-fn left(position: Metres) -> Column { Column { position, side: :left } }
-fn right(position: Metres) -> Column { Column { position, side: :right } }
-
-fn street_with(columns: [Column]) -> Street {
-  var street = Street("Test Street", layout)
-  for column in columns { street.add(column) }
-  street
-}
+import ./fixtures { layout, left, right, street_with }
 
 test "columns are numbered along the street, whatever order they were entered in" {
   street = street_with([right(70), right(10.5), left(70)])

@@ -1,0 +1,28 @@
+// A street and a lantern whose figures are easy to work out by hand.
+import ./lantern { Lantern, Running }
+import ./street { Column, Layout, Metres, Street }
+
+pub const layout = Layout { length: 100, road: 6, pavement: 2, garden: 2.5, column_height: 6 }
+pub const running = Running { dimmed_percent: 50, tariff: 25 }
+
+// Its pool is round, so it follows the textbook's law for a diffuse source.
+pub const globe = Lantern {
+  name: "Globe",
+  description: "",
+  lumens: 4500,
+  watts: 30,
+  price: 210,
+  life: 12,
+  reach_along: 1,
+  reach_across: 1,
+  reach_behind: 1,
+}
+
+pub fn left(position: Metres) -> Column { Column { position, side: :left } }
+pub fn right(position: Metres) -> Column { Column { position, side: :right } }
+
+pub fn street_with(columns: [Column]) -> Street {
+  var street = Street("Test Street", layout)
+  for column in columns { street.add(column) }
+  street
+}
