@@ -1,0 +1,111 @@
+// Walks both pavements with a light meter, and finds the dark patches.
+import ./lantern { Lantern }
+import ./light { Lighting, Night }
+import ./street { Column, Layout, Side, Street }
+
+pub type Lux = Decimal(2)
+
+// `left` and `right` have a reading for each metre of pavement.
+pub data Survey { left: List<Lux>, right: List<Lux>, average: Lux, brightest_window: Lux }
+
+pub fn Survey.new(street: Street, lantern: Lantern, night: Night) -> Survey {
+  lighting = Lighting(street, lantern, night)
+  left = samples(lighting, street.layout, :left)
+  right = samples(lighting, street.layout, :right)
+  mean = (left + right).sum(metre => metre.sum() / 3.0) / F64(left.size + right.size)
+  Survey {
+    left: left.map(reading),
+    right: right.map(reading),
+    average: to_lux(mean, :half_up),
+    brightest_window: to_lux(brightest_window(lighting, street.layout), :half_up),
+  }
+}
+
+// The light in the middle of each metre: at the kerb, halfway across the pavement and at its back.
+fn samples(lighting: Lighting, layout: Layout, side: Side) -> List<[F64; 3]> {
+  (kerb, back) = (side.sign * layout.to_kerb(), side.sign * layout.to_gardens())
+  List.filled_by(layout.length, metre => {
+    along = F64(metre) + 0.5
+    middle = lighting.on_ground(along, (kerb + back) / 2.0)
+    [lighting.on_ground(along, kerb), middle, lighting.on_ground(along, back)]
+  })
+}
+
+// A reading is rounded down, so that rounding can't lift a dark metre up to the minimum.
+fn reading(metre: [F64; 3]) -> Lux { to_lux(min(metre[0], min(metre[1], metre[2])), :floor) }
+
+fn to_lux(light: F64, rounding: Round) -> Lux {
+  Lux.from_float(light, rounding) else panic("the light model gave no number")
+}
+
+// The light on the house fronts of one side, for each metre.
+pub fn windows(lighting: Lighting, layout: Layout, side: Side) -> List<F64> {
+  across = side.sign * layout.to_houses()
+  List.filled_by(layout.length, metre => lighting.on_window(F64(metre) + 0.5, across))
+}
+
+fn brightest_window(lighting: Lighting, layout: Layout) -> F64 {
+  both_sides = windows(lighting, layout, :left) + windows(lighting, layout, :right)
+  both_sides.max() else panic("a street has some length")
+}
+
+pub fn Survey.darkest(self) -> Lux {
+  claim every lux in @left { result <= lux }
+  claim every lux in @right { result <= lux }
+  claim @left.has(result) or @right.has(result)
+
+  (some(left), some(right)) = (@left.min(), @right.min()) else panic("a street has some length")
+  min(left, right)
+}
+
+// The metres of pavement that are below the minimum, on both sides together.
+pub fn Survey.dark_metres(self, minimum: Lux) -> Int {
+  @left.count(lux => lux < minimum) + @right.count(lux => lux < minimum)
+}
+
+// A stretch of one pavement, in metres from the start of the street.
+pub data Patch { key from: Int, to: Int }
+
+pub fn Patch.length(self) -> Int { @to - @from }
+
+pub fn Survey.patches(self, side: Side, minimum: Lux) -> List<Patch> {
+  dark_patches(if side is :left { @left } else { @right }, minimum)
+}
+
+pub fn Survey.all_patches(self, minimum: Lux) -> List<Patch> {
+  @patches(:left, minimum) + @patches(:right, minimum)
+}
+
+fn dark_patches(readings: [Lux], minimum: Lux) -> List<Patch> {
+  // The patches cover every metre that's below the minimum, and no other.
+  claim every metre in 0..readings.size {
+    (readings[metre] < minimum) == any patch in result { patch.from <= metre < patch.to }
+  }
+
+  // They're in order, and one stretch of darkness is never told as two.
+  claim every i in 1..result.size { result[i - 1].to < result[i].from }
+
+  var patches = List<Patch>()
+  for metre, lux in readings {
+    if lux >= minimum { continue }
+    if edit patches.last() is some(last) and last.to == metre {
+      last.to += 1
+    } else {
+      patches.push(Patch { from: metre, to: metre + 1 })
+    }
+  }
+
+  patches
+}
+
+pub data Failure { column: Column, dark_metres: Int }
+
+// The one lamp whose loss at full output leaves the most pavement below the minimum.
+pub fn worst_failure(street: Street, lantern: Lantern, minimum: Lux) -> Failure? {
+  failures = street.in_order().map(column => {
+    night = Night { output_percent: 100, failed: column }
+    Failure { column, dark_metres: Survey(street, lantern, night).dark_metres(minimum) }
+  })
+
+  failures.max_by(failure => failure.dark_metres)
+}
