@@ -1,6 +1,8 @@
 // A street and a lantern whose figures are easy to work out by hand.
+import ./criteria { ByCriterion }
 import ./lantern { Lantern, Running }
 import ./street { Column, Layout, Metres, Street }
+import ./weights { Weights }
 
 pub const layout = Layout { length: 100, road: 6, pavement: 2, garden: 2.5, column_height: 6 }
 pub const running = Running { dimmed_percent: 50, tariff: 25 }
@@ -25,4 +27,12 @@ pub fn street_with(columns: [Column]) -> Street {
   var street = Street("Test Street", layout)
   for column in columns { street.add(column) }
   street
+}
+
+pub fn four(evenness: Int, energy: Int, cost: Int, spill: Int) -> ByCriterion<Int> {
+  ByCriterion { evenness, energy, cost, spill }
+}
+
+pub fn weights_of(evenness: Int, energy: Int, cost: Int, spill: Int) -> Weights {
+  Weights.exactly(four(evenness, energy, cost, spill)) else panic("these don't add up to 100")
 }

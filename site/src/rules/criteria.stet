@@ -1,0 +1,38 @@
+// The four things that an option is judged on.
+import json { Json }
+
+pub table Criterion | label: Str      | phrase: Str     | is_more_better: Bool {
+  evenness          | "Evenness"      | "evenness"      | true
+  energy            | "Energy"        | "energy"        | false
+  cost              | "Lifetime cost" | "lifetime cost" | false
+  spill             | "Spill"         | "spill"         | false
+}
+
+pub Criterion is Json
+
+// One value for each criterion.
+pub data ByCriterion<T> { evenness: T, energy: T, cost: T, spill: T }
+
+pub ByCriterion<T: Json> is Json
+
+pub fn by_criterion<T: Owned>(value_for: fn(Criterion) -> T) -> ByCriterion<T> {
+  ByCriterion {
+    evenness: value_for(:evenness),
+    energy: value_for(:energy),
+    cost: value_for(:cost),
+    spill: value_for(:spill),
+  }
+}
+
+pub fn ByCriterion.at(self, criterion: Criterion) -> edit T {
+  match criterion {
+    :evenness => @evenness
+    :energy => @energy
+    :cost => @cost
+    :spill => @spill
+  }
+}
+
+pub fn sum(values: ByCriterion<Int>) -> Int {
+  values.evenness + values.energy + values.cost + values.spill
+}
