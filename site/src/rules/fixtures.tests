@@ -1,6 +1,8 @@
 // A street and a lantern whose figures are easy to work out by hand.
 import ./criteria { ByCriterion }
 import ./lantern { Lantern, Running }
+import ./option { Brief }
+import ./scoring { Scale }
 import ./street { Column, Layout, Metres, Street }
 import ./weights { Weights }
 
@@ -35,4 +37,26 @@ pub fn four(evenness: Int, energy: Int, cost: Int, spill: Int) -> ByCriterion<In
 
 pub fn weights_of(evenness: Int, energy: Int, cost: Int, spill: Int) -> Weights {
   Weights.exactly(four(evenness, energy, cost, spill)) else panic("these don't add up to 100")
+}
+
+pub fn brief() -> Brief {
+  Brief {
+    minimum: 1,
+    holds_when_dimmed: false,
+    weights: weights_of(40, 30, 20, 10),
+    scales: ByCriterion {
+      evenness: Scale { low: 0, high: 50 },
+      energy: Scale { low: 0, high: 200 },
+      cost: Scale { low: 1000, high: 2000 },
+      spill: Scale { low: 0, high: 20 },
+    },
+    running,
+  }
+}
+
+// Twenty metres, with one column. The globe leaves 1.03 lux in its darkest corner.
+pub fn short_street() -> Street {
+  var street = Street("Short Street", Layout { ..layout, length: 20 })
+  street.add(left(10.5))
+  street
 }

@@ -45,7 +45,9 @@ fn share_out(points: Int, parts: ByCriterion<Int>) -> ByCriterion<Int> {
   require Criterion.all.all(criterion => 0 <= parts.at(criterion) <= 100)
   claim sum(result) == points
   claim every criterion: Criterion { result.at(criterion) >= 0 }
-  claim every criterion: Criterion { if parts.at(criterion) == 0 { result.at(criterion) == 0 } }
+  claim every criterion: Criterion {
+    if parts.at(criterion) == 0 { result.at(criterion) == 0 }
+  }
 
   whole = sum(parts)
   shares = by_criterion(criterion => points * parts.at(criterion) / whole)
@@ -57,6 +59,7 @@ fn share_out(points: Int, parts: ByCriterion<Int>) -> ByCriterion<Int> {
   prove every criterion: Criterion {
     if parts.at(criterion) == 0 { shares.at(criterion) == 0 and remainders.at(criterion) == 0 }
   }
+
   by_criterion(criterion => {
     shares.at(criterion) + if place(remainders, criterion) < left_over { 1 } else { 0 }
   })

@@ -1,0 +1,71 @@
+// An option is one lantern on one street, measured and scored by itself.
+import ./criteria { ByCriterion, by_criterion }
+import ./lantern { Cost, Lantern, Running }
+import ./light { Night, all_working }
+import ./scoring { Figure, Scale, Score, Tally }
+import ./street { Street }
+import ./survey { Lux, Survey }
+import ./weights { Weights }
+
+pub type Minimum = Lux where 0.01 <= it <= 50, "Enter 0.01 to 50 lux."
+
+// What the engineer asks of every option.
+pub data Brief {
+  minimum: Minimum,
+  holds_when_dimmed: Bool,
+  weights: Weights,
+  scales: ByCriterion<Scale>,
+  running: Running,
+}
+
+pub fn Brief.late_night(self) -> Night { Night { output_percent: @running.dimmed_percent } }
+
+pub data Option {
+  key name: Text,
+  lantern: Lantern,
+  at_full: Survey,
+  when_dimmed: Survey,
+  // The darkest reading that's held against the minimum.
+  darkest: Lux,
+  qualifies: Bool,
+  cost: Cost,
+  figures: ByCriterion<Figure>,
+  scores: ByCriterion<Score>,
+}
+
+pub fn assess(street: Street, lantern: Lantern, brief: Brief) -> Option {
+  at_full = Survey(street, lantern, all_working)
+  when_dimmed = Survey(street, lantern, brief.late_night())
+  var darkest = at_full.darkest()
+  if brief.holds_when_dimmed { darkest = min(darkest, when_dimmed.darkest()) }
+
+  cost = lantern.cost(brief.running)
+  figures = ByCriterion {
+    evenness: evenness(at_full),
+    energy: Figure.units(lantern.watt_hours_a_year(brief.running) / 10),
+    cost: Figure(cost.total()),
+    spill: Figure.units(at_full.brightest_window.units),
+  }
+
+  scores = by_criterion(it => brief.scales.at(it).score(it, figures.at(it)))
+  qualifies = darkest >= brief.minimum
+  Option {
+    name: lantern.name,
+    lantern,
+    at_full,
+    when_dimmed,
+    darkest,
+    qualifies,
+    cost,
+    figures,
+    scores,
+  }
+}
+
+// The darkest reading as a percentage of the average, rounded down to one place.
+fn evenness(survey: Survey) -> Figure {
+  if survey.average == 0 { return 0 }
+  Figure.units(survey.darkest().units * 1000 / survey.average.units * 10)
+}
+
+pub fn Option.tally(self, weights: Weights) -> Tally { Tally(@scores, weights) }
