@@ -1,8 +1,8 @@
 // A street and a lantern whose figures are easy to work out by hand.
 import ./criteria { ByCriterion }
 import ./lantern { Lantern, Running }
-import ./option { Brief }
-import ./scoring { Scale }
+import ./option { Brief, Option, assess }
+import ./scoring { Scale, Score }
 import ./street { Column, Layout, Metres, Street }
 import ./weights { Weights }
 
@@ -59,4 +59,12 @@ pub fn short_street() -> Street {
   var street = Street("Short Street", Layout { ..layout, length: 20 })
   street.add(left(10.5))
   street
+}
+
+// An option that qualifies, and has these scores.
+pub fn scored(evenness: Score, energy: Score, cost: Score, spill: Score) -> Option {
+  Option {
+    ..assess(short_street(), globe, brief()),
+    scores: ByCriterion { evenness, energy, cost, spill },
+  }
 }
