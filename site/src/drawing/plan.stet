@@ -1,0 +1,78 @@
+// The shapes in a plan of the street. They're in metres, with x along the street and y across it.
+import ../rules/light { Lighting }
+import ../rules/street { Layout, Side }
+import ../rules/survey { windows }
+import ./contours { Grid, Point }
+
+// The lux at which each brighter band of colour begins. Every plan uses the same ones.
+pub const band_levels = [0.25, 0.5, 1.0, 1.5, 2.0, 3.0, 5.0, 7.5, 10.0, 15.0]
+
+pub const house_depth = 2.0
+const house_width = 10
+
+// The light is sampled this many times along the street and across it, whatever its size.
+const steps_along = 200
+const steps_across = 32
+
+// An SVG path for each band, which encloses the ground that's at least that bright.
+pub fn band_paths(lighting: Lighting, layout: Layout) -> List<Text> {
+  grid = Grid(steps_along + 1, steps_across + 1, (x, y) => {
+    place = in_metres(Point { x: F64(x), y: F64(y) }, layout)
+    lighting.on_ground(place.x, place.y)
+  })
+
+  band_levels.map(level => grid.outlines(level).map(outline => path(outline, layout)).join(""))
+}
+
+fn in_metres(sample: Point, layout: Layout) -> Point {
+  Point {
+    x: sample.x / F64(steps_along) * F64(layout.length),
+    y: (2.0 * sample.y / F64(steps_across) - 1.0) * layout.to_houses(),
+  }
+}
+
+fn path(outline: [Point], layout: Layout) -> Text {
+  corners = outline.map(sample => {
+    place = in_metres(sample, layout)
+    "{place.x.to_fixed(2)},{place.y.to_fixed(2)}"
+  })
+
+  "M{corners.join(" ")}Z"
+}
+
+// `lux` is the light on the brightest part of the house's front.
+pub data House { from: F64, to: F64, lux: F64 }
+
+pub fn houses(lighting: Lighting, layout: Layout, side: Side) -> List<House> {
+  fronts = windows(lighting, layout, side)
+  count = layout.length / house_width
+  List.filled_by(count, i => {
+    (from, to) = (i * layout.length / count, (i + 1) * layout.length / count)
+    House { from: F64(from), to: F64(to), lux: fronts[from..to].max() else 0.0 }
+  })
+}
+
+// An upright plan starts at the bottom, and a level one at the left. Either way, the left side of
+// the street is on the left of someone who walks along it.
+pub type Orientation = upright | level
+
+pub data Frame { layout: Layout, orientation: Orientation }
+
+// A rectangle, in percentages of the plan's width and height.
+pub data Area { left: F64, top: F64, width: F64, height: F64 }
+
+pub fn Frame.half_width(self) -> F64 { @layout.to_houses() + house_depth }
+
+// The part of the plan that lies between two distances along the street, and two across it.
+pub fn Frame.area(self, along: (F64, F64), across: (F64, F64)) -> Area {
+  start = along.0 / F64(@layout.length) * 100.0
+  length = (along.1 - along.0) / F64(@layout.length) * 100.0
+  edge = 50.0 + min(across.0, across.1) / @half_width() * 50.0
+  breadth = (across.1 - across.0).abs() / @half_width() * 50.0
+  match @orientation {
+    :level => Area { left: start, top: edge, width: length, height: breadth }
+    :upright => Area { left: edge, top: 100.0 - start - length, width: breadth, height: length }
+  }
+}
+
+pub fn Frame.spot(self, along: F64, across: F64) -> Area { @area((along, along), (across, across)) }
