@@ -1,0 +1,14 @@
+.masthead {
+  display: flex;
+  flex-wrap: wrap;
+  align-items: center;
+  gap: 0.5rem 1.25rem;
+  padding: 0.5rem var(--margin);
+  border-bottom: 1px solid var(--border);
+  background: var(--card);
+}
+
+.app { --margin: max(0.75rem, 1.5vw, 50vw - 48rem) }
+h1 { display: flex; align-items: center; gap: 0.5rem; font-size: 1.2rem }
+select { width: auto; max-width: 13rem }
+main { padding: 1rem var(--margin) 3rem }

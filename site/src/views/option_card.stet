@@ -1,0 +1,74 @@
+// One candidate's column in the comparison.
+import ../rules/criteria { Criterion }
+import ../rules/light { all_working }
+import ../rules/option { Option }
+import ../state/desk
+import ../words/units
+import ./strip { Strip }
+
+pub view OptionCard(option: Option) {
+  live lantern = option.lantern
+  live minimum = desk.brief.minimum
+
+  <article
+    class="option lantern-{desk.colour_of(option.name)}"
+    class.leader={desk.appraisal.recommended()?.name == option.name}
+    aria-label={option.name}
+  >
+    <header>
+      <h3>{option.name}</h3>
+      <Standing option={option}/>
+      <p class="hint">"{option.lantern.watts} W · {option.lantern.lumens.with_commas()} lm"</p>
+    </header>
+    <Strip
+      street={desk.street}
+      lantern={@lantern}
+      night={all_working}
+      minimum={@minimum}
+      orientation={:upright}
+    >
+      view marker(column) { <span class="lamp">"{desk.street.number_of(column)}"</span> }
+    </Strip>
+    <p class="caption unlit" class.has-dark={option.at_full.darkest() < @minimum}>
+      <strong>{units.darkness(option.at_full, @minimum)}</strong>
+      <span>"Darkest {option.at_full.darkest()} lux"</span>
+    </p>
+    <Points option={option}/>
+  </article>
+}
+
+pub view Standing(option: Option) {
+  if desk.appraisal.recommended()?.name == option.name {
+    <span class="badge success">"Recommended"</span>
+  } else if desk.appraisal.place_of(option) is some(place) {
+    <span class="badge">"Ranked {place}"</span>
+  } else {
+    <span class="badge danger">"Below minimum"</span>
+  }
+}
+
+// An option's total, and beneath it the contributions that it's the sum of.
+pub view Points(option: Option) {
+  tally = desk.appraisal.tally(option)
+
+  <div class="points" class.ruled-out={not option.qualifies}>
+    <p>
+      <span class="hint">"Total out of 100"</span>
+      <strong class="total">"{tally.total}"</strong>
+    </p>
+    <dl>
+      for criterion in Criterion.all {
+        score = option.scores.at(criterion)
+        measured = units.figure(criterion, option.figures.at(criterion))
+        <div>
+          <dt>{criterion.label}</dt>
+          <dd class="contribution">"{tally.contributions.at(criterion)}"</dd>
+          <dd class="working hint">
+            "{measured} scores {score} × {desk.brief.weights.at(criterion)}%"
+          </dd>
+          <dd class="bar" aria-hidden="true"><span style.width="{score}%"></span></dd>
+        </div>
+      }
+    </dl>
+  </div>
+}

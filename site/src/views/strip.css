@@ -1,0 +1,40 @@
+.strip, .key { print-color-adjust: exact }
+.strip { position: relative; background: var(--band); user-select: none }
+.upright { height: clamp(19rem, 44vh, 32rem) }
+.level { height: var(--strip-height, 8rem) }
+.strip > * { position: absolute }
+svg { width: 100%; height: 100% }
+
+.band { fill: var(--band); fill-rule: evenodd }
+.edge, .centre-line { fill: none; stroke: #fff5; vector-effect: non-scaling-stroke }
+.centre-line { stroke: #fff3; stroke-dasharray: 6 9 }
+.house { fill: #252e42 }
+.front { fill: var(--lamplight) }
+
+.spot, .patch { display: flex; align-items: center; justify-content: center }
+.spot > :global(*) { flex: none }
+
+.patch {
+  border: 1px solid var(--dark-patch);
+  background: repeating-linear-gradient(45deg, var(--dark-patch) 0 1.5px, #3a1226 1.5px 5px);
+}
+
+.patch span, .distance span {
+  padding: 1px 2px;
+  border-radius: 2px;
+  background: var(--band);
+  color: #c3cbdb;
+  font-size: 0.65rem;
+  line-height: 1;
+  white-space: nowrap;
+}
+
+.patch span { color: white; font-weight: 600 }
+.upright .distance span { rotate: -90deg }
+
+.key { display: flex; flex-wrap: wrap; align-items: center; gap: 0.4rem 1.25rem }
+.key > span { display: flex; align-items: center; gap: 0.4rem }
+.key i { width: 1.4rem; height: 0.85rem }
+.lit-front { border-bottom: 3px solid var(--lamplight); background: #252e42 }
+.bands { display: flex; font-size: 0.65rem }
+.bands span { width: 1.7rem; border-top: 0.55rem solid var(--band, transparent) }

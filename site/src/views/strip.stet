@@ -1,0 +1,134 @@
+// A plan of the street at night, with one kind of lantern on every column.
+import ../drawing/plan { Area, Frame, band_levels, band_paths, house_depth, houses }
+import ../rules/lantern { Lantern }
+import ../rules/light { Lighting, Night }
+import ../rules/street { Column, Layout, Side, Street }
+import ../rules/survey { Lux, Survey }
+
+// A house front that gets this much light is drawn at its brightest.
+const brightest_front_lux = 6.0
+
+// The ground is an SVG that stretches to fit. What mustn't stretch is laid over it, including a
+// `marker` for each column.
+pub view Strip(
+  street: Street,
+  lantern: Lantern,
+  night: Night,
+  minimum: Lux,
+  orientation: plan.Orientation,
+  marker: view(Column),
+) {
+  live frame = Frame { layout: street.layout, orientation }
+  live lighting = Lighting(street, lantern, night)
+  live survey = Survey(street, lantern, night)
+
+  <div class="strip unlit {orientation.name}" role="group" aria-label="Plan with {lantern.name}">
+    <Ground lighting={@lighting} frame={@frame}/>
+    for side in Side.all {
+      <Patches survey={@survey} side={side} minimum={minimum} frame={@frame}/>
+    }
+    for i, column in street.columns key i {
+      across = column.side.sign * street.layout.to_kerb()
+      <Placed class="spot" area={@frame.spot(F64(column.position), across)}>marker(column)</Placed>
+    }
+    <Distances frame={@frame}/>
+  </div>
+}
+
+view Placed(area: Area, children: view(), ...div) {
+  <div
+    style.left="{area.left.round_to(2)}%"
+    style.top="{area.top.round_to(2)}%"
+    style.width="{area.width.round_to(2)}%"
+    style.height="{area.height.round_to(2)}%"
+    ...
+  >
+    children()
+  </div>
+}
+
+view Ground(lighting: Lighting, frame: Frame) {
+  live bands = band_paths(lighting, frame.layout)
+
+  (layout, half) = (frame.layout, frame.half_width())
+  is_upright = frame.orientation is :upright
+
+  <svg
+    viewBox={
+      if is_upright {
+        "{-half} {-layout.length} {2.0 * half} {layout.length}"
+      } else {
+        "0 {-half} {layout.length} {2.0 * half}"
+      }
+    }
+    preserveAspectRatio="none"
+    aria-hidden="true"
+  >
+    <g transform="rotate({if is_upright { -90 } else { 0 }})">
+      for band, outline in @bands key band { <path class="band band-{band}" d={outline}/> }
+      <path class="centre-line" d="M0,0 H{layout.length}"/>
+      for side in Side.all {
+        <Roadside lighting={lighting} layout={layout} side={side}/>
+      }
+    </g>
+  </svg>
+}
+
+view Roadside(lighting: Lighting, layout: Layout, side: Side) {
+  live row = houses(lighting, layout, side)
+
+  front = layout.to_houses()
+
+  <g class="roadside-{side.name}" transform="scale(1 {side.sign})">
+    <path
+      class="edge"
+      d="M0,{layout.to_kerb()} H{layout.length} M0,{layout.to_gardens()} H{layout.length}"
+    />
+    <rect class="band unlit" y={front} width={layout.length} height={house_depth}/>
+    for i, house in @row key i {
+      (x, width) = (house.from + 0.6, house.to - house.from - 1.2)
+      glow = min(house.lux / brightest_front_lux, 1.0).round_to(2)
+      <rect class="house" x={x} y={front} width={width} height={house_depth}/>
+      <rect class="front" x={x} y={front} width={width} height="0.35" opacity={glow}/>
+    }
+  </g>
+}
+
+view Patches(survey: Survey, side: Side, minimum: Lux, frame: Frame) {
+  pavement = (side.sign * frame.layout.to_kerb(), side.sign * frame.layout.to_gardens())
+
+  for patch in survey.patches(side, minimum) {
+    <Placed
+      class="patch"
+      area={frame.area((F64(patch.from), F64(patch.to)), pavement)}
+      role="img"
+      title="{side.label} pavement dark from {patch.from} to {patch.to} m"
+    >
+      // A short patch would be hidden by its own label.
+      if patch.length() * 16 >= frame.layout.length { <span>"{patch.length()} m"</span> }
+    </Placed>
+  }
+}
+
+view Distances(frame: Frame) {
+  step = if frame.layout.length > 100 { 50 } else { 10 }
+  across = house_depth / 2.0 - frame.half_width()
+
+  for count in 1..=(frame.layout.length - step / 4) / step {
+    <Placed class="spot distance" area={frame.spot(F64(count * step), across)} aria-hidden="true">
+      <span>"{count * step} m"</span>
+    </Placed>
+  }
+}
+
+pub view Key(minimum: Lux) {
+  <div class="key hint">
+    <div class="bands" role="img" aria-label="Paler ground is brighter">
+      for band, level in band_levels key band { <span class="band-{band}">"{level}"</span> }
+      <span>"lux"</span>
+    </div>
+    <span><i class="patch unlit"></i>"Pavement below {minimum} lux"</span>
+    <span><i class="lit-front"></i>"Spill on a house front"</span>
+    <span>"Widths are not to scale."</span>
+  </div>
+}
