@@ -1,5 +1,4 @@
 // The four things that an option is judged on.
-import json { Json }
 
 pub table Criterion | label: Str      | phrase: Str     | is_more_better: Bool {
   evenness          | "Evenness"      | "evenness"      | true
@@ -8,12 +7,8 @@ pub table Criterion | label: Str      | phrase: Str     | is_more_better: Bool {
   spill             | "Spill"         | "spill"         | false
 }
 
-pub Criterion is Json
-
 // One value for each criterion.
 pub data ByCriterion<T> { evenness: T, energy: T, cost: T, spill: T }
-
-pub ByCriterion<T: Json> is Json
 
 pub fn by_criterion<T: Owned>(value_for: fn(Criterion) -> T) -> ByCriterion<T> {
   ByCriterion {
@@ -31,8 +26,4 @@ pub fn ByCriterion.at(self, criterion: Criterion) -> edit T {
     :cost => @cost
     :spill => @spill
   }
-}
-
-pub fn sum(values: ByCriterion<Int>) -> Int {
-  values.evenness + values.energy + values.cost + values.spill
 }

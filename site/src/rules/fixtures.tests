@@ -4,7 +4,7 @@ import ./lantern { Lantern, Running }
 import ./option { Brief, Option, assess }
 import ./scoring { Scale, Score }
 import ./street { Column, Layout, Metres, Street }
-import ./weights { Weights }
+import ./weights { Weight, Weights }
 
 pub const layout = Layout { length: 100, road: 6, pavement: 2, garden: 2.5, column_height: 6 }
 pub const running = Running { dimmed_percent: 50, tariff: 25 }
@@ -31,12 +31,8 @@ pub fn street_with(columns: [Column]) -> Street {
   street
 }
 
-pub fn four(evenness: Int, energy: Int, cost: Int, spill: Int) -> ByCriterion<Int> {
+pub fn weights_of(evenness: Weight, energy: Weight, cost: Weight, spill: Weight) -> Weights {
   ByCriterion { evenness, energy, cost, spill }
-}
-
-pub fn weights_of(evenness: Int, energy: Int, cost: Int, spill: Int) -> Weights {
-  Weights.exactly(four(evenness, energy, cost, spill)) else panic("these don't add up to 100")
 }
 
 pub fn brief() -> Brief {

@@ -1,11 +1,11 @@
 // An option is one lantern on one street, measured and scored by itself.
-import ./criteria { ByCriterion, by_criterion }
+import ./criteria { ByCriterion, Criterion, by_criterion }
 import ./lantern { Cost, Lantern, Running }
 import ./light { Night, all_working }
 import ./scoring { Figure, Scale, Score, Tally }
 import ./street { Street }
 import ./survey { Lux, Survey }
-import ./weights { Weights }
+import ./weights { Weights, can_be_chosen, full_marks, max_weight, with_weight }
 
 pub type Minimum = Lux where 0.01 <= it <= 50, "Enter 0.01 to 50 lux."
 
@@ -16,6 +16,12 @@ pub data Brief {
   weights: Weights,
   scales: ByCriterion<Scale>,
   running: Running,
+} where can_be_chosen(weights)
+
+// The weight stops at the end of its slider, or at 1 if it's the only one left.
+pub fn Brief.set_weight(edit self, criterion: Criterion, to: Int) {
+  least = if full_marks(@weights) == @weights.at(criterion) { 1 } else { 0 }
+  @weights = with_weight(@weights, criterion, to.clamp(least, max_weight))
 }
 
 pub fn Brief.late_night(self) -> Night { Night { output_percent: @running.dimmed_percent } }

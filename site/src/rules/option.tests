@@ -1,4 +1,4 @@
-import ./fixtures { brief, globe, short_street, street_with }
+import ./fixtures { brief, globe, short_street, street_with, weights_of }
 
 test "an option's figures and scores match those worked out by hand" {
   option = assess(short_street(), globe, brief())
@@ -23,4 +23,10 @@ test "the minimum can be made to hold late at night too" {
 test "nothing qualifies on a street with no columns" {
   option = assess(street_with([]), globe, Brief { ..brief(), minimum: 0.01 })
   expect not option.qualifies and option.figures.evenness == 0
+}
+
+test "the weights can't all be nothing" {
+  var changed = brief()
+  for criterion in Criterion.all { changed.set_weight(criterion, 0) }
+  expect changed.weights == weights_of(0, 0, 0, 1)
 }

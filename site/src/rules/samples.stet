@@ -5,7 +5,6 @@ import ./option { Brief }
 import ./project { Listing, Project }
 import ./scoring { Scale }
 import ./street { Column, Layout, Metres, Street, StreetName }
-import ./weights { Weights }
 
 table Model | title: Str | lumens: Lumens | watts: Watts | price: Price | life: Life | along: Reach
     | across: Reach | behind: Reach {
@@ -68,11 +67,10 @@ fn street_of(name: StreetName, layout: Layout, left: [Metres], right: [Metres]) 
 }
 
 fn first_brief() -> Brief {
-  percent = ByCriterion { evenness: 35, energy: 25, cost: 25, spill: 15 }
   Brief {
     minimum: 1,
     holds_when_dimmed: false,
-    weights: Weights.exactly(percent) else panic("the sample weights don't add up"),
+    weights: ByCriterion { evenness: 35, energy: 25, cost: 25, spill: 15 },
     scales: ByCriterion {
       evenness: Scale { low: 10, high: 50 },
       energy: Scale { low: 30, high: 180 },

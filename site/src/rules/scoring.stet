@@ -1,7 +1,7 @@
 // Turns measured figures into scores, and scores into points. A figure is scored on a fixed scale,
 // and never against the best or worst of the candidates, so no candidate can affect another.
 import ./criteria { ByCriterion, Criterion, by_criterion }
-import ./weights { Weights }
+import ./weights { Weights, full_marks }
 
 // A measurement in its criterion's own unit.
 pub type Figure = Decimal(2)
@@ -31,8 +31,8 @@ pub proof fn better_never_scores_less(scale: Scale, criterion: Criterion, a: Fig
   claim scale.score(criterion, a) >= scale.score(criterion, b)
 }
 
-// A whole percentage of a whole score is exact to two places. So points are never rounded, and a
-// printed total can't drift from its printed parts.
+// A score is a whole percentage of a whole weight, which is exact to two places. So points are
+// never rounded, and a printed total can't drift from its printed parts.
 pub type Points = Decimal(2)
 
 pub type Tally { pub readonly contributions: ByCriterion<Points>, pub readonly total: Points }
@@ -44,7 +44,7 @@ pub fn Tally.new(scores: ByCriterion<Score>, weights: Weights) -> Tally {
     result.contributions.at(criterion).units == weights.at(criterion) * scores.at(criterion)
   }
 
-  claim 0 <= result.total <= 100
+  claim 0 <= result.total.units <= 100 * full_marks(weights)
 
   parts = by_criterion(criterion => Points.units(weights.at(criterion) * scores.at(criterion)))
   Tally { contributions: parts, total: parts.evenness + parts.energy + parts.cost + parts.spill }

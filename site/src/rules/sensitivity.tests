@@ -1,26 +1,32 @@
 import ./fixtures { scored, weights_of }
+import ./scoring { Score }
 
-// With the weight on evenness at w%, these three total 70 − 0.5w, 60 and 20 + 0.6w points.
+// If evenness weighs w and the rest weigh 50, these total 35 + 0.2w, 30 + 0.6w and 10 + 0.9w.
 fn three_options() -> List<Option> {
-  [scored(20, 70, 70, 70), scored(60, 60, 60, 60), scored(80, 20, 20, 20)]
+  [scored(20, 70, 70, 70), scored(60, 60, 60, 60), scored(90, 20, 20, 20)]
 }
 
 test "the lead changes where the totals cross" {
   found = Sensitivity(three_options(), weights_of(50, 20, 20, 10), :evenness)
-
-  // The first two tie at 20%, where the first is preferred.
-  expect found.lower == Tipping { percent: 20, winner: 0 }
-  expect found.higher == Tipping { percent: 67, winner: 2 }
+  expect found.lower == Tipping { weight: 12, winner: 0 }
+  expect found.higher == Tipping { weight: 67, winner: 2 }
   expect found.nearest() == found.higher
   expect found.leads().map(it => (it.from, it.to, it.leader))
-    == [(0, 20, 0), (21, 66, 1), (67, 100, 2)]
+    == [(0, 12, 0), (13, 66, 1), (67, 100, 2)]
 }
 
-test "a weight that's at either end can only move one way" {
-  at_top = Sensitivity(three_options(), weights_of(100, 0, 0, 0), :evenness)
-  expect at_top.higher is none and at_top.lower == Tipping { percent: 66, winner: 1 }
-  at_bottom = Sensitivity(three_options(), weights_of(0, 100, 0, 0), :evenness)
-  expect at_bottom.lower is none and at_bottom.higher == Tipping { percent: 21, winner: 1 }
+test "a weight of nothing can only rise" {
+  found = Sensitivity(three_options(), weights_of(0, 50, 0, 0), :evenness)
+  expect found.lower is none and found.higher == Tipping { weight: 13, winner: 1 }
+}
+
+test "a tipping point is found beyond the end of the slider" {
+  found = Sensitivity(three_options(), weights_of(100, 40, 40, 20), :evenness)
+  expect found.higher == Tipping { weight: 134, winner: 2 }
+  expect found.leads().last()?.to == 100
+
+  // The first two tie here, and the first is preferred.
+  expect found.lower == Tipping { weight: 25, winner: 0 }
 }
 
 test "no weight lets an option win that's too dark" {
@@ -32,4 +38,13 @@ test "no weight lets an option win that's too dark" {
 test "without a leader, there's nothing to tip" {
   found = Sensitivity([], weights_of(50, 20, 20, 10), :cost)
   expect found.nearest() is none and found.leads().is_empty()
+}
+
+test "there's no higher tipping point only if no weight at all would do" (
+  scores: [(Score, Score); 3],
+) {
+  options = scores.map(((evenness, rest)) => scored(evenness, rest, rest, rest))
+  weights = weights_of(30, 30, 20, 20)
+  holds = find_leader(options, weights_of(1_000_000, 30, 20, 20)) == find_leader(options, weights)
+  expect (Sensitivity(options, weights, :evenness).higher is none) == holds
 }

@@ -2,6 +2,7 @@
 import ../rules/criteria { Criterion }
 import ../rules/light { all_working }
 import ../rules/option { Option }
+import ../rules/weights { full_marks }
 import ../state/desk
 import ../words/units
 import ./strip { Strip }
@@ -53,7 +54,7 @@ pub view Points(option: Option) {
 
   <div class="points" class.ruled-out={not option.qualifies}>
     <p>
-      <span class="hint">"Total out of 100"</span>
+      <span class="hint">"Total out of {full_marks(desk.brief.weights)}"</span>
       <strong class="total">"{tally.total}"</strong>
     </p>
     <dl>
@@ -64,7 +65,7 @@ pub view Points(option: Option) {
           <dt>{criterion.label}</dt>
           <dd class="contribution">"{tally.contributions.at(criterion)}"</dd>
           <dd class="working hint">
-            "{measured} scores {score} × {desk.brief.weights.at(criterion)}%"
+            "{measured} earns {score}% of {desk.brief.weights.at(criterion)}"
           </dd>
           <dd class="bar" aria-hidden="true"><span style.width="{score}%"></span></dd>
         </div>

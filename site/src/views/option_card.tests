@@ -9,10 +9,10 @@ test "each total is printed above its contributions and their working" {
   expect tab.texts(css(".total")) == ["56.50", "57.05", "58.80", "67.85"]
   expect tab.texts(css(".leader .contribution")) == ["14.70", "16.75", "15.50", "11.85"]
   expect tab.texts(css(".leader .working")) == [
-    "26.8% scores 42 × 35%",
-    "79.2 kWh scores 67 × 25%",
-    "£1,215 scores 62 × 25%",
-    "1.67 lux scores 79 × 15%",
+    "26.8% earns 42% of 35",
+    "79.2 kWh earns 67% of 25",
+    "£1,215 earns 62% of 25",
+    "1.67 lux earns 79% of 15",
   ]
 }
 
