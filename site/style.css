@@ -9,6 +9,9 @@
   --lamplight: #ffd679;
 }
 
+h1, h2, h3, p, dl, dd { margin: 0 }
+h1, h2, h3 { font-family: var(--font-heading); letter-spacing: 0; overflow-wrap: anywhere }
+
 @media screen {
   body { background: var(--sidebar) }
 }

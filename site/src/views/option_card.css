@@ -22,7 +22,7 @@ header {
   padding: 0.5rem 0.75rem;
 }
 
-h3 { font-size: 1.2rem; overflow-wrap: anywhere }
+h3 { font-size: 1.2rem }
 header p { width: 100% }
 
 .caption {

@@ -1,0 +1,93 @@
+// The controls for what the engineer asks of a lantern.
+import ../rules/option { Brief }
+import ../rules/sensitivity { Sensitivity }
+import ../rules/weights { max_weight }
+import ../state/desk
+import ../words/findings
+
+pub view BriefPanel() {
+  <aside aria-label="Brief">
+    <section class="panel">
+      <h2>"Weights"</h2>
+      <p class="hint">"The band under each slider shows which option would win there."</p>
+      for found in desk.sensitivities { <WeightSlider found={found}/> }
+    </section>
+    <Requirements brief={desk.brief}/>
+  </aside>
+}
+
+view WeightSlider(found: Sensitivity) {
+  criterion = found.criterion
+
+  <div class="weight weight-{criterion.name}">
+    <label>
+      <span><b>{criterion.label}</b><small>{criterion.measure}</small></span>
+      <input
+        inputmode="numeric"
+        aria-label="{criterion.label} weight"
+        value={found.weight}
+        on.change={desk.set_weight(criterion, value)}
+      />
+    </label>
+    <input
+      type="range"
+      aria-label="{criterion.label} slider"
+      min="0"
+      max={max_weight}
+      value={found.weight}
+      on.input={desk.set_weight(criterion, value)}
+    />
+    <div class="leads" aria-hidden="true">
+      for lead in found.leads() {
+        name = desk.appraisal.options[lead.leader].name
+        <span
+          class="lantern-{desk.colour_of(name)}"
+          style.flex-grow={lead.to - lead.from + 1}
+          title="{name} wins from {lead.from} to {lead.to}"
+        >
+          if lead.to - lead.from >= 15 { {name} }
+        </span>
+      }
+    </div>
+    <p class="tipping hint">{findings.tipping_note(found, desk.appraisal.options)}</p>
+  </div>
+}
+
+view Requirements(brief: Brief) {
+  <section class="panel requirements">
+    <h2>"Requirements"</h2>
+    <label>
+      "Minimum light (lux)"
+      <input
+        inputmode="decimal"
+        value={brief.minimum}
+        on.change={desk.change(it => it.brief.minimum = value)}
+      />
+    </label>
+    <label>
+      "Late-night output (%)"
+      <input
+        inputmode="numeric"
+        value={brief.running.dimmed_percent}
+        on.change={desk.change(it => it.brief.running.dimmed_percent = value)}
+      />
+    </label>
+    <label>
+      "Electricity (p per kWh)"
+      <input
+        inputmode="decimal"
+        value={brief.running.tariff}
+        on.change={desk.change(it => it.brief.running.tariff = value)}
+      />
+    </label>
+    <label>
+      "Hold the minimum late at night too"
+      <input
+        type="checkbox"
+        role="switch"
+        checked={brief.holds_when_dimmed}
+        on.change={desk.change(it => it.brief.holds_when_dimmed = checked)}
+      />
+    </label>
+  </section>
+}

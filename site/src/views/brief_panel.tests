@@ -1,0 +1,104 @@
+import test_tabs { css, open_tab }
+
+with test_tabs
+
+test "the verdict names the leader, its margin and what was ruled out" {
+  tab = open_tab("/")
+  expect tab.texts(css(".verdict > *")) == [
+    "Curlew is recommended for Alder Road",
+    "It has 58.80 points out of 100, which is 1.75 more than Bittern. "
+      + "Dunlin is ruled out, whatever its score, for falling below the minimum of 1.00 lux.",
+  ]
+}
+
+test "each slider says where the lead would change" {
+  tab = open_tab("/")
+  expect tab.texts(css(".tipping")) == [
+    "Bittern wins at 42.",
+    "Bittern wins at 16.",
+    "Bittern wins at 10 and Avocet wins at 58.",
+    "Bittern wins at 8.",
+  ]
+
+  band = css(".weight-cost [title='Curlew wins from 11 to 57']")
+  expect (tab.attribute(band, "style") else "").contains("flex-grow: 47")
+}
+
+test "the lead changes at the stated weight, and not one before" {
+  (slider, before, at, winner) = each(
+    ("Evenness slider", "41", "42", "Bittern"),
+    ("Energy slider", "17", "16", "Bittern"),
+    ("Lifetime cost slider", "57", "58", "Avocet"),
+    ("Spill slider", "9", "8", "Bittern"),
+  )
+
+  tab = open_tab("/")
+  tab.type(slider, before)
+  expect tab.texts(css(".leader h3")) == ["Curlew"]
+  tab.type(slider, at)
+  expect tab.texts(css(".leader h3")) == [winner]
+}
+
+test "a typed weight stops at 100, and changes only its own contribution" {
+  tab = open_tab("/")
+  tab.type("Spill weight", "250")
+  tab.press("enter")
+  expect tab.value("Spill weight") == "100" and tab.value("Spill slider") == "100"
+  expect tab.texts(css(".leader .contribution")) == ["14.70", "16.75", "15.50", "79.00"]
+  expect tab.texts(css(".leader .points p > *")) == ["Total out of 185", "125.95"]
+}
+
+test "the last weight can't be taken away" {
+  tab = open_tab("/")
+  for name in ["Evenness", "Energy", "Lifetime cost", "Spill"] { tab.type("{name} slider", "0") }
+  expect tab.value("Spill slider") == "1" and tab.texts(css(".leader .total")) == ["0.79"]
+}
+
+test "the minimum decides who may be recommended" {
+  (minimum, leader) = each(("0.68", "Dunlin"), ("0.69", "Curlew"), ("1.22", "Bittern"))
+  tab = open_tab("/")
+  tab.type("Minimum light (lux)", minimum)
+  tab.press("enter")
+  expect tab.texts(css(".leader h3")) == [leader]
+  expect tab.texts(css(".total")) == ["56.50", "57.05", "58.80", "67.85"]
+}
+
+test "nothing is recommended when everything is too dark" {
+  tab = open_tab("/")
+  tab.type("Minimum light (lux)", "2")
+  tab.press("enter")
+  expect tab.count(css(".leader")) == 0 and tab.count(css(".leads span")) == 0
+  expect tab.texts(css(".verdict > *")) == [
+    "No option can be recommended for Alder Road",
+    "Every candidate falls below the minimum of 2.00 lux. The nearest is Bittern, at 1.96 lux.",
+  ]
+}
+
+test "a minimum that makes no sense changes nothing" {
+  tab = open_tab("/")
+  tab.type("Minimum light (lux)", each("0", "-1", "", "dim", "0.005"))
+  tab.press("enter")
+  expect tab.is_visible("Pavement below 1.00 lux")
+}
+
+test "holding the minimum late at night rules more out" {
+  tab = open_tab("/")
+  tab.click("Hold the minimum late at night too")
+  expect tab.texts(css(".verdict p")) == [
+    "It has 57.05 points out of 100, and is the only candidate that is bright enough. "
+      + "Avocet, Curlew and Dunlin are ruled out, whatever their scores, "
+      + "for falling below the minimum of 1.00 lux when dimmed.",
+  ]
+}
+
+test "the dimming level and the tariff reach the energy and the cost" {
+  (field, entry, energy, cost) = each(
+    ("Late-night output (%)", "30", "64.8 kWh earns 77% of 25", "£1,121 earns 67% of 25"),
+    ("Electricity (p per kWh)", "40", "79.2 kWh earns 67% of 25", "£1,492 earns 44% of 25"),
+  )
+
+  tab = open_tab("/")
+  tab.type(field, entry)
+  tab.press("enter")
+  expect tab.texts(css("[aria-label=Curlew] .working"))[1..3] == [energy, cost]
+}

@@ -1,0 +1,62 @@
+// The appraisal's findings in sentences, which the comparison and the report share.
+import ../rules/appraisal { Appraisal }
+import ../rules/option { Brief, Option }
+import ../rules/sensitivity { Sensitivity }
+import ../rules/street { Street }
+import ../rules/weights { full_marks }
+
+pub fn headline(appraisal: Appraisal, street: Street) -> Text {
+  leader = appraisal.recommended() else return "No option can be recommended for {street.name}"
+  "{leader.name} is recommended for {street.name}"
+}
+
+pub fn reasons(appraisal: Appraisal, street: Street) -> Text {
+  if street.columns.is_empty() { return "No columns have been entered for this street." }
+  brightest =
+    appraisal.options.max_by(option => option.darkest) else return "No candidates have been chosen."
+
+  if appraisal.leader is none {
+    return "Every candidate falls below {the_minimum(appraisal.brief)}. "
+      + "The nearest is {brightest.name}, at {brightest.darkest} lux."
+  }
+
+  [some(margin(appraisal)), exclusions(appraisal)].filter_map(sentence => sentence).join(" ")
+}
+
+pub fn the_minimum(brief: Brief) -> Text {
+  "the minimum of {brief.minimum} lux" + if brief.holds_when_dimmed { " when dimmed" } else { "" }
+}
+
+fn margin(appraisal: Appraisal) -> Text {
+  ranking = appraisal.ranking()
+  total = appraisal.tally(ranking[0]).total
+  points = "It has {total} points out of {full_marks(appraisal.brief.weights)}"
+  second = ranking.get(1) else return "{points}, and is the only candidate that is bright enough."
+  lead = total - appraisal.tally(second).total
+  if lead > 0 {
+    "{points}, which is {lead} more than {second.name}."
+  } else if ranking[0].darkest > second.darkest {
+    "{points}, as does {second.name}, and is preferred because its darkest point is brighter."
+  } else {
+    "{points}, as does {second.name}, and is preferred only because it is listed first."
+  }
+}
+
+fn exclusions(appraisal: Appraisal) -> Text? {
+  names = appraisal.ruled_out().map(option => option.name)
+  if names.is_empty() { return none }
+  (verb, scores) = if names.size == 1 { ("is", "its score") } else { ("are", "their scores") }
+  "{listed(names)} {verb} ruled out, whatever {scores}, for falling below {the_minimum(appraisal.brief)}."
+}
+
+pub fn listed(names: [Text]) -> Text {
+  if names.size < 2 { return names.join("") }
+  "{names[..names.size - 1].join(", ")} and {names[names.size - 1]}"
+}
+
+// The short note under a slider.
+pub fn tipping_note(found: Sensitivity, options: [Option]) -> Text {
+  tips = [found.lower, found.higher].filter_map(tip => tip)
+  if tips.is_empty() { return "This weight can't change the result." }
+  listed(tips.map(tip => "{options[tip.winner].name} wins at {tip.weight}")) + "."
+}
