@@ -59,7 +59,7 @@ fn street_of(name: StreetName, layout: Layout, left: [Metres], right: [Metres]) 
     + right.map(position => Column { position, side: :right })
 
   var street = Street(name, layout)
-  for column in columns {
+  for column in columns.sorted_by(it => it.position) {
     street.add(column) catch _ { panic("a sample column doesn't fit") }
   }
 

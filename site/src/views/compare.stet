@@ -4,6 +4,7 @@ import ../words/findings
 import ./brief_panel { BriefPanel }
 import ./option_card { OptionCard }
 import ./strip { Key }
+import ./trial_bar { TrialBar }
 
 pub view Compare() {
   <div class="compare">
@@ -12,6 +13,7 @@ pub view Compare() {
         <h2 aria-live="polite">{findings.headline(desk.appraisal, desk.street)}</h2>
         <p>{findings.reasons(desk.appraisal, desk.street)}</p>
       </div>
+      <TrialBar/>
       <div class="options">
         for option in desk.appraisal.options { <OptionCard option={option}/> }
       </div>

@@ -53,3 +53,6 @@ dl > div { display: grid; grid-template-columns: 1fr auto; margin-top: 0.45rem; 
 .working, .bar { grid-column: 1 / -1 }
 .bar { height: 3px; margin-top: 2px; background: var(--secondary); print-color-adjust: exact }
 .bar span { display: block; height: 100%; background: var(--lantern) }
+
+.lamp:hover { box-shadow: 0 0 0 3px #fff8 }
+.lamp[aria-pressed="true"] { border: 2px solid var(--dark-patch); background: black; color: white; text-decoration: line-through }

@@ -1,15 +1,18 @@
 // One candidate's column in the comparison.
 import ../rules/criteria { Criterion }
-import ../rules/light { all_working }
 import ../rules/option { Option }
+import ../rules/street { Column }
+import ../rules/survey { Survey }
 import ../rules/weights { full_marks }
 import ../state/desk
+import ../state/trial
 import ../words/units
 import ./strip { Strip }
 
 pub view OptionCard(option: Option) {
   live lantern = option.lantern
   live minimum = desk.brief.minimum
+  live shown = Survey(desk.street, @lantern, trial.night)
 
   <article
     class="option lantern-{desk.colour_of(option.name)}"
@@ -24,18 +27,31 @@ pub view OptionCard(option: Option) {
     <Strip
       street={desk.street}
       lantern={@lantern}
-      night={all_working}
+      night={trial.night}
       minimum={@minimum}
       orientation={:upright}
     >
-      view marker(column) { <span class="lamp">"{desk.street.number_of(column)}"</span> }
+      view marker(column) { <LampSwitch column={column}/> }
     </Strip>
-    <p class="caption unlit" class.has-dark={option.at_full.darkest() < @minimum}>
-      <strong>{units.darkness(option.at_full, @minimum)}</strong>
-      <span>"Darkest {option.at_full.darkest()} lux"</span>
+    <p class="caption unlit" class.has-dark={@shown.darkest() < @minimum}>
+      <strong>{units.darkness(@shown, @minimum)}</strong>
+      <span>"Darkest {@shown.darkest()} lux"</span>
     </p>
     <Points option={option}/>
   </article>
+}
+
+view LampSwitch(column: Column) {
+  number = desk.street.number_of(column)
+
+  <button
+    class="lamp"
+    aria-label="Knock out lamp {number}"
+    aria-pressed={trial.failed == column}
+    on.click={trial.toggle_lamp(column)}
+  >
+    "{number}"
+  </button>
 }
 
 pub view Standing(option: Option) {

@@ -1,0 +1,65 @@
+import test_tabs { BrowserTab, css, open_tab }
+
+with test_tabs
+
+fn lamp(number: Int) -> Text {
+  css("[aria-label=Avocet] [aria-label='Knock out lamp {number}']")
+}
+
+fn darkness(tab: BrowserTab) -> List<Text> { tab.texts(css(".caption strong")) }
+
+test "a lamp that's knocked out on one strip goes out on all, until it's pressed again" {
+  tab = open_tab("/")
+  before = tab.screen()
+  tab.click(lamp(4))
+  expect tab.texts(css(".lamp[aria-pressed=true]")) == ["4", "4", "4", "4"]
+  expect tab.value("Failed lamp") == "4"
+  expect darkness(tab) == [
+    "72 m dark in 2 patches",
+    "47 m dark in 2 patches",
+    "72 m dark in 2 patches",
+    "94 m dark in 3 patches",
+  ]
+
+  expect tab.count(css("[aria-label=Bittern] [title='Left pavement dark from 89 to 109 m']")) == 1
+  pools = tab.attribute(css("[aria-label=Avocet] .band-7"), "d") else ""
+  expect pools.bytes.count(letter => letter == 'M') == 5
+
+  tab.click(lamp(4))
+  expect tab.screen() == before
+}
+
+test "the late-night level can be tried alone, or with a failed lamp" {
+  tab = open_tab("/")
+  tab.click("Late night")
+  expect darkness(tab)[1..3] == ["No dark patches", "38 m dark in 3 patches"]
+  tab.type("Failed lamp", "Lamp 4 out")
+  expect tab.texts(css("[aria-label=Bittern] .caption span")) == ["Darkest 0.37 lux"]
+  tab.type("Failed lamp", "All lamps working")
+  tab.click("Full output")
+  expect darkness(tab)[2] == "No dark patches"
+}
+
+test "no trial touches the ranking, the points or the tipping points" {
+  tab = open_tab("/")
+  judgement = css(".verdict, .badge, .points, .tipping")
+  before = tab.texts(judgement)
+  for output in ["Late night", "Full output"] {
+    tab.click(output)
+    for number in 1..=6 {
+      tab.click(lamp(number))
+      expect tab.texts(judgement) == before
+    }
+  }
+}
+
+test "a failed lamp outlasts a change of weight, but not a change of street" {
+  tab = open_tab("/")
+  tab.click(lamp(1))
+  tab.type("Energy slider", "50")
+  expect tab.count(css(".lamp[aria-pressed=true]")) == 4
+
+  // This street's first column is in the same place.
+  tab.type("Street to appraise", "Limes Avenue")
+  expect tab.count(css(".lamp[aria-pressed=true]")) == 0
+}
