@@ -67,3 +67,10 @@ h1, h2, h3 { font-family: var(--font-heading); letter-spacing: 0; overflow-wrap:
   color: #33270a;
   font: 600 0.7rem/1 var(--font-sans);
 }
+
+/* A screen that's read from top to bottom, under a heading that has its buttons beside it. */
+.sheet { display: grid; grid-template-columns: minmax(0, 1fr); gap: 0.9rem }
+.sheet > header { display: flex; flex-wrap: wrap; align-items: center; gap: 0.5rem }
+.sheet hgroup { flex: 1 1 20rem; margin: 0 }
+.sheet hgroup h2 { font-size: 1.55rem }
+.sheet hgroup p { color: var(--muted-foreground) }

@@ -1,10 +1,15 @@
 // Everything that the engineer has entered, which is what the page saves.
+import fields
 import ./appraisal { Appraisal, appraise }
 import ./lantern { Lantern }
 import ./option { Brief }
 import ./street { Street }
 
+pub const max_lanterns = 30
+
 pub data Listing { lantern: Lantern, is_candidate: Bool }
+
+pub Listing is fields.Fields
 
 pub type Project {
   pub readonly streets: List<Street>,
@@ -32,6 +37,14 @@ pub fn Project.choose_street(edit self, name: Str) {
 
 pub fn Project.candidates(self) -> List<Lantern> {
   @catalogue.filter(listing => listing.is_candidate).map(listing => listing.lantern)
+}
+
+pub fn Project.set_candidate(edit self, name: Str, is_candidate: Bool) {
+  @catalogue[@find_lantern(name) else return].is_candidate = is_candidate
+}
+
+fn Project.find_lantern(self, name: Str) -> Int? {
+  @catalogue.find_where(listing => listing.lantern.name == name)
 }
 
 pub fn Project.appraisal(self) -> Appraisal { appraise(@street(), @candidates(), @brief) }

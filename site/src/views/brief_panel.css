@@ -32,3 +32,5 @@ input[type="range"] { display: block; width: 100%; min-height: 1.5rem; margin: 0
 
 .leads span + span { box-shadow: inset 1px 0 var(--card) }
 .tipping { margin-inline: 7px }
+
+.candidates { display: grid; grid-template-columns: repeat(auto-fill, minmax(7.5rem, 1fr)); gap: 0.25rem; margin-top: 0.5rem; overflow-wrap: anywhere }

@@ -4,6 +4,7 @@ import ../rules/sensitivity { Sensitivity }
 import ../rules/weights { max_weight }
 import ../state/desk
 import ../words/findings
+import ./lanterns { CandidateBox }
 
 pub view BriefPanel() {
   <aside aria-label="Brief">
@@ -13,6 +14,14 @@ pub view BriefPanel() {
       for found in desk.sensitivities { <WeightSlider found={found}/> }
     </section>
     <Requirements brief={desk.brief}/>
+    <section class="panel">
+      <h2>"Candidates"</h2>
+      <div class="candidates">
+        for listing in desk.project.catalogue key listing.lantern.name {
+          <CandidateBox listing={listing}/>
+        }
+      </div>
+    </section>
   </aside>
 }
 

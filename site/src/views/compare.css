@@ -1,7 +1,4 @@
 .compare { display: grid; grid-template-columns: minmax(0, 1fr) 19.5rem; gap: 1.25rem; align-items: start }
-.comparison { display: grid; grid-template-columns: minmax(0, 1fr); gap: 0.75rem }
-.verdict h2 { font-size: 1.55rem }
-.verdict p { color: var(--muted-foreground) }
 
 .options {
   display: grid;

@@ -1,5 +1,6 @@
 // The candidates side by side.
 import ../state/desk
+import ../state/navigation
 import ../words/findings
 import ./brief_panel { BriefPanel }
 import ./option_card { OptionCard }
@@ -8,16 +9,22 @@ import ./trial_bar { TrialBar }
 
 pub view Compare() {
   <div class="compare">
-    <section class="comparison" aria-label="Candidates">
-      <div class="verdict">
+    <section class="sheet" aria-label="Comparison">
+      <hgroup class="verdict">
         <h2 aria-live="polite">{findings.headline(desk.appraisal, desk.street)}</h2>
         <p>{findings.reasons(desk.appraisal, desk.street)}</p>
-      </div>
-      <TrialBar/>
-      <div class="options">
-        for option in desk.appraisal.options { <OptionCard option={option}/> }
-      </div>
-      <Key minimum={desk.brief.minimum}/>
+      </hgroup>
+      if desk.appraisal.options.is_empty() {
+        <div class="panel empty">
+          <button class="primary" on.click={navigation.open(:lanterns)}>"Choose lanterns"</button>
+        </div>
+      } else {
+        <TrialBar/>
+        <div class="options">
+          for option in desk.appraisal.options { <OptionCard option={option}/> }
+        </div>
+        <Key minimum={desk.brief.minimum}/>
+      }
     </section>
     <BriefPanel/>
   </div>

@@ -4,6 +4,8 @@ import ../rules/scoring { Figure }
 import ../rules/street { Metres }
 import ../rules/survey { Lux, Survey }
 
+pub const reach_explained = "A reach is the distance, in column heights, at which the light on the ground has fallen to a quarter."
+
 // Drops the zeros that end a decimal, so that 12.50 is 12.5 and 12.00 is 12.
 fn trimmed(decimal: Str) -> Str {
   decimal.strip_suffix(".00")

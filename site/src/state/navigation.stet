@@ -1,0 +1,10 @@
+// Which part of the page is open.
+
+pub table Section | label: Str {
+  lanterns        | "Lanterns"
+  compare         | "Compare"
+}
+
+pub var section = Section.compare
+
+pub fn open(next: Section) { @section = next }

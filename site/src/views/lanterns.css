@@ -1,0 +1,1 @@
+.candidate { margin: 0; font-weight: 600 }
