@@ -1,11 +1,10 @@
 // Everything that the engineer has entered, which is what the page saves.
 import fields
+import json { Json }
 import ./appraisal { Appraisal, appraise }
 import ./lantern { Lantern }
 import ./option { Brief }
 import ./street { Street }
-
-pub const max_lanterns = 30
 
 pub data Listing { lantern: Lantern, is_candidate: Bool }
 
@@ -18,21 +17,41 @@ pub type Project {
   pub brief: Brief,
 }
   claim 0 <= @chosen < @streets.size
+  // A report that names a lantern or a street can only mean one.
+  // allow(slow-guard): This list is entered by hand, so it stays short.
+  claim every later in 0..@streets.size {
+    every earlier in 0..later { @streets[earlier].name != @streets[later].name }
+  }
+  // allow(slow-guard): So is this one.
+  claim every later in 0..@catalogue.size {
+    every earlier in 0..later {
+      @catalogue[earlier].lantern.name != @catalogue[later].lantern.name
+    }
+  }
 
-pub fn Project.new(
-  take streets: List<Street>,
-  take catalogue: List<Listing>,
-  brief: Brief,
-) -> Project {
-  require not streets.is_empty()
+pub Project is Json
 
-  Project { streets, chosen: 0, catalogue, brief }
+pub data NameTaken {}
+
+pub fn Project.new(street: Street, brief: Brief) -> Project {
+  Project { streets: [street], chosen: 0, catalogue: [], brief }
 }
 
 pub fn Project.street(self) -> read Street { @streets[@chosen] }
 
 pub fn Project.choose_street(edit self, name: Str) {
   @chosen = @streets.find_where(street => street.name == name) else return
+}
+
+pub fn Project.add_street(edit self, street: Street) {
+  if @streets.any(other => other.name == street.name) { fail NameTaken {} }
+  @streets.push(street)
+  @chosen = @streets.size - 1
+}
+
+pub fn Project.add_listing(edit self, listing: Listing) {
+  if @find_lantern(listing.lantern.name) is not none { fail NameTaken {} }
+  @catalogue.push(listing)
 }
 
 pub fn Project.candidates(self) -> List<Lantern> {
@@ -43,7 +62,7 @@ pub fn Project.set_candidate(edit self, name: Str, is_candidate: Bool) {
   @catalogue[@find_lantern(name) else return].is_candidate = is_candidate
 }
 
-fn Project.find_lantern(self, name: Str) -> Int? {
+pub fn Project.find_lantern(self, name: Str) -> Int? {
   @catalogue.find_where(listing => listing.lantern.name == name)
 }
 

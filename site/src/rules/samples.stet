@@ -82,5 +82,15 @@ fn first_brief() -> Brief {
 }
 
 pub fn sample_project() -> Project {
-  Project(streets(), Model.all.map(model => model.listing()), first_brief())
+  all = streets()
+  var project = Project(all[0], first_brief())
+  {
+    for street in all[1..] { project.add_street(street) }
+    for model in Model.all { project.add_listing(model.listing()) }
+  } catch _ {
+    panic("two samples share a name")
+  }
+
+  project.choose_street(all[0].name)
+  project
 }

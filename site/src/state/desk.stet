@@ -1,27 +1,63 @@
-// The project that the engineer is working on, and what follows from it.
+// The project that the engineer is working on, and what follows from it. Every change is saved in
+// the browser at once, and can be undone.
+import storage
+import extra/undo { History }
 import ../rules/criteria { Criterion }
 import ../rules/project { Project }
 import ../rules/samples { sample_project }
 import ../rules/sensitivity { Sensitivity }
 
-pub var project = sample_project()
+live store =
+  storage.slot("lantern-appraisal", sample_project(), on.outside_change: forget_history())
 
+var history = History<Project>.new(max_steps: 200)
+
+// The weight that the latest change moved. Moving it further is part of the same step.
+var moving: Criterion? = none
+
+pub live project = @store.value
+pub live is_unreadable = @store.is_unreadable
 pub live street = @project.street()
 pub live brief = @project.brief
 pub live appraisal = @project.appraisal()
 
 pub live sensitivities =
-  Criterion.all.map(it => Sensitivity(@appraisal.options, @brief.weights, it))
+  Criterion.all.map(criterion => { Sensitivity(@appraisal.options, @brief.weights, criterion) })
+
+pub live can_undo = @history.can_undo()
+pub live can_redo = @history.can_redo()
 
 // Which of the style sheet's ten colours a lantern has.
-pub fn colour_of(name: Str) -> Int {
-  (@project.catalogue.find_where(listing => listing.lantern.name == name) else 0) % 10
-}
+pub fn colour_of(name: Str) -> Int { (@project.find_lantern(name) else 0) % 10 }
 
-pub fn change<E>(make_change: pure fn(edit Project) fails E) fails E { make_change(edit @project) }
+pub fn change<E>(make_change: pure fn(edit Project) fails E, moves: Criterion? = none) fails E {
+  before = copy @project
+  @store.change(make_change)
+  if @project == before { return }
+  if moves is none or moves != @moving { @history.record(before) }
+  @moving = moves
+}
 
 pub fn choose_street(name: Str) { change(it => it.choose_street(name)) }
 
 pub fn set_weight(criterion: Criterion, to: Int) {
-  change(it => it.brief.set_weight(criterion, to))
+  change(it => it.brief.set_weight(criterion, to), moves: criterion)
+}
+
+pub fn undo() {
+  var earlier = copy @project
+  if @history.undo(edit earlier) { @store.set(earlier) }
+  @moving = none
+}
+
+pub fn redo() {
+  var later = copy @project
+  if @history.redo(edit later) { @store.set(later) }
+  @moving = none
+}
+
+// After another tab has saved, Undo here would erase that tab's work.
+fn forget_history() {
+  @history.clear()
+  @moving = none
 }

@@ -1,6 +1,6 @@
 // The catalogue of lanterns, from which the candidates are picked.
 import extra/data_table { Query, column }
-import ../rules/project { Listing, max_lanterns }
+import ../rules/project { Listing }
 import ../state/desk
 import ../words/units
 
@@ -17,7 +17,8 @@ pub view Lanterns() {
     column("lantern.reach_behind", "Behind"),
   ]
 
-  var query = Query { page_size: max_lanterns }
+  // The whole catalogue is on one page.
+  var query = Query { page_size: 100_000 }
   live table = data_table.table(
     desk.project.catalogue,
     it => it.lantern.name,

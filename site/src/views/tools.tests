@@ -1,0 +1,72 @@
+import test_tabs { css, open_tab }
+
+with test_tabs
+
+test "the work outlasts a reload, but a trial doesn't" {
+  tab = open_tab("/")
+  tab.type("Evenness slider", "60")
+  tab.type("Failed lamp", "Lamp 2 out")
+  tab.reload()
+  expect tab.texts(css(".leader h3")) == ["Bittern"] and tab.value("Failed lamp") == ""
+}
+
+test "one undo takes back the whole of a slider's move" {
+  tab = open_tab("/")
+  expect tab.is_disabled("Undo")
+  for weight in ["36", "40", "60"] { tab.type("Evenness slider", weight) }
+  tab.type("Spill slider", "5")
+  tab.click("Undo")
+  expect tab.value("Evenness slider") == "60" and tab.value("Spill slider") == "15"
+  tab.press("ctrl+z")
+  expect tab.value("Evenness slider") == "35" and tab.is_disabled("Undo")
+  tab.click("Redo")
+  expect tab.value("Evenness slider") == "60"
+}
+
+test "two tabs keep each other's changes, and neither can undo the other's" {
+  (first, second) = (open_tab("/"), open_tab("/"))
+  first.type("Evenness slider", "60")
+  second.type("Spill slider", "5")
+  expect first.value("Spill slider") == "5" and second.value("Evenness slider") == "60"
+  expect first.is_disabled("Undo")
+}
+
+test "a saved file brings the work back after starting again" {
+  tab = open_tab("/")
+  tab.type("Evenness slider", "60")
+  tab.click("Save to a file")
+  tab.click("Start again")
+  tab.click("Replace them")
+  expect tab.value("Evenness slider") == "35"
+
+  tab.add_file("saved.json", "application/json", tab.downloads()[0].body)
+  tab.type(css("input[type=file]"), "saved.json")
+  expect tab.value("Evenness slider") == "60"
+}
+
+test "a file that breaks a rule is refused" {
+  (good, bad) = each(
+    (`"chosen":0`, `"chosen":3`),
+    ("Bittern", "Avocet"),
+    (`"length":180`, `"length":100`),
+    (`"evenness":35`, `"evenness":101`),
+    ("streets", "roads"),
+  )
+
+  tab = open_tab("/")
+  tab.add_file(
+    "bad.json",
+    "application/json",
+    json.encode(sample_project()).replace(good, bad).bytes,
+  )
+  tab.type(css("input[type=file]"), "bad.json")
+  expect tab.is_visible("That file isn't a saved appraisal, so nothing has changed.")
+  expect tab.is_disabled("Undo")
+}
+
+test "the page says so if what was saved can't be read" {
+  tab = open_tab("/")
+  tab.store(:local, "lantern-appraisal", "nonsense")
+  tab.reload()
+  expect tab.is_visible("The work saved in this browser can't be read, so these are the samples.")
+}
