@@ -54,6 +54,19 @@ pub fn Project.add_listing(edit self, listing: Listing) {
   @catalogue.push(listing)
 }
 
+// A lantern that replaces none is added as a candidate.
+pub fn Project.save_lantern(edit self, lantern: Lantern, replaces: Str? = none) {
+  index = @catalogue.find_where(listing => replaces == listing.lantern.name)
+    else return @add_listing(Listing { lantern, is_candidate: true })
+
+  if @find_lantern(lantern.name) is some(other) and other != index { fail NameTaken {} }
+  @catalogue[index].lantern = lantern
+}
+
+pub fn Project.remove_lantern(edit self, name: Str) {
+  _ = @catalogue.remove(@find_lantern(name) else return)
+}
+
 pub fn Project.candidates(self) -> List<Lantern> {
   @catalogue.filter(listing => listing.is_candidate).map(listing => listing.lantern)
 }

@@ -1,10 +1,17 @@
 // The catalogue of lanterns, from which the candidates are picked.
+import icons { Icon }
 import extra/data_table { Query, column }
+import widgets/dialog
+import ../rules/lantern { Lantern }
 import ../rules/project { Listing }
 import ../state/desk
 import ../words/units
+import ./lantern_form { LanternForm }
+
+type Form = closed | adding | editing(Lantern)
 
 pub view Lanterns() {
+  var open_form = Form.closed
   live columns = [
     column("lantern.name", "Candidate"),
     column("lantern.description", "Description", sortable: false, cell_class: "wrap"),
@@ -15,6 +22,7 @@ pub view Lanterns() {
     column("lantern.reach_along", "Reach along"),
     column("lantern.reach_across", "Across"),
     column("lantern.reach_behind", "Behind"),
+    data_table.actions_column("Actions", width: 96),
   ]
 
   // The whole catalogue is on one page.
@@ -35,6 +43,9 @@ pub view Lanterns() {
           "Tick the ones to compare. Each is scored by itself, so this never changes another's score."
         </p>
       </hgroup>
+      <button class="primary" on.click={@open_form = :adding}>
+        <Icon name={icons.plus}/>"Add a lantern"
+      </button>
     </header>
     <data_table.Table
       table={@table}
@@ -47,12 +58,40 @@ pub view Lanterns() {
           "lantern.name" => <CandidateBox listing={listing}/>
           "lantern.lumens" => "{listing.lantern.lumens.with_commas()}"
           "lantern.price" => "{units.pounds(listing.lantern.price)}"
+          "actions" => <Actions
+            name={listing.lantern.name}
+            on.open={@open_form = :editing(listing.lantern)}
+          />
           else => "{@table.cell_text(listing, field)}"
         }
       }
     </data_table.Table>
     <p class="hint">"The sample lanterns are fictional. {units.reach_explained}"</p>
   </div>
+  match @open_form {
+    :closed => {}
+    :adding => <LanternForm existing={none} on.close={@open_form = :closed}/>
+    :editing(lantern) => <LanternForm existing={lantern} on.close={@open_form = :closed}/>
+  }
+}
+
+view Actions(name: Text, on.open) {
+  <div class="row-actions">
+    <button class="ghost icon small" aria-label="Edit {name}" on.click={on.open()}>
+      <Icon name={icons.pencil}/>
+    </button>
+    <button class="ghost icon small" aria-label="Delete {name}" on.click={delete(name)}>
+      <Icon name={icons.trash_2}/>
+    </button>
+  </div>
+}
+
+action delete(name: Text) {
+  skip if running
+
+  if await dialog.confirm("Delete {name}?", accept: "Delete", is_destructive: true) {
+    desk.change(it => it.remove_lantern(name))
+  }
 }
 
 pub view CandidateBox(listing: Listing) {

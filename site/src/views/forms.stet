@@ -1,0 +1,10 @@
+// The parts that every form in a dialog has.
+
+pub view NumberField(label: Str, ...input) {<label>{label} <input inputmode="decimal" .../></label>}
+
+pub view SaveOrCancel(on.cancel) {
+  <footer>
+    <button type="button" on.click={on.cancel()}>"Cancel"</button>
+    <button class="primary">"Save"</button>
+  </footer>
+}
