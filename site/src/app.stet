@@ -9,6 +9,7 @@ import ./state/desk
 import ./state/navigation { Section }
 import ./views/compare { Compare }
 import ./views/lanterns { Lanterns }
+import ./views/street_editor { StreetEditor }
 import ./views/tools { Tools }
 
 type Shortcut = undo | redo
@@ -38,6 +39,7 @@ view Page() {
       }
       <tabs.Panel id="sections">
         match navigation.section {
+          :street => <StreetEditor/>
           :lanterns => <Lanterns/>
           :compare => <Compare/>
         }

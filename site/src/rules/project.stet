@@ -49,6 +49,14 @@ pub fn Project.add_street(edit self, street: Street) {
   @chosen = @streets.size - 1
 }
 
+// The street keeps its name, and a change that fails partway leaves it as it was.
+pub fn Project.change_columns<E>(edit self, change: fn(edit Street) fails E) fails E {
+  var changed = copy @street()
+  change(edit changed)
+  changed.name = @street().name
+  @streets[@chosen] = changed
+}
+
 pub fn Project.add_listing(edit self, listing: Listing) {
   if @find_lantern(listing.lantern.name) is not none { fail NameTaken {} }
   @catalogue.push(listing)

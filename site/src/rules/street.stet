@@ -119,3 +119,11 @@ pub fn Street.gaps(self) -> List<Metres> {
   ordered = @in_order()
   List.filled_by(max(ordered.size - 1, 0), i => ordered[i + 1].position - ordered[i].position)
 }
+
+// Reads a list such as "12, 47.5, 80", or one that's pasted from a spreadsheet.
+pub fn read_positions(text: Str) -> List<Metres>? {
+  spaced = text.replace(",", " ")
+  var positions = List<Metres>()
+  for word in spaced.words() { positions.push(try Metres.read(word)) }
+  if positions.is_empty() { none } else { positions }
+}

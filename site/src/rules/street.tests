@@ -42,3 +42,8 @@ test "a street takes thirty columns" {
   var street = street_with(List.filled_by(30, i => left(Metres(i))))
   expect street.add(right(1)) fails Refusal.too_many
 }
+
+test "a list of positions is read whole or not at all" {
+  expect (read_positions(" 12,47.5\t80, ") else []) == [12, 47.5, 80]
+  expect read_positions(each("", " , ", "12, ten", "12.34")) is none
+}

@@ -1,6 +1,7 @@
 // Which part of the page is open.
 
 pub table Section | label: Str {
+  street          | "Street"
   lanterns        | "Lanterns"
   compare         | "Compare"
 }

@@ -20,6 +20,7 @@ pub view LanternForm(existing: Lantern?, on.close) {
   title = if existing is some(lantern) { "Edit {lantern.name}" } else { "New lantern" }
 
   <dialog.AlertDialog aria-label="Lantern" on.close={on.close()}>
+    // allow(unchecked-edit): There's one user, and Save should store the data sheet that she sees.
     <form on.submit={save(form)}>
       <h2>{title}</h2>
       <label>"Name" <input name="name" value={existing?.name}/></label>

@@ -1,0 +1,76 @@
+import test_tabs { BrowserTab, css, open_tab }
+
+with test_tabs
+
+const first_gaps: List<Text> = ["24 m", "28 m", "48 m", "26 m", "32 m", "–"]
+
+fn open_street() -> BrowserTab {
+  tab = open_tab("/")
+  tab.click("Street")
+  tab
+}
+
+test "the street is described, with the gaps between its columns" {
+  tab = open_street()
+  expect tab.texts(css(".gap")) == first_gaps
+  expect tab.texts(css("hgroup p")) == [
+    "Alder Road is 180 m long. The road is 6 m wide, with 2 m pavements and 4 m front gardens. "
+      + "It has 6 columns, 6 m high and from 24 m to 48 m apart.",
+  ]
+}
+
+test "correcting a position changes the dark patches" {
+  tab = open_street()
+  tab.type("Position of column 4", "100")
+  tab.click("Compare")
+  expect tab.texts(css("[aria-label=Dunlin] .caption > *"))
+    == ["1 m dark in 1 patch", "Darkest 0.96 lux"]
+}
+
+test "a column that passes another is renumbered, and keeps the focus" {
+  tab = open_street()
+  tab.type("Position of column 1", "40.5")
+  tab.press("enter")
+  expect tab.value("Position of column 2") == "40.5" and tab.is_focused("Position of column 2")
+  tab.type("Side of column 2", "Right")
+  expect tab.value("Side of column 2") == "right"
+  expect tab.texts(css(".gap"))[..2] == ["6.5 m", "21.5 m"]
+}
+
+test "an impossible position is explained and put back" {
+  (entry, message) = each(
+    ("181", "A column at 181 m would be outside the street."),
+    ("62", "That would put two columns on the left at 62 m."),
+  )
+
+  tab = open_street()
+  tab.type("Position of column 1", entry)
+  tab.press("enter")
+  expect tab.is_visible(message) and tab.value("Position of column 1") == "10.0"
+}
+
+test "several columns are added at once" {
+  tab = open_street()
+  tab.type("Positions (m)", "180, 86.5")
+  tab.type("Side of the road", "Right")
+  tab.click("Add")
+  expect tab.texts(css(".gap")) == ["24 m", "28 m", "24.5 m", "23.5 m", "26 m", "32 m", "12 m", "–"]
+  expect tab.value("Side of column 4") == "right" and tab.value("Positions (m)") == ""
+}
+
+test "a list with a mistake in it adds nothing, and is kept for correcting" {
+  entry = each("", "20, forty", "20, 500", "20, 20")
+  tab = open_street()
+  tab.type("Positions (m)", entry)
+  tab.click("Add")
+  expect tab.count(css(".field-error")) == 1 and tab.value(css("[name=positions]")) == entry
+  expect tab.texts(css(".gap")) == first_gaps
+}
+
+test "a double click removes one column, and Undo brings it back" {
+  tab = open_street()
+  tab.double_click("Remove column 2")
+  expect tab.texts(css(".gap")) == ["52 m", "48 m", "26 m", "32 m", "–"]
+  tab.click("Undo")
+  expect tab.texts(css(".gap")) == first_gaps
+}

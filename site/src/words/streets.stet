@@ -1,0 +1,31 @@
+// Sentences about a street and its columns.
+import ../rules/street { Refusal, Street, max_columns }
+import ./units { metres }
+
+pub fn description(street: Street) -> Text {
+  layout = street.layout
+  "{street.name} is {layout.length} m long. The road is {metres(layout.road)} wide, "
+    + "with {metres(layout.pavement)} pavements and "
+    + (if layout.garden == 0 { "no" } else { metres(layout.garden) })
+    + " front gardens. {spacing(street)}"
+}
+
+fn spacing(street: Street) -> Text {
+  if street.columns.is_empty() { return "It has no columns yet." }
+  count = street.columns.size.with_noun("column", "columns")
+  columns = "It has {count}, {metres(street.layout.column_height)} high"
+  gaps = street.gaps()
+  (some(least), some(most)) = (gaps.min(), gaps.max()) else return "{columns}."
+  if least == most { return "{columns} and {metres(least)} apart." }
+  "{columns} and from {metres(least)} to {metres(most)} apart."
+}
+
+pub fn explain(refusal: Refusal) -> Text {
+  match refusal {
+    :outside(column) => "A column at {metres(column.position)} would be outside the street."
+    :occupied(column) =>
+      "That would put two columns on the {column.side.name} at {metres(column.position)}."
+    :missing => "That column has been moved or removed."
+    :too_many => "A street can have up to {max_columns} columns."
+  }
+}
