@@ -1,0 +1,52 @@
+import test_tabs { BrowserTab, css, open_tab }
+
+with test_tabs
+
+// Presses column 4, which is at 110 m, and holds it at another place.
+fn hold_at(metres: F64) -> BrowserTab {
+  tab = open_tab("/")
+  tab.click("Street")
+  tab.hover("Move column 4")
+  tab.pointer_down()
+  tab.point_at(css(".plan"), tab.bounding_box(css(".plan")).width * metres / 180.0, 100.0)
+  tab
+}
+
+test "a drag past other columns is one change" {
+  tab = hold_at(20.0)
+  expect tab.texts(css(".readout")) == ["20 m"] and tab.is_disabled("Undo")
+  tab.pointer_up()
+  expect tab.value("Position of column 2") == "20.0" and tab.value("Side of column 2") == "right"
+  tab.click("Undo")
+  expect tab.value("Position of column 4") == "110.0" and tab.is_disabled("Undo")
+}
+
+test "Escape abandons a drag" {
+  tab = hold_at(90.0)
+  tab.press("escape")
+  tab.pointer_up()
+  expect tab.value("Position of column 4") == "110.0" and tab.is_disabled("Undo")
+}
+
+test "a column can't be dropped on another" {
+  tab = hold_at(34.0)
+  tab.pointer_up()
+  expect tab.value("Position of column 4") == "110.0"
+}
+
+test "a click moves nothing, and an arrow key moves a metre" {
+  tab = open_tab("/")
+  tab.click("Street")
+  tab.click("Move column 4")
+  expect tab.is_disabled("Undo")
+  for key in ["left", "left", "right"] { tab.press(key) }
+  expect tab.value("Position of column 4") == "109.0"
+}
+
+test "the plan can be lit by any lantern" {
+  tab = open_tab("/")
+  tab.click("Street")
+  expect tab.value("Lantern shown") == "Curlew" and tab.count(css(".plan .patch")) == 0
+  tab.type("Lantern shown", "Lit by Dunlin")
+  expect tab.count(css(".plan .patch")) == 3
+}
