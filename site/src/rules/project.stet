@@ -4,7 +4,7 @@ import json { Json }
 import ./appraisal { Appraisal, appraise }
 import ./lantern { Lantern }
 import ./option { Brief }
-import ./street { Street }
+import ./street { Layout, Street, StreetName }
 
 pub data Listing { lantern: Lantern, is_candidate: Bool }
 
@@ -39,14 +39,33 @@ pub fn Project.new(street: Street, brief: Brief) -> Project {
 
 pub fn Project.street(self) -> read Street { @streets[@chosen] }
 
-pub fn Project.choose_street(edit self, name: Str) {
-  @chosen = @streets.find_where(street => street.name == name) else return
+pub fn Project.choose_street(edit self, name: Str) { @chosen = @find_street(name) else return }
+
+fn Project.find_street(self, name: Str) -> Int? {
+  @streets.find_where(street => street.name == name)
 }
 
 pub fn Project.add_street(edit self, street: Street) {
-  if @streets.any(other => other.name == street.name) { fail NameTaken {} }
+  if @find_street(street.name) is not none { fail NameTaken {} }
   @streets.push(street)
   @chosen = @streets.size - 1
+}
+
+// A street that replaces another keeps its columns, and one that replaces none starts without any.
+pub fn Project.save_street(edit self, name: StreetName, layout: Layout, replaces: Str? = none) {
+  index = @streets.find_where(street => replaces == street.name)
+    else return @add_street(Street(name, layout))
+
+  if @find_street(name) is some(other) and other != index { fail NameTaken {} }
+  @streets[index].set_layout(layout)
+  @streets[index].name = name
+}
+
+// The last street stays, so that there's always one to appraise.
+pub fn Project.remove_street(edit self, name: Str) {
+  if @streets.size == 1 { return }
+  _ = @streets.remove(@find_street(name) else return)
+  @chosen = 0
 }
 
 // The street keeps its name, and a change that fails partway leaves it as it was.

@@ -1,5 +1,7 @@
 // The parts that every form in a dialog has.
 
+pub type Form<T> = closed | adding | editing(T)
+
 pub view NumberField(label: Str, ...input) {<label>{label} <input inputmode="decimal" .../></label>}
 
 pub view SaveOrCancel(on.cancel) {

@@ -6,12 +6,11 @@ import ../rules/lantern { Lantern }
 import ../rules/project { Listing }
 import ../state/desk
 import ../words/units
+import ./forms { Form }
 import ./lantern_form { LanternForm }
 
-type Form = closed | adding | editing(Lantern)
-
 pub view Lanterns() {
-  var open_form = Form.closed
+  var open_form: Form<Lantern> = :closed
   live columns = [
     column("lantern.name", "Candidate"),
     column("lantern.description", "Description", sortable: false, cell_class: "wrap"),

@@ -1,17 +1,31 @@
 // The screen on which a street and its columns are entered.
+import icons { Icon }
+import widgets/dialog
+import ../rules/street { Street }
 import ../state/desk
 import ../words/streets
 import ./column_plan { ColumnPlan }
 import ./columns { AddColumns, ColumnTable }
+import ./forms { Form }
+import ./street_form { StreetForm }
 import ./strip { Key }
 
 pub view StreetEditor() {
+  var open_form: Form<Street> = :closed
+
   <div class="sheet">
     <header>
       <hgroup>
         <h2>{desk.street.name}</h2>
         <p>{streets.description(desk.street)}</p>
       </hgroup>
+      <button on.click={@open_form = :editing(desk.street)}>
+        <Icon name={icons.pencil}/>"Edit street"
+      </button>
+      <button on.click={@open_form = :adding}><Icon name={icons.plus}/>"Add a street"</button>
+      <button disabled={desk.project.streets.size == 1} on.click={delete(desk.street.name)}>
+        <Icon name={icons.trash_2}/>"Delete street"
+      </button>
     </header>
     <Preview/>
     <div class="schedule" key={desk.street.name}>
@@ -19,6 +33,23 @@ pub view StreetEditor() {
       <AddColumns/>
     </div>
   </div>
+  match @open_form {
+    :closed => {}
+    :adding => <StreetForm existing={none} on.close={@open_form = :closed}/>
+    :editing(street) => <StreetForm existing={street} on.close={@open_form = :closed}/>
+  }
+}
+
+action delete(name: Text) {
+  skip if running
+
+  if await dialog.confirm(
+    "Delete {name} and its columns?",
+    accept: "Delete",
+    is_destructive: true,
+  ) {
+    desk.change(it => it.remove_street(name))
+  }
 }
 
 // The plan starts with the leader, and doesn't switch lanterns if a moved column changes the lead.
