@@ -1,10 +1,10 @@
 // The four things that an option is judged on.
 
-pub table Criterion | label: Str      | measure: Str                        | is_more_better: Bool {
-  evenness          | "Evenness"      | "Darkest point against the average" | true
-  energy            | "Energy"        | "Per column, per year"              | false
-  cost              | "Lifetime cost" | "Per column, over 25 years"         | false
-  spill             | "Spill"         | "On the brightest house front"      | false
+pub table Criterion | label: Str      | unit: Str | measure: Str                        | is_more_better: Bool {
+  evenness          | "Evenness"      | "%"       | "Darkest point against the average" | true
+  energy            | "Energy"        | "kWh"     | "Per column, per year"              | false
+  cost              | "Lifetime cost" | "£"       | "Per column, over 25 years"         | false
+  spill             | "Spill"         | "lux"     | "On the brightest house front"      | false
 }
 
 // One value for each criterion.

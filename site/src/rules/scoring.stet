@@ -10,6 +10,12 @@ pub type Score = Int where 0 <= it <= 100
 
 pub data Scale { low: ScaleEnd, high: ScaleEnd } where low < high
 
+// It's none unless `best` really is the better figure.
+pub fn Scale.between(criterion: Criterion, worst: ScaleEnd, best: ScaleEnd) -> Scale? {
+  (low, high) = if criterion.is_more_better { (worst, best) } else { (best, worst) }
+  if low < high { Scale { low, high } } else { none }
+}
+
 // The figure that scores 0, and the figure that scores 100.
 pub fn Scale.worst_and_best(self, criterion: Criterion) -> (ScaleEnd, ScaleEnd) {
   if criterion.is_more_better { (@low, @high) } else { (@high, @low) }

@@ -1,4 +1,6 @@
 aside { display: grid; grid-template-columns: repeat(auto-fit, minmax(17rem, 1fr)); gap: 0.75rem; align-items: start }
+header { display: flex; align-items: baseline; justify-content: space-between }
+header button { font-size: 0.8rem }
 h2 { font-size: 1.1rem }
 label { display: flex; align-items: center; justify-content: space-between; gap: 0.5rem; margin: 0; font-weight: normal }
 label small { display: block; font-size: 0.8rem; line-height: 1.2 }

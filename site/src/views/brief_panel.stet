@@ -5,11 +5,17 @@ import ../rules/weights { max_weight }
 import ../state/desk
 import ../words/findings
 import ./lanterns { CandidateBox }
+import ./scales_form { ScalesForm }
 
 pub view BriefPanel() {
+  var is_editing_scales = false
+
   <aside aria-label="Brief">
     <section class="panel">
-      <h2>"Weights"</h2>
+      <header>
+        <h2>"Weights"</h2>
+        <button class="link" on.click={@is_editing_scales = true}>"Change the scales"</button>
+      </header>
       <p class="hint">"The band under each slider shows which option would win there."</p>
       for found in desk.sensitivities { <WeightSlider found={found}/> }
     </section>
@@ -23,6 +29,7 @@ pub view BriefPanel() {
       </div>
     </section>
   </aside>
+  if @is_editing_scales { <ScalesForm on.close={@is_editing_scales = false}/> }
 }
 
 view WeightSlider(found: Sensitivity) {
