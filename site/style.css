@@ -78,3 +78,10 @@ h1, h2, h3 { font-family: var(--font-heading); letter-spacing: 0; overflow-wrap:
 .fields { display: grid; grid-template-columns: repeat(auto-fit, minmax(5.5rem, 1fr)); gap: 0.75rem; align-items: start }
 .fields label { margin: 0 }
 .row-actions { display: flex; justify-content: end }
+
+@page {
+  size: A4;
+  margin: 16mm 18mm;
+
+  @bottom-right { content: "Page " counter(page) " of " counter(pages); font: 8pt sans-serif }
+}

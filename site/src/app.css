@@ -13,3 +13,8 @@ h1 { display: flex; align-items: center; gap: 0.5rem; font-size: 1.2rem }
 select { width: auto; max-width: 13rem }
 main { padding: 1rem var(--margin) 3rem }
 .sections { flex: 1; align-self: stretch; margin-block: -0.5rem; border: 0; box-shadow: none }
+
+@media print {
+  .masthead { display: none }
+  main { padding: 0 }
+}

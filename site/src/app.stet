@@ -5,6 +5,7 @@ import widgets/shortcuts { Command }
 import widgets/tabs
 import widgets/toasts
 import widgets/tooltips
+import ./report/report { Report }
 import ./state/desk
 import ./state/navigation { Section }
 import ./views/compare { Compare }
@@ -42,6 +43,7 @@ view Page() {
           :street => <StreetEditor/>
           :lanterns => <Lanterns/>
           :compare => <Compare/>
+          :report => <Report/>
         }
       </tabs.Panel>
     </main>

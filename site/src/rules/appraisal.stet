@@ -105,4 +105,6 @@ pub fn Appraisal.place_of(self, option: Option) -> Int? {
   1 + (try @ranking().find_where(other => other.name == option.name))
 }
 
+pub fn Appraisal.best_first(self) -> List<Option> { @ranking() + @ruled_out() }
+
 pub fn Appraisal.ruled_out(self) -> List<Option> { @options.filter(option => not option.qualifies) }

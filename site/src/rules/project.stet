@@ -10,11 +10,18 @@ pub data Listing { lantern: Lantern, is_candidate: Bool }
 
 pub Listing is fields.Fields
 
+// Who the report is to and from.
+pub data Cover {
+  committee: Text = "Highways Committee",
+  author: Text = "Borough Lighting Engineer",
+}
+
 pub type Project {
   pub readonly streets: List<Street>,
   pub readonly chosen: Int,
   pub readonly catalogue: List<Listing>,
   pub brief: Brief,
+  pub cover: Cover = Cover {},
 }
   claim 0 <= @chosen < @streets.size
   // A report that names a lantern or a street can only mean one.

@@ -4,6 +4,7 @@ pub table Section | label: Str {
   street          | "Street"
   lanterns        | "Lanterns"
   compare         | "Compare"
+  report          | "Report"
 }
 
 pub var section = Section.compare

@@ -60,3 +60,16 @@ pub fn tipping_note(found: Sensitivity, options: [Option]) -> Text {
   if tips.is_empty() { return "This weight can't change the result." }
   listed(tips.map(tip => "{options[tip.winner].name} wins at {tip.weight}")) + "."
 }
+
+// Names the one weight that would change the result soonest. It's none if the leader has no rival.
+pub fn firmness(appraisal: Appraisal, sensitivities: [Sensitivity]) -> Text? {
+  if appraisal.ranking().size < 2 { return none }
+  nearest = sensitivities.filter_map(found => found.nearest().map(tip => (found, tip)))
+  (found, tip) = nearest.min_by(pair => pair.0.distance_to(pair.1))
+    else return "No change to any one weight would put another option first."
+
+  direction = if tip.weight > found.weight { "rose" } else { "fell" }
+  "{appraisal.options[tip.winner].name} would win instead if the weight on "
+    + "{found.criterion.label.lower_ascii()} {direction} from {found.weight} to {tip.weight}. "
+    + "No smaller change to one weight would alter the result."
+}

@@ -1,5 +1,6 @@
 // Sentences about a street and its columns.
-import ../rules/street { Refusal, Street, max_columns }
+import ../rules/street { Refusal, Side, Street, max_columns }
+import ./findings { listed }
 import ./units { metres }
 
 pub fn description(street: Street) -> Text {
@@ -28,4 +29,11 @@ pub fn explain(refusal: Refusal) -> Text {
     :missing => "That column has been moved or removed."
     :too_many => "A street can have up to {max_columns} columns."
   }
+}
+
+pub fn positions(street: Street, side: Side) -> Text {
+  places = street.in_order().filter(it => it.side == side).map(it => metres(it.position))
+  if places.is_empty() { return "There are no columns on the {side.name}." }
+  subject = if places.size == 1 { "a column stands" } else { "columns stand" }
+  "On the {side.name}, {subject} at {listed(places)}."
 }

@@ -1,0 +1,46 @@
+// The report's account of each option.
+import ../rules/light { all_working }
+import ../rules/option { Option }
+import ../state/desk
+import ../views/option_card { Points, Standing }
+import ../views/strip { Key, Strip }
+import ../words/units
+
+pub view Options() {
+  <section>
+    <h3>"The options"</h3>
+    <p>
+      "Each plan shows the street at full output, with all lamps working. Each total is the sum of "
+      "the four contributions beneath it."
+    </p>
+    <Key minimum={desk.brief.minimum}/>
+    for option in desk.appraisal.best_first() { <Entry option={option}/> }
+  </section>
+}
+
+view Entry(option: Option) {
+  (lantern, survey, minimum) = (option.lantern, option.at_full, desk.brief.minimum)
+
+  <div class="entry">
+    <header>
+      <h4>{option.name}</h4>
+      <span class="hint">{lantern.description}</span>
+      <Standing option={option}/>
+    </header>
+    <Strip
+      street={desk.street}
+      lantern={lantern}
+      night={all_working}
+      minimum={minimum}
+      orientation={:level}
+    >
+      view marker(column) { <span class="lamp">"{desk.street.number_of(column)}"</span> }
+    </Strip>
+    <p class="levels hint">
+      "{lantern.watts} W and {lantern.lumens.with_commas()} lumens. "
+      "The pavements average {survey.average} lux, and {survey.darkest()} at their darkest. "
+      "{units.darkness(survey, minimum)}."
+    </p>
+    <Points option={option}/>
+  </div>
+}

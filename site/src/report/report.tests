@@ -1,0 +1,77 @@
+import test_tabs { BrowserTab, css, open_tab }
+
+with test_tabs
+
+fn open_report() -> BrowserTab {
+  tab = open_tab("/")
+  tab.click("Report")
+  tab
+}
+
+// A section's table, with a bar between the cells of each row.
+fn rows(tab: BrowserTab, section: Str) -> List<Text> {
+  cells = tab.texts(css(".{section} tbody tr > *"))
+  var lines = List<Text>()
+  for row in cells.chunks(tab.count(css(".{section} thead th"))) { lines.push(row.join(" | ")) }
+  lines
+}
+
+test "the report names the leader and the nearest way to lose" {
+  expect open_report().texts(css(".recommendation p")) == [
+    "Curlew is recommended for Alder Road.",
+    "It has 58.80 points out of 100, which is 1.75 more than Bittern. "
+      + "Dunlin is ruled out, whatever its score, for falling below the minimum of 1.00 lux.",
+    "Bittern would win instead if the weight on evenness rose from 35 to 42. "
+      + "No smaller change to one weight would alter the result.",
+  ]
+}
+
+test "the report gives the columns, and the options from the best down" {
+  tab = open_report()
+  expect tab.texts(css(".site p"))[1]
+    == "On the left, columns stand at 10 m, 62 m and 136 m. "
+      + "On the right, columns stand at 34 m, 110 m and 168 m."
+  expect tab.texts(css(".entry h4")) == ["Curlew", "Bittern", "Avocet", "Dunlin"]
+  expect tab.texts(css(".total")) == ["58.80", "57.05", "56.50", "67.85"]
+  expect tab.texts(css(".levels"))[3]
+    == "15 W and 2,100 lumens. "
+      + "The pavements average 2.94 lux, and 0.68 at their darkest. 35 m dark in 3 patches."
+}
+
+test "the report says how far each weight would have to move" {
+  expect rows(open_report(), "tipping-points") == [
+    "Evenness | 35 | No change | By 7, to 42: Bittern wins",
+    "Energy | 25 | By 9, to 16: Bittern wins | No change",
+    "Lifetime cost | 25 | By 15, to 10: Bittern wins | By 33, to 58: Avocet wins",
+    "Spill | 15 | By 7, to 8: Bittern wins | No change",
+  ]
+}
+
+test "a trial that's left on doesn't reach the report" {
+  tab = open_report()
+  before = tab.screen()
+  tab.click("Compare")
+  tab.click("Late night")
+  tab.type("Failed lamp", "Lamp 3 out")
+  tab.click("Report")
+  expect tab.screen() == before
+}
+
+test "a report with nothing bright enough recommends nothing" {
+  tab = open_tab("/")
+  tab.type("Minimum light (lux)", "5")
+  tab.click("Report")
+  expect tab.is_visible("No option can be recommended for Alder Road.")
+  expect tab.count(css(".tipping-points")) == 0
+  expect tab.count(css(".badge", text: "Below minimum")) == 4
+}
+
+test "the printed report has its author, and none of the controls" {
+  tab = open_report()
+  tab.type("Author", "R. Okafor")
+  tab.press("enter")
+  expect tab.is_visible("Print the report") and tab.is_visible("Compare")
+  tab.set_printing(true)
+  expect tab.texts(css(".paper > header dd"))[..2] == ["Highways Committee", "R. Okafor"]
+  expect not tab.is_visible("Print the report") and not tab.is_visible("Compare")
+}
