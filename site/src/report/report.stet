@@ -6,6 +6,8 @@ import ../rules/street { Side }
 import ../state/desk
 import ../words/findings
 import ../words/streets
+import ./implications { Costs, Darkness }
+import ./method { Assumptions, Scoring }
 import ./options { Options }
 import ./tipping { TippingPoints }
 
@@ -26,8 +28,14 @@ pub view Report() {
         <p>"{streets.description(desk.street)} Only the lanterns would be replaced."</p>
         <p>{Side.all.map(side => streets.positions(desk.street, side)).join(" ")}</p>
       </section>
-      if not desk.appraisal.options.is_empty() { <Options/> }
-      if desk.appraisal.leader is not none { <TippingPoints/> }
+      if not desk.appraisal.options.is_empty() and not desk.street.columns.is_empty() {
+        <Options/>
+        if desk.appraisal.leader is not none { <TippingPoints/> }
+        <Darkness/>
+        <Costs/>
+        <Scoring/>
+        <Assumptions/>
+      }
     </article>
     <CoverFields cover={desk.project.cover}/>
   </div>

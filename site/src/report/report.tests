@@ -75,3 +75,47 @@ test "the printed report has its author, and none of the controls" {
   expect tab.texts(css(".paper > header dd"))[..2] == ["Highways Committee", "R. Okafor"]
   expect not tab.is_visible("Print the report") and not tab.is_visible("Compare")
 }
+
+test "the report shows the dark pavement when dimmed, and with the worst lamp out" {
+  expect rows(open_report(), "darkness") == [
+    "Curlew | None | 38 m | 74 m (lamp 3)",
+    "Bittern | None | None | 50 m (lamp 3)",
+    "Avocet | None | 35 m | 75 m (lamp 3)",
+    "Dunlin | 35 m | 94 m | 101 m (lamp 5)",
+  ]
+}
+
+test "the street's costs are six times a column's" {
+  // A column takes 79.2 kWh a year, and costs £500 + £515 + £200.
+  expect rows(open_report(), "costs")[0] == "Curlew | 475.2 kWh | £3,000 | £3,090 | £1,200 | £7,290"
+}
+
+test "the report states its scales, and any figure that's off one" {
+  tab = open_report()
+  expect rows(tab, "scoring") == [
+    "Evenness | Darkest point against the average | 10% | 50% | 35",
+    "Energy | Per column, per year | 180 kWh | 30 kWh | 25",
+    "Lifetime cost | Per column, over 25 years | £2,200 | £600 | 25",
+    "Spill | On the brightest house front | 8.00 lux | 0.00 lux | 15",
+  ]
+
+  expect tab.count(css(".off-scale")) == 0
+  tab.type("Street to appraise", "Foundry Terrace")
+  for control in ["Compare", "Compare Egret", "Report"] { tab.click(control) }
+  expect tab.texts(css(".off-scale"))
+    == ["Spill is off the scale for Egret, and is scored as if it were at the end."]
+}
+
+test "the assumptions follow the engineer's settings" {
+  tab = open_tab("/")
+  tab.type("Late-night output (%)", "45")
+  tab.type("Electricity (p per kWh)", "31.5")
+  tab.click("Report")
+  expect tab.is_visible(
+    "Lamps run for 2,100 hours a year at full output, and 2,000 at 45% of their light and power. "
+      + "Electricity costs 31.5p a kWh."
+  )
+
+  expect tab.is_visible("Dirt and ageing leave 80% of a new lantern's light.")
+  expect rows(tab, "assumptions")[0] == "Curlew | 3,100 | 24 | £410 | 25 | 2.50, 1.20, 0.42"
+}

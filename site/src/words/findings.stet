@@ -4,6 +4,7 @@ import ../rules/option { Brief, Option }
 import ../rules/sensitivity { Sensitivity }
 import ../rules/street { Street }
 import ../rules/weights { full_marks }
+import ../rules/criteria
 
 pub fn headline(appraisal: Appraisal, street: Street) -> Text {
   leader = appraisal.recommended() else return "No option can be recommended for {street.name}"
@@ -72,4 +73,13 @@ pub fn firmness(appraisal: Appraisal, sensitivities: [Sensitivity]) -> Text? {
   "{appraisal.options[tip.winner].name} would win instead if the weight on "
     + "{found.criterion.label.lower_ascii()} {direction} from {found.weight} to {tip.weight}. "
     + "No smaller change to one weight would alter the result."
+}
+
+// A scale stops at its ends, so the reader is told when it's hiding a difference.
+pub fn off_the_scale(appraisal: Appraisal, criterion: criteria.Criterion) -> Text? {
+  scale = appraisal.brief.scales.at(criterion)
+  beyond = appraisal.options.filter(option => not scale.covers(option.figures.at(criterion)))
+  if beyond.is_empty() { return none }
+  "{criterion.label} is off the scale for {listed(beyond.map(option => option.name))}, "
+    + "and is scored as if it were at the end."
 }
