@@ -5,7 +5,7 @@ import ./light { Night, all_working }
 import ./scoring { Figure, Scale, Score, Tally }
 import ./street { Street }
 import ./survey { Lux, Survey }
-import ./weights { Weights, can_be_chosen, full_marks, max_weight, with_weight }
+import ./weights { Weights, can_be_chosen, least_weight, max_weight, with_weight }
 
 pub type Minimum = Lux where 0.01 <= it <= 50, "Enter 0.01 to 50 lux."
 
@@ -18,9 +18,9 @@ pub data Brief {
   running: Running,
 } where can_be_chosen(weights)
 
-// The weight stops at the end of its slider, or at 1 if it's the only one left.
+// A weight that's out of range stops at the nearest one that can be chosen.
 pub fn Brief.set_weight(edit self, criterion: Criterion, to: Int) {
-  least = if full_marks(@weights) == @weights.at(criterion) { 1 } else { 0 }
+  least = least_weight(@weights, criterion)
   @weights = with_weight(@weights, criterion, to.clamp(least, max_weight))
 }
 

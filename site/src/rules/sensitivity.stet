@@ -3,7 +3,7 @@
 import ./appraisal { find_leader }
 import ./criteria { Criterion }
 import ./option { Option }
-import ./weights { Weights, max_weight, with_weight }
+import ./weights { Weights, least_weight, max_weight, with_weight }
 
 // The option at position `winner` would lead if the weight were `weight`.
 pub data Tipping { weight: Int, winner: Int }
@@ -24,7 +24,7 @@ pub fn Sensitivity.new(options: [Option], weights: Weights, criterion: Criterion
 
   // At a tipping point, the option that it names really does take over.
   claim if result.lower is some(tip) {
-    0 <= tip.weight < now
+    least_weight(weights, criterion) <= tip.weight < now
       and current != tip.winner
       and find_leader(options, with_weight(weights, criterion, tip.weight)) == tip.winner
   }
@@ -38,7 +38,8 @@ pub fn Sensitivity.new(options: [Option], weights: Weights, criterion: Criterion
   // No smaller move changes the leader. Where there's no tipping point, no weight that can be
   // chosen does.
   claim every to in (result.lower?.weight else -1) + 1..now {
-    find_leader(options, with_weight(weights, criterion, to)) == current
+    to < least_weight(weights, criterion)
+      or find_leader(options, with_weight(weights, criterion, to)) == current
   }
 
   claim every to in now + 1..(result.higher?.weight else 101) {
@@ -48,9 +49,12 @@ pub fn Sensitivity.new(options: [Option], weights: Weights, criterion: Criterion
   weight = weights.at(criterion)
   leader = find_leader(options, weights)
   last = max(max(max_weight, weight), horizon(options, weights, criterion) else 0)
-  leaders =
-    List.filled_by(last + 1, to => find_leader(options, with_weight(weights, criterion, to)))
-  below = leaders[..weight].find_last_where(other => other != leader)
+  least = min(least_weight(weights, criterion), weight)
+  leaders = List.filled_by(last + 1, to => {
+    find_leader(options, with_weight(weights, criterion, max(to, least)))
+  })
+
+  below = leaders[least..weight].find_last_where(other => other != leader).map(n => least + n)
   above = leaders[weight + 1..].find_where(other => other != leader).map(n => weight + 1 + n)
   (lower, higher) = (tipping_at(leaders, below), tipping_at(leaders, above))
   Sensitivity { criterion, weight, leaders, lower, higher }

@@ -48,3 +48,8 @@ test "there's no higher tipping point only if no weight at all would do" (
   holds = find_leader(options, weights_of(1_000_000, 30, 20, 20)) == find_leader(options, weights)
   expect (Sensitivity(options, weights, :evenness).higher is none) == holds
 }
+
+test "the only weight has no tipping point at nothing, where it can't go" {
+  found = Sensitivity(three_options(), weights_of(40, 0, 0, 0), :evenness)
+  expect found.nearest() is none and found.leads() == [Lead { from: 0, to: 100, leader: 2 }]
+}

@@ -19,6 +19,11 @@ pub fn can_be_chosen(weights: Weights) -> Bool {
   Criterion.all.all(criterion => weights.at(criterion) <= max_weight) and full_marks(weights) > 0
 }
 
+// A weight can fall to nothing, unless it's the only one left.
+pub fn least_weight(weights: Weights, criterion: Criterion) -> Weight {
+  if full_marks(weights) == weights.at(criterion) { 1 } else { 0 }
+}
+
 pub fn with_weight(weights: Weights, criterion: Criterion, to: Weight) -> Weights {
   claim every other: Criterion {
     result.at(other) == if other == criterion { to } else { weights.at(other) }

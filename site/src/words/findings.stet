@@ -4,7 +4,7 @@ import ../rules/option { Brief, Option }
 import ../rules/sensitivity { Sensitivity }
 import ../rules/street { Street }
 import ../rules/weights { full_marks }
-import ../rules/criteria
+import ../rules/criteria { Criterion }
 
 pub fn headline(appraisal: Appraisal, street: Street) -> Text {
   leader = appraisal.recommended() else return "No option can be recommended for {street.name}"
@@ -76,7 +76,7 @@ pub fn firmness(appraisal: Appraisal, sensitivities: [Sensitivity]) -> Text? {
 }
 
 // A scale stops at its ends, so the reader is told when it's hiding a difference.
-pub fn off_the_scale(appraisal: Appraisal, criterion: criteria.Criterion) -> Text? {
+pub fn off_the_scale(appraisal: Appraisal, criterion: Criterion) -> Text? {
   scale = appraisal.brief.scales.at(criterion)
   beyond = appraisal.options.filter(option => not scale.covers(option.figures.at(criterion)))
   if beyond.is_empty() { return none }
