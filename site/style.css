@@ -13,7 +13,7 @@ h1, h2, h3, p, dl, dd { margin: 0 }
 h1, h2, h3 { font-family: var(--font-heading); letter-spacing: 0; overflow-wrap: anywhere }
 
 @media screen {
-  body { background: var(--sidebar) }
+  html, body { background: var(--sidebar) }
 }
 
 /* The colours of the ground, from unlit to the brightest band. */
@@ -48,6 +48,9 @@ h1, h2, h3 { font-family: var(--font-heading); letter-spacing: 0; overflow-wrap:
   background: var(--card);
 }
 
+.panel tr { --row-background: var(--card) }
+.panel th { background: var(--card) }
+
 .hint {
   color: var(--muted-foreground);
   font-size: 0.8rem;
@@ -75,7 +78,7 @@ h1, h2, h3 { font-family: var(--font-heading); letter-spacing: 0; overflow-wrap:
 .sheet hgroup h2 { font-size: 1.55rem }
 .sheet hgroup p { color: var(--muted-foreground) }
 
-.fields { display: grid; grid-template-columns: repeat(auto-fit, minmax(5.5rem, 1fr)); gap: 0.75rem; align-items: start }
+.fields { display: grid; grid-template-columns: repeat(auto-fit, minmax(5rem, 1fr)); gap: 0.75rem; align-items: start }
 .fields label { margin: 0 }
 .row-actions { display: flex; justify-content: end }
 

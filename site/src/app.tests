@@ -9,3 +9,12 @@ test "choosing another street appraises that one" {
   expect tab.texts(css(".leader h3")) == ["Dunlin"]
   expect tab.count(css(".leader .lamp")) == 5
 }
+
+test "every section fits a phone" {
+  tab = open_tab("/")
+  tab.resize(360, 740)
+  for section in ["Street", "Lanterns", "Compare", "Report"] {
+    tab.click(section)
+    expect not tab.overflows_horizontally(css("html"))
+  }
+}

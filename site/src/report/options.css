@@ -1,5 +1,5 @@
 .entry {
-  --strip-height: 6.25rem;
+  --strip-height: 7rem;
   --lamp-size: 1.1rem;
   --lantern: #44566e;
   margin-top: 1.1rem;

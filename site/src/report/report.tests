@@ -119,3 +119,13 @@ test "the assumptions follow the engineer's settings" {
   expect tab.is_visible("Dirt and ageing leave 80% of a new lantern's light.")
   expect rows(tab, "assumptions")[0] == "Curlew | 3,100 | 24 | £410 | 25 | 2.50, 1.20, 0.42"
 }
+
+test "no table runs off the side of an A4 sheet" {
+  tab = open_report()
+  tab.resize(657, 1000)
+  tab.set_printing(true)
+  for section in ["tipping-points", "darkness", "costs", "scoring", "assumptions"] {
+    // A table's padding hangs ten pixels into each margin.
+    expect tab.bounding_box(css(".{section} table")).width <= 657.0 + 20.0
+  }
+}

@@ -1,4 +1,4 @@
-.plan { --strip-height: 15rem; --lamp-size: 1.75rem }
+.plan { --strip-height: clamp(10rem, 18vw, 15rem); --lamp-size: 1.75rem }
 .lamp { cursor: ew-resize; touch-action: none }
 .lamp:hover { box-shadow: 0 0 0 3px #fff8 }
 

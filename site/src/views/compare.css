@@ -8,4 +8,5 @@
 
 @media (width < 64rem) {
   .compare { grid-template-columns: minmax(0, 1fr) }
+  .options { grid-template-columns: repeat(auto-fit, minmax(10rem, 1fr)) }
 }

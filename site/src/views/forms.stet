@@ -2,7 +2,10 @@
 
 pub type Form<T> = closed | adding | editing(T)
 
-pub view NumberField(label: Str, ...input) {<label>{label} <input inputmode="decimal" .../></label>}
+pub view NumberField(label: Str, ...input) {
+  // The box keeps a message about the field underneath it.
+  <div><label>{label} <input inputmode="decimal" .../></label></div>
+}
 
 pub view SaveOrCancel(on.cancel) {
   <footer>

@@ -46,25 +46,22 @@ pub view Lanterns() {
         <Icon name={icons.plus}/>"Add a lantern"
       </button>
     </header>
-    <data_table.Table
-      table={@table}
-      label="Lanterns"
-      empty="There are no lanterns yet."
-      class="panel"
-    >
-      view cell(listing, field) {
-        match field {
-          "lantern.name" => <CandidateBox listing={listing}/>
-          "lantern.lumens" => "{listing.lantern.lumens.with_commas()}"
-          "lantern.price" => "{units.pounds(listing.lantern.price)}"
-          "actions" => <Actions
-            name={listing.lantern.name}
-            on.open={@open_form = :editing(listing.lantern)}
-          />
-          else => "{@table.cell_text(listing, field)}"
+    <div class="panel">
+      <data_table.Table table={@table} label="Lanterns" empty="There are no lanterns yet.">
+        view cell(listing, field) {
+          match field {
+            "lantern.name" => <CandidateBox listing={listing}/>
+            "lantern.lumens" => "{listing.lantern.lumens.with_commas()}"
+            "lantern.price" => "{units.pounds(listing.lantern.price)}"
+            "actions" => <Actions
+              name={listing.lantern.name}
+              on.open={@open_form = :editing(listing.lantern)}
+            />
+            else => "{@table.cell_text(listing, field)}"
+          }
         }
-      }
-    </data_table.Table>
+      </data_table.Table>
+    </div>
     <p class="hint">"The sample lanterns are fictional. {units.reach_explained}"</p>
   </div>
   match @open_form {

@@ -65,7 +65,7 @@ view Preview() {
       }
     </select>
     <p class="hint">
-      "To correct a position, drag its column, use the arrow keys or type it below."
+      "The left side is at the top. To move a column, drag it, use the arrow keys or type below."
     </p>
   </div>
   <ColumnPlan lantern={listing.lantern}/>

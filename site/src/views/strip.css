@@ -29,10 +29,16 @@ svg { width: 100%; height: 100% }
   white-space: nowrap;
 }
 
-.patch span { color: white; font-weight: 600 }
+/* A patch's length is written in the gardens, where no column can cover it. */
+.patch span { position: absolute; margin: 2px; color: white; font-weight: 600 }
+.upright .side-left span { right: 100% }
+.upright .side-right span { left: 100% }
+.level .side-left span { bottom: 100% }
+.level .side-right span { top: 100% }
+.distance span { padding-block: 0; font-size: 0.6rem }
 .upright .distance span { rotate: -90deg }
 
-.key { display: flex; flex-wrap: wrap; align-items: center; gap: 0.4rem 1.25rem }
+.key { font-family: var(--font-sans); display: flex; flex-wrap: wrap; align-items: center; gap: 0.4rem 1.25rem }
 .key > span { display: flex; align-items: center; gap: 0.4rem }
 .key i { width: 1.4rem; height: 0.85rem }
 .lit-front { border-bottom: 3px solid var(--lamplight); background: #252e42 }

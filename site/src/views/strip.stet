@@ -99,7 +99,7 @@ view Patches(survey: Survey, side: Side, minimum: Lux, frame: Frame) {
 
   for patch in survey.patches(side, minimum) {
     <Placed
-      class="patch"
+      class="patch side-{side.name}"
       area={frame.area((F64(patch.from), F64(patch.to)), pavement)}
       role="img"
       title="{side.label} pavement dark from {patch.from} to {patch.to} m"
@@ -129,6 +129,6 @@ pub view Key(minimum: Lux) {
     </div>
     <span><i class="patch unlit"></i>"Pavement below {minimum} lux"</span>
     <span><i class="lit-front"></i>"Spill on a house front"</span>
-    <span>"Widths are not to scale."</span>
+    <span>"The pavements are between the thin lines. Widths are not to scale."</span>
   </div>
 }
