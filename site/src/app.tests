@@ -1,4 +1,5 @@
-import test_tabs { css, open_tab }
+import test_tabs { BrowserTab, css, open_tab }
+import ./rules/scoring { Points }
 
 with test_tabs
 
@@ -16,5 +17,40 @@ test "every section fits a phone" {
   for section in ["Street", "Lanterns", "Compare", "Report"] {
     tab.click(section)
     expect not tab.overflows_horizontally(css("html"))
+  }
+}
+
+fn hundredths(tab: BrowserTab, selector: Str) -> List<Int> {
+  tab.texts(css(selector)).map(text => (Points.read(text) else panic("this isn't a number")).units)
+}
+
+test "whatever is pressed, each total is the sum of what's printed beneath it" {
+  set_time_limit(3m)
+  section = each("Street", "Lanterns", "Compare", "Report")
+  tab = open_tab("/")
+  for _ in 0..3 {
+    tab.click(section)
+    tab.run_random_steps(25)
+    tab.reload()
+    contributions = hundredths(tab, ".contribution")
+    for i, total in hundredths(tab, ".total") { expect contributions.chunk(i, 4).sum() == total }
+    expect tab.count(css(".leader .patch")) == 0
+  }
+}
+
+test "every section copes with an empty catalogue" {
+  tab = open_tab("/")
+  tab.click("Lanterns")
+  for name in tab.texts(css(".candidate")) {
+    tab.click("Delete {name}")
+    tab.click("Delete")
+  }
+
+  expect tab.is_visible("There are no lanterns yet.")
+  tab.click("Street")
+  expect tab.count(css(".gap")) == 6
+  for section in ["Compare", "Report"] {
+    tab.click(section)
+    expect tab.is_visible("No candidates have been chosen.")
   }
 }

@@ -22,6 +22,7 @@ pub view Report() {
         if findings.firmness(desk.appraisal, desk.sensitivities) is some(sentence) {
           <p>{sentence}</p>
         }
+        if findings.late_night_caveat(desk.appraisal) is some(sentence) { <p>{sentence}</p> }
       </section>
       <section class="site">
         <h3>"The street"</h3>

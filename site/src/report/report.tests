@@ -23,7 +23,22 @@ test "the report names the leader and the nearest way to lose" {
       + "Dunlin is ruled out, whatever its score, for falling below the minimum of 1.00 lux.",
     "Bittern would win instead if the weight on evenness rose from 35 to 42. "
       + "No smaller change to one weight would alter the result.",
+    "When dimmed to 60% late at night, Curlew would leave 38 m of pavement below the minimum, "
+      + "which has been applied only at full output.",
   ]
+}
+
+test "the report says when a weight would have to fall, or none could matter" {
+  (changes, sentence) = each(
+    ("Compare Avocet", "Curlew would win instead if the weight on evenness fell from 50 to 41."),
+    ("Compare Avocet,Compare Bittern,Compare Egret", "No change to any one weight would put"),
+  )
+
+  tab = open_tab("/")
+  tab.type("Evenness slider", "50")
+  for control in changes.split(',') { tab.click(control) }
+  tab.click("Report")
+  expect tab.texts(css(".recommendation p"))[2].starts_with(sentence)
 }
 
 test "the report gives the columns, and the options from the best down" {

@@ -47,6 +47,8 @@ pub fn appraise(street: Street, candidates: [Lantern], brief: Brief) -> Appraisa
   claim result.options.size == candidates.size
   claim every i in 0..candidates.size { result.options[i] == assess(street, candidates[i], brief) }
 
+  claim result.brief == brief and result.leader == find_leader(result.options, brief.weights)
+
   // Whatever the scores and weights, the recommended lantern leaves no metre of pavement dark.
   spec full_output = Night { output_percent: 100, failed: none }
   claim if result.leader is some(best) {

@@ -1,5 +1,5 @@
 // What the engineer is trying out on the strips. It's kept apart from the project, so it's never
-// saved, and neither the appraisal nor the report can read it.
+// saved, and neither the appraisal nor the report reads it.
 import ../rules/light { Night }
 import ../rules/street { Column }
 import ./desk

@@ -84,6 +84,8 @@ test "a minimum that makes no sense changes nothing" {
 test "holding the minimum late at night rules more out" {
   tab = open_tab("/")
   tab.click("Hold the minimum late at night too")
+  expect tab.texts(css(".badge.danger"))
+    == ["Dark when dimmed", "Dark when dimmed", "Below minimum"]
   expect tab.texts(css(".verdict p")) == [
     "It has 57.05 points out of 100, and is the only candidate that is bright enough. "
       + "Avocet, Curlew and Dunlin are ruled out, whatever their scores, "

@@ -14,7 +14,11 @@ pub view Compare() {
         <h2 aria-live="polite">{findings.headline(desk.appraisal, desk.street)}</h2>
         <p>{findings.reasons(desk.appraisal, desk.street)}</p>
       </hgroup>
-      if desk.appraisal.options.is_empty() {
+      if desk.street.columns.is_empty() {
+        <div class="panel empty">
+          <button class="primary" on.click={navigation.open(:street)}>"Enter the columns"</button>
+        </div>
+      } else if desk.appraisal.options.is_empty() {
         <div class="panel empty">
           <button class="primary" on.click={navigation.open(:lanterns)}>"Choose lanterns"</button>
         </div>

@@ -27,7 +27,7 @@ header p { width: 100% }
 
 .caption {
   display: grid;
-  padding: 0.4rem 0.75rem;
+  padding: 0.7rem 0.75rem 0.5rem;
   background: var(--band);
   color: #b4bdd0;
   font-size: 0.8rem;

@@ -59,6 +59,8 @@ pub view Standing(option: Option) {
     <span class="badge success">"Recommended"</span>
   } else if desk.appraisal.place_of(option) is some(place) {
     <span class="badge">"Ranked {place}"</span>
+  } else if option.at_full.darkest() >= desk.brief.minimum {
+    <span class="badge danger">"Dark when dimmed"</span>
   } else {
     <span class="badge danger">"Below minimum"</span>
   }

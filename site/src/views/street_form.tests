@@ -17,7 +17,7 @@ test "a street entered from scratch is appraised like its twin" {
   tab.click("Compare")
   expect tab.is_visible("No columns have been entered for this street.")
 
-  tab.click("Street")
+  tab.click("Enter the columns")
   for (positions, side) in [("10 62 136", "Left"), ("168, 34, 110", "Right")] {
     tab.type("Positions (m)", positions)
     tab.type("Side of the road", side)

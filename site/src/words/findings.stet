@@ -83,3 +83,13 @@ pub fn off_the_scale(appraisal: Appraisal, criterion: Criterion) -> Text? {
   "{criterion.label} is off the scale for {listed(beyond.map(option => option.name))}, "
     + "and is scored as if it were at the end."
 }
+
+// Unless the minimum is held late at night, the leader may go dark then, and the committee should
+// hear that with the recommendation.
+pub fn late_night_caveat(appraisal: Appraisal) -> Text? {
+  leader = try appraisal.recommended()
+  dark = leader.when_dimmed.dark_metres(appraisal.brief.minimum)
+  if dark == 0 { return none }
+  "When dimmed to {appraisal.brief.running.dimmed_percent}% late at night, {leader.name} would "
+    + "leave {dark} m of pavement below the minimum, which has been applied only at full output."
+}
