@@ -104,3 +104,10 @@ test "the dimming level and the tariff reach the energy and the cost" {
   tab.press("enter")
   expect tab.texts(css("[aria-label=Curlew] .working"))[1..3] == [energy, cost]
 }
+
+test "a lantern keeps its colour, on its card and under the sliders, when another goes" {
+  tab = open_tab("/")
+  tab.click("Compare Avocet")
+  expect tab.texts(css(".option.lantern-2 h3")) == ["Curlew"]
+  expect tab.texts(css(".weight-spill .lantern-2")) == ["Curlew"]
+}

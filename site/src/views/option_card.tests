@@ -1,5 +1,5 @@
 // The figures here come from a separate implementation of the report's stated method.
-import test_tabs { css, open_tab }
+import test_tabs { BrowserTab, css, open_tab }
 
 with test_tabs
 
@@ -39,4 +39,39 @@ test "each strip draws its own lantern's pools" {
   expect tab.attribute(css("[aria-label=Dunlin] .band-7"), "d") == ""
   pools = tab.attribute(css("[aria-label=Avocet] .band-7"), "d") else ""
   expect pools.bytes.count(letter => letter == 'M') == 6
+}
+
+// The middle of an element, in metres along Alder Road and to the right of its centre line.
+fn place_of(tab: BrowserTab, selector: Str) -> (F64, F64) {
+  strip = tab.bounding_box(css("[aria-label=Avocet] .strip"))
+  box = tab.bounding_box(css("[aria-label=Avocet] {selector}"))
+  along = 1.0 - (box.y + box.height / 2.0 - strip.y) / strip.height
+  across = (box.x + box.width / 2.0 - strip.x) / strip.width - 0.5
+  (along * 180.0, across * 22.0)
+}
+
+test "the lamps, and the pools beneath them, are drawn where the columns stand" {
+  tab = open_tab("/")
+  (along, across) = place_of(tab, "[aria-label='Knock out lamp 3']")
+  expect along.is_near(62.0, 0.5) and across.is_near(-3.0, 0.1)
+
+  // Without the last lamp, the bright pools run from the one at 10 m to the one at 136 m.
+  tab.type("Failed lamp", "Lamp 6 out")
+  expect place_of(tab, ".band-7").0.is_near(73.0, 1.0)
+  expect place_of(tab, ".roadside-left").1.is_near(-7.0, 0.5)
+}
+
+test "each house front glows by the light that falls on it" {
+  tab = open_tab("/")
+
+  // Curlew's shield spares the house behind column 3, but not the one opposite.
+  (side, glow) = each(("left", "0.12"), ("right", "0.28"))
+  front = css("[aria-label=Curlew] .roadside-{side} .front[x='60.6']")
+  expect tab.attribute(front, "opacity") == glow
+}
+
+test "a bar's length is its score" {
+  tab = open_tab("/")
+  style = tab.attribute(css(".leader dl > :first-child .bar span"), "style") else ""
+  expect style.contains("width: 42%")
 }
