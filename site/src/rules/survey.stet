@@ -89,6 +89,11 @@ fn dark_patches(readings: [Lux], minimum: Lux) -> List<Patch> {
   for metre, lux in readings {
     invariant every patch in patches { patch.from < patch.to <= metre }
 
+    // The first claim holds for the metres that have been walked so far.
+    invariant every done in 0..metre {
+      (readings[done] < minimum) == any patch in patches { patch.from <= done < patch.to }
+    }
+
     if lux >= minimum { continue }
     if edit patches.last() is some(last) and last.to == metre {
       last.to += 1
