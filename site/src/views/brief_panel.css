@@ -7,6 +7,7 @@ label small { display: block; font-size: 0.8rem; line-height: 1.2 }
 label b { font-weight: 600 }
 input[inputmode] { flex: none; width: 4rem; text-align: right }
 input[type="range"] { display: block; width: 100%; min-height: 1.5rem; margin: 0 }
+input:invalid { border-color: var(--destructive); outline-color: var(--destructive) }
 .weight { margin-top: 0.9rem }
 .requirements { display: grid; gap: 0.6rem }
 

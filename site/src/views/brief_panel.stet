@@ -73,24 +73,27 @@ view Requirements(brief: Brief) {
   <section class="panel requirements">
     <h2>"Requirements"</h2>
     <label>
-      "Minimum light (lux)"
+      <span>"Minimum light (lux)"<small class="muted">"From 0.01 to 50"</small></span>
       <input
+        aria-label="Minimum light (lux)"
         inputmode="decimal"
         value={brief.minimum}
         on.change={desk.change(it => it.brief.minimum = value)}
       />
     </label>
     <label>
-      "Late-night output (%)"
+      <span>"Late-night output (%)"<small class="muted">"From 10 to 100"</small></span>
       <input
+        aria-label="Late-night output (%)"
         inputmode="numeric"
         value={brief.running.dimmed_percent}
         on.change={desk.change(it => it.brief.running.dimmed_percent = value)}
       />
     </label>
     <label>
-      "Electricity (p per kWh)"
+      <span>"Electricity (p per kWh)"<small class="muted">"Up to 200"</small></span>
       <input
+        aria-label="Electricity (p per kWh)"
         inputmode="decimal"
         value={brief.running.tariff}
         on.change={desk.change(it => it.brief.running.tariff = value)}
