@@ -78,7 +78,13 @@ h1, h2, h3 { font-family: var(--font-heading); letter-spacing: 0; overflow-wrap:
 .sheet hgroup h2 { font-size: 1.55rem }
 .sheet hgroup p { color: var(--muted-foreground) }
 
-.fields { display: grid; grid-template-columns: repeat(auto-fit, minmax(5rem, 1fr)); gap: 0.75rem; align-items: start }
+.fields {
+  display: grid;
+  grid-template-columns: repeat(auto-fit, minmax(5rem, 1fr));
+  gap: 0.75rem;
+  align-items: start;
+}
+
 .fields label { margin: 0 }
 .row-actions { display: flex; justify-content: end }
 

@@ -13,5 +13,11 @@ h4 { margin: 0; font: bold 1.1rem var(--font-heading) }
 .levels { margin-top: 0.3rem }
 .entry :global(.points) { padding: 0 }
 .entry :global(.total) { font-size: 1.2rem }
-.entry :global(dl) { display: grid; grid-template-columns: repeat(auto-fit, minmax(8.5rem, 1fr)); gap: 0 1rem }
+
+.entry :global(dl) {
+  display: grid;
+  grid-template-columns: repeat(auto-fit, minmax(8.5rem, 1fr));
+  gap: 0 1rem;
+}
+
 .entry :global(.working) { font-size: 0.72rem }

@@ -19,14 +19,32 @@ dl { display: grid; grid-template-columns: 3.5rem minmax(0, 1fr); align-items: b
 .paper :global(tr) { --row-background: white; height: auto }
 
 /* The columns have to shrink to fit the sheet, since paper doesn't scroll. */
-.paper :global(:is(th, td)) { min-width: 0; height: auto; padding-block: 0.35rem; background: white; white-space: normal }
+.paper :global(:is(th, td)) {
+  min-width: 0;
+  height: auto;
+  padding-block: 0.35rem;
+  background: white;
+  white-space: normal;
+}
 
 .paper :global(ol) { list-style: lower-alpha }
 .paper :global(.together) { break-inside: avoid }
 
 @media screen {
-  .desk { display: grid; grid-template-columns: minmax(0, 52rem) 17rem; gap: 1.25rem; align-items: start; justify-content: center }
-  .paper { padding: clamp(1rem, 5vw, 4rem); border: 1px solid var(--border); box-shadow: 0 2px 12px #0001 }
+  .desk {
+    display: grid;
+    grid-template-columns: minmax(0, 52rem) 17rem;
+    gap: 1.25rem;
+    align-items: start;
+    justify-content: center;
+  }
+
+  .paper {
+    padding: clamp(1rem, 5vw, 4rem);
+    border: 1px solid var(--border);
+    box-shadow: 0 2px 12px #0001;
+  }
+
   aside { position: sticky; top: 1rem }
 }
 

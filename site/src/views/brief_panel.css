@@ -1,8 +1,23 @@
-aside { display: grid; grid-template-columns: repeat(auto-fit, minmax(17rem, 1fr)); gap: 0.75rem; align-items: start }
+aside {
+  display: grid;
+  grid-template-columns: repeat(auto-fit, minmax(17rem, 1fr));
+  gap: 0.75rem;
+  align-items: start;
+}
+
 header { display: flex; align-items: baseline; justify-content: space-between }
 header button { font-size: 0.8rem }
 h2 { font-size: 1.1rem }
-label { display: flex; align-items: center; justify-content: space-between; gap: 0.5rem; margin: 0; font-weight: normal }
+
+label {
+  display: flex;
+  align-items: center;
+  justify-content: space-between;
+  gap: 0.5rem;
+  margin: 0;
+  font-weight: normal;
+}
+
 label small { display: block; font-size: 0.8rem; line-height: 1.2 }
 label b { font-weight: 600 }
 input[inputmode] { flex: none; width: 4rem; text-align: right }
@@ -36,4 +51,10 @@ input:invalid { border-color: var(--destructive); outline-color: var(--destructi
 .leads span + span { box-shadow: inset 1px 0 var(--card) }
 .tipping { margin-inline: 7px }
 
-.candidates { display: grid; grid-template-columns: repeat(auto-fill, minmax(7.5rem, 1fr)); gap: 0.25rem; margin-top: 0.5rem; overflow-wrap: anywhere }
+.candidates {
+  display: grid;
+  grid-template-columns: repeat(auto-fill, minmax(7.5rem, 1fr));
+  gap: 0.25rem;
+  margin-top: 0.5rem;
+  overflow-wrap: anywhere;
+}

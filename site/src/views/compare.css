@@ -1,4 +1,9 @@
-.compare { display: grid; grid-template-columns: minmax(0, 1fr) 19.5rem; gap: 1.25rem; align-items: start }
+.compare {
+  display: grid;
+  grid-template-columns: minmax(0, 1fr) 19.5rem;
+  gap: 1.25rem;
+  align-items: start;
+}
 
 .options {
   display: grid;

@@ -37,7 +37,12 @@ header p { width: 100% }
 .caption strong { color: white }
 .has-dark strong { color: #ff8fae }
 
-.points { container-type: inline-size; padding: 0.4rem 0.75rem 0.85rem; font-variant-numeric: tabular-nums }
+.points {
+  container-type: inline-size;
+  padding: 0.4rem 0.75rem 0.85rem;
+  font-variant-numeric: tabular-nums;
+}
+
 .ruled-out { --lantern: var(--input); color: var(--muted-foreground) }
 
 .points > p {
@@ -55,7 +60,13 @@ dl > div { display: grid; grid-template-columns: 1fr auto; margin-top: 0.45rem; 
 .bar span { display: block; height: 100%; background: var(--lantern) }
 
 .lamp:hover { box-shadow: 0 0 0 3px #fff8 }
-.lamp[aria-pressed="true"] { border: 2px solid var(--dark-patch); background: black; color: white; text-decoration: line-through }
+
+.lamp[aria-pressed="true"] {
+  border: 2px solid var(--dark-patch);
+  background: black;
+  color: white;
+  text-decoration: line-through;
+}
 
 @container (width < 11.5rem) {
   .hint { font-size: 0.68rem }

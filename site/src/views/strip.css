@@ -38,7 +38,14 @@ svg { width: 100%; height: 100% }
 .distance span { padding-block: 0; font-size: 0.6rem }
 .upright .distance span { rotate: -90deg }
 
-.key { font-family: var(--font-sans); display: flex; flex-wrap: wrap; align-items: center; gap: 0.4rem 1.25rem }
+.key {
+  font-family: var(--font-sans);
+  display: flex;
+  flex-wrap: wrap;
+  align-items: center;
+  gap: 0.4rem 1.25rem;
+}
+
 .key > span { display: flex; align-items: center; gap: 0.4rem }
 .key i { width: 1.4rem; height: 0.85rem }
 .lit-front { border-bottom: 3px solid var(--lamplight); background: #252e42 }
