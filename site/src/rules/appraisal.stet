@@ -1,10 +1,8 @@
 // Ranks the options, and decides which one is recommended.
 import ./lantern { Lantern }
-import ./light { Night }
-import ./option { Brief, Option, assess }
+import ./option { Brief, Option, assess, is_bright_enough }
 import ./scoring { Tally }
 import ./street { Street }
-import ./survey { Lux, Survey }
 import ./weights { Weights }
 
 // Equal totals are settled by the brighter darkest reading.
@@ -39,10 +37,6 @@ pub type Appraisal {
   pub readonly leader: Int?,
 }
 
-spec fn stays_above(survey: Survey, minimum: Lux) -> Bool {
-  survey.left.all(lux => lux >= minimum) and survey.right.all(lux => lux >= minimum)
-}
-
 pub fn appraise(street: Street, candidates: [Lantern], brief: Brief) -> Appraisal {
   claim result.options.size == candidates.size
   claim every i in 0..candidates.size { result.options[i] == assess(street, candidates[i], brief) }
@@ -50,22 +44,11 @@ pub fn appraise(street: Street, candidates: [Lantern], brief: Brief) -> Appraisa
   claim result.brief == brief and result.leader == find_leader(result.options, brief.weights)
 
   // Whatever the scores and weights, the recommended lantern leaves no metre of pavement dark.
-  spec full_output = Night { output_percent: 100, failed: none }
-  claim if result.leader is some(best) {
-    stays_above(Survey(street, candidates[best], full_output), brief.minimum)
-  }
-
-  claim if result.leader is some(best) and brief.holds_when_dimmed {
-    stays_above(Survey(street, candidates[best], brief.late_night()), brief.minimum)
-  }
+  claim if result.leader is some(best) { is_bright_enough(street, candidates[best], brief) }
 
   // And a recommendation is withheld only if every candidate would leave some.
   claim if result.leader is none {
-    every lantern in candidates {
-      not stays_above(Survey(street, lantern, full_output), brief.minimum)
-        or (brief.holds_when_dimmed
-          and not stays_above(Survey(street, lantern, brief.late_night()), brief.minimum))
-    }
+    every lantern in candidates { not is_bright_enough(street, lantern, brief) }
   }
 
   options = candidates.map(lantern => assess(street, lantern, brief))

@@ -3,7 +3,7 @@ import ./criteria { ByCriterion }
 import ./lantern { Lantern, Running }
 import ./option { Brief, Option, assess }
 import ./scoring { Scale, Score }
-import ./street { Column, Layout, Metres, Street }
+import ./street { Column, Layout, Metres, Side, Street }
 import ./weights { Weight, Weights }
 
 pub const layout = Layout { length: 100, road: 6, pavement: 2, garden: 2.5, column_height: 6 }
@@ -63,4 +63,21 @@ pub fn scored(evenness: Score, energy: Score, cost: Score, spill: Score) -> Opti
     ..assess(short_street(), globe, brief()),
     scores: ByCriterion { evenness, energy, cost, spill },
   }
+}
+
+// There are few places for a column, so that two often stand opposite each other.
+pub type Sixths = Int where 0 <= it <= 6
+pub type Places = List<(Sixths, Side)> where it.size <= 8
+
+// A street for tests to generate, whose columns are entered in any order.
+pub data Sketch { layout: Layout, places: Places }
+
+pub fn Sketch.street(self) -> Street {
+  var street = Street("Drawn Street", @layout)
+  for (sixths, side) in @places {
+    column = Column { position: Metres.units(@layout.length * 10 * sixths / 6), side }
+    if not street.columns.has(column) { street.add(column) }
+  }
+
+  street
 }

@@ -1,10 +1,10 @@
 // An option is one lantern on one street, measured and scored by itself.
 import ./criteria { ByCriterion, Criterion, by_criterion }
-import ./lantern { Cost, Lantern, Running }
-import ./light { Night, all_working }
+import ./lantern { Cost, DimmedPercent, Lantern, Running }
+import ./light { Lighting, Night, all_working }
 import ./scoring { Figure, Scale, Score, Tally }
-import ./street { Street }
-import ./survey { Lux, Survey }
+import ./street { Side, Street }
+import ./survey { Lux, Survey, level }
 import ./weights { Weights, can_be_chosen, least_weight, max_weight, with_weight }
 
 pub type Minimum = Lux where 0.01 <= it <= 50, "Enter 0.01 to 50 lux."
@@ -39,7 +39,32 @@ pub data Option {
   scores: ByCriterion<Score>,
 }
 
+// With all lamps working, no metre of either pavement is below the minimum. This asks the light
+// model itself, so a survey that missed a dark metre couldn't satisfy it.
+spec fn lights_every_metre(
+  street: Street,
+  lantern: Lantern,
+  output: DimmedPercent,
+  minimum: Lux,
+) -> Bool {
+  lighting = Lighting(street, lantern, Night { output_percent: output, failed: none })
+  every side: Side {
+    every metre in 0..street.layout.length {
+      level(lighting, street.layout, side, metre) is some(lux) and lux >= minimum
+    }
+  }
+}
+
+pub spec fn is_bright_enough(street: Street, lantern: Lantern, brief: Brief) -> Bool {
+  lights_every_metre(street, lantern, 100, brief.minimum)
+    and (not brief.holds_when_dimmed
+      or lights_every_metre(street, lantern, brief.running.dimmed_percent, brief.minimum))
+}
+
 pub fn assess(street: Street, lantern: Lantern, brief: Brief) -> Option {
+  claim result.name == lantern.name and result.lantern == lantern
+  claim result.qualifies == is_bright_enough(street, lantern, brief)
+
   at_full = Survey(street, lantern, all_working)
   when_dimmed = Survey(street, lantern, brief.late_night())
   var darkest = at_full.darkest()

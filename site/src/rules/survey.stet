@@ -8,7 +8,30 @@ pub type Lux = Decimal(2)
 // `left` and `right` have a reading for each metre of pavement.
 pub data Survey { left: List<Lux>, right: List<Lux>, average: Lux, brightest_window: Lux }
 
+// The level of one metre of pavement, as the report defines it: the least light at the kerb,
+// halfway across and at the back, rounded down.
+pub spec fn level(lighting: Lighting, layout: Layout, side: Side, metre: Size) -> Lux? {
+  along = F64(metre) + 0.5
+  (kerb, back) = (side.sign * layout.to_kerb(), side.sign * layout.to_gardens())
+  least = min(
+    lighting.on_ground(along, kerb),
+    min(lighting.on_ground(along, (kerb + back) / 2.0), lighting.on_ground(along, back)),
+  )
+
+  Lux.from_float(least, :floor)
+}
+
 pub fn Survey.new(street: Street, lantern: Lantern, night: Night) -> Survey {
+  // No metre of either pavement is skipped, or read in another's place.
+  claim result.left.size == street.layout.length and result.right.size == street.layout.length
+  claim every metre in 0..street.layout.length {
+    level(Lighting(street, lantern, night), street.layout, :left, metre) == result.left[metre]
+  }
+
+  claim every metre in 0..street.layout.length {
+    level(Lighting(street, lantern, night), street.layout, :right, metre) == result.right[metre]
+  }
+
   lighting = Lighting(street, lantern, night)
   left = samples(lighting, street.layout, :left)
   right = samples(lighting, street.layout, :right)
@@ -69,6 +92,18 @@ pub data Patch { key from: Int, to: Int }
 pub fn Patch.length(self) -> Int { @to - @from }
 
 pub fn Survey.patches(self, side: Side, minimum: Lux) -> List<Patch> {
+  spec readings = match side {
+    :left => @left
+    :right => @right
+  }
+
+  claim every metre in 0..readings.size {
+    (readings[metre] < minimum) == any patch in result { patch.from <= metre < patch.to }
+  }
+
+  // No patch is empty, or runs off the end of the street.
+  claim every patch in result { 0 <= patch.from < patch.to <= readings.size }
+
   dark_patches(if side is :left { @left } else { @right }, minimum)
 }
 
@@ -81,6 +116,8 @@ fn dark_patches(readings: [Lux], minimum: Lux) -> List<Patch> {
   claim every metre in 0..readings.size {
     (readings[metre] < minimum) == any patch in result { patch.from <= metre < patch.to }
   }
+
+  claim every patch in result { 0 <= patch.from < patch.to <= readings.size }
 
   // They're in order, and one stretch of darkness is never told as two.
   claim every i in 1..result.size { result[i - 1].to < result[i].from }

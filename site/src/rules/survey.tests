@@ -1,4 +1,4 @@
-import ./fixtures { globe, left, right, street_with }
+import ./fixtures { Sketch, globe, left, right, street_with }
 import ./light { all_working }
 
 // The globe puts 3600 / π × 36 / d⁴ lux on ground that's d metres from it.
@@ -43,4 +43,60 @@ test "the worst lamp to lose is the one that stands alone" {
   street = street_with([left(20), left(22), right(70)])
   expect worst_failure(street, globe, 1)?.column == right(70)
   expect worst_failure(street_with([]), globe, 1) is none
+}
+
+// The report's assumptions, worked out afresh. Undoing the optic's stretch gives a place in a round
+// pool, where the inverse square and cosine laws apply. `depth` is measured back from the kerb.
+fn plain_lux(street: Street, lantern: Lantern, side: Side, along: F64, depth: F64) -> F64 {
+  height = F64(street.layout.column_height)
+  thinning = F64(lantern.reach_along) * F64(lantern.reach_across + lantern.reach_behind) / 2.0
+  street.columns.sum(column => {
+    x = (along - F64(column.position)) / F64(lantern.reach_along)
+    y = if column.side == side {
+      depth / F64(lantern.reach_behind)
+    } else {
+      (F64(street.layout.road) + depth) / F64(lantern.reach_across)
+    }
+
+    distance = (x * x + y * y + height * height).sqrt()
+    cosine = height / distance
+    candela = 0.8 * F64(lantern.lumens) / 3.141592653589793 * cosine
+    candela * cosine / (distance * distance) / thinning
+  })
+}
+
+test "any street's readings and average match a plain model" (sketch: Sketch, lantern: Lantern) {
+  street = sketch.street()
+  survey = Survey(street, lantern, all_working)
+  (length, width) = (street.layout.length, F64(street.layout.pavement))
+  var total = 0.0
+  for side in Side.all {
+    for metre in 0..length {
+      spots = [0.0, width / 2.0, width].map(depth => {
+        plain_lux(street, lantern, side, F64(metre) + 0.5, depth)
+      })
+
+      lux = F64(if side is :left { survey.left[metre] } else { survey.right[metre] })
+      expect spots.all(spot => lux <= spot + 1e-9) and spots.any(spot => spot < lux + 0.01 + 1e-9)
+      total += spots.sum()
+    }
+  }
+
+  expect F64(survey.average).is_near(total / F64(6 * length), 0.005 + 1e-9)
+}
+
+test "a dark metre at either end of either pavement is found" {
+  // The far corner's d² is 36 + 64 + 380.25, which gives 0.178 lux. The next metre has 0.21.
+  (column, side, from) = each(
+    (left(0), Side.right, 19),
+    (left(20), Side.right, 0),
+    (right(0), Side.left, 19),
+    (right(20), Side.left, 0),
+  )
+
+  var street = Street("Short Street", Layout { ..fixtures.layout, length: 20 })
+  street.add(column)
+  survey = Survey(street, globe, all_working)
+  expect survey.darkest() == 0.17 and survey.dark_metres(0.2) == 1
+  expect survey.patches(side, 0.2) == [Patch { from, to: from + 1 }]
 }
