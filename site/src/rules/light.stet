@@ -2,7 +2,7 @@
 // optics stretch that round pool along the street, across the road and back toward the houses.
 // Stretching a pool thins it, so the ground always receives exactly the lumens that were given out.
 import ./lantern { Lantern }
-import ./street { Column, Street }
+import ./street { Column, Layout, Street }
 
 // The share of a new lantern's light that's left after dirt and ageing.
 pub const maintenance_factor = 0.8
@@ -31,7 +31,16 @@ pub type Lighting {
   reach_behind: F64,
 }
 
+spec fn lamp_on(column: Column, layout: Layout) -> Lamp {
+  outward = if column.side is :left { -1.0 } else { 1.0 }
+  Lamp { along: F64(column.position), across: outward * layout.to_kerb(), outward }
+}
+
 pub fn Lighting.new(street: Street, lantern: Lantern, night: Night) -> Lighting {
+  // Each column has one lamp, at its own kerb, unless it's the one that has failed.
+  spec working = street.columns.filter(column => night.failed != column)
+  claim identical(result.lamps, working.map(column => lamp_on(column, street.layout)))
+
   lamps = street.columns.filter(column => night.failed != column).map(column => Lamp {
     along: F64(column.position),
     across: column.side.sign * street.layout.to_kerb(),

@@ -103,15 +103,55 @@ fn Street.check_place(self, column: Column) {
   if @columns.has(column) { fail Refusal.occupied(column) }
 }
 
+// Someone who walks from the start passes `a` before `b`. Of two that stand opposite each other,
+// the left one counts as first.
+spec fn comes_before(a: Column, b: Column) -> Bool {
+  a.position < b.position or (a.position == b.position and a.side is :left and b.side is :right)
+}
+
 // The columns as someone walking from the start would pass them.
 pub fn Street.in_order(self) -> List<Column> {
+  claim is_permutation(result, @columns)
+  claim every later in 0..result.size {
+    every earlier in 0..later { comes_before(result[earlier], result[later]) }
+  }
+
   @columns.sorted_by(column => (column.position.units, Int(column.side)))
 }
 
 // Columns are numbered from 1, in that order.
 pub fn Street.number_of(self, column: Column) -> Int {
+  claim result == 1 + @columns.count(other => comes_before(other, column))
+
   place = (column.position.units, Int(column.side))
   1 + @columns.count(other => (other.position.units, Int(other.side)) < place)
+}
+
+pub proof fn numbers_follow_the_order(street: Street, index: Int) {
+  require 0 <= index < street.columns.size
+  claim street.number_of(street.in_order()[index]) == index + 1
+
+  ordered = street.in_order()
+  column = ordered[index]
+  prove ordered == ordered[..index] + ordered[index..]
+  prove ordered[..index].count(other => comes_before(other, column)) == index
+  prove ordered[index..].count(other => comes_before(other, column)) == 0
+  prove ordered.count(other => comes_before(other, column)) == index
+}
+
+pub fn Street.column_numbered(self, number: Int) -> Column? {
+  // The numbers have no gaps, and each belongs to just one column.
+  claim (result is not none) == (1 <= number <= @columns.size)
+  claim if result is some(column) { @columns.has(column) }
+  claim every column in @columns { (result == column) == (@number_of(column) == number) }
+
+  prove if 1 <= number <= @columns.size {
+    any column in @columns { @number_of(column) == number }
+  } by {
+    numbers_follow_the_order(self, number - 1)
+  }
+
+  @columns.first_where(column => @number_of(column) == number)
 }
 
 // The distance along the street from each column to the next, whichever side that's on.

@@ -144,8 +144,25 @@ fn dark_patches(readings: [Lux], minimum: Lux) -> List<Patch> {
 
 pub data Failure { column: Column, dark_metres: Int }
 
+spec fn dark_without(failed: Column, street: Street, lantern: Lantern, minimum: Lux) -> Int {
+  survey = Survey(street, lantern, Night { output_percent: 100, failed })
+  (survey.left + survey.right).count(lux => lux < minimum)
+}
+
 // The one lamp whose loss at full output leaves the most pavement below the minimum.
 pub fn worst_failure(street: Street, lantern: Lantern, minimum: Lux) -> Failure? {
+  claim (result is none) == street.columns.is_empty()
+  claim if result is some(worst) {
+    street.columns.has(worst.column)
+      and worst.dark_metres == dark_without(worst.column, street, lantern, minimum)
+  }
+
+  claim if result is some(worst) {
+    every column in street.columns {
+      dark_without(column, street, lantern, minimum) <= worst.dark_metres
+    }
+  }
+
   failures = street.in_order().map(column => {
     night = Night { output_percent: 100, failed: column }
     Failure { column, dark_metres: Survey(street, lantern, night).dark_metres(minimum) }

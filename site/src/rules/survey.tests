@@ -1,4 +1,5 @@
 import ./fixtures { Sketch, globe, left, right, street_with }
+import ./lantern { DimmedPercent }
 import ./light { all_working }
 
 // The globe puts 3600 / π × 36 / d⁴ lux on ground that's d metres from it.
@@ -99,4 +100,41 @@ test "a dark metre at either end of either pavement is found" {
   survey = Survey(street, globe, all_working)
   expect survey.darkest() == 0.17 and survey.dark_metres(0.2) == 1
   expect survey.patches(side, 0.2) == [Patch { from, to: from + 1 }]
+}
+
+fn is_nowhere_brighter(survey: Survey, than: Survey) -> Bool {
+  (readings, others) = (survey.left + survey.right, than.left + than.right)
+  survey.average <= than.average
+    and survey.brightest_window <= than.brightest_window
+    and every metre in 0..others.size { readings[metre] <= others[metre] }
+}
+
+test "neither dimming nor a failed lamp brightens any reading" (
+  sketch: Sketch,
+  lantern: Lantern,
+  outputs: (DimmedPercent, DimmedPercent),
+) {
+  street = sketch.street()
+  (low, high) = (min(outputs.0, outputs.1), max(outputs.0, outputs.1))
+  working = Survey(street, lantern, Night { output_percent: high })
+  expect is_nowhere_brighter(working, Survey(street, lantern, all_working))
+  for failed in street.columns {
+    out = Survey(street, lantern, Night { output_percent: high, failed })
+    expect is_nowhere_brighter(out, working)
+    expect is_nowhere_brighter(Survey(street, lantern, Night { output_percent: low, failed }), out)
+  }
+}
+
+test "a street with a lamp out is lit as if that column weren't there" (
+  sketch: Sketch,
+  lantern: Lantern,
+  output_percent: DimmedPercent,
+) {
+  street = sketch.street()
+  for index, column in street.in_order() {
+    var without = copy street
+    without.remove(column)
+    night = Night { output_percent, failed: street.column_numbered(index + 1) }
+    expect Survey(street, lantern, night) == Survey(without, lantern, Night { output_percent })
+  }
 }

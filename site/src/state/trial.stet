@@ -29,5 +29,5 @@ pub fn toggle_lamp(column: Column) {
 }
 
 pub fn fail_lamp(number: Int?) {
-  @failed = desk.street.columns.first_where(column => number == desk.street.number_of(column))
+  @failed = if number is some(chosen) { desk.street.column_numbered(chosen) } else { none }
 }

@@ -1,4 +1,8 @@
 import test_tabs { BrowserTab, css, open_tab }
+import ../rules/fixtures { left, right, street_with }
+import ../rules/samples { sample_project }
+import ../rules/street { Column }
+import ./opening { open_with }
 
 with test_tabs
 
@@ -62,4 +66,30 @@ test "a failed lamp outlasts a change of weight, but not a change of street" {
   // This street's first column is in the same place.
   tab.type("Street to appraise", "Limes Avenue")
   expect tab.count(css(".lamp[aria-pressed=true]")) == 0
+}
+
+fn open_street_with(columns: [Column]) -> BrowserTab {
+  var project = sample_project()
+  project.add_street(street_with(columns))
+  open_with(project)
+}
+
+fn pools(tab: BrowserTab) -> Text? { tab.attribute(css("[aria-label=Avocet] .band-7"), "d") }
+
+test "the right lamp goes out when columns were entered out of order, or stand opposite" {
+  entered = [right(70), right(10), left(70), left(35)]
+  (number, column) = each((1, right(10)), (2, left(35)), (3, left(70)), (4, right(70)))
+  without = open_street_with(entered.filter(other => other != column))
+  expected = (pools(without), darkness(without))
+  without.close()
+
+  tab = open_street_with(entered)
+  expect pools(tab) != expected.0
+  tab.type("Failed lamp", "Lamp {number} out")
+  expect (pools(tab), darkness(tab)) == expected
+  expect tab.texts(css("[aria-label=Avocet] .lamp[aria-pressed=true]")) == ["{number}"]
+
+  tab.type("Failed lamp", "All lamps working")
+  tab.click(lamp(number))
+  expect (pools(tab), darkness(tab)) == expected and tab.value("Failed lamp") == "{number}"
 }
