@@ -1,12 +1,43 @@
 // Ranks the options, and decides which one is recommended.
+import ./criteria { Criterion }
 import ./lantern { Lantern }
 import ./option { Brief, Option, assess, is_bright_enough }
 import ./scoring { Tally }
 import ./street { Street }
 import ./weights { Weights }
 
+// An option's total, in hundredths of a point.
+pub spec fn points(option: Option, weights: Weights) -> Int {
+  opaque
+
+  scores = option.scores
+  weights.evenness * scores.evenness
+    + weights.energy * scores.energy
+    + weights.cost * scores.cost
+    + weights.spill * scores.spill
+}
+
+pub spec fn is_better(a: Option, b: Option, weights: Weights) -> Bool {
+  lead = points(a, weights) - points(b, weights)
+  if lead == 0 { a.darkest > b.darkest } else { lead > 0 }
+}
+
+// The option at `best` qualifies, no other that does is better, and any as good is listed later.
+pub spec fn wins(options: [Option], weights: Weights, best: Int) -> Bool {
+  0 <= best < options.size and options[best].qualifies and every i, rival in options {
+    not rival.qualifies
+      or if i < best {
+        is_better(options[best], rival, weights)
+      } else {
+        not is_better(rival, options[best], weights)
+      }
+  }
+}
+
 // Equal totals are settled by the brighter darkest reading.
 pub fn outranks(a: Option, b: Option, weights: Weights) -> Bool {
+  claim result == is_better(a, b, weights)
+
   (a_total, b_total) = (a.tally(weights).total, b.tally(weights).total)
   a_total > b_total or (a_total == b_total and a.darkest > b.darkest)
 }
@@ -19,6 +50,8 @@ pub fn find_leader(options: [Option], weights: Weights) -> Int? {
       not option.qualifies or option.tally(weights).total <= options[best].tally(weights).total
     }
   }
+
+  claim if result is some(best) { wins(options, weights, best) }
 
   var leader: Int? = none
   for index, option in options {
@@ -36,6 +69,8 @@ pub type Appraisal {
   pub readonly options: List<Option>,
   pub readonly leader: Int?,
 }
+  claim (@leader is none) == every option in @options { not option.qualifies }
+  claim if @leader is some(best) { wins(@options, @brief.weights, best) }
 
 pub fn appraise(street: Street, candidates: [Lantern], brief: Brief) -> Appraisal {
   claim result.options.size == candidates.size
@@ -74,22 +109,72 @@ pub proof fn rivals_make_no_difference(
   }
 }
 
-pub fn Appraisal.tally(self, option: Option) -> Tally { option.tally(@brief.weights) }
+pub fn Appraisal.tally(self, option: Option) -> Tally {
+  claim every criterion: Criterion {
+    result.contributions.at(criterion).units
+      == @brief.weights.at(criterion) * option.scores.at(criterion)
+  }
 
-pub fn Appraisal.recommended(self) -> read Option? { @options[try @leader] }
+  option.tally(@brief.weights)
+}
+
+pub fn Appraisal.recommended(self) -> read Option? {
+  claim (result is none) == (@leader is none)
+  claim if @leader is some(best) { result == @options[best] }
+
+  @options[try @leader]
+}
 
 // The options that qualify, from the best to the worst.
 pub fn Appraisal.ranking(self) -> List<Option> {
-  var qualifying = @options.filter(option => option.qualifies)
-  qualifying.sort_with((a, b) => outranks(a, b, @brief.weights))
-  qualifying
+  claim is_permutation(result, @options.filter(option => option.qualifies))
+  claim every later in 0..result.size {
+    every earlier in 0..later {
+      not is_better(result[later], result[earlier], @brief.weights)
+    }
+  }
+
+  // The headline names the leader, and the sentence under it gives the points of the first here.
+  claim if @leader is some(best) { result.first() == @options[best] } else { result.is_empty() }
+
+  best = @leader else return []
+  var rest = (@options[..best] + @options[best + 1..]).filter(option => option.qualifies)
+  prove @options == @options[..best] + [@options[best]] + @options[best + 1..]
+  prove every rival in rest { not is_better(rival, @options[best], @brief.weights) }
+  prove every a in rest {
+    every b in rest { outranks(a, b, @brief.weights) returns _ }
+  }
+
+  prove is_strict_weak_order(rest, (a, b) => outranks(a, b, @brief.weights))
+  rest.sort_with((a, b) => outranks(a, b, @brief.weights))
+  prove rest.sorted((a, b) => outranks(a, b, @brief.weights))
+  prove every rival in rest { not is_better(rival, @options[best], @brief.weights) }
+  [@options[best]] + rest
+}
+
+pub spec fn Appraisal.has_distinct_names(self) -> Bool {
+  @options.all_distinct(option => option.name)
 }
 
 // An option that's ruled out has no place.
 pub fn Appraisal.place_of(self, option: Option) -> Int? {
+  claim if @has_distinct_names() and @options.has(option) {
+    (result is not none) == option.qualifies
+  }
+
+  claim if @has_distinct_names() and @options.has(option) and result is some(place) {
+    @ranking().get(place - 1) == option
+  }
+
   1 + (try @ranking().find_where(other => other.name == option.name))
 }
 
-pub fn Appraisal.best_first(self) -> List<Option> { @ranking() + @ruled_out() }
+pub fn Appraisal.best_first(self) -> List<Option> {
+  // The report lists every option once.
+  claim is_permutation(result, @options)
+  claim @ranking().is_prefix_of(result)
+
+  @ranking() + @ruled_out()
+}
 
 pub fn Appraisal.ruled_out(self) -> List<Option> { @options.filter(option => not option.qualifies) }

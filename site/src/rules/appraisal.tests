@@ -35,3 +35,30 @@ test "the recommended option is the one that's ranked first" (picks: List<(Bool,
   appraisal = appraise(short_street(), lanterns, brief())
   expect appraisal.recommended()?.name == appraisal.ranking().first()?.name
 }
+
+type Grade = Int where 0 <= it <= 2
+type Grades = List<(Grade, Grade)> where it.size <= 8
+
+test "an option's place counts those with more points, more light or an earlier listing" (
+  grades: Grades,
+) {
+  lanterns = List.filled_by(grades.size, i => Lantern {
+    ..globe,
+    name: "No. {i}",
+    lumens: 4000 + 500 * grades[i].0,
+    watts: 10 + 10 * grades[i].1,
+  })
+
+  // Only the watts earn points, and it takes 4,500 lumens to qualify.
+  appraisal =
+    appraise(short_street(), lanterns, Brief { ..brief(), weights: weights_of(0, 1, 0, 0) })
+  merits = List.filled_by(grades.size, i => (lanterns[i].watts, -lanterns[i].lumens, i))
+  qualifying = merits.filter(merit => merit.1 <= -4500)
+  for i, option in appraisal.options {
+    if qualifying.has(merits[i]) {
+      expect appraisal.place_of(option) == 1 + qualifying.count(other => other < merits[i])
+    } else {
+      expect appraisal.place_of(option) is none
+    }
+  }
+}
