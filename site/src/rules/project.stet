@@ -3,7 +3,7 @@ import fields
 import json { Json }
 import ./appraisal { Appraisal, appraise }
 import ./lantern { Lantern }
-import ./option { Brief }
+import ./option { Brief, assess, is_bright_enough }
 import ./street { Layout, Street, StreetName }
 
 pub data Listing { lantern: Lantern, is_candidate: Bool }
@@ -83,13 +83,41 @@ pub fn Project.change_columns<E>(edit self, change: fn(edit Street) fails E) fai
   @streets[@chosen] = changed
 }
 
+// The only listings that differ between these projects are those with one of these names.
+spec fn differ_only_in(before: Project, after: Project, name: Str, other_name: Str?) -> Bool {
+  after.streets == before.streets
+    and after.chosen == before.chosen
+    and after.brief == before.brief
+    and (every listing in before.catalogue {
+      listing.lantern.name == name
+        or other_name == listing.lantern.name
+        or after.catalogue.has(listing)
+    })
+    and every listing in after.catalogue {
+      listing.lantern.name == name
+        or other_name == listing.lantern.name
+        or before.catalogue.has(listing)
+    }
+}
+
 pub fn Project.add_listing(edit self, listing: Listing) {
+  claim differ_only_in(old self, self, listing.lantern.name, none)
+  claim fails == any other in old @catalogue { other.lantern.name == listing.lantern.name }
+  claim if fails { identical(self, old self) } else { @catalogue == old @catalogue + [listing] }
+
   if @find_lantern(listing.lantern.name) is not none { fail NameTaken {} }
   @catalogue.push(listing)
 }
 
 // A lantern that replaces none is added as a candidate.
 pub fn Project.save_lantern(edit self, lantern: Lantern, replaces: Str? = none) {
+  claim differ_only_in(old self, self, lantern.name, replaces)
+  claim if fails {
+    identical(self, old self)
+  } else {
+    any listing in @catalogue { listing.lantern == lantern }
+  }
+
   index = @catalogue.find_where(listing => replaces == listing.lantern.name)
     else return @add_listing(Listing { lantern, is_candidate: true })
 
@@ -98,14 +126,27 @@ pub fn Project.save_lantern(edit self, lantern: Lantern, replaces: Str? = none) 
 }
 
 pub fn Project.remove_lantern(edit self, name: Str) {
+  claim differ_only_in(old self, self, name, none)
+  claim every listing in @catalogue { listing.lantern.name != name }
+
   _ = @catalogue.remove(@find_lantern(name) else return)
 }
 
 pub fn Project.candidates(self) -> List<Lantern> {
+  claim every lantern in result { @catalogue.has(Listing { lantern, is_candidate: true }) }
+  claim every listing in @catalogue { not listing.is_candidate or result.has(listing.lantern) }
+  claim result.all_distinct(lantern => lantern.name)
+
   @catalogue.filter(listing => listing.is_candidate).map(listing => listing.lantern)
 }
 
 pub fn Project.set_candidate(edit self, name: Str, is_candidate: Bool) {
+  claim differ_only_in(old self, self, name, none)
+  claim @catalogue.size == old @catalogue.size
+  claim every i, was in old @catalogue {
+    @catalogue[i] == if was.lantern.name == name { Listing { ..was, is_candidate } } else { was }
+  }
+
   @catalogue[@find_lantern(name) else return].is_candidate = is_candidate
 }
 
@@ -113,4 +154,47 @@ pub fn Project.find_lantern(self, name: Str) -> Int? {
   @catalogue.find_where(listing => listing.lantern.name == name)
 }
 
-pub fn Project.appraisal(self) -> Appraisal { appraise(@street(), @candidates(), @brief) }
+// This is the appraisal that every screen shows.
+pub fn Project.appraisal(self) -> Appraisal {
+  spec street = @streets[@chosen]
+  claim result.brief == @brief and result.has_distinct_names()
+
+  // Its options are exactly the ticked lanterns, each assessed by itself on the chosen street.
+  claim every option in result.options {
+    @catalogue.has(Listing { lantern: option.lantern, is_candidate: true })
+      and option == assess(street, option.lantern, @brief)
+  }
+
+  claim every listing in @catalogue {
+    not listing.is_candidate or any option in result.options { option.lantern == listing.lantern }
+  }
+
+  // One is recommended whenever any is bright enough, and it's never one that isn't.
+  claim if result.recommended() is some(best) { is_bright_enough(street, best.lantern, @brief) }
+  claim if result.recommended() is none {
+    every listing in @catalogue {
+      not listing.is_candidate or not is_bright_enough(street, listing.lantern, @brief)
+    }
+  }
+
+  appraise(@street(), @candidates(), @brief)
+}
+
+// After a lantern is ticked, unticked, added, edited or deleted, every other option is still there,
+// with the same figures, scores and points.
+pub proof fn the_others_keep_their_scores(
+  before: Project,
+  after: Project,
+  name: Str,
+  other_name: Str?,
+) {
+  require differ_only_in(before, after, name, other_name)
+
+  claim if before.appraisal() returns was and after.appraisal() returns now {
+    every option in was.options {
+      option.lantern.name == name
+        or other_name == option.lantern.name
+        or (now.options.has(option) and now.tally(option) == was.tally(option))
+    }
+  }
+}
