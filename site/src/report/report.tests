@@ -62,6 +62,21 @@ test "the report says how far each weight would have to move" {
   ]
 }
 
+test "a tipping point beyond the slider's end is reported, and not called safe" {
+  tab = open_tab("/")
+  tab.type("Street to appraise", "Foundry Terrace")
+  for name in ["Egret", "Fulmar", "Godwit"] { tab.click("Compare {name}") }
+
+  // Godwit is 37.75 points behind on the rest, and gains 0.32 for each unit of this weight.
+  safe = "This weight can't change the result."
+  expect tab.texts(css(".tipping")) == ["Godwit wins at 118.", safe, safe, safe]
+  tab.click("Report")
+  expect rows(tab, "tipping-points")[0] == "Evenness | 35 | No change | By 83, to 118: Godwit wins"
+  expect tab.texts(css(".recommendation p"))[2]
+    == "Godwit would win instead if the weight on evenness rose from 35 to 118. "
+      + "No smaller change to one weight would alter the result."
+}
+
 test "a trial that's left on doesn't reach the report" {
   tab = open_report()
   before = tab.screen()

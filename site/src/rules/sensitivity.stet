@@ -1,9 +1,9 @@
 // How far each weight would have to move, by itself, before another option won. Every setting is
 // tried by the same rule that makes the recommendation, so the two can't disagree.
-import ./appraisal { find_leader }
+import ./appraisal { find_leader, points, wins }
 import ./criteria { Criterion }
 import ./option { Option }
-import ./weights { Weights, least_weight, max_weight, with_weight }
+import ./weights { Weight, Weights, least_weight, max_weight, with_weight }
 
 // The option at position `winner` would lead if the weight were `weight`.
 pub data Tipping { weight: Int, winner: Int }
@@ -46,6 +46,15 @@ pub fn Sensitivity.new(options: [Option], weights: Weights, criterion: Criterion
     find_leader(options, with_weight(weights, criterion, to)) == current
   }
 
+  // Nor does any weight at all, however far it is beyond the slider's end.
+  claim if result.higher is none and current is some(best) {
+    every to: Weight {
+      to <= now or wins(options, with_weight(weights, criterion, to), best)
+    }
+  }
+
+  claim result.criterion == criterion and result.weight == now
+
   weight = weights.at(criterion)
   leader = find_leader(options, weights)
   last = max(max(max_weight, weight), horizon(options, weights, criterion) else 0)
@@ -63,18 +72,53 @@ pub fn Sensitivity.new(options: [Option], weights: Weights, criterion: Criterion
 // A weight by which some rival will have passed the leader, if any scores better on the criterion.
 // It may be off the end of the slider, which mustn't make a narrow lead look safe.
 fn horizon(options: [Option], weights: Weights, criterion: Criterion) -> Int? {
-  leader = options[try find_leader(options, weights)]
-  passing_weights = options.filter_map(rival => {
-    gain = rival.scores.at(criterion) - leader.scores.at(criterion)
-    gap = leader.tally(weights).total - rival.tally(weights).total
-    if rival.qualifies and gain > 0 {
-      some(weights.at(criterion) + gap.units / gain + 1)
-    } else {
-      none
-    }
-  })
+  spec now = weights.at(criterion)
+  claim if find_leader(options, weights) is some(best) and result is some(to) {
+    now < to and not wins(options, with_weight(weights, criterion, to), best)
+  }
 
-  passing_weights.min()
+  claim if find_leader(options, weights) is some(best) and result is none {
+    every to: Weight {
+      to <= now or wins(options, with_weight(weights, criterion, to), best)
+    }
+  }
+
+  leader = options[try find_leader(options, weights)]
+  proof leads_are_linear(options, leader, weights, criterion)
+  options.filter_map(rival => passing_weight(rival, leader, weights, criterion)).min()
+}
+
+// The weight at which a rival's total would first be above the leader's.
+fn passing_weight(rival: Option, leader: Option, weights: Weights, criterion: Criterion) -> Int? {
+  spec slope = rival.scores.at(criterion) - leader.scores.at(criterion)
+  spec behind = points(leader, weights) - points(rival, weights)
+  claim (result is not none) == (rival.qualifies and slope > 0)
+  claim if result is some(to) and behind >= 0 {
+    weights.at(criterion) < to and behind < (to - weights.at(criterion)) * slope
+  }
+
+  gain = rival.scores.at(criterion) - leader.scores.at(criterion)
+  if not rival.qualifies or gain <= 0 { return none }
+  gap = leader.tally(weights).total - rival.tally(weights).total
+  weights.at(criterion) + gap.units / gain + 1
+}
+
+// Moving one weight changes a lead in proportion to the difference in the scores on that criterion.
+proof fn leads_are_linear(
+  options: [Option],
+  leader: Option,
+  weights: Weights,
+  criterion: Criterion,
+) {
+  claim every to: Weight {
+    every rival in options {
+      moved = with_weight(weights, criterion, to)
+      points(rival, moved) - points(leader, moved)
+        == points(rival, weights) - points(leader, weights) + (to - weights.at(criterion)) * (
+          rival.scores.at(criterion) - leader.scores.at(criterion)
+        )
+    }
+  }
 }
 
 fn tipping_at(leaders: [Int?], found: Int?) -> Tipping? {

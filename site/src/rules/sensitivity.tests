@@ -53,3 +53,13 @@ test "the only weight has no tipping point at nothing, where it can't go" {
   found = Sensitivity(three_options(), weights_of(40, 0, 0, 0), :evenness)
   expect found.nearest() is none and found.leads() == [Lead { from: 0, to: 100, leader: 2 }]
 }
+
+test "the furthest that a tipping point can be is found, on every criterion" {
+  // The rival is 300 points behind, and each unit of this weight makes up a hundredth of one.
+  criterion = each(Criterion.evenness, :energy, :cost, :spill)
+  var leader = scored(100, 100, 100, 100), rival = scored(0, 0, 0, 0)
+  leader.scores.at(criterion) = 0
+  rival.scores.at(criterion) = 1
+  found = Sensitivity([leader, rival], weights_of(100, 100, 100, 100), criterion)
+  expect found.lower is none and found.higher == Tipping { weight: 30_001, winner: 1 }
+}
