@@ -1,6 +1,6 @@
 // How far each weight would have to move, by itself, before another option won. Every setting is
 // tried by the same rule that makes the recommendation, so the two can't disagree.
-import ./appraisal { find_leader, points, wins }
+import ./appraisal { Appraisal, find_leader, points, wins }
 import ./criteria { Criterion }
 import ./option { Option }
 import ./weights { Weight, Weights, least_weight, max_weight, with_weight }
@@ -129,7 +129,70 @@ fn tipping_at(leaders: [Int?], found: Int?) -> Tipping? {
 pub fn Sensitivity.distance_to(self, tipping: Tipping) -> Int { (tipping.weight - @weight).abs() }
 
 pub fn Sensitivity.nearest(self) -> Tipping? {
+  claim result == @lower or result == @higher
+  claim if @lower is some(tip) { result is some(near) and @is_as_near(near, self, tip) }
+  claim if @higher is some(tip) { result is some(near) and @is_as_near(near, self, tip) }
+
   [@lower, @higher].filter_map(tipping => tipping).min_by(tipping => @distance_to(tipping))
+}
+
+spec fn Sensitivity.is_as_near(self, tip: Tipping, other: Sensitivity, other_tip: Tipping) -> Bool {
+  (tip.weight - @weight).abs() <= (other_tip.weight - other.weight).abs()
+}
+
+pub fn of_each_weight(appraisal: Appraisal) -> List<Sensitivity> {
+  claim result.size == Criterion.all.size
+  claim every criterion: Criterion {
+    result[Int(criterion)] == Sensitivity(appraisal.options, appraisal.brief.weights, criterion)
+  }
+
+  Criterion.all.map(criterion => Sensitivity(appraisal.options, appraisal.brief.weights, criterion))
+}
+
+// The nearest of all the tipping points, with the weight that it belongs to.
+pub fn smallest_change(sensitivities: [Sensitivity]) -> (Sensitivity, Tipping)? {
+  claim if result is some((found, tip)) {
+    sensitivities.has(found) and (found.lower == tip or found.higher == tip)
+  }
+
+  claim every other in sensitivities {
+    if other.lower is some(far) {
+      result is some((found, tip)) and found.is_as_near(tip, other, far)
+    }
+  }
+
+  claim every other in sensitivities {
+    if other.higher is some(far) {
+      result is some((found, tip)) and found.is_as_near(tip, other, far)
+    }
+  }
+
+  nearest = sensitivities.filter_map(found => found.nearest().map(tip => (found, tip)))
+  nearest.min_by(pair => pair.0.distance_to(pair.1))
+}
+
+// The change that the report names puts the option that it names first. No smaller change to any
+// one weight unseats the leader, and if it names none, no change of any size does.
+pub proof fn no_smaller_change_matters(appraisal: Appraisal, criterion: Criterion, to: Weight) {
+  require to >= least_weight(appraisal.brief.weights, criterion)
+
+  spec options = appraisal.options
+  spec weights = appraisal.brief.weights
+  claim if of_each_weight(appraisal) returns all
+      and smallest_change(all) returns some((found, tip)) {
+    appraisal.leader != tip.winner
+      and found.weight == weights.at(found.criterion)
+      and tip.weight >= 0
+      and wins(options, with_weight(weights, found.criterion, tip.weight), tip.winner)
+  }
+
+  claim if of_each_weight(appraisal) returns all
+      and smallest_change(all) returns change
+      and appraisal.leader is some(best) {
+    wins(options, with_weight(weights, criterion, to), best)
+      or (change is some((found, tip))
+        and (to - weights.at(criterion)).abs() >= (tip.weight - found.weight).abs())
+  }
 }
 
 // A part of the slider, including both its ends, over which one option leads.

@@ -63,3 +63,18 @@ test "the furthest that a tipping point can be is found, on every criterion" {
   found = Sensitivity([leader, rival], weights_of(100, 100, 100, 100), criterion)
   expect found.lower is none and found.higher == Tipping { weight: 30_001, winner: 1 }
 }
+
+test "a slider's band names the leader at every setting" (
+  scores: [[Score; 4]; 3],
+  criterion: Criterion,
+) {
+  options = scores.map(it => scored(it[0], it[1], it[2], it[3]))
+  weights = weights_of(35, 25, 25, 15)
+  leads = Sensitivity(options, weights, criterion).leads()
+  expect leads.map(lead => lead.from) + [101] == [0] + leads.map(lead => lead.to + 1)
+  for lead in leads {
+    for to in lead.from..=lead.to {
+      expect find_leader(options, with_weight(weights, criterion, to)) == lead.leader
+    }
+  }
+}

@@ -5,7 +5,7 @@ import extra/undo { History }
 import ../rules/criteria { Criterion }
 import ../rules/project { Project }
 import ../rules/samples { sample_project }
-import ../rules/sensitivity { Sensitivity }
+import ../rules/sensitivity
 
 live store =
   storage.slot("lantern-appraisal", sample_project(), on.outside_change: forget_history())
@@ -20,9 +20,7 @@ pub live is_unreadable = @store.is_unreadable
 pub live street = @project.street()
 pub live brief = @project.brief
 pub live appraisal = @project.appraisal()
-
-pub live sensitivities =
-  Criterion.all.map(criterion => { Sensitivity(@appraisal.options, @brief.weights, criterion) })
+pub live sensitivities = sensitivity.of_each_weight(@appraisal)
 
 pub live can_undo = @history.can_undo()
 pub live can_redo = @history.can_redo()

@@ -1,7 +1,7 @@
 // The appraisal's findings in sentences, which the comparison and the report share.
 import ../rules/appraisal { Appraisal }
 import ../rules/option { Brief, Option }
-import ../rules/sensitivity { Sensitivity }
+import ../rules/sensitivity { Sensitivity, smallest_change }
 import ../rules/street { Street }
 import ../rules/weights { full_marks }
 import ../rules/criteria { Criterion }
@@ -65,8 +65,7 @@ pub fn tipping_note(found: Sensitivity, options: [Option]) -> Text {
 // Names the one weight that would change the result soonest. It's none if the leader has no rival.
 pub fn firmness(appraisal: Appraisal, sensitivities: [Sensitivity]) -> Text? {
   if appraisal.ranking().size < 2 { return none }
-  nearest = sensitivities.filter_map(found => found.nearest().map(tip => (found, tip)))
-  (found, tip) = nearest.min_by(pair => pair.0.distance_to(pair.1))
+  (found, tip) = smallest_change(sensitivities)
     else return "No change to any one weight would put another option first."
 
   direction = if tip.weight > found.weight { "rose" } else { "fell" }

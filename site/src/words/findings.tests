@@ -1,6 +1,8 @@
 import ../rules/appraisal { appraise }
 import ../rules/fixtures { brief, globe, short_street, street_with, weights_of }
 import ../rules/lantern { Lantern }
+import ../rules/sensitivity { of_each_weight }
+import ../rules/weights { Weights }
 
 fn reasons_for(candidates: [Lantern]) -> Text {
   energy_only = Brief { ..brief(), weights: weights_of(0, 50, 0, 0) }
@@ -20,4 +22,58 @@ test "an empty appraisal says what's missing" {
   bare = street_with([])
   expect reasons(appraise(bare, [globe], brief()), bare)
     == "No columns have been entered for this street."
+}
+
+fn plain_leader(options: [Option], weights: Weights) -> Text {
+  var best = (-1, 0, 0)
+  for i, option in options {
+    total = Criterion.all.sum(it => weights.at(it) * option.scores.at(it))
+    if option.qualifies { best = max(best, (total, option.darkest.units, -i)) }
+  }
+
+  options[-best.2].name
+}
+
+// Tries ever larger moves. No lead is over 300 points, so none can outlast a move of 30,001.
+fn plain_firmness(options: [Option], weights: Weights) -> Text {
+  leader = plain_leader(options, weights)
+  for distance in 1..=30_001 {
+    for criterion in Criterion.all {
+      from = weights.at(criterion)
+      for (direction, to) in [("fell", from - distance), ("rose", from + distance)] {
+        if to < 0 { continue }
+        var moved = copy weights
+        moved.at(criterion) = to
+        winner = plain_leader(options, moved)
+        if winner == leader or moved == weights_of(0, 0, 0, 0) { continue }
+        return "{winner} would win instead if the weight on {criterion.label.lower_ascii()} "
+          + "{direction} from {from} to {to}. No smaller change to one weight would alter the result."
+      }
+    }
+  }
+
+  "No change to any one weight would put another option first."
+}
+
+// With few grades, ties are common. Every such lantern is bright enough for the short street.
+type Grade = Int where 0 <= it <= 3
+type Setting = Int where 0 <= it <= 100
+
+test "the report names the change that trying every move finds first" (
+  grades: [(Grade, Grade, Grade); 3],
+  settings: [Setting; 4],
+) {
+  lanterns = List.filled_by(grades.size, i => Lantern {
+    ..globe,
+    name: "No. {i}",
+    reach_along: 1 + lantern.Heights.units(50 * grades[i].0),
+    watts: 20 + 5 * grades[i].1,
+    price: 100 + 50 * grades[i].2,
+  })
+
+  var asked = brief()
+  for criterion in Criterion.all { asked.set_weight(criterion, settings[Int(criterion)]) }
+  appraisal = appraise(short_street(), lanterns, asked)
+  expect firmness(appraisal, of_each_weight(appraisal))
+    == plain_firmness(appraisal.options, asked.weights)
 }
