@@ -65,6 +65,11 @@ pub fn assess(street: Street, lantern: Lantern, brief: Brief) -> Option {
   claim result.name == lantern.name and result.lantern == lantern
   claim result.qualifies == is_bright_enough(street, lantern, brief)
 
+  // An option is only ever measured with all its lamps working.
+  spec late = Night { output_percent: brief.running.dimmed_percent, failed: none }
+  claim result.at_full == Survey(street, lantern, Night { output_percent: 100, failed: none })
+  claim result.when_dimmed == Survey(street, lantern, late)
+
   at_full = Survey(street, lantern, all_working)
   when_dimmed = Survey(street, lantern, brief.late_night())
   var darkest = at_full.darkest()

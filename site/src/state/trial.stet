@@ -19,6 +19,8 @@ pub live night = Night {
 task mend_lamp {
   restart on desk.street
 
+  claim never uses Storage.set
+
   @failed = none
 }
 

@@ -1,18 +1,13 @@
 // One candidate's column in the comparison.
 import ../rules/criteria { Criterion }
 import ../rules/option { Option }
-import ../rules/street { Column }
-import ../rules/survey { Survey }
 import ../rules/weights { full_marks }
 import ../state/desk
-import ../state/trial
 import ../words/units
-import ./strip { Strip }
+import ./trial_strip { TrialStrip }
 
 pub view OptionCard(option: Option) {
   live lantern = option.lantern
-  live minimum = desk.brief.minimum
-  live shown = Survey(desk.street, @lantern, trial.night)
 
   <article
     class="option lantern-{desk.colour_of(option.name)}"
@@ -24,34 +19,9 @@ pub view OptionCard(option: Option) {
       <Standing option={option}/>
       <p class="hint">"{option.lantern.watts} W · {option.lantern.lumens.with_commas()} lm"</p>
     </header>
-    <Strip
-      street={desk.street}
-      lantern={@lantern}
-      night={trial.night}
-      minimum={@minimum}
-      orientation={:upright}
-    >
-      view marker(column) { <LampSwitch column={column}/> }
-    </Strip>
-    <p class="caption unlit" class.has-dark={@shown.darkest() < @minimum}>
-      <strong>{units.darkness(@shown, @minimum)}</strong>
-      <span>"Darkest {@shown.darkest()} lux"</span>
-    </p>
+    <TrialStrip lantern={@lantern}/>
     <Points option={option}/>
   </article>
-}
-
-view LampSwitch(column: Column) {
-  number = desk.street.number_of(column)
-
-  <button
-    class="lamp"
-    aria-label="Knock out lamp {number}"
-    aria-pressed={trial.failed == column}
-    on.click={trial.toggle_lamp(column)}
-  >
-    "{number}"
-  </button>
 }
 
 pub view Standing(option: Option) {

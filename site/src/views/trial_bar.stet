@@ -4,6 +4,9 @@ import ../state/desk
 import ../state/trial
 
 pub view TrialBar() {
+  // None of these controls can change the project, from which the ranking is worked out.
+  claim never uses Storage.set
+
   <div class="trial">
     <div class="segmented" role="group" aria-label="Output shown">
       <button aria-pressed={not trial.is_late} on.click={trial.set_late(false)}>

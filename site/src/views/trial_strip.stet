@@ -1,0 +1,44 @@
+// The part of a candidate's card that follows the trial. It's given a lantern and not an option, so
+// it has no points or place to show.
+import ../rules/lantern { Lantern }
+import ../rules/street { Column }
+import ../rules/survey { Survey }
+import ../state/desk
+import ../state/trial
+import ../words/units
+import ./strip { Strip }
+
+pub view TrialStrip(lantern: Lantern) {
+  live minimum = desk.brief.minimum
+  live shown = Survey(desk.street, lantern, trial.night)
+
+  <Strip
+    street={desk.street}
+    lantern={lantern}
+    night={trial.night}
+    minimum={@minimum}
+    orientation={:upright}
+  >
+    view marker(column) { <LampSwitch column={column}/> }
+  </Strip>
+  <p class="caption unlit" class.has-dark={@shown.darkest() < @minimum}>
+    <strong>{units.darkness(@shown, @minimum)}</strong>
+    <span>"Darkest {@shown.darkest()} lux"</span>
+  </p>
+}
+
+view LampSwitch(column: Column) {
+  // Pressing a lamp can't change the project, from which the ranking is worked out.
+  claim never uses Storage.set
+
+  number = desk.street.number_of(column)
+
+  <button
+    class="lamp"
+    aria-label="Knock out lamp {number}"
+    aria-pressed={trial.failed == column}
+    on.click={trial.toggle_lamp(column)}
+  >
+    "{number}"
+  </button>
+}
