@@ -20,6 +20,12 @@ pub data Brief {
 
 // A weight that's out of range stops at the nearest one that can be chosen.
 pub fn Brief.set_weight(edit self, criterion: Criterion, to: Int) {
+  claim every other: Criterion {
+    other == criterion or @weights.at(other) == (old @weights).at(other)
+  }
+
+  claim if 1 <= to <= 100 { @weights.at(criterion) == to }
+
   least = least_weight(@weights, criterion)
   @weights = with_weight(@weights, criterion, to.clamp(least, max_weight))
 }

@@ -46,13 +46,30 @@ pub fn Project.new(street: Street, brief: Brief) -> Project {
 
 pub fn Project.street(self) -> read Street { @streets[@chosen] }
 
-pub fn Project.choose_street(edit self, name: Str) { @chosen = @find_street(name) else return }
+pub fn Project.choose_street(edit self, name: Str) {
+  claim identical(@streets, old @streets) and keeps_the_rest(old self, self)
+  claim every street in @streets { street.name != name or @streets[@chosen] == street }
+
+  @chosen = @find_street(name) else return
+}
+
+// A change to the streets leaves the lanterns and the brief alone.
+spec fn keeps_the_rest(before: Project, after: Project) -> Bool {
+  after.catalogue == before.catalogue and after.brief == before.brief
+}
 
 fn Project.find_street(self, name: Str) -> Int? {
   @streets.find_where(street => street.name == name)
 }
 
 pub fn Project.add_street(edit self, street: Street) {
+  claim keeps_the_rest(old self, self)
+  claim if fails {
+    identical(self, old self)
+  } else {
+    @streets == old @streets + [street] and @streets[@chosen] == street
+  }
+
   if @find_street(street.name) is not none { fail NameTaken {} }
   @streets.push(street)
   @chosen = @streets.size - 1
@@ -60,6 +77,17 @@ pub fn Project.add_street(edit self, street: Street) {
 
 // A street that replaces another keeps its columns, and one that replaces none starts without any.
 pub fn Project.save_street(edit self, name: StreetName, layout: Layout, replaces: Str? = none) {
+  claim keeps_the_rest(old self, self) and @streets.size >= old @streets.size
+  claim if fails {
+    identical(self, old self)
+  } else {
+    any street in @streets { street.name == name and street.layout == layout }
+  }
+
+  claim every i, was in old @streets {
+    if replaces == was.name { @streets[i].columns == was.columns } else { @streets[i] == was }
+  }
+
   index = @streets.find_where(street => replaces == street.name)
     else return @add_street(Street(name, layout))
 
@@ -70,6 +98,10 @@ pub fn Project.save_street(edit self, name: StreetName, layout: Layout, replaces
 
 // The last street stays, so that there's always one to appraise.
 pub fn Project.remove_street(edit self, name: Str) {
+  claim keeps_the_rest(old self, self)
+  claim every street in old @streets { street.name == name or @streets.has(street) }
+  claim old @streets.size == 1 or every street in @streets { street.name != name }
+
   if @streets.size == 1 { return }
   _ = @streets.remove(@find_street(name) else return)
   @chosen = 0

@@ -64,8 +64,17 @@ pub fn Street.new(name: StreetName, layout: Layout) -> Street {
   Street { name, layout, columns: [] }
 }
 
+spec fn is_within(column: Column, layout: Layout) -> Bool {
+  0 <= column.position <= Metres(layout.length)
+}
+
+spec fn is_free(place: Column, street: Street) -> Bool {
+  is_within(place, street.layout) and not street.columns.has(place)
+}
+
 pub fn Street.add(edit self, column: Column) {
   claim if fails { identical(self, old self) } else { @columns == old @columns + [column] }
+  claim succeeds == (is_free(column, old self) and old @columns.size < max_columns)
 
   @check_place(column)
   if @columns.size == max_columns { fail Refusal.too_many }
@@ -75,6 +84,12 @@ pub fn Street.add(edit self, column: Column) {
 pub fn Street.move(edit self, from: Column, to: Column) {
   claim if fails { identical(self, old self) } else { @columns.has(to) }
   claim @columns.size == old @columns.size
+  claim succeeds == (old @columns.has(from) and (to == from or is_free(to, old self)))
+  claim if succeeds {
+    every i, was in old @columns {
+      @columns[i] == if was == from { to } else { was }
+    }
+  }
 
   index = @columns.find(from) else fail Refusal.missing
   if to == from { return }
@@ -83,6 +98,9 @@ pub fn Street.move(edit self, from: Column, to: Column) {
 }
 
 pub fn Street.remove(edit self, column: Column) {
+  claim every other in old @columns { other == column or @columns.has(other) }
+  claim every other in @columns { other != column and (old @columns).has(other) }
+
   index = @columns.find(column) else return
   _ = @columns.remove(index)
 }
@@ -90,6 +108,8 @@ pub fn Street.remove(edit self, column: Column) {
 // A street can't be cut short while a column stands in the part that would go.
 pub fn Street.set_layout(edit self, layout: Layout) {
   claim @columns == old @columns
+  claim succeeds == every column in @columns { is_within(column, layout) }
+  claim if fails { identical(self, old self) } else { @layout == layout }
 
   for column in @columns {
     if not layout.has_room_for(column) { fail Refusal.outside(column) }
