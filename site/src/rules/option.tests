@@ -31,7 +31,7 @@ test "the weights can't all be nothing" {
   expect changed.weights == weights_of(0, 0, 0, 1)
 }
 
-test "any lantern on any street gets the figures and scores that the report describes" (
+test "any lantern on any street gets the energy, cost and scores that the report describes" (
   sketch: Sketch,
   sheet: Lantern,
   asked: Brief,

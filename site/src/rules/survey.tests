@@ -86,6 +86,23 @@ test "any street's readings and average match a plain model" (sketch: Sketch, la
   expect F64(survey.average).is_near(total / F64(6 * length), 0.005 + 1e-9)
 }
 
+test "spill is the most light on any metre of either row of houses" (
+  sketch: Sketch,
+  lantern: Lantern,
+) {
+  (street, layout) = (sketch.street(), sketch.layout)
+  lighting = Lighting(street, lantern, all_working)
+  front = F64(layout.road) / 2.0 + F64(layout.pavement + layout.garden)
+  var most = 0.0
+  for metre in 0..layout.length {
+    for across in [-front, front] {
+      most = max(most, lighting.on_window(F64(metre) + 0.5, across))
+    }
+  }
+
+  expect F64(Survey(street, lantern, all_working).brightest_window).is_near(most, 0.005 + 1e-9)
+}
+
 test "a dark metre at either end of either pavement is found" {
   // The far corner's d² is 36 + 64 + 380.25, which gives 0.178 lux. The next metre has 0.21.
   (column, side, from) = each(

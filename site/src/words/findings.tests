@@ -1,6 +1,7 @@
 import ../rules/appraisal { appraise }
 import ../rules/fixtures { brief, globe, short_street, street_with, weights_of }
 import ../rules/lantern { Lantern }
+import ../rules/scoring { Scale }
 import ../rules/sensitivity { of_each_weight }
 import ../rules/weights { Weights }
 
@@ -76,4 +77,24 @@ test "the report names the change that trying every move finds first" (
   appraisal = appraise(short_street(), lanterns, asked)
   expect firmness(appraisal, of_each_weight(appraisal))
     == plain_firmness(appraisal.options, asked.weights)
+}
+
+test "the report speaks of the weights just when two options qualify" {
+  (lumens, has_rival) = each((4500, true), (1000, false))
+  appraisal = appraise(short_street(), [globe, Lantern { ..globe, name: "Twin", lumens }], brief())
+  expect (firmness(appraisal, of_each_weight(appraisal)) is not none) == has_rival
+}
+
+test "a figure is off the scale beyond either end, but not at one" {
+  // The globe takes 93 kWh a year.
+  (scale, is_off) = each(
+    (Scale { low: 93.01, high: 200 }, true),
+    (Scale { low: 93, high: 200 }, false),
+    (Scale { low: 0, high: 93 }, false),
+    (Scale { low: 0, high: 92.99 }, true),
+  )
+
+  var asked = brief()
+  asked.scales.energy = scale
+  expect (off_the_scale(appraise(short_street(), [globe], asked), :energy) is not none) == is_off
 }
