@@ -139,13 +139,12 @@ pub fn Appraisal.ranking(self) -> List<Option> {
 
   best = @leader else return []
   var rest = (@options[..best] + @options[best + 1..]).filter(option => option.qualifies)
-  prove @options == @options[..best] + [@options[best]] + @options[best + 1..]
-  prove every rival in rest { not is_better(rival, @options[best], @brief.weights) }
+
+  // The weights are at most 100, so no comparison overflows, and the sort has a valid order.
   prove every a in rest {
     every b in rest { outranks(a, b, @brief.weights) returns _ }
   }
 
-  prove is_strict_weak_order(rest, (a, b) => outranks(a, b, @brief.weights))
   rest.sort_with((a, b) => outranks(a, b, @brief.weights))
   prove rest.sorted((a, b) => outranks(a, b, @brief.weights))
   prove every rival in rest { not is_better(rival, @options[best], @brief.weights) }

@@ -150,13 +150,6 @@ pub fn Street.number_of(self, column: Column) -> Int {
 pub proof fn numbers_follow_the_order(street: Street, index: Int) {
   require 0 <= index < street.columns.size
   claim street.number_of(street.in_order()[index]) == index + 1
-
-  ordered = street.in_order()
-  column = ordered[index]
-  prove ordered == ordered[..index] + ordered[index..]
-  prove ordered[..index].count(other => comes_before(other, column)) == index
-  prove ordered[index..].count(other => comes_before(other, column)) == 0
-  prove ordered.count(other => comes_before(other, column)) == index
 }
 
 pub fn Street.column_numbered(self, number: Int) -> Column? {
