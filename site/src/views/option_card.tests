@@ -75,3 +75,14 @@ test "a bar's length is its score" {
   style = tab.attribute(css(".leader dl > :first-child .bar span"), "style") else ""
   expect style.contains("width: 42%")
 }
+
+test "on a phone, a caption's second line starts below its first, clear of the card's edge" {
+  tab = open_tab("/")
+  tab.resize(390, 800)
+  tab.type("Failed lamp", "Lamp 3 out")
+  card = tab.bounding_box(css("[aria-label=Avocet]"))
+  first = tab.bounding_box(css("[aria-label=Avocet] strong", text: "75 m dark in 2 patches"))
+  second = tab.bounding_box(css("[aria-label=Avocet] span", text: "Darkest 0.30 lux"))
+  expect second.y >= first.y + first.height and second.x == first.x
+  expect first.x >= card.x + 8.0
+}

@@ -1,0 +1,102 @@
+#!/usr/bin/env -S python3 -B
+"""Reads back the colours that Chromium gives the lamps and captions on Compare."""
+import unittest
+
+from chromium import open_tab
+
+BLACK, WHITE = "rgb(0, 0, 0)", "rgb(255, 255, 255)"
+PINK, GREY, NIGHT = "rgb(255, 143, 174)", "rgb(180, 189, 208)", "rgb(13, 20, 36)"
+HALO = "rgba(255, 255, 255, 0.533) 0px 0px 0px 3px"
+OUT = {"fill": BLACK, "ring": "2px solid rgb(255, 92, 138)", "ink": WHITE, "line": "line-through"}
+LIT = {
+    "fill": "rgb(255, 251, 234)",
+    "ring": "1px solid rgb(92, 72, 19)",
+    "ink": "rgb(51, 39, 10)",
+    "line": "none",
+}
+
+READ_CARDS = """() => {
+  for (const fade of document.getAnimations()) fade.finish()
+  const style = getComputedStyle
+  return [...document.querySelectorAll(".option")].map(card => {
+    const all = selector => [...card.querySelectorAll(selector)]
+    const lamps = all(".lamp").sort((a, b) => a.textContent - b.textContent).map(it => style(it))
+    return {
+      lamps: lamps.map(it => (
+        { fill: it.backgroundColor, ring: it.border, ink: it.color, line: it.textDecorationLine }
+      )),
+      shadows: lamps.map(it => it.boxShadow),
+      band: style(card.querySelector(".caption")).backgroundColor,
+      lines: all(".caption > *").map(it => [it.textContent, style(it).color]),
+    }
+  })
+}"""
+
+
+def lamp(lantern, number):
+    return f"[aria-label={lantern}] [aria-label='Knock out lamp {number}']"
+
+
+class CardColours(unittest.TestCase):
+    def setUp(self):
+        tab.open_afresh()
+
+    def expect_out(self, failed, of=6):
+        expected = [OUT if number == failed else LIT for number in range(1, of + 1)]
+        cards = tab.run(READ_CARDS)
+        self.assertTrue(cards)
+        for card in cards:
+            self.assertEqual(card["lamps"], expected)
+
+    def first_lines(self):
+        return [card["lines"][0] for card in tab.run(READ_CARDS)]
+
+    def test_at_first_every_lamp_is_lit_and_only_dunlin_is_pink(self):
+        self.expect_out(None)
+        self.assertEqual(self.first_lines()[:3], [["No dark patches", WHITE]] * 3)
+        dunlin = tab.run(READ_CARDS)[3]
+        self.assertEqual(dunlin["band"], NIGHT)
+        self.assertEqual(
+            dunlin["lines"], [["35 m dark in 3 patches", PINK], ["Darkest 0.68 lux", GREY]]
+        )
+
+    def test_a_pressed_lamp_is_out_in_every_strip_until_it_is_pressed_again(self):
+        before = tab.run(READ_CARDS)
+        tab.click(lamp("Curlew", 3))
+        self.expect_out(3)
+        self.assertEqual(
+            [(words.split(" dark")[0], colour) for words, colour in self.first_lines()],
+            [("75 m", PINK), ("50 m", PINK), ("74 m", PINK), ("97 m", PINK)],
+        )
+
+        tab.click(lamp("Curlew", 3))
+        tab.hover("h1")
+        self.assertEqual(tab.run(READ_CARDS), before)
+
+    def test_only_the_last_lamp_to_be_chosen_is_out(self):
+        tab.enter("Failed lamp", "Lamp 3 out")
+        tab.enter("Failed lamp", "Lamp 5 out")
+        self.expect_out(5)
+        avocet, bittern, *_ = tab.run(READ_CARDS)
+        self.assertEqual(avocet["lines"][0], ["38 m dark in 2 patches", PINK])
+        self.assertEqual(bittern["lines"], [["No dark patches", WHITE], ["Darkest 1.01 lux", GREY]])
+        self.assertEqual(tab.texts(".leader h3, .leader .total"), ["Curlew", "58.80"])
+
+    def test_a_dimmed_lamp_is_not_out(self):
+        tab.click("button", "Late night")
+        self.expect_out(None)
+        self.assertEqual(
+            self.first_lines()[1:3], [["No dark patches", WHITE], ["38 m dark in 3 patches", PINK]]
+        )
+
+    def test_the_lamp_under_the_pointer_has_a_halo_whether_lit_or_out(self):
+        tab.enter("Failed lamp", "Lamp 3 out")
+        for number in [2, 3]:
+            tab.hover(lamp("Avocet", number))
+            shadows = [shadow for card in tab.run(READ_CARDS) for shadow in card["shadows"]]
+            self.assertEqual([n for n, it in enumerate(shadows, 1) if it == HALO], [number])
+            self.expect_out(3)
+
+
+with open_tab() as tab:
+    unittest.main()
