@@ -1,5 +1,6 @@
 #!/usr/bin/env -S python3 -B
 """Reads back the colours that Chromium gives the lamps and captions on Compare."""
+import itertools
 import unittest
 
 from chromium import open_tab
@@ -26,6 +27,7 @@ READ_CARDS = """() => {
         { fill: it.backgroundColor, ring: it.border, ink: it.color, line: it.textDecorationLine }
       )),
       shadows: lamps.map(it => it.boxShadow),
+      patches: all(".patch").length,
       band: style(card.querySelector(".caption")).backgroundColor,
       lines: all(".caption > *").map(it => [it.textContent, style(it).color]),
     }
@@ -96,6 +98,35 @@ class CardColours(unittest.TestCase):
             shadows = [shadow for card in tab.run(READ_CARDS) for shadow in card["shadows"]]
             self.assertEqual([n for n, it in enumerate(shadows, 1) if it == HALO], [number])
             self.expect_out(3)
+
+    def expect_pink_just_where_dark(self, minimum):
+        for card in tab.run(READ_CARDS):
+            (_, first_colour), (darkest, second_colour) = card["lines"]
+            is_dark = card["patches"] > 0
+            self.assertEqual(is_dark, float(darkest.split()[1]) < float(minimum))
+            self.assertEqual(first_colour, PINK if is_dark else WHITE)
+            self.assertEqual((second_colour, card["band"]), (GREY, NIGHT))
+
+    def test_in_every_trial_just_the_failed_lamp_is_out_and_just_the_dark_strips_are_pink(self):
+        for lantern in ["Egret", "Fulmar", "Godwit"]:
+            tab.click(f"[aria-label='Compare {lantern}']")
+        streets = [("Alder Road", 6), ("Foundry Terrace", 5), ("Limes Avenue", 6)]
+        for (street, lamps), output in itertools.product(streets, ["Full output", "Late night"]):
+            tab.enter("Street to appraise", street)
+            tab.click("button", output)
+            for failed in [*range(1, lamps + 1), None]:
+                tab.enter("Failed lamp", f"Lamp {failed} out" if failed else "All lamps working")
+                with self.subTest(street=street, output=output, failed=failed):
+                    self.assertEqual(len(tab.texts(".option")), 7)
+                    self.expect_out(failed, of=lamps)
+                    self.expect_pink_just_where_dark("1.00")
+
+    def test_a_caption_turns_pink_only_once_the_minimum_is_above_its_darkest_reading(self):
+        for index, darkest in enumerate([1.15, 1.96, 1.21, 0.68]):
+            for minimum, colour in [(f"{darkest}", WHITE), (f"{darkest + 0.01:.2f}", PINK)]:
+                tab.enter("Minimum light (lux)", minimum)
+                self.assertEqual(self.first_lines()[index][1], colour)
+                self.expect_pink_just_where_dark(minimum)
 
 
 with open_tab() as tab:

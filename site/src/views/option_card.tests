@@ -86,3 +86,26 @@ test "on a phone, a caption's second line starts below its first, clear of the c
   expect second.y >= first.y + first.height and second.x == first.x
   expect first.x >= card.x + 8.0
 }
+
+test "at any width, every caption is two lines, set in on a band that's joined to its strip" {
+  set_time_limit(2m)
+  tab = open_tab("/")
+  for name in ["Egret", "Fulmar", "Godwit"] { tab.click("Compare {name}") }
+  tab.type("Failed lamp", each("All lamps working", "Lamp 3 out"))
+  for width in [320, 360, 390, 768, 1024, 1280, 1920] {
+    tab.resize(width, 800)
+    strips = tab.bounding_boxes(css(".option .strip"))
+    bands = tab.bounding_boxes(css(".caption"))
+    lines = tab.bounding_boxes(css(".caption > *"))
+    expect (strips.size, bands.size, lines.size) == (7, 7, 14)
+
+    for i, strip in strips {
+      (band, first, second) = (bands[i], lines[2 * i], lines[2 * i + 1])
+      expect (band.x, band.y, band.width) == (strip.x, strip.y + strip.height, strip.width)
+      expect second.y >= first.y + first.height
+      for line in [first, second] {
+        expect line.x >= band.x + 8.0 and line.x + line.width <= band.x + band.width - 8.0
+      }
+    }
+  }
+}
