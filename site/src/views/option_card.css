@@ -25,18 +25,6 @@ header {
 h3 { font-size: 1.2rem }
 header p { width: 100% }
 
-.caption {
-  display: grid;
-  padding: 0.7rem 0.75rem 0.5rem;
-  background: var(--band);
-  color: #b4bdd0;
-  font-size: 0.8rem;
-  line-height: 1.35;
-}
-
-.caption strong { color: white }
-.has-dark strong { color: #ff8fae }
-
 .points {
   container-type: inline-size;
   padding: 0.4rem 0.75rem 0.85rem;
@@ -58,15 +46,6 @@ dl > div { display: grid; grid-template-columns: 1fr auto; margin-top: 0.45rem; 
 .working, .bar { grid-column: 1 / -1 }
 .bar { height: 3px; margin-top: 2px; background: var(--secondary); print-color-adjust: exact }
 .bar span { display: block; height: 100%; background: var(--lantern) }
-
-.lamp:hover { box-shadow: 0 0 0 3px #fff8 }
-
-.lamp[aria-pressed="true"] {
-  border: 2px solid var(--dark-patch);
-  background: black;
-  color: white;
-  text-decoration: line-through;
-}
 
 @container (width < 11.5rem) {
   .hint { font-size: 0.68rem }
