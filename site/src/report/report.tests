@@ -69,7 +69,8 @@ test "a tipping point beyond the slider's end is reported, and not called safe" 
 
   // Godwit is 37.75 points behind on the rest, and gains 0.32 for each unit of this weight.
   safe = "This weight can't change the result."
-  expect tab.texts(css(".tipping")) == ["Godwit wins at 118.", safe, safe, safe]
+  expect tab.texts(css(".tipping"))
+    == ["Godwit wins at 118, beyond the slider's end.", safe, safe, safe]
   tab.click("Report")
   expect rows(tab, "tipping-points")[0] == "Evenness | 35 | No change | By 83, to 118: Godwit wins"
   expect tab.texts(css(".recommendation p"))[2]

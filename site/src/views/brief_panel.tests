@@ -24,6 +24,17 @@ test "each slider says where the lead would change" {
   expect (tab.attribute(band, "style") else "").contains("flex-grow: 47")
 }
 
+test "101 is beyond the slider's end, and 100 isn't" {
+  (cost, note) =
+    each(("14", "Godwit wins at 101, beyond the slider's end."), ("13", "Godwit wins at 100."))
+
+  tab = open_tab("/")
+  tab.type("Street to appraise", "Foundry Terrace")
+  for name in ["Egret", "Fulmar", "Godwit"] { tab.click("Compare {name}") }
+  tab.type("Lifetime cost slider", cost)
+  expect tab.texts(css(".weight-evenness .tipping")) == [note]
+}
+
 test "the lead changes at the stated weight, and not one before" {
   (slider, before, at, winner) = each(
     ("Evenness slider", "41", "42", "Bittern"),

@@ -3,7 +3,7 @@ import ../rules/appraisal { Appraisal }
 import ../rules/option { Brief, Option }
 import ../rules/sensitivity { Sensitivity, smallest_change }
 import ../rules/street { Street }
-import ../rules/weights { full_marks }
+import ../rules/weights { full_marks, max_weight }
 import ../rules/criteria { Criterion }
 
 pub fn headline(appraisal: Appraisal, street: Street) -> Text {
@@ -59,7 +59,9 @@ pub fn listed(names: [Text]) -> Text {
 pub fn tipping_note(found: Sensitivity, options: [Option]) -> Text {
   tips = [found.lower, found.higher].filter_map(tip => tip)
   if tips.is_empty() { return "This weight can't change the result." }
-  listed(tips.map(tip => "{options[tip.winner].name} wins at {tip.weight}")) + "."
+  is_beyond = found.higher is some(higher) and higher.weight > max_weight
+  ending = if is_beyond { ", beyond the slider's end." } else { "." }
+  listed(tips.map(tip => "{options[tip.winner].name} wins at {tip.weight}")) + ending
 }
 
 // Names the one weight that would change the result soonest. It's none if the leader has no rival.

@@ -1,5 +1,5 @@
 import ../rules/appraisal { appraise }
-import ../rules/fixtures { brief, globe, short_street, street_with, weights_of }
+import ../rules/fixtures { brief, globe, scored, short_street, street_with, weights_of }
 import ../rules/lantern { Lantern }
 import ../rules/scoring { Scale }
 import ../rules/sensitivity { of_each_weight }
@@ -23,6 +23,19 @@ test "an empty appraisal says what's missing" {
   bare = street_with([])
   expect reasons(appraise(bare, [globe], brief()), bare)
     == "No columns have been entered for this street."
+}
+
+test "a note with two tipping points ends with the one that's beyond the slider" {
+  options = [
+    Option { ..scored(40, 100, 0, 0), name: "Frugal" },
+    Option { ..scored(60, 80, 0, 0), name: "Middling" },
+    Option { ..scored(70, 0, 0, 0), name: "Even" },
+  ]
+
+  // Middling is level with Frugal at 20, and with Even at 160. The first listed wins a tie.
+  found = Sensitivity(options, weights_of(50, 20, 0, 0), :evenness)
+  expect tipping_note(found, options)
+    == "Frugal wins at 20 and Even wins at 161, beyond the slider's end."
 }
 
 fn plain_leader(options: [Option], weights: Weights) -> Text {
