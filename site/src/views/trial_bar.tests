@@ -1,7 +1,7 @@
 import test_tabs { BrowserTab, css, open_tab }
 import ../rules/fixtures { left, right, street_with }
 import ../rules/samples { sample_project }
-import ../rules/street { Column }
+import ../rules/street { Column, Metres }
 import ./opening { open_with }
 
 with test_tabs
@@ -92,4 +92,21 @@ test "the right lamp goes out when columns were entered out of order, or stand o
   tab.type("Failed lamp", "All lamps working")
   tab.click(lamp(number))
   expect (pools(tab), darkness(tab)) == expected and tab.value("Failed lamp") == "{number}"
+}
+
+test "however close the columns, the failed lamp is uncovered, and pressing it brings it back" {
+  set_time_limit(2m)
+  gap = each(1, 10, 30)  // These are tenths of a metre.
+  tab = open_street_with([2, 0, 3, 1].map(place => left(Metres.units(400 + place * gap))))
+  expect tab.bounding_box(lamp(1)).overlaps(tab.bounding_box(lamp(2)))
+
+  for number in 1..=4 {
+    tab.type("Failed lamp", "Lamp {number} out")
+
+    // Pointing fails if anything else is on top there.
+    height = tab.bounding_box(lamp(number)).height
+    for y in [3.0, height / 2.0, height - 3.0] { tab.point_at(lamp(number), height / 2.0, y) }
+    tab.click(lamp(number))
+    expect tab.value("Failed lamp") == ""
+  }
 }
