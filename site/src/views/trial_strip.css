@@ -13,6 +13,7 @@
 .lamp:hover { box-shadow: 0 0 0 3px #fff8 }
 
 .lamp[aria-pressed="true"] {
+  z-index: 1; /* Where columns stand close together, a lit lamp would cover it. */
   border: 2px solid var(--dark-patch);
   background: black;
   color: white;
