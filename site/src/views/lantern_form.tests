@@ -68,3 +68,13 @@ test "a lantern is deleted only once that's confirmed" {
   tab.click("Compare")
   expect tab.texts(css(".option h3")) == ["Avocet", "Bittern", "Dunlin"]
 }
+
+test "saving a form keeps the price that another tab changed while it was open" {
+  (first, second) = (open_catalogue(), open_catalogue())
+  for tab in [first, second] { tab.click("Edit Curlew") }
+  second.type(field("price"), "570")
+  second.click("Save")
+  first.type(field("watts"), "23")
+  first.click("Save")
+  expect second.texts(css("tr:has([aria-label='Compare Curlew']) > *"))[3..5] == ["23", "£570"]
+}

@@ -66,3 +66,12 @@ test "every street but the last can be deleted" {
   tab.click("Delete")
   expect tab.texts(css("hgroup h2")) == ["Limes Avenue"] and tab.is_disabled("Delete street")
 }
+
+test "editing a street that another tab has renamed doesn't make an empty copy" {
+  (first, second) = (open_form("Edit street"), open_form("Edit street"))
+  second.type("Name", "Alder Way")
+  second.click("Save")
+  first.type("Road width (m)", "7")
+  first.click("Save")
+  expect second.value("Street to appraise") == "Alder Way" and second.count(css(".gap")) == 6
+}
