@@ -84,6 +84,8 @@ pub fn Project.save_street(edit self, name: StreetName, layout: Layout, replaces
     any street in @streets { street.name == name and street.layout == layout }
   }
 
+  // An edit never adds a street, or chooses another.
+  claim replaces is none or (@streets.size == old @streets.size and @chosen == old @chosen)
   claim every i, was in old @streets {
     if replaces == was.name { @streets[i].columns == was.columns } else { @streets[i] == was }
   }
@@ -148,6 +150,14 @@ pub fn Project.save_lantern(edit self, lantern: Lantern, replaces: Str? = none) 
     identical(self, old self)
   } else {
     any listing in @catalogue { listing.lantern == lantern }
+  }
+
+  // An edit never adds a lantern, and each keeps its place and its tick.
+  claim replaces is none or @catalogue.size == old @catalogue.size
+  claim if succeeds {
+    every i, was in old @catalogue {
+      @catalogue.get(i) == if replaces == was.lantern.name { Listing { ..was, lantern } } else { was }
+    }
   }
 
   index = @catalogue.find_where(listing => replaces == listing.lantern.name)
