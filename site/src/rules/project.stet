@@ -40,6 +40,9 @@ pub Project is Json
 
 pub data NameTaken {}
 
+// What was being edited is no longer there under its name.
+pub data Gone {}
+
 pub fn Project.new(street: Street, brief: Brief) -> Project {
   Project { streets: [street], chosen: 0, catalogue: [], brief }
 }
@@ -90,9 +93,8 @@ pub fn Project.save_street(edit self, name: StreetName, layout: Layout, replaces
     if replaces == was.name { @streets[i].columns == was.columns } else { @streets[i] == was }
   }
 
-  index = @streets.find_where(street => replaces == street.name)
-    else return @add_street(Street(name, layout))
-
+  old_name = replaces else return @add_street(Street(name, layout))
+  index = @find_street(old_name) else fail Gone {}
   if @find_street(name) is some(other) and other != index { fail NameTaken {} }
   @streets[index].set_layout(layout)
   @streets[index].name = name
@@ -160,9 +162,8 @@ pub fn Project.save_lantern(edit self, lantern: Lantern, replaces: Str? = none) 
     }
   }
 
-  index = @catalogue.find_where(listing => replaces == listing.lantern.name)
-    else return @add_listing(Listing { lantern, is_candidate: true })
-
+  old_name = replaces else return @add_listing(Listing { lantern, is_candidate: true })
+  index = @find_lantern(old_name) else fail Gone {}
   if @find_lantern(lantern.name) is some(other) and other != index { fail NameTaken {} }
   @catalogue[index].lantern = lantern
 }

@@ -30,7 +30,7 @@ pub view ScalesForm(on.close) {
   }
 
   <dialog.AlertDialog aria-label="Scoring scales" on.close={on.close()}>
-    // allow(unchecked-edit): There's one user, and Save should store the scales that she sees.
+    // allow(unchecked-edit): Only what she has typed can differ from what's saved.
     <form on.submit={save(form)}>
       <h2>"Scoring scales"</h2>
       <p class="hint">

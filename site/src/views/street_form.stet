@@ -1,10 +1,10 @@
 import calls
 import widgets/dialog
-import ../rules/project { NameTaken }
+import ../rules/project { Gone, NameTaken }
 import ../rules/street { Layout, Refusal, Street, StreetName }
 import ../state/desk
 import ../words/streets
-import ./forms { NumberField, SaveOrCancel }
+import ./forms { NumberField, SaveOrCancel, gone_message }
 
 const typical = Layout { length: 150, road: 6, pavement: 2, garden: 4, column_height: 6 }
 
@@ -15,6 +15,7 @@ pub view StreetForm(existing: Street?, on.close) {
     desk.change(it => it.save_street(name.trim(), layout, replaces: old_name)) catch problem {
       match problem {
         NameTaken(_) => fail calls.invalid("Another street has this name.", field: "name")
+        Gone(_) => fail calls.invalid(gone_message)
         Refusal(refusal) => fail calls.invalid(streets.explain(refusal), field: "length")
       }
     }
@@ -22,10 +23,12 @@ pub view StreetForm(existing: Street?, on.close) {
     on.close()
   }
 
-  shown = existing?.layout else typical
+  // A field that she hasn't touched follows what's saved, so Save can't undo another tab's change.
+  saved = desk.project.streets.first_where(it => existing?.name == it.name)?.layout
+  shown = saved else existing?.layout else typical
 
   <dialog.AlertDialog aria-label="Street details" on.close={on.close()}>
-    // allow(unchecked-edit): There's one user, and Save should store the dimensions that she sees.
+    // allow(unchecked-edit): Only what she has typed can differ from what's saved.
     <form on.submit={save(form)}>
       <h2>
         if existing is some(street) { "Edit {street.name}" } else { "New street" }
