@@ -78,3 +78,11 @@ test "saving a form keeps the price that another tab changed while it was open" 
   first.click("Save")
   expect second.texts(css("tr:has([aria-label='Compare Curlew']) > *"))[3..5] == ["23", "£570"]
 }
+
+test "a name that's pasted with a no-break space is still taken" {
+  tab = open_catalogue()
+  tab.click("Edit Dunlin")
+  tab.type(field("name"), "Curlew\u{a0}")
+  tab.click("Save")
+  expect tab.is_visible("Another lantern has this name.")
+}

@@ -75,3 +75,10 @@ test "editing a street that another tab has renamed doesn't make an empty copy" 
   first.click("Save")
   expect second.value("Street to appraise") == "Alder Way" and second.count(css(".gap")) == 6
 }
+
+test "a name that's typed with two spaces is still taken" {
+  tab = open_form("Add a street")
+  tab.type("Name", "Alder  Road")
+  tab.click("Save")
+  expect tab.is_visible("Another street has this name.")
+}
