@@ -3,6 +3,7 @@ import fields
 import json { Json }
 import ./appraisal { Appraisal, appraise }
 import ./lantern { Lantern }
+import ./names { read_alike }
 import ./option { Brief, assess, is_bright_enough }
 import ./street { Layout, Street, StreetName }
 
@@ -67,6 +68,7 @@ fn Project.find_street(self, name: Str) -> Int? {
 
 pub fn Project.add_street(edit self, street: Street) {
   claim keeps_the_rest(old self, self)
+  claim fails == any other in old @streets { read_alike(other.name, street.name) }
   claim if fails {
     identical(self, old self)
   } else {
@@ -85,6 +87,10 @@ pub fn Project.save_street(edit self, name: StreetName, layout: Layout, replaces
     identical(self, old self)
   } else {
     any street in @streets { street.name == name and street.layout == layout }
+  }
+
+  claim if succeeds {
+    every other in old @streets { replaces == other.name or not read_alike(other.name, name) }
   }
 
   // An edit never adds a street, or chooses another.
@@ -138,7 +144,7 @@ spec fn differ_only_in(before: Project, after: Project, name: Str, other_name: S
 
 pub fn Project.add_listing(edit self, listing: Listing) {
   claim differ_only_in(old self, self, listing.lantern.name, none)
-  claim fails == any other in old @catalogue { other.lantern.name == listing.lantern.name }
+  claim fails == any other in old @catalogue { read_alike(other.lantern.name, listing.lantern.name) }
   claim if fails { identical(self, old self) } else { @catalogue == old @catalogue + [listing] }
 
   if @find_lantern(listing.lantern.name) is not none { fail NameTaken {} }
@@ -153,6 +159,14 @@ pub fn Project.save_lantern(edit self, lantern: Lantern, replaces: Str? = none) 
   } else {
     any listing in @catalogue { listing.lantern == lantern }
   }
+
+  // It's refused just when another's name reads like its own, or what it replaces has gone.
+  spec is_taken = any other in old @catalogue {
+    replaces != other.lantern.name and read_alike(other.lantern.name, lantern.name)
+  }
+
+  spec is_found = any other in old @catalogue { replaces == other.lantern.name }
+  claim succeeds == (not is_taken and (replaces is none or is_found))
 
   // An edit never adds a lantern, and each keeps its place and its tick.
   claim replaces is none or @catalogue.size == old @catalogue.size
