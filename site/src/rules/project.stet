@@ -66,6 +66,12 @@ fn Project.find_street(self, name: Str) -> Int? {
   @streets.find_where(street => street.name == name)
 }
 
+fn Project.check_street_name(self, name: Str, replaces: Str? = none) {
+  for street in @streets {
+    if replaces != street.name and read_alike(street.name, name) { fail NameTaken {} }
+  }
+}
+
 pub fn Project.add_street(edit self, street: Street) {
   claim keeps_the_rest(old self, self)
   claim fails == any other in old @streets { read_alike(other.name, street.name) }
@@ -75,7 +81,7 @@ pub fn Project.add_street(edit self, street: Street) {
     @streets == old @streets + [street] and @streets[@chosen] == street
   }
 
-  if @find_street(street.name) is not none { fail NameTaken {} }
+  @check_street_name(street.name)
   @streets.push(street)
   @chosen = @streets.size - 1
 }
@@ -101,7 +107,7 @@ pub fn Project.save_street(edit self, name: StreetName, layout: Layout, replaces
 
   old_name = replaces else return @add_street(Street(name, layout))
   index = @find_street(old_name) else fail Gone {}
-  if @find_street(name) is some(other) and other != index { fail NameTaken {} }
+  @check_street_name(name, replaces: replaces)
   @streets[index].set_layout(layout)
   @streets[index].name = name
 }
@@ -142,12 +148,19 @@ spec fn differ_only_in(before: Project, after: Project, name: Str, other_name: S
     }
 }
 
+fn Project.check_lantern_name(self, name: Str, replaces: Str? = none) {
+  for listing in @catalogue {
+    other = listing.lantern.name
+    if replaces != other and read_alike(other, name) { fail NameTaken {} }
+  }
+}
+
 pub fn Project.add_listing(edit self, listing: Listing) {
   claim differ_only_in(old self, self, listing.lantern.name, none)
   claim fails == any other in old @catalogue { read_alike(other.lantern.name, listing.lantern.name) }
   claim if fails { identical(self, old self) } else { @catalogue == old @catalogue + [listing] }
 
-  if @find_lantern(listing.lantern.name) is not none { fail NameTaken {} }
+  @check_lantern_name(listing.lantern.name)
   @catalogue.push(listing)
 }
 
@@ -178,7 +191,7 @@ pub fn Project.save_lantern(edit self, lantern: Lantern, replaces: Str? = none) 
 
   old_name = replaces else return @add_listing(Listing { lantern, is_candidate: true })
   index = @find_lantern(old_name) else fail Gone {}
-  if @find_lantern(lantern.name) is some(other) and other != index { fail NameTaken {} }
+  @check_lantern_name(lantern.name, replaces: replaces)
   @catalogue[index].lantern = lantern
 }
 
