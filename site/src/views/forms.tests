@@ -72,3 +72,18 @@ test "a form saves nothing once another tab has renamed or deleted its subject" 
   expect first.is_visible("This has been renamed or deleted in another tab, so it can't be saved.")
   expect first.value(field(name)) == entry
 }
+
+test "a limit on letters counts an accented one as one" {
+  (editor, name, limit) = each(
+    (Editor.lantern, "name", 30),
+    (Editor.lantern, "description", 80),
+    (Editor.street, "name", 60),
+  )
+  tab = editor.open()
+  tab.type(field(name), "ŵ".repeat(limit + 1))
+  tab.click("Save")
+  expect tab.has_text(css(".field-error"), "to {limit} letters.")
+  tab.type(field(name), "ŵ".repeat(limit))
+  tab.click("Save")
+  expect tab.count(css("dialog")) == 0
+}
