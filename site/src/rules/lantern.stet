@@ -8,9 +8,9 @@ pub const fitting_pounds = 90
 pub const upkeep_pounds_a_year = 8
 
 pub type LanternName = Text
-  where not it.is_blank() and it.size <= 30, "Give a name of up to 30 letters."
+  where not it.is_blank() and it.char_count() <= 30, "Give a name of up to 30 letters."
 
-pub type Description = Text where it.size <= 80, "Keep it to 80 letters."
+pub type Description = Text where it.char_count() <= 80, "Keep it to 80 letters."
 pub type Lumens = Int where 200 <= it <= 20_000, "Enter 200 to 20,000 lumens."
 pub type Watts = Int where 1 <= it <= 250, "Enter whole watts, from 1 to 250."
 pub type Price = Int where 0 <= it <= 5000, "Enter whole pounds, up to 5,000."

@@ -7,7 +7,7 @@ pub const max_columns = 30
 pub type Metres = Decimal(1)
 
 pub type StreetName = Text
-  where not it.is_blank() and it.size <= 60, "Give a name of up to 60 letters."
+  where not it.is_blank() and it.char_count() <= 60, "Give a name of up to 60 letters."
 
 pub type Length = Int where 20 <= it <= 400, "Enter whole metres, from 20 to 400."
 pub type RoadWidth = Metres where 3 <= it <= 15, "Enter 3 to 15 metres."
