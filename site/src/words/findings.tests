@@ -111,3 +111,19 @@ test "a figure is off the scale beyond either end, but not at one" {
   asked.scales.energy = scale
   expect (off_the_scale(appraise(short_street(), [globe], asked), :energy) is not none) == is_off
 }
+
+test "a tie goes to the brighter of two that read the same when dimmed" {
+  late = Brief {
+    ..brief(),
+    minimum: 0.5,
+    holds_when_dimmed: true,
+    weights: weights_of(0, 50, 0, 0),
+  }
+
+  twin = Lantern { ..globe, name: "Twin", lumens: 4480 }
+  appraisal = appraise(short_street(), [twin, globe], late)
+  expect appraisal.options.map(option => option.at_full.darkest()) == [1.02, 1.03]
+  expect appraisal.options.map(option => option.when_dimmed.darkest()) == [0.51, 0.51]
+  expect reasons(appraisal, short_street())
+    == "It has 27.00 points out of 50, as does Twin, and is preferred because its darkest point is brighter."
+}
