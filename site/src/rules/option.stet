@@ -76,6 +76,9 @@ pub fn assess(street: Street, lantern: Lantern, brief: Brief) -> Option {
   claim result.at_full == Survey(street, lantern, Night { output_percent: 100, failed: none })
   claim result.when_dimmed == Survey(street, lantern, late)
 
+  // A tie is settled by the darkest point that the report prints.
+  claim result.darkest == result.at_full.darkest()
+
   at_full = Survey(street, lantern, all_working)
   when_dimmed = Survey(street, lantern, brief.late_night())
   var darkest = at_full.darkest()
