@@ -37,8 +37,10 @@ pub data Option {
   lantern: Lantern,
   at_full: Survey,
   when_dimmed: Survey,
-  // The darkest reading that's held against the minimum.
+  // The darkest reading at full output.
   darkest: Lux,
+  // The darkest reading that's held against the minimum, which may be a dimmed one.
+  darkest_held: Lux,
   qualifies: Bool,
   cost: Cost,
   figures: ByCriterion<Figure>,
@@ -81,8 +83,8 @@ pub fn assess(street: Street, lantern: Lantern, brief: Brief) -> Option {
 
   at_full = Survey(street, lantern, all_working)
   when_dimmed = Survey(street, lantern, brief.late_night())
-  var darkest = at_full.darkest()
-  if brief.holds_when_dimmed { darkest = min(darkest, when_dimmed.darkest()) }
+  darkest = at_full.darkest()
+  darkest_held = if brief.holds_when_dimmed { min(darkest, when_dimmed.darkest()) } else { darkest }
 
   cost = lantern.cost(brief.running)
   figures = ByCriterion {
@@ -93,13 +95,14 @@ pub fn assess(street: Street, lantern: Lantern, brief: Brief) -> Option {
   }
 
   scores = by_criterion(it => brief.scales.at(it).score(it, figures.at(it)))
-  qualifies = darkest >= brief.minimum
+  qualifies = darkest_held >= brief.minimum
   Option {
     name: lantern.name,
     lantern,
     at_full,
     when_dimmed,
     darkest,
+    darkest_held,
     qualifies,
     cost,
     figures,

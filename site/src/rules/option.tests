@@ -16,7 +16,7 @@ test "an option qualifies at the minimum, and not a hundredth below" {
 test "the minimum can be made to hold late at night too" {
   strict = Brief { ..brief(), holds_when_dimmed: true }
   option = assess(short_street(), globe, strict)
-  expect option.darkest == 0.51 and not option.qualifies
+  expect option.darkest_held == 0.51 and not option.qualifies
   expect option.scores == assess(short_street(), globe, brief()).scores
 }
 

@@ -13,12 +13,12 @@ pub fn headline(appraisal: Appraisal, street: Street) -> Text {
 
 pub fn reasons(appraisal: Appraisal, street: Street) -> Text {
   if street.columns.is_empty() { return "No columns have been entered for this street." }
-  brightest =
-    appraisal.options.max_by(option => option.darkest) else return "No candidates have been chosen."
+  brightest = appraisal.options.max_by(option => option.darkest_held)
+    else return "No candidates have been chosen."
 
   if appraisal.leader is none {
     return "Every candidate falls below {the_minimum(appraisal.brief)}. "
-      + "The nearest is {brightest.name}, at {brightest.darkest} lux."
+      + "The nearest is {brightest.name}, at {brightest.darkest_held} lux."
   }
 
   [some(margin(appraisal)), exclusions(appraisal)].filter_map(sentence => sentence).join(" ")

@@ -127,3 +127,9 @@ test "a tie goes to the brighter of two that read the same when dimmed" {
   expect reasons(appraisal, short_street())
     == "It has 27.00 points out of 50, as does Twin, and is preferred because its darkest point is brighter."
 }
+
+test "the nearest miss is given at the output where the minimum is held" {
+  appraisal = appraise(short_street(), [globe], Brief { ..brief(), holds_when_dimmed: true })
+  expect reasons(appraisal, short_street())
+    == "Every candidate falls below the minimum of 1.00 lux when dimmed. The nearest is Globe, at 0.51 lux."
+}
