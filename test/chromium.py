@@ -50,7 +50,10 @@ class Tab:
 
     def open_afresh(self):
         self.call("Page.navigate", url="about:blank")
-        self.call("Storage.clearDataForOrigin", origin=self.address, storageTypes="local_storage")
+        self.call("Storage.clearDataForOrigin", origin=self.address, storageTypes="all")
+        self.open()
+
+    def open(self):
         self.call("Page.navigate", url=self.address)
         deadline = time.monotonic() + 60
         while not self.texts("main"):
@@ -128,11 +131,16 @@ def start_chromium(profile):
     return subprocess.Popen(command, stdin=subprocess.PIPE, stdout=subprocess.PIPE)
 
 
-@contextlib.contextmanager
-def open_tab():
+def serve_site():
+    """Serves the built site until the script ends, and returns its address."""
     handler = functools.partial(QuietHandler, directory=os.environ["SITE"])
     server = http.server.ThreadingHTTPServer(("127.0.0.1", 0), handler)
     threading.Thread(target=server.serve_forever, daemon=True).start()
+    return f"http://127.0.0.1:{server.server_port}"
+
+
+@contextlib.contextmanager
+def open_tab():
     with tempfile.TemporaryDirectory(ignore_cleanup_errors=True) as profile:
         with start_chromium(profile) as browser:
-            yield Tab(browser, f"http://127.0.0.1:{server.server_port}")
+            yield Tab(browser, serve_site())
