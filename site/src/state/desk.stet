@@ -7,8 +7,16 @@ import ../rules/project { Project }
 import ../rules/samples { sample_project }
 import ../rules/sensitivity
 
-live store =
-  storage.slot("lantern-appraisal", sample_project(), on.outside_change: forget_history())
+// Work that an earlier version saved stands in until the first change.
+live earlier_store = storage.slot("lantern-appraisal", sample_project())
+
+// This is the one area that outlasts a browser's crash.
+live store = storage.slot(
+  "lantern-appraisal",
+  @earlier_store.value,
+  area: :unsent,
+  on.outside_change: forget_history(),
+)
 
 var history = History<Project>.new(max_steps: 200)
 
@@ -16,7 +24,7 @@ var history = History<Project>.new(max_steps: 200)
 var moving: Criterion? = none
 
 pub live project = @store.value
-pub live is_unreadable = @store.is_unreadable
+pub live is_unreadable = @store.is_unreadable or (@store.found is none and @earlier_store.is_unreadable)
 pub live street = @project.street()
 pub live brief = @project.brief
 pub live appraisal = @project.appraisal()

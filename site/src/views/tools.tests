@@ -1,4 +1,4 @@
-import test_tabs { css, open_tab }
+import test_tabs { TabStorageArea, css, open_blank_tab, open_tab }
 
 with test_tabs
 
@@ -66,7 +66,26 @@ test "a file that breaks a rule is refused" {
 
 test "the page says so if what was saved can't be read" {
   tab = open_tab("/")
-  tab.store(:local, "lantern-appraisal", "nonsense")
+  tab.store(each(TabStorageArea.local, :unsent), "lantern-appraisal", "nonsense")
   tab.reload()
-  expect tab.is_visible("The work saved in this browser can't be read, so these are the samples.")
+  warning = "The work saved in this browser can't be read, so these are the samples."
+  expect tab.is_visible(warning)
+  tab.type("Evenness slider", "60")
+  expect not tab.is_visible(warning)
+}
+
+test "work that an earlier version saved is carried on, and doesn't come back over later work" {
+  var project = sample_project()
+  project.brief.set_weight(:evenness, 60)
+  tab = open_blank_tab()
+  tab.store(:local, "lantern-appraisal", json.encode(project))
+  tab.visit("/")
+  tab.type("Spill slider", "5")
+  tab.reload()
+  expect tab.value("Evenness slider") == "60" and tab.value("Spill slider") == "5"
+
+  tab.click("Start again")
+  tab.click("Replace them")
+  tab.reload()
+  expect tab.value("Evenness slider") == "35"
 }
