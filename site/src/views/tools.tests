@@ -89,3 +89,12 @@ test "work that an earlier version saved is carried on, and doesn't come back ov
   tab.reload()
   expect tab.value("Evenness slider") == "35"
 }
+
+test "choosing an old file doesn't erase the work by itself" {
+  tab = open_tab("/")
+  tab.type("Evenness slider", "60")
+  tab.add_file("old.json", "application/json", json.encode(sample_project()).bytes)
+  tab.type(css("input[type=file]"), "old.json")
+  tab.reload()
+  expect tab.value("Evenness slider") == "60"
+}
