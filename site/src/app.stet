@@ -13,6 +13,9 @@ import ./views/lanterns { Lanterns }
 import ./views/street_editor { StreetEditor }
 import ./views/tools { Tools }
 
+// Undo doesn't outlast a reload, so she's always asked before the whole of her work is replaced.
+claim before desk.replace_all(_) { dialog.confirm returned true }
+
 type Shortcut = undo | redo
 
 const commands = [

@@ -44,6 +44,8 @@ pub fn change<E>(make_change: pure fn(edit Project) fails E, moves: Criterion? =
   @moving = moves
 }
 
+pub fn replace_all(next: Project) { change(it => it = copy next) }
+
 pub fn choose_street(name: Str) { change(it => it.choose_street(name)) }
 
 pub fn set_weight(criterion: Criterion, to: Int) {

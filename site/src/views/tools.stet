@@ -45,7 +45,7 @@ action open_file(file: File) {
 
   text = await Files.read_text(file)
   if json.try_decode<Project>(text else "") is some(opened) {
-    desk.change(it => it = copy opened)
+    desk.replace_all(opened)
     toasts.show("The file is open. Undo brings back what was here before.")
   } else {
     toasts.show("That file isn't a saved appraisal, so nothing has changed.", kind: :error)
@@ -62,6 +62,6 @@ action start_again() {
     accept: "Replace them",
     is_destructive: true,
   ) {
-    desk.change(it => it = sample_project())
+    desk.replace_all(sample_project())
   }
 }
