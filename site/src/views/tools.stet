@@ -44,24 +44,26 @@ action open_file(file: File) {
   queue if running
 
   text = await Files.read_text(file)
-  if json.try_decode<Project>(text else "") is some(opened) {
+  opened = json.try_decode<Project>(text else "") else {
+    toasts.show("That file isn't a saved appraisal, so nothing has changed.", kind: :error)
+    return
+  }
+
+  if opened == desk.project {
+    toasts.show("That file has just what's here already.")
+  } else if await confirm_replacing("Open this file?", "the file's") {
     desk.replace_all(opened)
     toasts.show("The file is open. Undo brings back what was here before.")
-  } else {
-    toasts.show("That file isn't a saved appraisal, so nothing has changed.", kind: :error)
   }
 }
 
 action start_again() {
   skip if running
 
-  detail = "Your streets, lanterns and weights will be replaced by the samples."
-  if await dialog.confirm(
-    "Start again?",
-    detail: detail,
-    accept: "Replace them",
-    is_destructive: true,
-  ) {
-    desk.replace_all(sample_project())
-  }
+  if await confirm_replacing("Start again?", "the samples") { desk.replace_all(sample_project()) }
+}
+
+fn confirm_replacing(question: Str, replacement: Str) -> Bool {
+  detail = "Your streets, lanterns and weights will be replaced by {replacement}."
+  await dialog.confirm(question, detail: detail, accept: "Replace them", is_destructive: true)
 }

@@ -41,7 +41,16 @@ test "a saved file brings the work back after starting again" {
 
   tab.add_file("saved.json", "application/json", tab.downloads()[0].body)
   tab.type(css("input[type=file]"), "saved.json")
+  tab.click("Cancel")
+  expect tab.value("Evenness slider") == "35"
+  tab.type(css("input[type=file]"), "saved.json")
+  tab.click("Replace them")
   expect tab.value("Evenness slider") == "60"
+
+  tab.type(css("input[type=file]"), "saved.json")
+  expect tab.is_visible("That file has just what's here already.")
+  tab.click("Undo")
+  expect tab.value("Evenness slider") == "35"
 }
 
 test "a file that breaks a rule is refused" {
