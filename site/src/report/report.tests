@@ -160,3 +160,12 @@ test "no table runs off the side of an A4 sheet" {
     expect tab.bounding_box(css(".{section} table")).width <= 657.0 + 20.0
   }
 }
+
+test "an author who's still being typed is printed, and outlasts a reload" {
+  tab = open_report()
+  tab.type("Author", "R. Okafor")
+  expect tab.texts(css(".paper > header dd"))[1] == "R. Okafor"
+  tab.reload()
+  tab.click("Report")
+  expect tab.value("Author") == "R. Okafor"
+}

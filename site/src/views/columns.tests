@@ -74,3 +74,11 @@ test "a double click removes one column, and Undo brings it back" {
   tab.click("Undo")
   expect tab.texts(css(".gap")) == first_gaps
 }
+
+test "a list that's half typed is still there after a look at another section" {
+  tab = open_street()
+  tab.type("Positions (m)", "20, 50, 70")
+  tab.type("Side of the road", "Right")
+  for section in ["Compare", "Street"] { tab.click(section) }
+  expect tab.value("Positions (m)") == "20, 50, 70" and tab.value("Side of the road") == "right"
+}
