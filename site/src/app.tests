@@ -54,3 +54,28 @@ test "every section copes with an empty catalogue" {
     expect tab.is_visible("No candidates have been chosen.")
   }
 }
+
+fn text_fields(section: Section) -> List<Text> {
+  match section {
+    :street => ["Positions (m)"]
+    :report => ["Committee", "Author"]
+    :lanterns | :compare => []
+  }
+}
+
+test "no section's text is lost at a reload, unless the browser has asked" {
+  section = Section.all[each(0..4)]
+  for label in text_fields(section) {
+    tab = open_tab("/", browser: label)
+    tab.click(section.label)
+    tab.type(label, "20, 50")
+    tab.reload()
+    tab.click(section.label)
+    expect (tab.value(label) == "20, 50") != tab.browser_messages().has("Leave site?")
+  }
+
+  // A new field has to be listed above. One for a single number counts once it's entered.
+  tab = open_tab("/")
+  tab.click(section.label)
+  expect tab.count(css("textarea, input:not([type], [inputmode])")) == text_fields(section).size
+}

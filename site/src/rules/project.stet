@@ -157,7 +157,8 @@ fn Project.check_lantern_name(self, name: Str, replaces: Str? = none) {
 
 pub fn Project.add_listing(edit self, listing: Listing) {
   claim differ_only_in(old self, self, listing.lantern.name, none)
-  claim fails == any other in old @catalogue { read_alike(other.lantern.name, listing.lantern.name) }
+  claim fails
+    == any other in old @catalogue { read_alike(other.lantern.name, listing.lantern.name) }
   claim if fails { identical(self, old self) } else { @catalogue == old @catalogue + [listing] }
 
   @check_lantern_name(listing.lantern.name)
@@ -185,7 +186,8 @@ pub fn Project.save_lantern(edit self, lantern: Lantern, replaces: Str? = none) 
   claim replaces is none or @catalogue.size == old @catalogue.size
   claim if succeeds {
     every i, was in old @catalogue {
-      @catalogue.get(i) == if replaces == was.lantern.name { Listing { ..was, lantern } } else { was }
+      @catalogue.get(i)
+        == if replaces == was.lantern.name { Listing { ..was, lantern } } else { was }
     }
   }
 

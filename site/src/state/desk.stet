@@ -24,7 +24,10 @@ var history = History<Project>.new(max_steps: 200)
 var moving: Criterion? = none
 
 pub live project = @store.value
-pub live is_unreadable = @store.is_unreadable or (@store.found is none and @earlier_store.is_unreadable)
+
+pub live is_unreadable =
+  @store.is_unreadable or (@store.found is none and @earlier_store.is_unreadable)
+
 pub live street = @project.street()
 pub live brief = @project.brief
 pub live appraisal = @project.appraisal()

@@ -87,3 +87,15 @@ test "a limit on letters counts an accented one as one" {
   tab.click("Save")
   expect tab.count(css("dialog")) == 0
 }
+
+test "the browser asks before it leaves a form, just while that has unsaved entries" {
+  set_time_limit(2m)
+  editor = each(Editor.lantern, :street, :scales)
+  (name, entry) = editor.entries()[0]
+  (is_typed, button) = each((false, ""), (true, ""), (true, "Save"), (true, "Cancel"))
+  tab = editor.open()
+  if is_typed { tab.type(field(name), entry) }
+  if button != "" { tab.click(button) }
+  tab.reload()
+  expect tab.browser_messages().has("Leave site?") == (is_typed and button == "")
+}
