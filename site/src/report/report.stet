@@ -62,12 +62,15 @@ view CoverFields(cover: Cover) {
       "Committee"
       <input
         value={cover.committee}
-        on.change={desk.change(it => it.cover.committee = copy value)}
+        on.input={desk.change(it => it.cover.committee = copy value, control: :committee)}
       />
     </label>
     <label>
       "Author"
-      <input value={cover.author} on.change={desk.change(it => it.cover.author = copy value)}/>
+      <input
+        value={cover.author}
+        on.input={desk.change(it => it.cover.author = copy value, control: :author)}
+      />
     </label>
     <button class="primary" on.click={Window.print()}>
       <Icon name={icons.printer}/>"Print the report"

@@ -169,3 +169,13 @@ test "an author who's still being typed is printed, and outlasts a reload" {
   tab.click("Report")
   expect tab.value("Author") == "R. Okafor"
 }
+
+test "one undo takes back all that was typed in a field" {
+  tab = open_report()
+  for label in ["Committee", "Author"] {
+    for so_far in ["R", "R.", "R. O"] { tab.type(label, so_far) }
+  }
+
+  tab.click("Undo")
+  expect tab.texts(css(".paper > header dd"))[..2] == ["R. O", "Borough Lighting Engineer"]
+}

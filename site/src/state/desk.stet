@@ -20,8 +20,11 @@ live store = storage.slot(
 
 var history = History<Project>.new(max_steps: 200)
 
-// The weight that the latest change moved. Moving it further is part of the same step.
-var moving: Criterion? = none
+// These controls save at every movement or key.
+pub type Control = weight(Criterion) | committee | author
+
+// The one that made the latest change. Going on with it is part of the same step.
+var in_use: Control? = none
 
 pub live project = @store.value
 
@@ -39,12 +42,12 @@ pub live can_redo = @history.can_redo()
 // Which of the style sheet's ten colours a lantern has.
 pub fn colour_of(name: Str) -> Int { (@project.find_lantern(name) else 0) % 10 }
 
-pub fn change<E>(make_change: pure fn(edit Project) fails E, moves: Criterion? = none) fails E {
+pub fn change<E>(make_change: pure fn(edit Project) fails E, control: Control? = none) fails E {
   before = copy @project
   @store.change(make_change)
   if @project == before { return }
-  if moves is none or moves != @moving { @history.record(before) }
-  @moving = moves
+  if control is none or control != @in_use { @history.record(before) }
+  @in_use = control
 }
 
 pub fn replace_all(next: Project) { change(it => it = copy next) }
@@ -52,23 +55,23 @@ pub fn replace_all(next: Project) { change(it => it = copy next) }
 pub fn choose_street(name: Str) { change(it => it.choose_street(name)) }
 
 pub fn set_weight(criterion: Criterion, to: Int) {
-  change(it => it.brief.set_weight(criterion, to), moves: criterion)
+  change(it => it.brief.set_weight(criterion, to), control: :weight(criterion))
 }
 
 pub fn undo() {
   var earlier = copy @project
   if @history.undo(edit earlier) { @store.set(earlier) }
-  @moving = none
+  @in_use = none
 }
 
 pub fn redo() {
   var later = copy @project
   if @history.redo(edit later) { @store.set(later) }
-  @moving = none
+  @in_use = none
 }
 
 // After another tab has saved, Undo here would erase that tab's work.
 fn forget_history() {
   @history.clear()
-  @moving = none
+  @in_use = none
 }

@@ -8,6 +8,7 @@ import ../rules/street { Column, Metres, Side, Street, max_columns, read_positio
 import ../state/desk
 import ../words/streets
 import ../words/units
+import ./forms { ask_before_leaving }
 
 // `entry` is the column's place in the order of entry, by which its row keeps the focus as it
 // moves.
@@ -95,12 +96,23 @@ fn add_columns(positions: Text, side: Side) {
   }
 }
 
+// These are outside the view, so that a list that's half typed outlasts a look at another section.
+var typed_positions = ""
+var typed_side = Side.left
+
+task guard_positions {
+  run while not @typed_positions.is_blank()
+
+  ask_before_leaving()
+}
+
 pub view AddColumns() {
   <form
     class="panel"
     on.submit={
       add_columns(form)
-      form.reset()
+      @typed_positions = ""
+      @typed_side = :left
     }
   >
     <h3>"Add columns"</h3>
@@ -108,11 +120,17 @@ pub view AddColumns() {
       "Measure from the start of the street. Left and right are as seen from there."
     </p>
     <label>
-      "Positions (m)" <input name="positions" placeholder="12, 47.5, 80" autocomplete="off"/>
+      "Positions (m)"
+      <input
+        name="positions"
+        value={edit @typed_positions}
+        placeholder="12, 47.5, 80"
+        autocomplete="off"
+      />
     </label>
     <label>
       "Side of the road"
-      <select name="side" value="left">
+      <select name="side" value={edit @typed_side}>
         for side in Side.all { <option value={side.name}>{side.label}</option> }
       </select>
     </label>

@@ -82,3 +82,11 @@ test "a list that's half typed is still there after a look at another section" {
   for section in ["Compare", "Street"] { tab.click(section) }
   expect tab.value("Positions (m)") == "20, 50, 70" and tab.value("Side of the road") == "right"
 }
+
+test "once a list has been added, the browser leaves without asking" {
+  tab = open_street()
+  tab.type("Positions (m)", "20")
+  tab.click("Add")
+  tab.reload()
+  expect tab.browser_messages().is_empty()
+}

@@ -29,7 +29,7 @@ pub view LanternForm(existing: Lantern?, on.close) {
 
   <dialog.AlertDialog aria-label="Lantern" on.close={on.close()}>
     // allow(unchecked-edit): Only what she has typed can differ from what's saved.
-    <form on.submit={save(form)}>
+    <form id="lantern-form" on.submit={save(form)}>
       <h2>{title}</h2>
       <label>"Name" <input name="name" value={shown?.name}/></label>
       <label>"Description" <input name="description" value={shown?.description}/></label>
@@ -45,7 +45,7 @@ pub view LanternForm(existing: Lantern?, on.close) {
         <NumberField label="Reach behind" name="reach_behind" value={shown?.reach_behind else 0.7}/>
       </div>
       <p class="hint">{units.reach_explained}</p>
-      <SaveOrCancel on.cancel={on.close()}/>
+      <SaveOrCancel form_id="lantern-form" on.cancel={on.close()}/>
     </form>
   </dialog.AlertDialog>
 }

@@ -31,7 +31,7 @@ pub view ScalesForm(on.close) {
 
   <dialog.AlertDialog aria-label="Scoring scales" on.close={on.close()}>
     // allow(unchecked-edit): Only what she has typed can differ from what's saved.
-    <form on.submit={save(form)}>
+    <form id="scales-form" on.submit={save(form)}>
       <h2>"Scoring scales"</h2>
       <p class="hint">
         "Every option is scored on these scales, and never against the other options."
@@ -48,7 +48,7 @@ pub view ScalesForm(on.close) {
           <NumberField label="Earns 100%" name="ends.{criterion.name}.best" value={best}/>
         </div>
       }
-      <SaveOrCancel on.cancel={on.close()}/>
+      <SaveOrCancel form_id="scales-form" on.cancel={on.close()}/>
     </form>
   </dialog.AlertDialog>
 }

@@ -29,7 +29,7 @@ pub view StreetForm(existing: Street?, on.close) {
 
   <dialog.AlertDialog aria-label="Street details" on.close={on.close()}>
     // allow(unchecked-edit): Only what she has typed can differ from what's saved.
-    <form on.submit={save(form)}>
+    <form id="street-form" on.submit={save(form)}>
       <h2>
         if existing is some(street) { "Edit {street.name}" } else { "New street" }
       </h2>
@@ -43,7 +43,7 @@ pub view StreetForm(existing: Street?, on.close) {
         <NumberField label="Pavements (m)" name="pavement" value={shown.pavement}/>
         <NumberField label="Front gardens (m)" name="garden" value={shown.garden}/>
       </div>
-      <SaveOrCancel on.cancel={on.close()}/>
+      <SaveOrCancel form_id="street-form" on.cancel={on.close()}/>
     </form>
   </dialog.AlertDialog>
 }
