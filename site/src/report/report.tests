@@ -1,4 +1,4 @@
-import test_tabs { BrowserTab, css, open_tab }
+import test_tabs { BrowserTab, css, open_tab, wait }
 
 with test_tabs
 
@@ -178,4 +178,11 @@ test "one undo takes back all that was typed in a field" {
 
   tab.click("Undo")
   expect tab.texts(css(".paper > header dd"))[..2] == ["R. O", "Borough Lighting Engineer"]
+}
+
+test "a report that's left open overnight has the new day's date" {
+  tab = open_report()
+  expect tab.is_visible("1 March 2027")
+  wait(24h)
+  expect tab.is_visible("2 March 2027")
 }
