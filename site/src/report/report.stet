@@ -45,6 +45,14 @@ pub view Report() {
 view Heading(cover: Cover) {
   var today = locale.local_date(Clock.now())
 
+  // The report may be left open for days before it's printed.
+  task keep_date {
+    loop {
+      await sleep(10s)
+      @today = locale.local_date(Clock.now())
+    }
+  }
+
   <header>
     <p class="kind">"Report for decision"</p>
     <h2>"Replacement lanterns for {desk.street.name}"</h2>
