@@ -79,3 +79,15 @@ test "no section's text is lost at a reload, unless the browser has asked" {
   tab.click(section.label)
   expect tab.count(css("textarea, input:not([type], [inputmode])")) == text_fields(section).size
 }
+
+test "nothing is said only in a title, which a keyboard can't bring up" {
+  tab = open_tab("/")
+  tab.type("Minimum light (lux)", "2")
+  for section in Section.all {
+    tab.click(section.label)
+    expect section is :lanterns or tab.count(css(".strip .patch")) > 0
+
+    // The titles under a slider say who wins where, which moving the slider also shows.
+    expect tab.count(css("[title]")) == tab.count(css(".leads [title]"))
+  }
+}
