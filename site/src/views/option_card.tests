@@ -25,7 +25,7 @@ test "the highest total is ruled out, and its strip shows why" {
   expect tab.texts(css(".has-dark strong")) == ["35 m dark in 3 patches"]
   expect tab.count(css(".option .patch")) == 3
 
-  patch = css("[aria-label=Dunlin] [title='Right pavement dark from 75 to 92 m']")
+  patch = css("[aria-label=Dunlin] [aria-label='Right pavement dark from 75 to 92 m']")
   style = tab.attribute(patch, "style") else ""
   expect ["left: 63.64%", "top: 48.89%", "width: 9.09%", "height: 9.44%"].all(
     it => style.contains(it)

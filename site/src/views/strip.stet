@@ -98,11 +98,14 @@ view Patches(survey: Survey, side: Side, minimum: Lux, frame: Frame) {
   pavement = (side.sign * frame.layout.to_kerb(), side.sign * frame.layout.to_gardens())
 
   for patch in survey.patches(side, minimum) {
+    extent = "{side.label} pavement dark from {patch.from} to {patch.to} m"
     <Placed
       class="patch side-{side.name}"
       area={frame.area((F64(patch.from), F64(patch.to)), pavement)}
       role="img"
-      title="{side.label} pavement dark from {patch.from} to {patch.to} m"
+      tabindex="0"
+      aria-label={extent}
+      data-tip={extent}
     >
       // A short patch would be hidden by its own label.
       if patch.length() * 16 >= frame.layout.length { <span>"{patch.length()} m"</span> }

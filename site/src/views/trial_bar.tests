@@ -25,7 +25,8 @@ test "a lamp that's knocked out on one strip goes out on all, until it's pressed
     "94 m dark in 3 patches",
   ]
 
-  expect tab.count(css("[aria-label=Bittern] [title='Left pavement dark from 89 to 109 m']")) == 1
+  expect tab.count(css("[aria-label=Bittern] [aria-label='Left pavement dark from 89 to 109 m']"))
+    == 1
   pools = tab.attribute(css("[aria-label=Avocet] .band-7"), "d") else ""
   expect pools.bytes.count(letter => letter == 'M') == 5
 
