@@ -186,3 +186,12 @@ test "a report that's left open overnight has the new day's date" {
   wait(24h)
   expect tab.is_visible("2 March 2027")
 }
+
+test "a lantern that's named by its product code doesn't push the report off a phone" {
+  tab = open_tab("/")
+  for control in ["Lanterns", "Edit Curlew"] { tab.click(control) }
+  tab.type(css("dialog [name=name]"), "URBAN_LED_MK2_4000K_DW50_24W")
+  for control in ["Save", "Report"] { tab.click(control) }
+  tab.resize(360, 740)
+  expect not tab.overflows_horizontally(css("html"))
+}
