@@ -1,5 +1,8 @@
 import test_tabs { BrowserTab, css, open_tab }
+import ./rules/lantern { Lantern }
+import ./rules/samples { sample_project }
 import ./rules/scoring { Points }
+import ./views/opening { open_with }
 
 with test_tabs
 
@@ -90,4 +93,41 @@ test "nothing is said only in a title, which a keyboard can't bring up" {
     // The titles under a slider say who wins where, which moving the slider also shows.
     expect tab.count(css("[title]")) == tab.count(css(".leads [title]"))
   }
+}
+
+// Every name and description is as wide as it can be, and has nowhere to break.
+fn open_with_widest_names() -> BrowserTab {
+  var project = sample_project()
+  project.save_street("W".repeat(60), copy project.street().layout, replaces: "Alder Road")
+  for i, listing in sample_project().catalogue {
+    wide = Lantern { ..listing.lantern, name: "{"W".repeat(29)}{i}", description: "W".repeat(80) }
+    project.save_lantern(wide, replaces: listing.lantern.name)
+  }
+
+  open_with(project)
+}
+
+test "with the widest names, every section fits a phone and a desk" {
+  set_time_limit(2m)
+  tab = open_with_widest_names()
+  for width in [360, 1280] {
+    tab.resize(width, 740)
+    for section in Section.all {
+      tab.click(section.label)
+      expect not tab.overflows_horizontally(css("html"))
+    }
+  }
+}
+
+test "with the widest names, no table or badge runs off an A4 sheet" {
+  set_time_limit(2m)
+  tab = open_with_widest_names()
+  tab.click("Report")
+  tab.resize(657, 1000)
+  tab.set_printing(true)
+  boxes = tab.bounding_boxes(css(".paper table, .paper .badge"))
+  expect boxes.size == 9
+
+  // A table's padding hangs ten pixels into each margin.
+  for box in boxes { expect box.x + box.width <= 657.0 + 10.0 }
 }
