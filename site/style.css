@@ -76,7 +76,7 @@ h1, h2, h3 { font-family: var(--font-heading); letter-spacing: 0; overflow-wrap:
 .sheet > header { display: flex; flex-wrap: wrap; align-items: center; gap: 0.5rem }
 .sheet hgroup { flex: 1 1 20rem; margin: 0 }
 .sheet hgroup h2 { font-size: 1.55rem }
-.sheet hgroup p { color: var(--muted-foreground) }
+.sheet hgroup p { color: var(--muted-foreground); overflow-wrap: anywhere }
 
 .fields {
   display: grid;

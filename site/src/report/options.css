@@ -8,7 +8,8 @@
 }
 
 header { display: flex; align-items: baseline; gap: 0.6rem; margin-bottom: 0.3rem }
-header .hint { flex: 1 }
+header .hint { flex: 1; min-width: 4rem }
+h4, header .hint { overflow-wrap: anywhere }
 h4 { margin: 0; font: bold 1.1rem var(--font-heading) }
 .levels { margin-top: 0.3rem }
 .entry :global(.points) { padding: 0 }

@@ -21,7 +21,7 @@ pub view Table(label: Str, headings: List<Text>, rows: List<List<Text>>, figures
   <data_table.Table table={@table} label={label} cards={false}>
     view cell(row, field) {
       index = field.to_int() else return
-      "{row.cells[index]}"
+      <span>"{row.cells[index]}"</span>
     }
   </data_table.Table>
 }
