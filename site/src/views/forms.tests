@@ -54,6 +54,7 @@ test "two tabs that edit different fields at once get what one tab would" {
     second.type(field(theirs.0), theirs.1)
     for tab in [second, first] { tab.click("Save") }
     expect saved_work(first) == saved_work(alone)
+    for tab in [alone, first, second] { tab.close() }
   }
 }
 
