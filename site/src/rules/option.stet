@@ -20,6 +20,8 @@ pub data Brief {
 
 // A weight that's out of range stops at the nearest one that can be chosen.
 pub fn Brief.set_weight(edit self, criterion: Criterion, to: Int) {
+  claim @minimum == old @minimum and @holds_when_dimmed == old @holds_when_dimmed
+  claim @scales == old @scales and @running == old @running
   claim every other: Criterion {
     other == criterion or @weights.at(other) == (old @weights).at(other)
   }

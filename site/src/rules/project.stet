@@ -125,6 +125,11 @@ pub fn Project.remove_street(edit self, name: Str) {
 
 // The street keeps its name, and a change that fails partway leaves it as it was.
 pub fn Project.change_columns<E>(edit self, change: fn(edit Street) fails E) fails E {
+  claim keeps_the_rest(old self, self) and @chosen == old @chosen
+  claim @streets.size == old @streets.size
+  claim every i, was in old @streets { i == @chosen or @streets[i] == was }
+  claim if fails { identical(self, old self) }
+
   var changed = copy @street()
   change(edit changed)
   changed.name = @street().name

@@ -73,6 +73,7 @@ spec fn is_free(place: Column, street: Street) -> Bool {
 }
 
 pub fn Street.add(edit self, column: Column) {
+  claim @layout == old @layout
   claim if fails { identical(self, old self) } else { @columns == old @columns + [column] }
   claim succeeds == (is_free(column, old self) and old @columns.size < max_columns)
 
@@ -82,6 +83,7 @@ pub fn Street.add(edit self, column: Column) {
 }
 
 pub fn Street.move(edit self, from: Column, to: Column) {
+  claim @layout == old @layout
   claim if fails { identical(self, old self) } else { @columns.has(to) }
   claim @columns.size == old @columns.size
   claim succeeds == (old @columns.has(from) and (to == from or is_free(to, old self)))
@@ -98,6 +100,7 @@ pub fn Street.move(edit self, from: Column, to: Column) {
 }
 
 pub fn Street.remove(edit self, column: Column) {
+  claim @layout == old @layout
   claim every other in old @columns { other == column or @columns.has(other) }
   claim every other in @columns { other != column and (old @columns).has(other) }
 

@@ -24,6 +24,14 @@ pub fn least_weight(weights: Weights, criterion: Criterion) -> Weight {
   if full_marks(weights) == weights.at(criterion) { 1 } else { 0 }
 }
 
+// The tipping points' claims skip any weight below the least, so that mustn't hide a real setting.
+pub proof fn only_all_nothing_is_skipped(weights: Weights, criterion: Criterion) {
+  spec is_alone = every other: Criterion { other == criterion or weights.at(other) == 0 }
+  claim if least_weight(weights, criterion) returns least {
+    least == if is_alone { 1 } else { 0 }
+  }
+}
+
 pub fn with_weight(weights: Weights, criterion: Criterion, to: Weight) -> Weights {
   claim every other: Criterion {
     result.at(other) == if other == criterion { to } else { weights.at(other) }
