@@ -63,9 +63,15 @@ pub fn Sensitivity.new(options: [Option], weights: Weights, criterion: Criterion
     find_leader(options, with_weight(weights, criterion, max(to, least)))
   })
 
+  // If a rival can ever pass the leader, it has done so within this list.
+  prove if leader is not none and horizon(options, weights, criterion) is some(far) {
+    weight < far <= last and leaders[far] != leader
+  }
+
   below = leaders[least..weight].find_last_where(other => other != leader).map(n => least + n)
   above = leaders[weight + 1..].find_where(other => other != leader).map(n => weight + 1 + n)
   (lower, higher) = (tipping_at(leaders, below), tipping_at(leaders, above))
+  prove leader is none or higher is not none or horizon(options, weights, criterion) is none
   Sensitivity { criterion, weight, leaders, lower, higher }
 }
 
