@@ -122,3 +122,23 @@ test "a lantern keeps its colour, on its card and under the sliders, when anothe
   expect tab.texts(css(".option.lantern-2 h3")) == ["Curlew"]
   expect tab.texts(css(".weight-spill .lantern-2")) == ["Curlew"]
 }
+
+test "a lantern that's too dark only at the street's very end is ruled out" {
+  tab = open_tab("/")
+  tab.type("Street to appraise", "Foundry Terrace")
+  tab.type("Minimum light (lux)", "1.40")
+  tab.press("enter")
+  expect tab.texts(css(".option .badge"))
+    == ["Recommended", "Ranked 3", "Ranked 2", "Below minimum"]
+  expect tab.texts(css(".total")) == ["60.90", "53.55", "59.30", "73.05"]
+  expect tab.texts(css("[aria-label=Dunlin] .caption > *"))
+    == ["1 m dark in 1 patch", "Darkest 1.34 lux"]
+  expect tab.attribute(css(".option .patch"), "aria-label")
+    == "Right pavement dark from 119 to 120 m"
+
+  for (minimum, leader) in [("1.34", "Dunlin"), ("1.35", "Avocet")] {
+    tab.type("Minimum light (lux)", minimum)
+    tab.press("enter")
+    expect tab.texts(css(".leader h3")) == [leader]
+  }
+}
