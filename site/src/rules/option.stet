@@ -4,7 +4,7 @@ import ./lantern { Cost, DimmedPercent, Lantern, Running }
 import ./light { Lighting, Night, all_working }
 import ./scoring { Figure, Scale, Score, Tally }
 import ./street { Side, Street }
-import ./survey { Lux, Survey, level }
+import ./survey { Lux, Survey, least_across, level }
 import ./weights { Weights, can_be_chosen, least_weight, max_weight, with_weight }
 
 pub type Minimum = Lux where 0.01 <= it <= 50, "Enter 0.01 to 50 lux."
@@ -71,9 +71,24 @@ pub spec fn is_bright_enough(street: Street, lantern: Lantern, brief: Brief) -> 
       or lights_every_metre(street, lantern, brief.running.dimmed_percent, brief.minimum))
 }
 
+// Nobody who walks in at either end of the street steps onto dark pavement. This names those places
+// for itself, so it doesn't depend on where a metre's level is read.
+pub spec fn lights_both_ends(street: Street, lantern: Lantern, brief: Brief) -> Bool {
+  late = if brief.holds_when_dimmed { brief.running.dimmed_percent } else { 100 }
+  every output in [100, late] {
+    lighting = Lighting(street, lantern, Night { output_percent: output, failed: none })
+    every side: Side {
+      every end in [0.0, F64(street.layout.length)] {
+        least_across(lighting, street.layout, side, end) is some(lux) and lux >= brief.minimum
+      }
+    }
+  }
+}
+
 pub fn assess(street: Street, lantern: Lantern, brief: Brief) -> Option {
   claim result.name == lantern.name and result.lantern == lantern
   claim result.qualifies == is_bright_enough(street, lantern, brief)
+  claim if result.qualifies { lights_both_ends(street, lantern, brief) }
 
   // An option is only ever measured with all its lamps working.
   spec late = Night { output_percent: brief.running.dimmed_percent, failed: none }

@@ -4,7 +4,7 @@ import json { Json }
 import ./appraisal { Appraisal, appraise }
 import ./lantern { Lantern }
 import ./names { read_alike }
-import ./option { Brief, assess, is_bright_enough }
+import ./option { Brief, assess, is_bright_enough, lights_both_ends }
 import ./street { Layout, Street, StreetName }
 
 pub data Listing { lantern: Lantern, is_candidate: Bool }
@@ -248,6 +248,7 @@ pub fn Project.appraisal(self) -> Appraisal {
 
   // One is recommended whenever any is bright enough, and it's never one that isn't.
   claim if result.recommended() is some(best) { is_bright_enough(street, best.lantern, @brief) }
+  claim if result.recommended() is some(best) { lights_both_ends(street, best.lantern, @brief) }
   claim if result.recommended() is none {
     every listing in @catalogue {
       not listing.is_candidate or not is_bright_enough(street, listing.lantern, @brief)

@@ -8,10 +8,13 @@ pub type Lux = Decimal(2)
 // `left` and `right` have a reading for each metre of pavement.
 pub data Survey { left: List<Lux>, right: List<Lux>, average: Lux, brightest_window: Lux }
 
-// The level of one metre of pavement, as the report defines it: the least light at the kerb,
-// halfway across and at the back, rounded down.
+// The level of one metre of pavement, as the report defines it.
 pub spec fn level(lighting: Lighting, layout: Layout, side: Side, metre: Size) -> Lux? {
-  along = F64(metre) + 0.5
+  least_across(lighting, layout, side, F64(metre) + 0.5)
+}
+
+// The least light at the kerb, halfway across and at the back, rounded down.
+pub spec fn least_across(lighting: Lighting, layout: Layout, side: Side, along: F64) -> Lux? {
   (kerb, back) = (side.sign * layout.to_kerb(), side.sign * layout.to_gardens())
   least = min(
     lighting.on_ground(along, kerb),

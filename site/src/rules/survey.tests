@@ -86,6 +86,30 @@ test "any street's readings and average match a plain model" (sketch: Sketch, la
   expect F64(survey.average).is_near(total / F64(6 * length), 0.005 + 1e-9)
 }
 
+test "on any night, no point across either end of a pavement is darker than its metre's level" (
+  sketch: Sketch,
+  lantern: Lantern,
+  output_percent: DimmedPercent,
+  lamp: fixtures.Sixths,
+) {
+  street = sketch.street()
+  night = Night { output_percent, failed: street.column_numbered(lamp) }
+  survey = Survey(street, lantern, night)
+  var working = copy street
+  if night.failed is some(column) { working.remove(column) }
+
+  (length, width) = (Int(street.layout.length), F64(street.layout.pavement))
+  for side in Side.all {
+    levels = if side is :left { survey.left } else { survey.right }
+    for (metre, end) in [(0, 0), (length - 1, length)] {
+      for tenths in 0..=10 {
+        lux = plain_lux(working, lantern, side, F64(end), width * F64(tenths) / 10.0)
+        expect F64(levels[metre]) <= lux * F64(output_percent) / 100.0 + 1e-9
+      }
+    }
+  }
+}
+
 test "spill is the most light on any metre of either row of houses" (
   sketch: Sketch,
   lantern: Lantern,
