@@ -86,6 +86,11 @@ view LightAssumptions() {
     "level is the lowest of the three, rounded down to 0.01 lux."
   </li>
   <li>
+    "The first and last metre of each pavement are also read at the street's very end, at the same "
+    "three places across it, and their level is the lowest of the six. The average light and the "
+    "spill use only the middles."
+  </li>
+  <li>
     "The house fronts are an unbroken wall, on which spill is read {light.window_height} m above the "
     "ground. Spill and evenness are taken at full output."
   </li>

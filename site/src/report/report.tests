@@ -67,15 +67,30 @@ test "a tipping point beyond the slider's end is reported, and not called safe" 
   tab.type("Street to appraise", "Foundry Terrace")
   for name in ["Egret", "Fulmar", "Godwit"] { tab.click("Compare {name}") }
 
-  // Godwit is 37.75 points behind on the rest, and gains 0.32 for each unit of this weight.
+  // Bittern is 27.55 points behind on the rest, and gains 0.23 for each unit of this weight.
   safe = "This weight can't change the result."
   expect tab.texts(css(".tipping"))
-    == ["Godwit wins at 118, beyond the slider's end.", safe, safe, safe]
+    == ["Bittern wins at 120, beyond the slider's end.", safe, safe, safe]
   tab.click("Report")
-  expect rows(tab, "tipping-points")[0] == "Evenness | 35 | No change | By 83, to 118: Godwit wins"
+  expect rows(tab, "tipping-points")[0] == "Evenness | 35 | No change | By 85, to 120: Bittern wins"
   expect tab.texts(css(".recommendation p"))[2]
-    == "Godwit would win instead if the weight on evenness rose from 35 to 118. "
+    == "Bittern would win instead if the weight on evenness rose from 35 to 120. "
       + "No smaller change to one weight would alter the result."
+}
+
+test "the street's ends count towards evenness, and not towards the average or the spill" {
+  tab = open_report()
+  tab.type("Street to appraise", "Foundry Terrace")
+  expect tab.texts(css(".levels"))[0]
+    == "15 W and 2,100 lumens. "
+      + "The pavements average 4.28 lux, and 1.34 at their darkest. No dark patches."
+  working = tab.texts(css(".working"))
+  expect working[0] == "31.3% earns 53% of 35" and working[3] == "2.42 lux earns 70% of 15"
+  expect tab.is_visible(
+    "The first and last metre of each pavement are also read at the street's very end, at the same "
+      + "three places across it, and their level is the lowest of the six. The average light and the "
+      + "spill use only the middles."
+  )
 }
 
 test "a trial that's left on doesn't reach the report" {
@@ -112,7 +127,7 @@ test "the report shows the dark pavement when dimmed, and with the worst lamp ou
     "Curlew | None | 38 m | 74 m (lamp 3)",
     "Bittern | None | None | 50 m (lamp 3)",
     "Avocet | None | 35 m | 75 m (lamp 3)",
-    "Dunlin | 35 m | 94 m | 101 m (lamp 5)",
+    "Dunlin | 35 m | 95 m | 101 m (lamp 5)",
   ]
 }
 

@@ -50,10 +50,10 @@ pub fn brief() -> Brief {
   }
 }
 
-// Twenty metres, with one column. The globe leaves 1.03 lux in its darkest corner.
+// Twenty metres, with one column. The globe leaves 1.03 lux in its darkest corners.
 pub fn short_street() -> Street {
   var street = Street("Short Street", Layout { ..layout, length: 20 })
-  street.add(left(10.5))
+  street.add(left(10))
   street
 }
 

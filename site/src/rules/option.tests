@@ -2,10 +2,10 @@ import ./fixtures { Sketch, brief, globe, short_street, street_with, weights_of 
 
 test "an option's figures and scores match those worked out by hand" {
   option = assess(short_street(), globe, brief())
-  expect option.darkest == 1.03 and option.at_full.average == 8.35
+  expect option.darkest == 1.03 and option.at_full.average == 8.36
   expect option.figures
-    == ByCriterion<Figure> { evenness: 12.3, energy: 93, cost: 1681, spill: 14.15 }
-  expect option.scores == ByCriterion<Score> { evenness: 25, energy: 54, cost: 32, spill: 29 }
+    == ByCriterion<Figure> { evenness: 12.3, energy: 93, cost: 1681, spill: 13.97 }
+  expect option.scores == ByCriterion<Score> { evenness: 25, energy: 54, cost: 32, spill: 30 }
 }
 
 test "an option qualifies at the minimum, and not a hundredth below" {

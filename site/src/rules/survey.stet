@@ -8,9 +8,17 @@ pub type Lux = Decimal(2)
 // `left` and `right` have a reading for each metre of pavement.
 pub data Survey { left: List<Lux>, right: List<Lux>, average: Lux, brightest_window: Lux }
 
-// The level of one metre of pavement, as the report defines it.
+// The level of one metre of pavement, as the report defines it. It's read at its middle, and if
+// it's the first or the last, at the street's very end too.
 pub spec fn level(lighting: Lighting, layout: Layout, side: Side, metre: Size) -> Lux? {
-  least_across(lighting, layout, side, F64(metre) + 0.5)
+  middle = try least_across(lighting, layout, side, F64(metre) + 0.5)
+  if metre == 0 {
+    min(middle, try least_across(lighting, layout, side, 0.0))
+  } else if metre == layout.length - 1 {
+    min(middle, try least_across(lighting, layout, side, F64(layout.length)))
+  } else {
+    middle
+  }
 }
 
 // The least light at the kerb, halfway across and at the back, rounded down.
@@ -40,21 +48,33 @@ pub fn Survey.new(street: Street, lantern: Lantern, night: Night) -> Survey {
   right = samples(lighting, street.layout, :right)
   mean = (left + right).sum(metre => metre.sum() / 3.0) / F64(left.size + right.size)
   Survey {
-    left: left.map(reading),
-    right: right.map(reading),
+    left: levels(left, lighting, street.layout, :left),
+    right: levels(right, lighting, street.layout, :right),
     average: to_lux(mean, :half_up),
     brightest_window: to_lux(brightest_window(lighting, street.layout), :half_up),
   }
 }
 
-// The light in the middle of each metre: at the kerb, halfway across the pavement and at its back.
+// The light in the middle of each metre.
 fn samples(lighting: Lighting, layout: Layout, side: Side) -> List<[F64; 3]> {
+  List.filled_by(layout.length, metre => sample(lighting, layout, side, F64(metre) + 0.5))
+}
+
+// The light at the kerb, halfway across the pavement and at its back.
+fn sample(lighting: Lighting, layout: Layout, side: Side, along: F64) -> [F64; 3] {
   (kerb, back) = (side.sign * layout.to_kerb(), side.sign * layout.to_gardens())
-  List.filled_by(layout.length, metre => {
-    along = F64(metre) + 0.5
-    middle = lighting.on_ground(along, (kerb + back) / 2.0)
-    [lighting.on_ground(along, kerb), middle, lighting.on_ground(along, back)]
-  })
+  halfway = lighting.on_ground(along, (kerb + back) / 2.0)
+  [lighting.on_ground(along, kerb), halfway, lighting.on_ground(along, back)]
+}
+
+// The light can fall further past the middles of the first and last metres, so they're also read at
+// the street's very ends.
+fn levels(middles: [[F64; 3]], lighting: Lighting, layout: Layout, side: Side) -> List<Lux> {
+  var readings = middles.map(reading)
+  last = layout.length - 1
+  readings[0] = min(readings[0], reading(sample(lighting, layout, side, 0.0)))
+  readings[last] = min(readings[last], reading(sample(lighting, layout, side, F64(layout.length))))
+  readings
 }
 
 // A reading is rounded down, so that rounding can't lift a dark metre up to the minimum.

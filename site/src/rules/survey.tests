@@ -70,16 +70,23 @@ test "any street's readings and average match a plain model" (sketch: Sketch, la
   street = sketch.street()
   survey = Survey(street, lantern, all_working)
   (length, width) = (street.layout.length, F64(street.layout.pavement))
+  depths = [0.0, width / 2.0, width]
   var total = 0.0
   for side in Side.all {
     for metre in 0..length {
-      spots = [0.0, width / 2.0, width].map(depth => {
-        plain_lux(street, lantern, side, F64(metre) + 0.5, depth)
-      })
+      var spots = depths.map(depth => plain_lux(street, lantern, side, F64(metre) + 0.5, depth))
+      total += spots.sum()
+
+      // The ends count towards a metre's level, but not towards the average.
+      for depth in depths {
+        if metre == 0 { spots.push(plain_lux(street, lantern, side, 0.0, depth)) }
+        if metre + 1 == length {
+          spots.push(plain_lux(street, lantern, side, F64(length), depth))
+        }
+      }
 
       lux = F64(if side is :left { survey.left[metre] } else { survey.right[metre] })
       expect spots.all(spot => lux <= spot + 1e-9) and spots.any(spot => spot < lux + 0.01 + 1e-9)
-      total += spots.sum()
     }
   }
 
@@ -128,7 +135,7 @@ test "spill is the most light on any metre of either row of houses" (
 }
 
 test "a dark metre at either end of either pavement is found" {
-  // The far corner's d² is 36 + 64 + 380.25, which gives 0.178 lux. The next metre has 0.21.
+  // The far corner's d² is 36 + 64 + 400, which gives 0.165 lux. The next metre has 0.21.
   (column, side, from) = each(
     (left(0), Side.right, 19),
     (left(20), Side.right, 0),
@@ -139,7 +146,7 @@ test "a dark metre at either end of either pavement is found" {
   var street = Street("Short Street", Layout { ..fixtures.layout, length: 20 })
   street.add(column)
   survey = Survey(street, globe, all_working)
-  expect survey.darkest() == 0.17 and survey.dark_metres(0.2) == 1
+  expect survey.darkest() == 0.16 and survey.dark_metres(0.2) == 1
   expect survey.patches(side, 0.2) == [Patch { from, to: from + 1 }]
 }
 

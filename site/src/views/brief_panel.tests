@@ -1,4 +1,8 @@
 import test_tabs { css, open_tab }
+import ../rules/fixtures { layout, left }
+import ../rules/samples { sample_project }
+import ../rules/street { Layout, Metres, Street }
+import ./opening { open_with }
 
 with test_tabs
 
@@ -25,13 +29,16 @@ test "each slider says where the lead would change" {
 }
 
 test "101 is beyond the slider's end, and 100 isn't" {
-  (cost, note) =
-    each(("14", "Godwit wins at 101, beyond the slider's end."), ("13", "Godwit wins at 100."))
+  (cost, spill, note) = each(
+    ("15", "14", "Bittern wins at 101, beyond the slider's end."),
+    ("13", "15", "Bittern wins at 100."),
+  )
 
   tab = open_tab("/")
   tab.type("Street to appraise", "Foundry Terrace")
   for name in ["Egret", "Fulmar", "Godwit"] { tab.click("Compare {name}") }
   tab.type("Lifetime cost slider", cost)
+  tab.type("Spill slider", spill)
   expect tab.texts(css(".weight-evenness .tipping")) == [note]
 }
 
@@ -140,5 +147,33 @@ test "a lantern that's too dark only at the street's very end is ruled out" {
     tab.type("Minimum light (lux)", minimum)
     tab.press("enter")
     expect tab.texts(css(".leader h3")) == [leader]
+  }
+}
+
+test "the street's very end is held to the minimum late at night too" {
+  (minimum, avocet, leader) =
+    each(("1.36", "Recommended", "Avocet"), ("1.37", "Dark when dimmed", "Bittern"))
+
+  tab = open_tab("/")
+  tab.type("Street to appraise", "Foundry Terrace")
+  tab.click("Hold the minimum late at night too")
+  tab.type("Minimum light (lux)", minimum)
+  tab.press("enter")
+  expect tab.texts(css("[aria-label=Avocet] .badge")) == [avocet]
+  expect tab.texts(css(".leader h3")) == [leader]
+}
+
+test "a lantern that's too dark only at the street's very start is ruled out" {
+  var street = Street("Short Close", Layout { ..layout, length: 40, garden: 4 })
+  for position in [18, 35] { street.add(left(Metres(position))) }
+  var project = sample_project()
+  project.add_street(street)
+  tab = open_with(project)
+  expect tab.texts(css(".leader h3, .leader .total")) == ["Bittern", "43.75"]
+  for (name, darkest) in [("Curlew", "0.98"), ("Avocet", "0.97")] {
+    expect tab.texts(css("[aria-label={name}] .caption > *"))
+      == ["1 m dark in 1 patch", "Darkest {darkest} lux"]
+    expect tab.attribute(css("[aria-label={name}] .patch"), "aria-label")
+      == "Right pavement dark from 0 to 1 m"
   }
 }

@@ -24,7 +24,7 @@ test "correcting a position changes the dark patches" {
   tab.type("Position of column 4", "100")
   tab.click("Compare")
   expect tab.texts(css("[aria-label=Dunlin] .caption > *"))
-    == ["1 m dark in 1 patch", "Darkest 0.96 lux"]
+    == ["1 m dark in 1 patch", "Darkest 0.92 lux"]
 }
 
 test "a column that passes another is renumbered, and keeps the focus" {

@@ -37,7 +37,10 @@ test "a lamp that's knocked out on one strip goes out on all, until it's pressed
 test "the late-night level can be tried alone, or with a failed lamp" {
   tab = open_tab("/")
   tab.click("Late night")
-  expect darkness(tab)[1..3] == ["No dark patches", "38 m dark in 3 patches"]
+  expect darkness(tab)[1..]
+    == ["No dark patches", "38 m dark in 3 patches", "95 m dark in 7 patches"]
+  expect tab.count(css("[aria-label=Dunlin] [aria-label='Right pavement dark from 179 to 180 m']"))
+    == 1
   tab.type("Failed lamp", "Lamp 4 out")
   expect tab.texts(css("[aria-label=Bittern] .caption span")) == ["Darkest 0.37 lux"]
   tab.type("Failed lamp", "All lamps working")
