@@ -90,3 +90,21 @@ test "once a list has been added, the browser leaves without asking" {
   tab.reload()
   expect tab.browser_messages().is_empty()
 }
+
+test "a list with a decimal comma adds nothing, and is kept with a word on how to write it" {
+  entry = each("12,5", "20, 47,5, 80")
+  tab = open_street()
+  tab.type("Positions (m)", entry)
+  tab.click("Add")
+  expect tab.texts(css(".gap")) == first_gaps and tab.value(css("[name=positions]")) == entry
+  expect tab.texts(css(".field-error"))
+    == ["Write a decimal with a point, as in 12.5, or put a space after the comma."]
+}
+
+test "any other comma parts two columns" {
+  (entry, added) = each(("12.5", 1), ("12, 5", 2), ("12,47.5,80", 3), ("12,50", 2))
+  tab = open_street()
+  tab.type("Positions (m)", entry)
+  tab.click("Add")
+  expect tab.count(css(".gap")) == 6 + added
+}
