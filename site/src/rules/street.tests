@@ -47,3 +47,45 @@ test "a list of positions is read whole or not at all" {
   expect (read_positions(" 12,47.5\t80, ") else []) == [12, 47.5, 80]
   expect read_positions(each("", " , ", "12, ten", "12.34")) is none
 }
+
+type Digit = Int where 0 <= it <= 9
+type Tens = Int where 0 <= it <= 39
+
+table Gap         | text: Str {
+  comma_and_space | ", "
+  space_and_comma | " ,"
+  comma           | ","
+  two_commas      | ",,"
+  space           | " "
+  tab             | "\t"
+}
+
+// A position as someone might write it in a list, with what comes after it.
+data Written { tens: Tens, ones: Digit, tenths: Digit?, has_decimal_comma: Bool, gap: Gap }
+
+type WrittenList = List<Written> where 1 <= it.size <= 4
+
+test "a list is read as it was meant, or refused just when a comma could be a decimal point" (
+  list: WrittenList,
+) {
+  var text = "", meant = List<Metres>(), is_in_doubt = false
+  for i, it in list {
+    whole = 10 * it.tens + it.ones
+    meant.push(Metres.units(10 * whole + (it.tenths else 0)))
+    text.add("{whole}")
+    if it.tenths is some(digit) {
+      text.add(if it.has_decimal_comma { ",{digit}" } else { ".{digit}" })
+      if it.has_decimal_comma { is_in_doubt = true }
+    } else if whole < 10 and i > 0 and list[i - 1].gap is :comma {
+      is_in_doubt = true
+    }
+
+    text.add(it.gap.text)
+  }
+
+  if is_in_doubt {
+    expect read_positions(text) is none
+  } else {
+    expect read_positions(text) == meant
+  }
+}
