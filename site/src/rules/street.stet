@@ -176,10 +176,28 @@ pub fn Street.gaps(self) -> List<Metres> {
   List.filled_by(max(ordered.size - 1, 0), i => ordered[i + 1].position - ordered[i].position)
 }
 
+pub type ListMistake = not_metres | decimal_comma
+
 // Reads a list such as "12, 47.5, 80", or one that's pasted from a spreadsheet.
-pub fn read_positions(text: Str) -> List<Metres>? {
+pub fn read_positions(text: Str) -> List<Metres> {
+  for word in text.words() {
+    if has_decimal_comma(word) { fail ListMistake.decimal_comma }
+  }
+
   spaced = text.replace(",", " ")
   var positions = List<Metres>()
-  for word in spaced.words() { positions.push(try Metres.read(word)) }
-  if positions.is_empty() { none } else { positions }
+  for word in spaced.words() {
+    positions.push(Metres.read(word) else fail ListMistake.not_metres)
+  }
+
+  if positions.is_empty() { fail ListMistake.not_metres }
+  positions
+}
+
+// Positions have one decimal place, so "12,5" could be one position or two.
+fn has_decimal_comma(word: Str) -> Bool {
+  parts = word.split(',').list()
+  any i in 1..parts.size {
+    parts[i - 1].to_float() is not none and parts[i].size == 1 and parts[i][0].is_digit()
+  }
 }

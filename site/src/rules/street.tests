@@ -44,8 +44,15 @@ test "a street takes thirty columns" {
 }
 
 test "a list of positions is read whole or not at all" {
-  expect (read_positions(" 12,47.5\t80, ") else []) == [12, 47.5, 80]
-  expect read_positions(each("", " , ", "12, ten", "12.34")) is none
+  expect read_positions(" 12,47.5\t80, ") == [12, 47.5, 80]
+  expect read_positions(
+    each("", " , ", "12, ten", "12.34", "ten,5", "12,m")
+  ) fails ListMistake.not_metres
+}
+
+test "only a lone digit straight after a number's comma is taken for a decimal" {
+  expect read_positions("5,12 20,7.5 30 ,6") == [5, 12, 20, 7.5, 30, 6]
+  expect read_positions(each("12.5,5", "10,20,5,30", "ten, 12,5")) fails ListMistake.decimal_comma
 }
 
 type Digit = Int where 0 <= it <= 9
@@ -84,7 +91,7 @@ test "a list is read as it was meant, or refused just when a comma could be a de
   }
 
   if is_in_doubt {
-    expect read_positions(text) is none
+    expect read_positions(text) fails ListMistake.decimal_comma
   } else {
     expect read_positions(text) == meant
   }

@@ -84,10 +84,9 @@ view Cell(row: Row, field: Text) {
 
 // Either all the columns are added, or none is.
 fn add_columns(positions: Text, side: Side) {
-  distances = read_positions(positions) else fail calls.invalid(
-    "Enter metres to one decimal place, such as 12, 47.5, 80.",
-    field: "positions",
-  )
+  distances = read_positions(positions) catch mistake {
+    fail calls.invalid(streets.how_to_mend(mistake), field: "positions")
+  }
 
   desk.change(it => it.change_columns(street => {
     for position in distances { street.add(Column { position, side }) }

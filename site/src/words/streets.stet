@@ -1,5 +1,5 @@
 // Sentences about a street and its columns.
-import ../rules/street { Refusal, Side, Street, max_columns }
+import ../rules/street { ListMistake, Refusal, Side, Street, max_columns }
 import ./findings { listed }
 import ./units { metres }
 
@@ -29,6 +29,11 @@ pub fn explain(refusal: Refusal) -> Text {
     :missing => "That column has been moved or removed."
     :too_many => "A street can have up to {max_columns} columns."
   }
+}
+
+pub table how_to_mend(mistake: ListMistake) -> Str {
+  :not_metres    => "Enter metres to one decimal place, such as 12, 47.5, 80."
+  :decimal_comma => "Write a decimal with a point, as in 12.5, or put a space after the comma."
 }
 
 pub fn positions(street: Street, side: Side) -> Text {
