@@ -103,6 +103,11 @@ view CostAssumptions(running: lantern.Running) {
     "power. Electricity costs {running.tariff}p a kWh."
   </li>
   <li>
+    "Electricity is rounded to the pound for each column, and then multiplied by the number of "
+    "columns, so that the street's cost agrees with the figure that was scored. It may differ by a "
+    "few pounds from a sum that starts with the street's kWh."
+  </li>
+  <li>
     "A lantern is replaced when its life ends. Fitting one costs {pounds(lantern.fitting_pounds)}, "
     "and upkeep is {pounds(lantern.upkeep_pounds_a_year)} a year. Costs are at today's prices, with "
     "no discounting, and no credit for life that is left at the end."

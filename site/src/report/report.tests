@@ -133,7 +133,11 @@ test "the report shows the dark pavement when dimmed, and with the worst lamp ou
 
 test "the street's costs are six times a column's" {
   // A column takes 79.2 kWh a year, and costs £500 + £515 + £200.
-  expect rows(open_report(), "costs")[0] == "Curlew | 475.2 kWh | £3,000 | £3,090 | £1,200 | £7,290"
+  tab = open_report()
+  expect rows(tab, "costs")[0] == "Curlew | 475.2 kWh | £3,000 | £3,090 | £1,200 | £7,290"
+
+  // The street's 475.2 kWh would come to £3,089.
+  expect tab.has_text(css(".assumptions"), "Electricity is rounded to the pound for each column")
 }
 
 test "the report states its scales, and any figure that's off one" {
@@ -196,6 +200,7 @@ test "one undo takes back all that was typed in a field" {
 }
 
 test "a report that's left open overnight has the new day's date" {
+  set_time_limit(2m)
   tab = open_report()
   expect tab.is_visible("1 March 2027")
   wait(24h)
