@@ -1,7 +1,9 @@
-import test_tabs { BrowserTab, css, open_tab, wait }
-import ../rules/fixtures { left }
+import random
+import test_tabs { BoundingBox, BrowserTab, css, open_tab, wait }
+import ../rules/fixtures { globe, left }
+import ../rules/project { Listing }
 import ../rules/samples { sample_project }
-import ../rules/street { Metres }
+import ../rules/street { Metres, max_columns }
 import ./opening { open_with }
 
 with test_tabs
@@ -61,6 +63,106 @@ test "a metre of dark pavement at either end of a long street shows, on screen a
     for extent in ["Right pavement dark from 0 to 1 m", "Right pavement dark from 399 to 400 m"] {
       box = tab.bounding_box(patch_on("Bittern", extent))
       expect box.width >= 5.0 and box.height >= 5.0
+    }
+  }
+}
+
+// Its pool is a metre or two long, so it leaves short patches with little between them.
+const spotlight = Lantern { ..globe, name: "Spotlight", lumens: 200, reach_along: 0.2 }
+
+// The seed's bits make the road, the pavements and the gardens as narrow or as wide as they can be.
+// The columns stand in bunches, and at both ends.
+fn awkward_street(seed: Int) -> Street {
+  var rng = random.new(seed)
+  var street = Street("Awkward Street", Layout {
+    length: if seed % 3 == 2 { 150 + rng.below(250) } else { 400 },
+    road: if seed & 1 == 0 { 3 } else { 15 },
+    pavement: if seed & 2 == 0 { 1 } else { 5 },
+    garden: if seed & 4 == 0 { 0 } else { 15 },
+    column_height: 4,
+  })
+
+  var metre = 2, side = Side.all[seed % 2]
+  while street.columns.size < max_columns - 1 and metre < street.layout.length {
+    street.add(Column { position: Metres(metre), side })
+    metre += 3 + rng.below(3)
+    if rng.below(8) == 0 {
+      metre += rng.below(60)
+      side = Side.all[rng.below(2)]
+    }
+  }
+
+  street.add(Column { position: Metres(street.layout.length), side })
+  street
+}
+
+fn encloses(outer: BoundingBox, inner: BoundingBox) -> Bool {
+  slack = 0.1  // A browser lays out in fractions of a pixel.
+  outer.x - slack <= inner.x
+    and inner.x + inner.width <= outer.x + outer.width + slack
+    and outer.y - slack <= inner.y
+    and inner.y + inner.height <= outer.y + outer.height + slack
+}
+
+fn expect_patches_to_show(tab: BrowserTab, plan: Str, count: Int) {
+  strip = tab.bounding_box(css(plan))
+  patches = tab.bounding_boxes(css("{plan} .patch"))
+  covers = tab.bounding_boxes(css(".lamp, .patch span"))
+  expect patches.size == count
+  for i, patch in patches {
+    expect patch.width >= 5.0 and patch.height >= 5.0 and encloses(strip, patch)
+    expect not covers.any(cover => cover.overlaps(patch))
+    expect not patches[..i].any(other => other.overlaps(patch))
+  }
+}
+
+fn expect_markers_by_their_columns(tab: BrowserTab, plan: Str, street: Street, is_upright: Bool) {
+  strip = tab.bounding_box(css(plan))
+  markers = tab.bounding_boxes(css("{plan} .lamp"))
+  expect markers.size == street.columns.size
+  for i, column in street.columns {
+    marker = markers[i]
+    (x, y) = (marker.x + marker.width / 2.0 - strip.x, marker.y + marker.height / 2.0 - strip.y)
+    (along, length, across) = if is_upright {
+      (strip.height - y, strip.height, x - strip.width / 2.0)
+    } else {
+      (x, strip.width, y - strip.height / 2.0)
+    }
+
+    expect along.is_near(F64(column.position) / F64(street.layout.length) * length, 0.5)
+
+    // None of it is over the middle of the road.
+    expect across * column.side.sign >= marker.width / 2.0
+    expect not is_upright or min(marker.width, marker.height) >= 24.0
+  }
+}
+
+test "on every plan of any street, each patch shows, and each marker is by its column" {
+  set_time_limit(3m)
+  street = awkward_street(each(0..8))
+  var project = sample_project()
+  project.add_street(street)
+  project.add_listing(Listing { lantern: spotlight, is_candidate: true })
+  for name in ["Avocet", "Bittern", "Curlew"] { project.set_candidate(name, false) }
+  tab = open_with(project)
+
+  for (section, width, is_printed) in [
+    ("Compare", 360, false),
+    ("Compare", 1440, false),
+    ("Street", 360, false),
+    ("Street", 1440, false),
+    ("Report", 360, false),
+    ("Report", 657, true),
+  ] {
+    tab.click(section)
+    if section == "Street" { tab.type("Lantern shown", "Lit by Spotlight") }
+    tab.resize(width, 640)
+    tab.set_printing(is_printed)
+    for option in project.appraisal().options {
+      if section == "Street" and option.name != "Spotlight" { continue }
+      plan = "[aria-label='Plan with {option.name}']"
+      expect_patches_to_show(tab, plan, option.at_full.all_patches(project.brief.minimum).size)
+      expect_markers_by_their_columns(tab, plan, street, section == "Compare")
     }
   }
 }
