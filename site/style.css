@@ -7,6 +7,7 @@
   --radius: 6px;
   --dark-patch: #ff5c8a;
   --lamplight: #ffd679;
+  --lamp-size: 1.5rem;
 }
 
 h1, h2, h3, p, dl, dd { margin: 0 }
@@ -60,8 +61,8 @@ h1, h2, h3 { font-family: var(--font-heading); letter-spacing: 0; overflow-wrap:
 .lamp {
   display: grid;
   place-items: center;
-  width: var(--lamp-size, 1.5rem);
-  height: var(--lamp-size, 1.5rem);
+  width: var(--lamp-size);
+  height: var(--lamp-size);
   min-height: 0;
   padding: 0;
   border: 1px solid #5c4813;

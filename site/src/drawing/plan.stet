@@ -1,4 +1,5 @@
-// The shapes in a plan of the street. They're in metres, with x along the street and y across it.
+// The shapes in a plan of the street. They're in metres, with x along the street and y across it,
+// and y is stretched by `drawn_across`.
 import ../rules/light { Lighting }
 import ../rules/street { Layout, Side }
 import ../rules/survey { windows }
@@ -13,6 +14,37 @@ const house_width = 10
 // The light is sampled this many times along the street and across it, whatever its size.
 const steps_along = 200
 const steps_across = 32
+
+// The least shares of a plan's width. On the smallest plans, each half of the road has to hold a
+// marker, and each pavement has to be 6 pixels wide.
+const least_road = 0.4
+const least_pavement = 0.06
+
+// Where a distance to the right of the middle of the road is drawn. A road or a pavement that would
+// be too narrow is widened, and what lies behind it is squeezed.
+pub fn drawn_across(across: F64, layout: Layout) -> F64 {
+  (kerb, back, edge) = (layout.to_kerb(), layout.to_gardens(), half_width(layout))
+  drawn_kerb = max(kerb, least_road * edge)
+  drawn_back =
+    max(rescale(back, (kerb, edge), (drawn_kerb, edge)), drawn_kerb + least_pavement * 2.0 * edge)
+
+  distance = across.abs()
+  drawn = if distance <= kerb {
+    rescale(distance, (0.0, kerb), (0.0, drawn_kerb))
+  } else if distance <= back {
+    rescale(distance, (kerb, back), (drawn_kerb, drawn_back))
+  } else {
+    rescale(distance, (back, edge), (drawn_back, edge))
+  }
+
+  drawn.copysign(across)
+}
+
+fn rescale(place: F64, from: (F64, F64), to: (F64, F64)) -> F64 {
+  to.0 + (place - from.0) / (from.1 - from.0) * (to.1 - to.0)
+}
+
+pub fn half_width(layout: Layout) -> F64 { layout.to_houses() + house_depth }
 
 // An SVG path for each band, which encloses the ground that's at least that bright.
 pub fn band_paths(lighting: Lighting, layout: Layout) -> List<Text> {
@@ -34,7 +66,7 @@ fn in_metres(sample: Point, layout: Layout) -> Point {
 fn path(outline: [Point], layout: Layout) -> Text {
   corners = outline.map(sample => {
     place = in_metres(sample, layout)
-    "{place.x.to_fixed(2)},{place.y.to_fixed(2)}"
+    "{place.x.to_fixed(2)},{drawn_across(place.y, layout).to_fixed(2)}"
   })
 
   "M{corners.join(" ")}Z"
@@ -61,14 +93,13 @@ pub data Frame { layout: Layout, orientation: Orientation }
 // A rectangle, in percentages of the plan's width and height.
 pub data Area { left: F64, top: F64, width: F64, height: F64 }
 
-pub fn Frame.half_width(self) -> F64 { @layout.to_houses() + house_depth }
-
 // The part of the plan that lies between two distances along the street, and two across it.
 pub fn Frame.area(self, along: (F64, F64), across: (F64, F64)) -> Area {
   start = along.0 / F64(@layout.length) * 100.0
   length = (along.1 - along.0) / F64(@layout.length) * 100.0
-  edge = 50.0 + min(across.0, across.1) / @half_width() * 50.0
-  breadth = (across.1 - across.0).abs() / @half_width() * 50.0
+  (near, far) = (drawn_across(across.0, @layout), drawn_across(across.1, @layout))
+  edge = 50.0 + min(near, far) / half_width(@layout) * 50.0
+  breadth = (far - near).abs() / half_width(@layout) * 50.0
   match @orientation {
     :level => Area { left: start, top: edge, width: length, height: breadth }
     :upright => Area { left: edge, top: 100.0 - start - length, width: breadth, height: length }

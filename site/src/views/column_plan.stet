@@ -72,7 +72,7 @@ pub view ColumnPlan(lantern: Lantern) {
           "{number}"
         </button>
         if @drag?.to == column {
-          <span class="readout">{units.metres(column.position)}</span>
+          <span class="readout side-{column.side.name}">{units.metres(column.position)}</span>
         }
       }
     </Strip>

@@ -21,6 +21,18 @@ test "a drag past other columns is one change" {
   expect tab.value("Position of column 4") == "110.0" and tab.is_disabled("Undo")
 }
 
+test "the readout of a drag lies in the road, clear of its marker" {
+  tab = open_tab("/")
+  tab.click("Street")
+  marker = each("Move column 3", "Move column 4")
+  tab.hover(marker)
+  tab.pointer_down()
+  (plan, readout) = (tab.bounding_box(css(".strip")), tab.bounding_box(css(".readout")))
+  expect not readout.overlaps(tab.bounding_box(marker))
+  expect plan.y + 0.3 * plan.height <= readout.y
+  expect readout.y + readout.height <= plan.y + 0.7 * plan.height
+}
+
 test "Escape abandons a drag" {
   tab = hold_at(90.0)
   tab.press("escape")

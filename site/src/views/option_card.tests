@@ -27,9 +27,7 @@ test "the highest total is ruled out, and its strip shows why" {
 
   patch = css("[aria-label=Dunlin] [aria-label='Right pavement dark from 75 to 92 m']")
   style = tab.attribute(patch, "style") else ""
-  expect ["left: 63.64%", "top: 48.89%", "width: 9.09%", "height: 9.44%"].all(
-    it => style.contains(it)
-  )
+  expect ["left: 70%", "top: 48.89%", "width: 7.5%", "height: 9.44%"].all(it => style.contains(it))
 }
 
 test "each strip draws its own lantern's pools" {
@@ -41,7 +39,8 @@ test "each strip draws its own lantern's pools" {
   expect pools.bytes.count(letter => letter == 'M') == 6
 }
 
-// The middle of an element, in metres along Alder Road and to the right of its centre line.
+// The middle of an element, in metres along Alder Road and to the right of its centre line as
+// they're drawn, which puts each kerb at 4.4.
 fn place_of(tab: BrowserTab, selector: Str) -> (F64, F64) {
   strip = tab.bounding_box(css("[aria-label=Avocet] .strip"))
   box = tab.bounding_box(css("[aria-label=Avocet] {selector}"))
@@ -53,12 +52,15 @@ fn place_of(tab: BrowserTab, selector: Str) -> (F64, F64) {
 test "the lamps, and the pools beneath them, are drawn where the columns stand" {
   tab = open_tab("/")
   (along, across) = place_of(tab, "[aria-label='Knock out lamp 3']")
-  expect along.is_near(62.0, 0.5) and across.is_near(-3.0, 0.1)
+
+  // The marker is 24 pixels wide, and stands 2 from the kerb.
+  metres_a_pixel = 22.0 / tab.bounding_box(css("[aria-label=Avocet] .strip")).width
+  expect along.is_near(62.0, 0.5) and across.is_near(-4.4 + 14.0 * metres_a_pixel, 0.1)
 
   // Without the last lamp, the bright pools run from the one at 10 m to the one at 136 m.
   tab.type("Failed lamp", "Lamp 6 out")
   expect place_of(tab, ".band-7").0.is_near(73.0, 1.0)
-  expect place_of(tab, ".roadside-left").1.is_near(-7.0, 0.5)
+  expect place_of(tab, ".roadside-left").1.is_near(-7.7, 0.5)
 }
 
 test "each house front glows by the light that falls on it" {

@@ -14,6 +14,12 @@ svg { width: 100%; height: 100% }
 .spot, .patch { display: flex; align-items: center; justify-content: center }
 .spot > :global(*) { flex: none }
 
+/* A marker stands in the road, against its kerb, where it can't cover a dark patch. */
+.kerb-left { --into-road: calc(var(--lamp-size) / 2 + 2px) }
+.kerb-right { --into-road: calc(var(--lamp-size) / -2 - 2px) }
+.upright .spot { margin-left: var(--into-road, 0) }
+.level .spot { margin-top: var(--into-road, 0) }
+
 .patch {
   border: 1px solid var(--dark-patch);
   background: repeating-linear-gradient(45deg, var(--dark-patch) 0 1.5px, #3a1226 1.5px 5px);

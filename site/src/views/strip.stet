@@ -1,5 +1,7 @@
 // A plan of the street at night, with one kind of lantern on every column.
-import ../drawing/plan { Area, Frame, band_levels, band_paths, house_depth, houses }
+import ../drawing/plan {
+  Area, Frame, band_levels, band_paths, drawn_across, half_width, house_depth, houses,
+}
 import ../rules/lantern { Lantern }
 import ../rules/light { Lighting, Night }
 import ../rules/street { Column, Layout, Side, Street }
@@ -24,14 +26,16 @@ pub view Strip(
 
   <div class="strip unlit {orientation.name}" role="group" aria-label="Plan with {lantern.name}">
     <Ground lighting={@lighting} frame={@frame}/>
+    <Distances frame={@frame}/>
     for side in Side.all {
       <Patches survey={@survey} side={side} minimum={minimum} frame={@frame}/>
     }
     for i, column in street.columns key i {
       across = column.side.sign * street.layout.to_kerb()
-      <Placed class="spot" area={@frame.spot(F64(column.position), across)}>marker(column)</Placed>
+      <Placed class="spot kerb-{column.side.name}" area={@frame.spot(F64(column.position), across)}>
+        marker(column)
+      </Placed>
     }
-    <Distances frame={@frame}/>
   </div>
 }
 
@@ -50,7 +54,7 @@ view Placed(area: Area, children: view(), ...div) {
 view Ground(lighting: Lighting, frame: Frame) {
   live bands = band_paths(lighting, frame.layout)
 
-  (layout, half) = (frame.layout, frame.half_width())
+  (layout, half) = (frame.layout, half_width(frame.layout))
   is_upright = frame.orientation is :upright
 
   <svg
@@ -77,18 +81,18 @@ view Ground(lighting: Lighting, frame: Frame) {
 view Roadside(lighting: Lighting, layout: Layout, side: Side) {
   live row = houses(lighting, layout, side)
 
-  front = layout.to_houses()
+  kerb = drawn_across(layout.to_kerb(), layout)
+  back = drawn_across(layout.to_gardens(), layout)
+  front = drawn_across(layout.to_houses(), layout)
+  depth = half_width(layout) - front
 
   <g class="roadside-{side.name}" transform="scale(1 {side.sign})">
-    <path
-      class="edge"
-      d="M0,{layout.to_kerb()} H{layout.length} M0,{layout.to_gardens()} H{layout.length}"
-    />
-    <rect class="band unlit" y={front} width={layout.length} height={house_depth}/>
+    <path class="edge" d="M0,{kerb} H{layout.length} M0,{back} H{layout.length}"/>
+    <rect class="band unlit" y={front} width={layout.length} height={depth}/>
     for i, house in @row key i {
       (x, width) = (house.from + 0.6, house.to - house.from - 1.2)
       glow = min(house.lux / brightest_front_lux, 1.0).round_to(2)
-      <rect class="house" x={x} y={front} width={width} height={house_depth}/>
+      <rect class="house" x={x} y={front} width={width} height={depth}/>
       <rect class="front" x={x} y={front} width={width} height="0.35" opacity={glow}/>
     }
   </g>
@@ -115,7 +119,7 @@ view Patches(survey: Survey, side: Side, minimum: Lux, frame: Frame) {
 
 view Distances(frame: Frame) {
   step = if frame.layout.length > 100 { 50 } else { 10 }
-  across = house_depth / 2.0 - frame.half_width()
+  across = house_depth / 2.0 - half_width(frame.layout)
 
   for count in 1..=(frame.layout.length - step / 4) / step {
     <Placed class="spot distance" area={frame.spot(F64(count * step), across)} aria-hidden="true">
