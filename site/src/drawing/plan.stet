@@ -4,6 +4,7 @@ import ../rules/light { Lighting }
 import ../rules/street { Layout, Side }
 import ../rules/survey { windows }
 import ./contours { Grid, Point }
+import ./spacing { Nudge }
 
 // The lux at which each brighter band of colour begins. Every plan uses the same ones.
 pub const band_levels = [0.25, 0.5, 1.0, 1.5, 2.0, 3.0, 5.0, 7.5, 10.0, 15.0]
@@ -90,7 +91,7 @@ pub type Orientation = upright | level
 
 pub data Frame { layout: Layout, orientation: Orientation }
 
-// A rectangle, in percentages of the plan's width and height.
+// A rectangle, in percentages of the plan's width and height, or the pixels to add to one.
 pub data Area { left: F64, top: F64, width: F64, height: F64 }
 
 // The part of the plan that lies between two distances along the street, and two across it.
@@ -107,3 +108,12 @@ pub fn Frame.area(self, along: (F64, F64), across: (F64, F64)) -> Area {
 }
 
 pub fn Frame.spot(self, along: F64, across: F64) -> Area { @area((along, along), (across, across)) }
+
+// The pixels to add to an area, so as to move its ends along the street.
+pub fn Frame.nudged(self, nudge: Nudge) -> Area {
+  growth = nudge.to - nudge.from
+  match @orientation {
+    :level => Area { left: nudge.from, top: 0.0, width: growth, height: 0.0 }
+    :upright => Area { left: 0.0, top: -nudge.to, width: 0.0, height: growth }
+  }
+}

@@ -27,7 +27,9 @@ test "the highest total is ruled out, and its strip shows why" {
 
   patch = css("[aria-label=Dunlin] [aria-label='Right pavement dark from 75 to 92 m']")
   style = tab.attribute(patch, "style") else ""
-  expect ["left: 70%", "top: 48.89%", "width: 7.5%", "height: 9.44%"].all(it => style.contains(it))
+  for (name, percent) in [("left", 70.0), ("top", 48.89), ("width", 7.5), ("height", 9.44)] {
+    expect style.contains("{name}: calc({percent}% + 0px)")
+  }
 }
 
 test "each strip draws its own lantern's pools" {

@@ -1,5 +1,7 @@
 .strip, .key { print-color-adjust: exact }
 .strip { position: relative; background: var(--band); user-select: none }
+
+/* drawing/spacing and drawing/plan count on a plan's least length and breadth. */
 .upright { height: clamp(19rem, 44vh, 32rem) }
 .level { height: var(--strip-height, 8rem) }
 .strip > * { position: absolute }

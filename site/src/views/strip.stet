@@ -2,6 +2,7 @@
 import ../drawing/plan {
   Area, Frame, band_levels, band_paths, drawn_across, half_width, house_depth, houses,
 }
+import ../drawing/spacing { nudges }
 import ../rules/lantern { Lantern }
 import ../rules/light { Lighting, Night }
 import ../rules/street { Column, Layout, Side, Street }
@@ -39,12 +40,14 @@ pub view Strip(
   </div>
 }
 
-view Placed(area: Area, children: view(), ...div) {
+const unmoved = Area { left: 0.0, top: 0.0, width: 0.0, height: 0.0 }
+
+view Placed(area: Area, pixels: Area = unmoved, children: view(), ...div) {
   <div
-    style.left="{area.left.round_to(2)}%"
-    style.top="{area.top.round_to(2)}%"
-    style.width="{area.width.round_to(2)}%"
-    style.height="{area.height.round_to(2)}%"
+    style.left="calc({area.left.round_to(2)}% + {pixels.left}px)"
+    style.top="calc({area.top.round_to(2)}% + {pixels.top}px)"
+    style.width="calc({area.width.round_to(2)}% + {pixels.width}px)"
+    style.height="calc({area.height.round_to(2)}% + {pixels.height}px)"
     ...
   >
     children()
@@ -100,12 +103,15 @@ view Roadside(lighting: Lighting, layout: Layout, side: Side) {
 
 view Patches(survey: Survey, side: Side, minimum: Lux, frame: Frame) {
   pavement = (side.sign * frame.layout.to_kerb(), side.sign * frame.layout.to_gardens())
+  patches = survey.patches(side, minimum)
+  moves = nudges(patches, frame.layout.length)
 
-  for patch in survey.patches(side, minimum) {
+  for i, patch in patches {
     extent = "{side.label} pavement dark from {patch.from} to {patch.to} m"
     <Placed
       class="patch side-{side.name}"
       area={frame.area((F64(patch.from), F64(patch.to)), pavement)}
+      pixels={frame.nudged(moves[i])}
       role="img"
       tabindex="0"
       aria-label={extent}
@@ -136,6 +142,8 @@ pub view Key(minimum: Lux) {
     </div>
     <span><i class="patch unlit"></i>"Pavement below {minimum} lux"</span>
     <span><i class="lit-front"></i>"Spill on a house front"</span>
-    <span>"The pavements are between the thin lines. Widths are not to scale."</span>
+    <span>
+      "The pavements are between the thin lines. Widths and short patches are not to scale."
+    </span>
   </div>
 }
