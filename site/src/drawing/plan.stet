@@ -9,7 +9,7 @@ import ./spacing { Nudge }
 // The lux at which each brighter band of colour begins. Every plan uses the same ones.
 pub const band_levels = [0.25, 0.5, 1.0, 1.5, 2.0, 3.0, 5.0, 7.5, 10.0, 15.0]
 
-pub const house_depth = 2.0
+const house_depth = 2.0
 const house_width = 10
 
 // The light is sampled this many times along the street and across it, whatever its size.

@@ -17,10 +17,11 @@ svg { width: 100%; height: 100% }
 .spot > :global(*) { flex: none }
 
 /* A marker stands in the road, against its kerb, where it can't cover a dark patch. */
-.kerb-left { --into-road: calc(var(--lamp-size) / 2 + 2px) }
-.kerb-right { --into-road: calc(var(--lamp-size) / -2 - 2px) }
-.upright .spot { margin-left: var(--into-road, 0) }
-.level .spot { margin-top: var(--into-road, 0) }
+.kerb-left { --inward: calc(var(--lamp-size) / 2 + 2px) }
+.kerb-right { --inward: calc(var(--lamp-size) / -2 - 2px) }
+.distance { --inward: 0.35rem }
+.upright .spot { margin-left: var(--inward) }
+.level .spot { margin-top: var(--inward) }
 
 .patch {
   border: 1px solid var(--dark-patch);

@@ -1,7 +1,5 @@
 // A plan of the street at night, with one kind of lantern on every column.
-import ../drawing/plan {
-  Area, Frame, band_levels, band_paths, drawn_across, half_width, house_depth, houses,
-}
+import ../drawing/plan { Area, Frame, band_levels, band_paths, drawn_across, half_width, houses }
 import ../drawing/spacing { nudges }
 import ../rules/lantern { Lantern }
 import ../rules/light { Lighting, Night }
@@ -125,7 +123,7 @@ view Patches(survey: Survey, side: Side, minimum: Lux, frame: Frame) {
 
 view Distances(frame: Frame) {
   step = if frame.layout.length > 100 { 50 } else { 10 }
-  across = house_depth / 2.0 - half_width(frame.layout)
+  across = -half_width(frame.layout)
 
   for count in 1..=(frame.layout.length - step / 4) / step {
     <Placed class="spot distance" area={frame.spot(F64(count * step), across)} aria-hidden="true">

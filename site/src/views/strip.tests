@@ -109,6 +109,7 @@ fn expect_patches_to_show(tab: BrowserTab, plan: Str, count: Int) {
   patches = tab.bounding_boxes(css("{plan} .patch"))
   covers = tab.bounding_boxes(css(".lamp, .patch span"))
   expect patches.size == count
+  expect tab.bounding_boxes(css("{plan} .distance span")).all(label => encloses(strip, label))
   for i, patch in patches {
     expect patch.width >= 5.0 and patch.height >= 5.0 and encloses(strip, patch)
     expect not covers.any(cover => cover.overlaps(patch))
