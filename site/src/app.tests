@@ -67,6 +67,7 @@ fn text_fields(section: Section) -> List<Text> {
 }
 
 test "no section's text is lost at a reload, unless the browser has asked" {
+  set_time_limit(2m)
   section = Section.all[each(0..4)]
   for label in text_fields(section) {
     tab = open_tab("/", browser: label)

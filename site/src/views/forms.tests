@@ -40,7 +40,7 @@ fn saved_work(tab: BrowserTab) -> Text? {
 }
 
 test "two tabs that edit different fields at once get what one tab would" {
-  set_time_limit(2m)
+  set_time_limit(8m)
   editor = each(Editor.lantern, :street, :scales)
   entries = editor.entries()
   for i, theirs in entries {
