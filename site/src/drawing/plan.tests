@@ -1,8 +1,9 @@
+import ../rules/candidate { Candidate }
 import ../rules/fixtures { globe, layout, left, street_with }
 import ../rules/light { all_working }
 
 test "each band's edge is where the ground has that much light" {
-  lighting = Lighting(street_with([left(30)]), globe, all_working)
+  lighting = Lighting(street_with([left(30)]), Candidate.of(globe), all_working)
   for band, text in band_paths(lighting, layout) {
     corners = text.replace("M", " ").replace("Z", " ")
     expect corners.words().list().size > 20
@@ -20,7 +21,7 @@ test "each band's edge is where the ground has that much light" {
 }
 
 test "the brightest house is the one behind the column" {
-  row = houses(Lighting(street_with([left(35.5)]), globe, all_working), layout, :left)
+  row = houses(Lighting(street_with([left(35.5)]), Candidate.of(globe), all_working), layout, :left)
   expect row.max_by(house => house.lux)?.from == 30.0
   expect row[3].lux.is_near(14.15, 0.01)
 }

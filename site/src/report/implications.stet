@@ -12,7 +12,7 @@ fn dark_length(metres: Int) -> Text {
 }
 
 fn darkness_row(option: Option, street: Street, minimum: Lux) -> List<Text> {
-  failure = match worst_failure(street, option.lantern, minimum) {
+  failure = match worst_failure(street, option.candidate, minimum) {
     some(worst) if worst.dark_metres > 0 =>
       "{worst.dark_metres} m (lamp {street.number_of(worst.column)})"
     else => "None"
@@ -48,15 +48,15 @@ pub view Darkness() {
   </section>
 }
 
-fn cost_row(option: Option, columns: Int) -> List<Text> {
+fn cost_row(option: Option) -> List<Text> {
   cost = option.cost
   [
     option.name,
-    figure(:energy, option.figures.energy * columns),
-    pounds(cost.lanterns * columns),
-    pounds(cost.electricity * columns),
-    pounds(cost.upkeep * columns),
-    pounds(cost.total() * columns),
+    figure(:energy, option.energy),
+    pounds(cost.lanterns),
+    pounds(cost.electricity),
+    pounds(cost.upkeep),
+    pounds(cost.total()),
   ]
 }
 
@@ -69,7 +69,7 @@ pub view Costs() {
       headings={[
         "Option", "Energy a year", "Lanterns, fitted", "Electricity", "Upkeep", "Lifetime cost",
       ]}
-      rows={desk.appraisal.best_first().map(option => cost_row(option, desk.street.columns.size))}
+      rows={desk.appraisal.best_first().map(cost_row)}
       figures={5}
     />
   </section>

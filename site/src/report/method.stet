@@ -63,7 +63,7 @@ pub view Assumptions() {
         "Life in years",
         "Reach along, across, behind",
       ]}
-      rows={desk.appraisal.best_first().map(option => data_row(option.lantern))}
+      rows={desk.appraisal.best_first().map(option => data_row(option.candidate.main))}
       figures={5}
     />
   </section>

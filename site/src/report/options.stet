@@ -19,7 +19,7 @@ pub view Options() {
 }
 
 view Entry(option: Option) {
-  (lantern, survey, minimum) = (option.lantern, option.at_full, desk.brief.minimum)
+  (lantern, survey, minimum) = (option.candidate.main, option.at_full, desk.brief.minimum)
 
   <div class="entry">
     <header>
@@ -29,7 +29,7 @@ view Entry(option: Option) {
     </header>
     <Strip
       street={desk.street}
-      lantern={lantern}
+      candidate={option.candidate}
       night={all_working}
       minimum={minimum}
       orientation={:level}

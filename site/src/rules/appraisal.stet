@@ -1,6 +1,6 @@
 // Ranks the options, and decides which one is recommended.
+import ./candidate { Candidate }
 import ./criteria { Criterion }
-import ./lantern { Lantern }
 import ./option { Brief, Option, assess, is_bright_enough }
 import ./scoring { Tally }
 import ./street { Street }
@@ -72,31 +72,31 @@ pub type Appraisal {
   claim (@leader is none) == every option in @options { not option.qualifies }
   claim if @leader is some(best) { wins(@options, @brief.weights, best) }
 
-pub fn appraise(street: Street, candidates: [Lantern], brief: Brief) -> Appraisal {
+pub fn appraise(street: Street, candidates: [Candidate], brief: Brief) -> Appraisal {
   claim result.options.size == candidates.size
   claim every i in 0..candidates.size { result.options[i] == assess(street, candidates[i], brief) }
 
   claim result.brief == brief and result.leader == find_leader(result.options, brief.weights)
 
-  // Whatever the scores and weights, the recommended lantern leaves no metre of pavement dark.
+  // Whatever the scores and weights, the recommended option leaves no metre of pavement dark.
   claim if result.leader is some(best) { is_bright_enough(street, candidates[best], brief) }
 
   // And a recommendation is withheld only if every candidate would leave some.
   claim if result.leader is none {
-    every lantern in candidates { not is_bright_enough(street, lantern, brief) }
+    every candidate in candidates { not is_bright_enough(street, candidate, brief) }
   }
 
-  options = candidates.map(lantern => assess(street, lantern, brief))
+  options = candidates.map(candidate => assess(street, candidate, brief))
   leader = find_leader(options, brief.weights)
   Appraisal { brief, options, leader }
 }
 
-// A lantern gets the same figures, scores and points in any two lists of candidates.
+// A candidate gets the same figures, scores and points in any two lists of candidates.
 pub proof fn rivals_make_no_difference(
   street: Street,
   brief: Brief,
-  before: [Lantern],
-  after: [Lantern],
+  before: [Candidate],
+  after: [Candidate],
   i: Int,
   j: Int,
 ) {

@@ -1,10 +1,11 @@
-import ./fixtures { brief, globe, scored, short_street, weights_of }
+import ./fixtures { brief, globe, scored, short_street, singly, weights_of }
+import ./lantern { Lantern }
 
 const candle = Lantern { ..globe, name: "Candle", lumens: 1000, watts: 5, price: 10 }
 const thrifty = Lantern { ..globe, name: "Thrifty", watts: 20 }
 
 test "the highest score isn't recommended if it's too dark" {
-  appraisal = appraise(short_street(), [candle, globe, thrifty], brief())
+  appraisal = appraise(short_street(), singly([candle, globe, thrifty]), brief())
   totals = appraisal.options.map(option => appraisal.tally(option).total)
   expect totals[0] > totals[2] > totals[1]
   expect appraisal.recommended()?.name == "Thrifty"
@@ -13,7 +14,7 @@ test "the highest score isn't recommended if it's too dark" {
 
 test "nothing is recommended from no candidates, or from dark ones" {
   expect appraise(short_street(), [], brief()).leader is none
-  expect appraise(short_street(), [candle], brief()).leader is none
+  expect appraise(short_street(), singly([candle]), brief()).leader is none
 }
 
 test "a tie goes to the brighter option, and then to the first" {
@@ -32,7 +33,7 @@ test "the recommended option is the one that's ranked first" (picks: List<(Bool,
     watts: if picks[i].1 { 30 } else { 20 },
   })
 
-  appraisal = appraise(short_street(), lanterns, brief())
+  appraisal = appraise(short_street(), singly(lanterns), brief())
   expect appraisal.recommended()?.name == appraisal.ranking().first()?.name
 }
 
@@ -51,7 +52,7 @@ test "an option's place counts those with more points, more light or an earlier 
 
   // Only the watts earn points, and it takes 4,500 lumens to qualify.
   appraisal =
-    appraise(short_street(), lanterns, Brief { ..brief(), weights: weights_of(0, 1, 0, 0) })
+    appraise(short_street(), singly(lanterns), Brief { ..brief(), weights: weights_of(0, 1, 0, 0) })
   merits = List.filled_by(grades.size, i => (lanterns[i].watts, -lanterns[i].lumens, i))
   qualifying = merits.filter(merit => merit.1 <= -4500)
   for i, option in appraisal.options {

@@ -1,4 +1,5 @@
 // A street and a lantern whose figures are easy to work out by hand.
+import ./candidate { Candidate, Fitting }
 import ./criteria { ByCriterion }
 import ./lantern { Lantern, Running }
 import ./option { Brief, Option, assess }
@@ -60,7 +61,7 @@ pub fn short_street() -> Street {
 // An option that qualifies, and has these scores.
 pub fn scored(evenness: Score, energy: Score, cost: Score, spill: Score) -> Option {
   Option {
-    ..assess(short_street(), globe, brief()),
+    ..assess(short_street(), Candidate.of(globe), brief()),
     scores: ByCriterion { evenness, energy, cost, spill },
   }
 }
@@ -80,4 +81,27 @@ pub fn Sketch.street(self) -> Street {
   }
 
   street
+}
+
+pub fn singly(lanterns: [Lantern]) -> List<Candidate> { lanterns.map(Candidate.of) }
+
+pub fn mixed(main: Lantern, others: [(Column, Lantern)]) -> Candidate {
+  fittings = others.map(((column, lantern)) => Fitting { column, lantern })
+  Candidate { name: "Mix", is_scheme: true, main, others: fittings }
+}
+
+pub type Third = Int where 0 <= it <= 2
+
+// A scheme for tests to generate. `picks` has a place in `lanterns` for each of a sketch's columns.
+pub data Blend { lanterns: [Lantern; 3], picks: [Third; 8] }
+
+pub fn Blend.lantern_of(self, entry: Int) -> Lantern { @lanterns[@picks[entry]] }
+
+pub fn Blend.on(self, street: Street) -> Candidate {
+  var others = List<(Column, Lantern)>()
+  for entry, column in street.columns {
+    if @picks[entry] != 0 { others.push((column, @lantern_of(entry))) }
+  }
+
+  mixed(@lanterns[0], others)
 }

@@ -1,4 +1,5 @@
-// An option is one lantern on one street, measured and scored by itself.
+// An option is one candidate on one street, measured and scored by itself.
+import ./candidate { Candidate }
 import ./criteria { ByCriterion, Criterion, by_criterion }
 import ./lantern { Cost, DimmedPercent, Lantern, Running }
 import ./light { Lighting, Night, all_working }
@@ -36,7 +37,7 @@ pub fn Brief.late_night(self) -> Night { Night { output_percent: @running.dimmed
 
 pub data Option {
   key name: Text,
-  lantern: Lantern,
+  candidate: Candidate,
   at_full: Survey,
   when_dimmed: Survey,
   // The darkest reading at full output.
@@ -44,6 +45,8 @@ pub data Option {
   // The darkest reading that's held against the minimum, which may be a dimmed one.
   darkest_held: Lux,
   qualifies: Bool,
+  // The whole street's kWh a year, and its lifetime cost.
+  energy: Figure,
   cost: Cost,
   figures: ByCriterion<Figure>,
   scores: ByCriterion<Score>,
@@ -53,11 +56,11 @@ pub data Option {
 // model itself, so a survey that missed a dark metre couldn't satisfy it.
 spec fn lights_every_metre(
   street: Street,
-  lantern: Lantern,
+  candidate: Candidate,
   output: DimmedPercent,
   minimum: Lux,
 ) -> Bool {
-  lighting = Lighting(street, lantern, Night { output_percent: output, failed: none })
+  lighting = Lighting(street, candidate, Night { output_percent: output, failed: none })
   every side: Side {
     every metre in 0..street.layout.length {
       level(lighting, street.layout, side, metre) is some(lux) and lux >= minimum
@@ -65,18 +68,18 @@ spec fn lights_every_metre(
   }
 }
 
-pub spec fn is_bright_enough(street: Street, lantern: Lantern, brief: Brief) -> Bool {
-  lights_every_metre(street, lantern, 100, brief.minimum)
+pub spec fn is_bright_enough(street: Street, candidate: Candidate, brief: Brief) -> Bool {
+  lights_every_metre(street, candidate, 100, brief.minimum)
     and (not brief.holds_when_dimmed
-      or lights_every_metre(street, lantern, brief.running.dimmed_percent, brief.minimum))
+      or lights_every_metre(street, candidate, brief.running.dimmed_percent, brief.minimum))
 }
 
 // Nobody who walks in at either end of the street steps onto dark pavement. This names those places
 // for itself, so it doesn't depend on where a metre's level is read.
-pub spec fn lights_both_ends(street: Street, lantern: Lantern, brief: Brief) -> Bool {
+pub spec fn lights_both_ends(street: Street, candidate: Candidate, brief: Brief) -> Bool {
   late = if brief.holds_when_dimmed { brief.running.dimmed_percent } else { 100 }
   every output in [100, late] {
-    lighting = Lighting(street, lantern, Night { output_percent: output, failed: none })
+    lighting = Lighting(street, candidate, Night { output_percent: output, failed: none })
     every side: Side {
       every end in [0.0, F64(street.layout.length)] {
         least_across(lighting, street.layout, side, end) is some(lux) and lux >= brief.minimum
@@ -85,45 +88,69 @@ pub spec fn lights_both_ends(street: Street, lantern: Lantern, brief: Brief) -> 
   }
 }
 
-pub fn assess(street: Street, lantern: Lantern, brief: Brief) -> Option {
-  claim result.name == lantern.name and result.lantern == lantern
-  claim result.qualifies == is_bright_enough(street, lantern, brief)
-  claim if result.qualifies { lights_both_ends(street, lantern, brief) }
+pub fn assess(street: Street, candidate: Candidate, brief: Brief) -> Option {
+  claim result.name == candidate.name and result.candidate == candidate
+  claim result.qualifies == is_bright_enough(street, candidate, brief)
+  claim if result.qualifies { lights_both_ends(street, candidate, brief) }
 
   // An option is only ever measured with all its lamps working.
   spec late = Night { output_percent: brief.running.dimmed_percent, failed: none }
-  claim result.at_full == Survey(street, lantern, Night { output_percent: 100, failed: none })
-  claim result.when_dimmed == Survey(street, lantern, late)
+  claim result.at_full == Survey(street, candidate, Night { output_percent: 100, failed: none })
+  claim result.when_dimmed == Survey(street, candidate, late)
 
   // A tie is settled by the darkest point that the report prints.
   claim result.darkest == result.at_full.darkest()
 
-  at_full = Survey(street, lantern, all_working)
-  when_dimmed = Survey(street, lantern, brief.late_night())
+  at_full = Survey(street, candidate, all_working)
+  when_dimmed = Survey(street, candidate, brief.late_night())
   darkest = at_full.darkest()
   darkest_held = if brief.holds_when_dimmed { min(darkest, when_dimmed.darkest()) } else { darkest }
 
-  cost = lantern.cost(brief.running)
+  lanterns = candidate.lanterns_in(street)
+  scored: List<Lantern> = if lanterns.is_empty() { [candidate.main] } else { copy lanterns }
   figures = ByCriterion {
     evenness: evenness(at_full),
-    energy: Figure.units(lantern.watt_hours_a_year(brief.running) / 10),
-    cost: Figure(cost.total()),
+    energy: Figure.units(mean(scored.map(lantern => energy_units(lantern, brief.running)))),
+    cost: Figure(mean(scored.map(lantern => lantern.cost(brief.running).total()))),
     spill: Figure.units(at_full.brightest_window.units),
   }
 
   scores = by_criterion(it => brief.scales.at(it).score(it, figures.at(it)))
   qualifies = darkest_held >= brief.minimum
   Option {
-    name: lantern.name,
-    lantern,
+    name: candidate.name,
+    candidate,
     at_full,
     when_dimmed,
     darkest,
     darkest_held,
     qualifies,
-    cost,
+    energy: Figure.units(lanterns.sum(lantern => energy_units(lantern, brief.running))),
+    cost: sum_of(lanterns.map(lantern => lantern.cost(brief.running))),
     figures,
     scores,
+  }
+}
+
+// In hundredths of a kWh a year.
+fn energy_units(lantern: Lantern, running: Running) -> Int {
+  lantern.watt_hours_a_year(running) / 10
+}
+
+fn mean(amounts: [Int]) -> Int {
+  require not amounts.is_empty()
+
+  // It's the nearest whole number, and a half goes up.
+  claim -amounts.size < 2 * (result * amounts.size - amounts.sum()) <= amounts.size
+
+  (2 * amounts.sum() + amounts.size).floor_div(2 * amounts.size)
+}
+
+fn sum_of(costs: [Cost]) -> Cost {
+  Cost {
+    lanterns: costs.sum(cost => cost.lanterns),
+    electricity: costs.sum(cost => cost.electricity),
+    upkeep: costs.sum(cost => cost.upkeep),
   }
 }
 

@@ -2,6 +2,7 @@
 import fields
 import json { Json }
 import ./appraisal { Appraisal, appraise }
+import ./candidate { Candidate }
 import ./lantern { Lantern }
 import ./names { read_alike }
 import ./option { Brief, assess, is_bright_enough, lights_both_ends }
@@ -209,12 +210,21 @@ pub fn Project.remove_lantern(edit self, name: Str) {
   _ = @catalogue.remove(@find_lantern(name) else return)
 }
 
-pub fn Project.candidates(self) -> List<Lantern> {
-  claim every lantern in result { @catalogue.has(Listing { lantern, is_candidate: true }) }
-  claim every listing in @catalogue { not listing.is_candidate or result.has(listing.lantern) }
-  claim result.all_distinct(lantern => lantern.name)
+spec fn Project.is_ticked(self, candidate: Candidate) -> Bool {
+  any listing in @catalogue {
+    listing.is_candidate and candidate == Candidate.of(listing.lantern)
+  }
+}
 
-  @catalogue.filter(listing => listing.is_candidate).map(listing => listing.lantern)
+pub fn Project.candidates(self) -> List<Candidate> {
+  claim every candidate in result { @is_ticked(candidate) }
+  claim every listing in @catalogue {
+    not listing.is_candidate or result.has(Candidate.of(listing.lantern))
+  }
+
+  claim result.all_distinct(candidate => candidate.name)
+
+  @catalogue.filter(listing => listing.is_candidate).map(listing => Candidate.of(listing.lantern))
 }
 
 pub fn Project.set_candidate(edit self, name: Str, is_candidate: Bool) {
@@ -238,20 +248,21 @@ pub fn Project.appraisal(self) -> Appraisal {
 
   // Its options are exactly the ticked lanterns, each assessed by itself on the chosen street.
   claim every option in result.options {
-    @catalogue.has(Listing { lantern: option.lantern, is_candidate: true })
-      and option == assess(street, option.lantern, @brief)
+    @is_ticked(option.candidate) and option == assess(street, option.candidate, @brief)
   }
 
   claim every listing in @catalogue {
-    not listing.is_candidate or any option in result.options { option.lantern == listing.lantern }
+    not listing.is_candidate
+      or any option in result.options { option.candidate == Candidate.of(listing.lantern) }
   }
 
   // One is recommended whenever any is bright enough, and it's never one that isn't.
-  claim if result.recommended() is some(best) { is_bright_enough(street, best.lantern, @brief) }
-  claim if result.recommended() is some(best) { lights_both_ends(street, best.lantern, @brief) }
+  claim if result.recommended() is some(best) { is_bright_enough(street, best.candidate, @brief) }
+  claim if result.recommended() is some(best) { lights_both_ends(street, best.candidate, @brief) }
   claim if result.recommended() is none {
     every listing in @catalogue {
-      not listing.is_candidate or not is_bright_enough(street, listing.lantern, @brief)
+      not listing.is_candidate
+        or not is_bright_enough(street, Candidate.of(listing.lantern), @brief)
     }
   }
 
@@ -270,8 +281,8 @@ pub proof fn the_others_keep_their_scores(
 
   claim if before.appraisal() returns was and after.appraisal() returns now {
     every option in was.options {
-      option.lantern.name == name
-        or other_name == option.lantern.name
+      option.name == name
+        or other_name == option.name
         or (now.options.has(option) and now.tally(option) == was.tally(option))
     }
   }

@@ -1,5 +1,5 @@
 // Walks both pavements with a light meter, and finds the dark patches.
-import ./lantern { Lantern }
+import ./candidate { Candidate }
 import ./light { Lighting, Night }
 import ./street { Column, Layout, Side, Street }
 
@@ -32,18 +32,18 @@ pub spec fn least_across(lighting: Lighting, layout: Layout, side: Side, along: 
   Lux.from_float(least, :floor)
 }
 
-pub fn Survey.new(street: Street, lantern: Lantern, night: Night) -> Survey {
+pub fn Survey.new(street: Street, candidate: Candidate, night: Night) -> Survey {
   // No metre of either pavement is skipped, or read in another's place.
   claim result.left.size == street.layout.length and result.right.size == street.layout.length
   claim every metre in 0..street.layout.length {
-    level(Lighting(street, lantern, night), street.layout, :left, metre) == result.left[metre]
+    level(Lighting(street, candidate, night), street.layout, :left, metre) == result.left[metre]
   }
 
   claim every metre in 0..street.layout.length {
-    level(Lighting(street, lantern, night), street.layout, :right, metre) == result.right[metre]
+    level(Lighting(street, candidate, night), street.layout, :right, metre) == result.right[metre]
   }
 
-  lighting = Lighting(street, lantern, night)
+  lighting = Lighting(street, candidate, night)
   left = samples(lighting, street.layout, :left)
   right = samples(lighting, street.layout, :right)
   mean = (left + right).sum(metre => metre.sum() / 3.0) / F64(left.size + right.size)
@@ -167,28 +167,28 @@ fn dark_patches(readings: [Lux], minimum: Lux) -> List<Patch> {
 
 pub data Failure { column: Column, dark_metres: Int }
 
-spec fn dark_without(failed: Column, street: Street, lantern: Lantern, minimum: Lux) -> Int {
-  survey = Survey(street, lantern, Night { output_percent: 100, failed })
+spec fn dark_without(failed: Column, street: Street, candidate: Candidate, minimum: Lux) -> Int {
+  survey = Survey(street, candidate, Night { output_percent: 100, failed })
   (survey.left + survey.right).count(lux => lux < minimum)
 }
 
 // The one lamp whose loss at full output leaves the most pavement below the minimum.
-pub fn worst_failure(street: Street, lantern: Lantern, minimum: Lux) -> Failure? {
+pub fn worst_failure(street: Street, candidate: Candidate, minimum: Lux) -> Failure? {
   claim (result is none) == street.columns.is_empty()
   claim if result is some(worst) {
     street.columns.has(worst.column)
-      and worst.dark_metres == dark_without(worst.column, street, lantern, minimum)
+      and worst.dark_metres == dark_without(worst.column, street, candidate, minimum)
   }
 
   claim if result is some(worst) {
     every column in street.columns {
-      dark_without(column, street, lantern, minimum) <= worst.dark_metres
+      dark_without(column, street, candidate, minimum) <= worst.dark_metres
     }
   }
 
   failures = street.in_order().map(column => {
     night = Night { output_percent: 100, failed: column }
-    Failure { column, dark_metres: Survey(street, lantern, night).dark_metres(minimum) }
+    Failure { column, dark_metres: Survey(street, candidate, night).dark_metres(minimum) }
   })
 
   failures.max_by(failure => failure.dark_metres)

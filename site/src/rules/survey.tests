@@ -1,10 +1,10 @@
 import ./fixtures { Sketch, globe, left, right, street_with }
-import ./lantern { DimmedPercent }
+import ./lantern { DimmedPercent, Lantern }
 import ./light { all_working }
 
 // The globe puts 3600 / π × 36 / d⁴ lux on ground that's d metres from it.
 test "each metre is read at its darkest, and rounded down" {
-  survey = Survey(street_with([left(50.5)]), globe, all_working)
+  survey = Survey(street_with([left(50.5)]), Candidate.of(globe), all_working)
   expect survey.left.size == 100 and survey.right.size == 100
   expect survey.left[50] == 25.78  // d² is 36 + 4.
   expect survey.right[50] == 4.12  // d² is 36 + 64, which gives 4.1253.
@@ -42,8 +42,8 @@ test "the patches add up to the dark metres" (near: List<u8>, far: List<u8>, lea
 
 test "the worst lamp to lose is the one that stands alone" {
   street = street_with([left(20), left(22), right(70)])
-  expect worst_failure(street, globe, 1)?.column == right(70)
-  expect worst_failure(street_with([]), globe, 1) is none
+  expect worst_failure(street, Candidate.of(globe), 1)?.column == right(70)
+  expect worst_failure(street_with([]), Candidate.of(globe), 1) is none
 }
 
 // The report's assumptions, worked out afresh. Undoing the optic's stretch gives a place in a round
@@ -68,7 +68,7 @@ fn plain_lux(street: Street, lantern: Lantern, side: Side, along: F64, depth: F6
 
 test "any street's readings and average match a plain model" (sketch: Sketch, lantern: Lantern) {
   street = sketch.street()
-  survey = Survey(street, lantern, all_working)
+  survey = Survey(street, Candidate.of(lantern), all_working)
   (length, width) = (street.layout.length, F64(street.layout.pavement))
   depths = [0.0, width / 2.0, width]
   var total = 0.0
@@ -101,7 +101,7 @@ test "on any night, no point across either end of a pavement is darker than its 
 ) {
   street = sketch.street()
   night = Night { output_percent, failed: street.column_numbered(lamp) }
-  survey = Survey(street, lantern, night)
+  survey = Survey(street, Candidate.of(lantern), night)
   var working = copy street
   if night.failed is some(column) { working.remove(column) }
 
@@ -122,7 +122,7 @@ test "spill is the most light on any metre of either row of houses" (
   lantern: Lantern,
 ) {
   (street, layout) = (sketch.street(), sketch.layout)
-  lighting = Lighting(street, lantern, all_working)
+  lighting = Lighting(street, Candidate.of(lantern), all_working)
   front = F64(layout.road) / 2.0 + F64(layout.pavement + layout.garden)
   var most = 0.0
   for metre in 0..layout.length {
@@ -131,7 +131,8 @@ test "spill is the most light on any metre of either row of houses" (
     }
   }
 
-  expect F64(Survey(street, lantern, all_working).brightest_window).is_near(most, 0.005 + 1e-9)
+  expect F64(Survey(street, Candidate.of(lantern), all_working).brightest_window)
+    .is_near(most, 0.005 + 1e-9)
 }
 
 test "a dark metre at either end of either pavement is found" {
@@ -145,7 +146,7 @@ test "a dark metre at either end of either pavement is found" {
 
   var street = Street("Short Street", Layout { ..fixtures.layout, length: 20 })
   street.add(column)
-  survey = Survey(street, globe, all_working)
+  survey = Survey(street, Candidate.of(globe), all_working)
   expect survey.darkest() == 0.16 and survey.dark_metres(0.2) == 1
   expect survey.patches(side, 0.2) == [Patch { from, to: from + 1 }]
 }
@@ -164,12 +165,15 @@ test "neither dimming nor a failed lamp brightens any reading" (
 ) {
   street = sketch.street()
   (low, high) = (min(outputs.0, outputs.1), max(outputs.0, outputs.1))
-  working = Survey(street, lantern, Night { output_percent: high })
-  expect is_nowhere_brighter(working, Survey(street, lantern, all_working))
+  working = Survey(street, Candidate.of(lantern), Night { output_percent: high })
+  expect is_nowhere_brighter(working, Survey(street, Candidate.of(lantern), all_working))
   for failed in street.columns {
-    out = Survey(street, lantern, Night { output_percent: high, failed })
+    out = Survey(street, Candidate.of(lantern), Night { output_percent: high, failed })
     expect is_nowhere_brighter(out, working)
-    expect is_nowhere_brighter(Survey(street, lantern, Night { output_percent: low, failed }), out)
+    expect is_nowhere_brighter(
+      Survey(street, Candidate.of(lantern), Night { output_percent: low, failed }),
+      out,
+    )
   }
 }
 
@@ -183,6 +187,7 @@ test "a street with a lamp out is lit as if that column weren't there" (
     var without = copy street
     without.remove(column)
     night = Night { output_percent, failed: street.column_numbered(index + 1) }
-    expect Survey(street, lantern, night) == Survey(without, lantern, Night { output_percent })
+    expect Survey(street, Candidate.of(lantern), night)
+      == Survey(without, Candidate.of(lantern), Night { output_percent })
   }
 }

@@ -1,5 +1,5 @@
 // A plan of the street on which the columns can be dragged.
-import ../rules/lantern { Lantern }
+import ../rules/candidate { Candidate }
 import ../rules/light { all_working }
 import ../rules/street { Column, Metres, Street }
 import ../state/desk
@@ -24,7 +24,7 @@ fn dragged(street: Street, drag: Drag?) -> Street? {
   moved
 }
 
-pub view ColumnPlan(lantern: Lantern) {
+pub view ColumnPlan(candidate: Candidate) {
   var drag: Drag? = none
   live shown = dragged(desk.street, @drag) else desk.street
 
@@ -50,7 +50,7 @@ pub view ColumnPlan(lantern: Lantern) {
   >
     <Strip
       street={@shown}
-      lantern={lantern}
+      candidate={candidate}
       night={all_working}
       minimum={desk.brief.minimum}
       orientation={:level}

@@ -7,7 +7,7 @@ import ../words/units
 import ./trial_strip { TrialStrip }
 
 pub view OptionCard(option: Option) {
-  live lantern = option.lantern
+  live candidate = option.candidate
 
   <article
     class="option lantern-{desk.colour_of(option.name)}"
@@ -17,9 +17,9 @@ pub view OptionCard(option: Option) {
     <header>
       <h3>{option.name}</h3>
       <Standing option={option}/>
-      <p class="hint">"{option.lantern.watts} W · {option.lantern.lumens.with_commas()} lm"</p>
+      <p class="hint">"{@candidate.main.watts} W · {@candidate.main.lumens.with_commas()} lm"</p>
     </header>
-    <TrialStrip lantern={@lantern}/>
+    <TrialStrip candidate={@candidate}/>
     <Points option={option}/>
   </article>
 }

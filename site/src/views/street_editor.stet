@@ -1,6 +1,7 @@
 // The screen on which a street and its columns are entered.
 import icons { Icon }
 import widgets/dialog
+import ../rules/candidate { Candidate }
 import ../rules/street { Street }
 import ../state/desk
 import ../words/streets
@@ -68,6 +69,6 @@ view Preview() {
       "The left side is at the top. To move a column, drag it, use the arrow keys or type below."
     </p>
   </div>
-  <ColumnPlan lantern={listing.lantern}/>
+  <ColumnPlan candidate={Candidate.of(listing.lantern)}/>
   <Key minimum={desk.brief.minimum}/>
 }

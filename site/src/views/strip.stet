@@ -1,7 +1,7 @@
-// A plan of the street at night, with one kind of lantern on every column.
+// A plan of the street at night, with a candidate's lanterns on its columns.
 import ../drawing/plan { Area, Frame, band_levels, band_paths, drawn_across, half_width, houses }
 import ../drawing/spacing { nudges }
-import ../rules/lantern { Lantern }
+import ../rules/candidate { Candidate }
 import ../rules/light { Lighting, Night }
 import ../rules/street { Column, Layout, Side, Street }
 import ../rules/survey { Lux, Survey }
@@ -13,17 +13,17 @@ const brightest_front_lux = 6.0
 // `marker` for each column.
 pub view Strip(
   street: Street,
-  lantern: Lantern,
+  candidate: Candidate,
   night: Night,
   minimum: Lux,
   orientation: plan.Orientation,
   marker: view(Column),
 ) {
   live frame = Frame { layout: street.layout, orientation }
-  live lighting = Lighting(street, lantern, night)
-  live survey = Survey(street, lantern, night)
+  live lighting = Lighting(street, candidate, night)
+  live survey = Survey(street, candidate, night)
 
-  <div class="strip unlit {orientation.name}" role="group" aria-label="Plan with {lantern.name}">
+  <div class="strip unlit {orientation.name}" role="group" aria-label="Plan with {candidate.name}">
     <Ground lighting={@lighting} frame={@frame}/>
     <Distances frame={@frame}/>
     for side in Side.all {

@@ -5,6 +5,7 @@ import ../rules/project { Listing }
 import ../rules/samples { sample_project }
 import ../rules/street { Metres, max_columns }
 import ./opening { open_with }
+import ../rules/lantern { Lantern }
 
 with test_tabs
 

@@ -1,6 +1,6 @@
-// The part of a candidate's card that follows the trial. It's given a lantern and not an option, so
-// it has no points or place to show.
-import ../rules/lantern { Lantern }
+// The part of a candidate's card that follows the trial. It's given a candidate and not an option,
+// so it has no points or place to show.
+import ../rules/candidate { Candidate }
 import ../rules/street { Column }
 import ../rules/survey { Survey }
 import ../state/desk
@@ -8,13 +8,13 @@ import ../state/trial
 import ../words/units
 import ./strip { Strip }
 
-pub view TrialStrip(lantern: Lantern) {
+pub view TrialStrip(candidate: Candidate) {
   live minimum = desk.brief.minimum
-  live shown = Survey(desk.street, lantern, trial.night)
+  live shown = Survey(desk.street, candidate, trial.night)
 
   <Strip
     street={desk.street}
-    lantern={lantern}
+    candidate={candidate}
     night={trial.night}
     minimum={@minimum}
     orientation={:upright}

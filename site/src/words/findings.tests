@@ -1,5 +1,5 @@
 import ../rules/appraisal { appraise }
-import ../rules/fixtures { brief, globe, scored, short_street, street_with, weights_of }
+import ../rules/fixtures { brief, globe, scored, short_street, singly, street_with, weights_of }
 import ../rules/lantern { Lantern }
 import ../rules/scoring { Scale }
 import ../rules/sensitivity { of_each_weight }
@@ -7,7 +7,7 @@ import ../rules/weights { Weights }
 
 fn reasons_for(candidates: [Lantern]) -> Text {
   energy_only = Brief { ..brief(), weights: weights_of(0, 50, 0, 0) }
-  reasons(appraise(short_street(), candidates, energy_only), short_street())
+  reasons(appraise(short_street(), singly(candidates), energy_only), short_street())
 }
 
 test "a tie is admitted, with what settled it" {
@@ -21,7 +21,7 @@ test "a tie is admitted, with what settled it" {
 test "an empty appraisal says what's missing" {
   expect reasons_for([]) == "No candidates have been chosen."
   bare = street_with([])
-  expect reasons(appraise(bare, [globe], brief()), bare)
+  expect reasons(appraise(bare, singly([globe]), brief()), bare)
     == "No columns have been entered for this street."
 }
 
@@ -87,14 +87,15 @@ test "the report names the change that trying every move finds first" (
 
   var asked = brief()
   for criterion in Criterion.all { asked.set_weight(criterion, settings[Int(criterion)]) }
-  appraisal = appraise(short_street(), lanterns, asked)
+  appraisal = appraise(short_street(), singly(lanterns), asked)
   expect firmness(appraisal, of_each_weight(appraisal))
     == plain_firmness(appraisal.options, asked.weights)
 }
 
 test "the report speaks of the weights just when two options qualify" {
   (lumens, has_rival) = each((4500, true), (1000, false))
-  appraisal = appraise(short_street(), [globe, Lantern { ..globe, name: "Twin", lumens }], brief())
+  appraisal =
+    appraise(short_street(), singly([globe, Lantern { ..globe, name: "Twin", lumens }]), brief())
   expect (firmness(appraisal, of_each_weight(appraisal)) is not none) == has_rival
 }
 
@@ -109,7 +110,8 @@ test "a figure is off the scale beyond either end, but not at one" {
 
   var asked = brief()
   asked.scales.energy = scale
-  expect (off_the_scale(appraise(short_street(), [globe], asked), :energy) is not none) == is_off
+  expect (off_the_scale(appraise(short_street(), singly([globe]), asked), :energy) is not none)
+    == is_off
 }
 
 test "a tie goes to the brighter of two that read the same when dimmed" {
@@ -121,7 +123,7 @@ test "a tie goes to the brighter of two that read the same when dimmed" {
   }
 
   twin = Lantern { ..globe, name: "Twin", lumens: 4480 }
-  appraisal = appraise(short_street(), [twin, globe], late)
+  appraisal = appraise(short_street(), singly([twin, globe]), late)
   expect appraisal.options.map(option => option.at_full.darkest()) == [1.02, 1.03]
   expect appraisal.options.map(option => option.when_dimmed.darkest()) == [0.51, 0.51]
   expect reasons(appraisal, short_street())
@@ -129,7 +131,8 @@ test "a tie goes to the brighter of two that read the same when dimmed" {
 }
 
 test "the nearest miss is given at the output where the minimum is held" {
-  appraisal = appraise(short_street(), [globe], Brief { ..brief(), holds_when_dimmed: true })
+  appraisal =
+    appraise(short_street(), singly([globe]), Brief { ..brief(), holds_when_dimmed: true })
   expect reasons(appraisal, short_street())
     == "Every candidate falls below the minimum of 1.00 lux when dimmed. The nearest is Globe, at 0.51 lux."
 }

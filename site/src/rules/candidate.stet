@@ -1,0 +1,26 @@
+// What an option would put on each of a street's columns.
+import ./lantern { Lantern }
+import ./street { Column, Street }
+
+pub data Fitting { column: Column, lantern: Lantern }
+
+// A lantern by itself, or a scheme with its lanterns' data. A column has the main lantern unless
+// it's among the `others`.
+pub data Candidate { key name: Text, is_scheme: Bool, main: Lantern, others: List<Fitting> }
+
+pub fn Candidate.of(lantern: Lantern) -> Candidate {
+  claim result.name == lantern.name and not result.is_scheme
+  claim every column: Column { result.lantern_on(column) == lantern }
+
+  Candidate { name: lantern.name, is_scheme: false, main: lantern, others: [] }
+}
+
+pub fn Candidate.lantern_on(self, column: Column) -> read Lantern {
+  index = @others.find_where(other => other.column == column) else return @main
+  @others[index].lantern
+}
+
+// One lantern for each column.
+pub fn Candidate.lanterns_in(self, street: Street) -> List<Lantern> {
+  street.columns.map(column => @lantern_on(column))
+}
