@@ -1,8 +1,11 @@
 // A street and a lantern whose figures are easy to work out by hand.
 import ./candidate { Candidate, Fitting }
 import ./criteria { ByCriterion }
-import ./lantern { Lantern, Running }
+import ./lantern { Lantern, LanternName, Running }
 import ./option { Brief, Option, assess }
+import ./project { Project }
+import ./samples { sample_project }
+import ./scheme { Scheme, Swap }
 import ./scoring { Scale, Score }
 import ./street { Column, Layout, Metres, Side, Street }
 import ./weights { Weight, Weights }
@@ -104,4 +107,17 @@ pub fn Blend.on(self, street: Street) -> Candidate {
   }
 
   mixed(@lanterns[0], others)
+}
+
+// A scheme of Dunlin on Alder Road, with other lanterns on these numbered columns.
+pub fn dunlin_with(name: LanternName, others: [(Int, LanternName)]) -> Scheme {
+  columns = sample_project().street().in_order()
+  swaps = others.map(((number, lantern)) => Swap { column: columns[number - 1], lantern })
+  Scheme { ..Scheme("Alder Road", name, "Dunlin"), others: swaps }
+}
+
+pub fn with_gap_mix() -> Project {
+  var project = sample_project()
+  project.save_scheme(dunlin_with("Gap mix", [(3, "Bittern"), (6, "Bittern")]))
+  project
 }

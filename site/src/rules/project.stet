@@ -6,7 +6,8 @@ import ./candidate { Candidate }
 import ./lantern { Lantern }
 import ./names { read_alike }
 import ./option { Brief, assess, is_bright_enough, lights_both_ends }
-import ./street { Layout, Street, StreetName }
+import ./scheme { Scheme }
+import ./street { Column, Layout, Street, StreetName }
 
 pub data Listing { lantern: Lantern, is_candidate: Bool }
 
@@ -22,6 +23,8 @@ pub type Project {
   pub readonly streets: List<Street>,
   pub readonly chosen: Int,
   pub readonly catalogue: List<Listing>,
+  // These are every street's, oldest first.
+  pub readonly schemes: List<Scheme> = [],
   pub brief: Brief,
   pub cover: Cover = Cover {},
 }
@@ -37,10 +40,43 @@ pub type Project {
       @catalogue[earlier].lantern.name != @catalogue[later].lantern.name
     }
   }
+  // Every column of a scheme has exactly one lantern, which is in the catalogue.
+  // allow(slow-guard): Schemes are entered by hand too.
+  claim every scheme in @schemes {
+    has_lanterns_of(@catalogue, scheme) and any street in @streets { scheme.fits(street) }
+  }
+  // A scheme can't be mistaken for any other option on its street.
+  // allow(slow-guard): Both lists are short.
+  claim every scheme in @schemes {
+    every listing in @catalogue { not read_alike(listing.lantern.name, scheme.name) }
+  }
+  // allow(slow-guard): The list is short.
+  claim every later in 0..@schemes.size {
+    every earlier in 0..later {
+      @schemes[earlier].street != @schemes[later].street
+        or not read_alike(@schemes[earlier].name, @schemes[later].name)
+    }
+  }
 
 pub Project is Json
 
+fn is_listed(catalogue: [Listing], name: Str) -> Bool {
+  catalogue.any(listing => listing.lantern.name == name)
+}
+
+pub fn has_lanterns_of(catalogue: [Listing], scheme: Scheme) -> Bool {
+  is_listed(catalogue, scheme.main)
+    and scheme.others.all(other => is_listed(catalogue, other.lantern))
+}
+
 pub data NameTaken {}
+
+// A lantern and a scheme can't have names that read alike either.
+pub data NameOfLantern {}
+pub data NameOfScheme { street: Text }
+
+// These schemes use a lantern, so it can't be deleted.
+pub data InUse { schemes: List<Scheme> }
 
 // What was being edited is no longer there under its name.
 pub data Gone {}
@@ -53,6 +89,7 @@ pub fn Project.street(self) -> read Street { @streets[@chosen] }
 
 pub fn Project.choose_street(edit self, name: Str) {
   claim identical(@streets, old @streets) and keeps_the_rest(old self, self)
+  claim @schemes == old @schemes
   claim every street in @streets { street.name != name or @streets[@chosen] == street }
 
   @chosen = @find_street(name) else return
@@ -74,7 +111,7 @@ fn Project.check_street_name(self, name: Str, replaces: Str? = none) {
 }
 
 pub fn Project.add_street(edit self, street: Street) {
-  claim keeps_the_rest(old self, self)
+  claim keeps_the_rest(old self, self) and @schemes == old @schemes
   claim fails == any other in old @streets { read_alike(other.name, street.name) }
   claim if fails {
     identical(self, old self)
@@ -106,11 +143,22 @@ pub fn Project.save_street(edit self, name: StreetName, layout: Layout, replaces
     if replaces == was.name { @streets[i].columns == was.columns } else { @streets[i] == was }
   }
 
+  // Its schemes stay with it.
+  claim if succeeds {
+    @schemes == (old @schemes).map(it => if replaces == it.street {
+      Scheme { ..it, street: name }
+    } else {
+      it
+    })
+  }
+
   old_name = replaces else return @add_street(Street(name, layout))
   index = @find_street(old_name) else fail Gone {}
   @check_street_name(name, replaces: replaces)
   @streets[index].set_layout(layout)
   @streets[index].name = name
+  @schemes =
+    @schemes.map(it => if it.street == old_name { Scheme { ..it, street: name } } else { it })
 }
 
 // The last street stays, so that there's always one to appraise.
@@ -119,22 +167,95 @@ pub fn Project.remove_street(edit self, name: Str) {
   claim every street in old @streets { street.name == name or @streets.has(street) }
   claim old @streets.size == 1 or every street in @streets { street.name != name }
 
+  // Its schemes go with it, and no others do.
+  claim every scheme in old @schemes { scheme.street == name or @schemes.has(scheme) }
+
   if @streets.size == 1 { return }
   _ = @streets.remove(@find_street(name) else return)
   @chosen = 0
+  @schemes = @schemes.filter(scheme => scheme.street != name)
 }
 
-// The street keeps its name, and a change that fails partway leaves it as it was.
-pub fn Project.change_columns<E>(edit self, change: fn(edit Street) fails E) fails E {
-  claim keeps_the_rest(old self, self) and @chosen == old @chosen
-  claim @streets.size == old @streets.size
-  claim every i, was in old @streets { i == @chosen or @streets[i] == was }
-  claim if fails { identical(self, old self) }
+// A change to the chosen street's columns leaves all else alone, apart from that street's schemes.
+spec fn differ_only_in_columns(before: Project, after: Project) -> Bool {
+  keeps_the_rest(before, after)
+    and after.chosen == before.chosen
+    and after.streets.size == before.streets.size
+    and after.street().name == before.street().name
+    and after.street().layout == before.street().layout
+    and (every i, was in before.streets { i == before.chosen or after.streets[i] == was })
+    and after.schemes.size == before.schemes.size
+    and every i, was in before.schemes {
+      after.schemes[i]
+        == if was.street == before.street().name {
+          Scheme { ..was, others: after.schemes[i].others }
+        } else {
+          was
+        }
+    }
+}
+
+// Either all the columns are added, or none is.
+pub fn Project.add_columns(edit self, columns: [Column]) {
+  claim differ_only_in_columns(old self, self) and @schemes == old @schemes
+  claim if fails {
+    identical(self, old self)
+  } else {
+    @street().columns == (old self).street().columns + columns
+  }
+
+  // A new column gets the main lantern, whatever stood there before.
+  claim if succeeds {
+    every scheme in @schemes {
+      scheme.street != @street().name
+        or every column in columns { scheme.lantern_on(column) == scheme.main }
+    }
+  }
 
   var changed = copy @street()
-  change(edit changed)
-  changed.name = @street().name
+  for column in columns { changed.add(column) }
   @streets[@chosen] = changed
+}
+
+pub fn Project.move_column(edit self, from: Column, to: Column) {
+  spec street = (old self).street()
+  claim differ_only_in_columns(old self, self)
+  claim if fails {
+    identical(self, old self)
+  } else {
+    every i, was in street.columns {
+      @street().columns[i] == if was == from { to } else { was }
+    }
+  }
+
+  // Every column keeps its lantern, wherever it now stands.
+  claim every i, was in old @schemes {
+    was.street != street.name or every entry, column in street.columns {
+      @schemes[i].lantern_on(@street().columns[entry]) == was.lantern_on(column)
+    }
+  }
+
+  name = copy @street().name
+  @streets[@chosen].move(from, to)
+  @schemes = @schemes.map(it => if it.street == name { it.with_column_moved(from, to) } else { it })
+}
+
+pub fn Project.remove_column(edit self, column: Column) {
+  claim differ_only_in_columns(old self, self)
+  claim every other: Column {
+    @street().columns.has(other) == (other != column and (old self).street().columns.has(other))
+  }
+
+  // Every other column keeps its lantern.
+  claim every i, was in old @schemes {
+    every other: Column {
+      other == column or @schemes[i].lantern_on(other) == was.lantern_on(other)
+    }
+  }
+
+  name = copy @street().name
+  @streets[@chosen].remove(column)
+  @schemes = @schemes.map(it => if it.street == name { it.without_column(column) } else { it })
 }
 
 // The only listings that differ between these projects are those with one of these names.
@@ -154,17 +275,27 @@ spec fn differ_only_in(before: Project, after: Project, name: Str, other_name: S
     }
 }
 
+// Another lantern's name reads like this one, or that of any street's scheme does.
+spec fn Project.is_taken(self, name: Str, replaces: Str?) -> Bool {
+  (any other in @catalogue {
+    replaces != other.lantern.name and read_alike(other.lantern.name, name)
+  }) or any scheme in @schemes { read_alike(name, scheme.name) }
+}
+
 fn Project.check_lantern_name(self, name: Str, replaces: Str? = none) {
   for listing in @catalogue {
     other = listing.lantern.name
     if replaces != other and read_alike(other, name) { fail NameTaken {} }
   }
+
+  for scheme in @schemes {
+    if read_alike(name, scheme.name) { fail NameOfScheme { street: scheme.street } }
+  }
 }
 
 pub fn Project.add_listing(edit self, listing: Listing) {
-  claim differ_only_in(old self, self, listing.lantern.name, none)
-  claim fails
-    == any other in old @catalogue { read_alike(other.lantern.name, listing.lantern.name) }
+  claim differ_only_in(old self, self, listing.lantern.name, none) and @schemes == old @schemes
+  claim fails == (old self).is_taken(listing.lantern.name, none)
   claim if fails { identical(self, old self) } else { @catalogue == old @catalogue + [listing] }
 
   @check_lantern_name(listing.lantern.name)
@@ -181,10 +312,7 @@ pub fn Project.save_lantern(edit self, lantern: Lantern, replaces: Str? = none) 
   }
 
   // It's refused just when another's name reads like its own, or what it replaces has gone.
-  spec is_taken = any other in old @catalogue {
-    replaces != other.lantern.name and read_alike(other.lantern.name, lantern.name)
-  }
-
+  spec is_taken = (old self).is_taken(lantern.name, replaces)
   spec is_found = any other in old @catalogue { replaces == other.lantern.name }
   claim succeeds == (not is_taken and (replaces is none or is_found))
 
@@ -197,16 +325,44 @@ pub fn Project.save_lantern(edit self, lantern: Lantern, replaces: Str? = none) 
     }
   }
 
+  // Each column of each scheme keeps its lantern, under the new name if it has one.
+  claim @schemes.size == old @schemes.size
+  claim if succeeds {
+    every i, was in old @schemes {
+      every column: Column {
+        @schemes[i].lantern_on(column)
+          == if replaces == was.lantern_on(column) { lantern.name } else { was.lantern_on(column) }
+      }
+    }
+  }
+
+  // A scheme that doesn't use it is just as it was.
+  claim every i, was in old @schemes {
+    (replaces is some(name) and was.uses(name)) or @schemes[i] == was
+  }
+
   old_name = replaces else return @add_listing(Listing { lantern, is_candidate: true })
   index = @find_lantern(old_name) else fail Gone {}
   @check_lantern_name(lantern.name, replaces: replaces)
   @catalogue[index].lantern = lantern
+  @schemes = @schemes.map(scheme => scheme.with_lantern_renamed(old_name, lantern.name))
+}
+
+pub fn Project.check_unused(self, lantern: Str) {
+  schemes = @schemes.filter(scheme => scheme.uses(lantern))
+  if not schemes.is_empty() { fail InUse { schemes } }
 }
 
 pub fn Project.remove_lantern(edit self, name: Str) {
-  claim differ_only_in(old self, self, name, none)
-  claim every listing in @catalogue { listing.lantern.name != name }
+  claim differ_only_in(old self, self, name, none) and @schemes == old @schemes
+  claim fails == any scheme in old @schemes { scheme.uses(name) }
+  claim if fails {
+    identical(self, old self)
+  } else {
+    every listing in @catalogue { listing.lantern.name != name }
+  }
 
+  @check_unused(name)
   _ = @catalogue.remove(@find_lantern(name) else return)
 }
 
@@ -228,7 +384,7 @@ pub fn Project.candidates(self) -> List<Candidate> {
 }
 
 pub fn Project.set_candidate(edit self, name: Str, is_candidate: Bool) {
-  claim differ_only_in(old self, self, name, none)
+  claim differ_only_in(old self, self, name, none) and @schemes == old @schemes
   claim @catalogue.size == old @catalogue.size
   claim every i, was in old @catalogue {
     @catalogue[i] == if was.lantern.name == name { Listing { ..was, is_candidate } } else { was }
@@ -239,6 +395,100 @@ pub fn Project.set_candidate(edit self, name: Str, is_candidate: Bool) {
 
 pub fn Project.find_lantern(self, name: Str) -> Int? {
   @catalogue.find_where(listing => listing.lantern.name == name)
+}
+
+fn Project.find_scheme(self, street: Str, name: Str) -> Int? {
+  @schemes.find_where(scheme => scheme.is_called(street, name))
+}
+
+// The only schemes that differ between these projects are that street's with one of these names.
+spec fn differ_only_in_scheme(
+  before: Project,
+  after: Project,
+  street: Str,
+  name: Str,
+  other_name: Str?,
+) -> Bool {
+  keeps_the_rest(before, after)
+    and after.streets == before.streets
+    and after.chosen == before.chosen
+    and every scheme in before.schemes {
+      (scheme.street == street and (scheme.name == name or other_name == scheme.name))
+        or after.schemes.has(scheme)
+    }
+}
+
+// A scheme that replaces another keeps its place, and one that replaces none comes last.
+pub fn Project.save_scheme(edit self, scheme: Scheme, replaces: Str? = none) {
+  claim differ_only_in_scheme(old self, self, scheme.street, scheme.name, replaces)
+  claim if fails {
+    identical(self, old self)
+  } else if replaces is some(name) {
+    @schemes
+      == (old @schemes).map(it => if it.is_called(scheme.street, name) { scheme } else { it })
+  } else {
+    @schemes == old @schemes + [scheme]
+  }
+
+  // It's refused just when its name reads like another option's, or something that it needs has
+  // gone.
+  spec is_taken = (any listing in old @catalogue { read_alike(listing.lantern.name, scheme.name) })
+    or any other in old @schemes {
+      other.street == scheme.street
+        and replaces != other.name
+        and read_alike(other.name, scheme.name)
+    }
+
+  spec is_found = any other in old @schemes {
+    other.street == scheme.street and replaces == other.name
+  }
+
+  spec is_whole = has_lanterns_of(old @catalogue, scheme)
+    and any street in old @streets { scheme.fits(street) }
+  claim succeeds == (is_whole and not is_taken and (replaces is none or is_found))
+
+  if not has_lanterns_of(@catalogue, scheme) or not @streets.any(street => scheme.fits(street)) {
+    fail Gone {}
+  }
+
+  if replaces is some(old_name) {
+    index = @find_scheme(scheme.street, old_name) else fail Gone {}
+    @check_scheme_name(scheme, replaces)
+    @schemes[index] = scheme
+  } else {
+    @check_scheme_name(scheme, replaces)
+    @schemes.push(scheme)
+  }
+}
+
+fn Project.check_scheme_name(self, scheme: Scheme, replaces: Str?) {
+  for listing in @catalogue {
+    if read_alike(listing.lantern.name, scheme.name) { fail NameOfLantern {} }
+  }
+
+  for other in @schemes {
+    is_rival = other.street == scheme.street and replaces != other.name
+    if is_rival and read_alike(other.name, scheme.name) { fail NameTaken {} }
+  }
+}
+
+pub fn Project.remove_scheme(edit self, street: Str, name: Str) {
+  claim differ_only_in_scheme(old self, self, street, name, none)
+  claim every scheme in @schemes {
+    not scheme.is_called(street, name) and (old @schemes).has(scheme)
+  }
+
+  _ = @schemes.remove(@find_scheme(street, name) else return)
+}
+
+pub fn Project.tick_scheme(edit self, street: Str, name: Str, is_candidate: Bool) {
+  claim differ_only_in_scheme(old self, self, street, name, none)
+  claim @schemes.size == old @schemes.size
+  claim every i, was in old @schemes {
+    @schemes[i] == if was.is_called(street, name) { Scheme { ..was, is_candidate } } else { was }
+  }
+
+  @schemes[@find_scheme(street, name) else return].is_candidate = is_candidate
 }
 
 // This is the appraisal that every screen shows.

@@ -1,4 +1,6 @@
-import ./fixtures { Sketch }
+import ./fixtures { Sixths, Sketch, Third, dunlin_with, globe, left, right, with_gap_mix }
+import ./street { Metres, Side }
+import ./samples
 
 test "any project reads back as it was saved" (
   sketch: Sketch,
@@ -9,5 +11,102 @@ test "any project reads back as it was saved" (
   var project = Project(sketch.street(), brief)
   project.add_listing(listing)
   project.cover = cover
+  expect json.try_decode<Project>(json.encode(project)) == project
+}
+
+test "work that was saved before there were schemes opens with none" {
+  project = samples.sample_project()
+  earlier = json.encode(project).replace(`"schemes":[],`, "")
+  expect not earlier.contains("schemes") and json.try_decode<Project>(earlier) == project
+}
+
+test "a file is refused if a scheme has something that isn't there, or another option's name" {
+  var project = with_gap_mix()
+  project.save_scheme(dunlin_with("Plain", []))
+  file = json.encode(project)
+  expect json.try_decode<Project>(file) == project
+
+  third = `{"column":{"position":62.0,"side":"left"}`
+  (good, bad) = each(
+    (`"main":"Dunlin"`, `"main":"Heron"`),
+    (`"lantern":"Bittern"`, `"lantern":"Heron"`),
+    (`"street":"Alder Road"`, `"street":"Alder Way"`),
+    (`"street":"Alder Road"`, `"street":"Limes Avenue"`),
+    (third, `{"column":{"position":62.0,"side":"right"}`),
+    (third, `{"column":{"position":168.0,"side":"right"}`),
+    ("Plain", "Gap mix"),
+    ("Plain", "gap  MIX"),
+    ("Plain", "Godwit"),
+    ("Plain", "godwit"),
+    ("Plain", " "),
+  )
+
+  expect json.try_decode<Project>(file.replace(good, bad)) is none
+}
+
+test "a scheme's name is its own among the lanterns and its street's schemes" {
+  var project = with_gap_mix()
+  expect project.save_scheme(dunlin_with("GAP mix", [])) fails NameTaken {}
+  expect project.save_scheme(dunlin_with("godwit", [])) fails NameOfLantern {}
+  project.save_scheme(dunlin_with("GAP mix", []), replaces: "Gap mix")
+  project.save_scheme(Scheme("Limes Avenue", "GAP mix", "Egret"))
+  expect project.schemes.size == 2
+  expect project.save_lantern(Lantern { ..globe, name: "Gap Mix" }) fails NameOfScheme { .. }
+}
+
+test "schemes stay with a renamed street, and go with a deleted one" {
+  var project = with_gap_mix()
+  project.save_scheme(Scheme("Limes Avenue", "Plain", "Egret"))
+  project.save_street("Alder Way", copy project.street().layout, replaces: "Alder Road")
+  project.save_street("Alder Road", copy project.street().layout)
+  expect project.schemes.map(it => it.street) == ["Alder Way", "Limes Avenue"]
+  project.remove_street("Alder Way")
+  expect project.schemes.map(it => it.name) == ["Plain"]
+}
+
+type Place = (Sixths, Side)
+type Change = add(Place) | move(Place, Place) | remove(Place) | rename(Third)
+type Changes = List<Change> where it.size <= 30
+
+fn column_at(place: Place) -> Column { Column { position: Metres(10 * place.0), side: place.1 } }
+
+test "through any changes, each column has the lantern that's tied to its post" (changes: Changes) {
+  // The model's posts carry their lanterns with them, each as its place in the catalogue.
+  var posts: List<(Column, Int)> = [(left(10), 1), (right(10), 2), (left(30), 0), (right(50), 1)]
+  var project = Project(fixtures.street_with(posts.map(post => post.0)), fixtures.brief())
+  for i in 0..3 { project.save_lantern(Lantern { ..globe, name: "No. {i}" }) }
+  others = posts
+    .filter(post => post.1 > 0)
+    .map(post => scheme.Swap { column: post.0, lantern: "No. {post.1}" })
+  project.save_scheme(Scheme { ..Scheme("Test Street", "Mix", "No. 0"), others })
+
+  for step, change in changes {
+    match change {
+      :add(place) => {
+        project.add_columns([column_at(place)]) catch _ { continue }
+        posts.push((column_at(place), 0))
+      }
+      :move(from, to) => {
+        project.move_column(column_at(from), column_at(to)) catch _ { continue }
+        for edit post in posts {
+          if post.0 == column_at(from) { post.0 = column_at(to) }
+        }
+      }
+      :remove(place) => {
+        project.remove_column(column_at(place))
+        posts.retain(post => post.0 != column_at(place))
+      }
+      :rename(i) => {
+        old_name = copy project.catalogue[i].lantern.name
+        project.save_lantern(Lantern { ..globe, name: "Step {step}" }, replaces: old_name)
+      }
+    }
+
+    expect project.street().columns == posts.map(post => post.0)
+    for (column, i) in posts {
+      expect project.schemes[0].lantern_on(column) == project.catalogue[i].lantern.name
+    }
+  }
+
   expect json.try_decode<Project>(json.encode(project)) == project
 }

@@ -25,14 +25,12 @@ fn rows(street: Street) -> List<Row> {
 }
 
 pub fn move_column(from: Column, to: Column) {
-  desk.change(it => it.change_columns(street => street.move(from, to))) catch refusal {
+  desk.change(it => it.move_column(from, to)) catch refusal {
     toasts.show(streets.explain(refusal), kind: :error)
   }
 }
 
-fn remove_column(column: Column) {
-  desk.change(it => it.change_columns(street => street.remove(column)))
-}
+fn remove_column(column: Column) { desk.change(it => it.remove_column(column)) }
 
 pub view ColumnTable() {
   live headings = [
@@ -88,9 +86,8 @@ fn add_columns(positions: Text, side: Side) {
     fail calls.invalid(streets.how_to_mend(mistake), field: "positions")
   }
 
-  desk.change(it => it.change_columns(street => {
-    for position in distances { street.add(Column { position, side }) }
-  })) catch refusal {
+  columns = distances.map(position => Column { position, side })
+  desk.change(it => it.add_columns(columns)) catch refusal {
     fail calls.invalid(streets.explain(refusal), field: "positions")
   }
 }

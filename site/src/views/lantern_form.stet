@@ -1,7 +1,7 @@
 import calls
 import widgets/dialog
 import ../rules/lantern { Lantern }
-import ../rules/project { Gone, NameTaken }
+import ../rules/project { Gone, NameOfScheme, NameTaken }
 import ../state/desk
 import ../words/units
 import ./forms { NumberField, SaveOrCancel, gone_message }
@@ -14,6 +14,8 @@ pub view LanternForm(existing: Lantern?, on.close) {
     desk.change(it => it.save_lantern(lantern, replaces: old_name)) catch problem {
       match problem {
         NameTaken(_) => fail calls.invalid("Another lantern has this name.", field: "name")
+        NameOfScheme(scheme) =>
+          fail calls.invalid("A scheme on {scheme.street} has this name.", field: "name")
         Gone(_) => fail calls.invalid(gone_message)
       }
     }

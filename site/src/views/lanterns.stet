@@ -2,9 +2,11 @@
 import icons { Icon }
 import extra/data_table { Query, column }
 import widgets/dialog
+import widgets/toasts
 import ../rules/lantern { Lantern }
 import ../rules/project { Listing }
 import ../state/desk
+import ../words/schemes
 import ../words/units
 import ./forms { Form }
 import ./lantern_form { LanternForm }
@@ -85,8 +87,13 @@ view Actions(name: Text, on.open) {
 action delete(name: Text) {
   skip if running
 
-  if await dialog.confirm("Delete {name}?", accept: "Delete", is_destructive: true) {
-    desk.change(it => it.remove_lantern(name))
+  {
+    desk.project.check_unused(name)
+    if await dialog.confirm("Delete {name}?", accept: "Delete", is_destructive: true) {
+      desk.change(it => it.remove_lantern(name))
+    }
+  } catch refusal {
+    toasts.show(schemes.cant_delete(name, refusal), kind: :error)
   }
 }
 

@@ -1,0 +1,58 @@
+// A mixture of lanterns for one street, as it's saved. It only names them, so it follows their
+// edits.
+import ./lantern { LanternName }
+import ./street { Column, Street, StreetName }
+
+pub data Swap { column: Column, lantern: LanternName }
+
+// A column has the main lantern unless it's among the `others`.
+pub data Scheme {
+  street: StreetName,
+  name: LanternName,
+  is_candidate: Bool,
+  main: LanternName,
+  others: List<Swap>,
+}
+
+pub fn Scheme.new(street: StreetName, name: LanternName, main: LanternName) -> Scheme {
+  Scheme { street, name, is_candidate: true, main, others: [] }
+}
+
+pub fn Scheme.is_called(self, street: Str, name: Str) -> Bool {
+  @street == street and @name == name
+}
+
+pub fn Scheme.lantern_on(self, column: Column) -> read LanternName {
+  index = @others.find_where(other => other.column == column) else return @main
+  @others[index].lantern
+}
+
+// The main lantern counts even if no column has it, since a new column would.
+pub fn Scheme.uses(self, lantern: Str) -> Bool {
+  @main == lantern or @others.any(other => other.lantern == lantern)
+}
+
+// It names only that street's columns, and gives none of them two lanterns.
+pub fn Scheme.fits(self, street: Street) -> Bool {
+  @street == street.name
+    and @others.all(other => street.columns.has(other.column))
+    and every later in 0..@others.size {
+      every earlier in 0..later { @others[earlier].column != @others[later].column }
+    }
+}
+
+pub fn Scheme.with_column_moved(self, from: Column, to: Column) -> Scheme {
+  others =
+    @others.map(other => if other.column == from { Swap { ..other, column: to } } else { other })
+  Scheme { ..self, others }
+}
+
+pub fn Scheme.without_column(self, column: Column) -> Scheme {
+  Scheme { ..self, others: @others.filter(other => other.column != column) }
+}
+
+pub fn Scheme.with_lantern_renamed(self, from: Str, to: LanternName) -> Scheme {
+  others =
+    @others.map(other => if other.lantern == from { Swap { ..other, lantern: to } } else { other })
+  Scheme { ..self, main: if @main == from { to } else { @main }, others }
+}
