@@ -30,7 +30,7 @@ h1, h2, h3 { font-family: var(--font-heading); letter-spacing: 0; overflow-wrap:
 .band-8 { --band: #f5d78c }
 .band-9 { --band: #fff0c0 }
 
-/* Each lantern has a colour, which goes by its place in the catalogue. */
+/* Each option has a colour, which goes by its place in the catalogue or among the schemes after it. */
 .lantern-0 { --lantern: #2f6fb0 }
 .lantern-1 { --lantern: #a85a14 }
 .lantern-2 { --lantern: #187a66 }
@@ -66,7 +66,7 @@ h1, h2, h3 { font-family: var(--font-heading); letter-spacing: 0; overflow-wrap:
   min-height: 0;
   padding: 0;
   border: 1px solid #5c4813;
-  border-radius: 50%;
+  border-radius: var(--lamp-corners, 50%);
   background: #fffbea;
   color: #33270a;
   font: 600 0.7rem/1 var(--font-sans);

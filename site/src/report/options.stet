@@ -13,7 +13,7 @@ pub view Options() {
       "Each plan shows the street at full output, with all lamps working. Each total is the sum of "
       "the four contributions beneath it."
     </p>
-    <Key minimum={desk.brief.minimum}/>
+    <Key minimum={desk.brief.minimum} has_mixture={desk.appraisal.has_mixture()}/>
     for option in desk.appraisal.best_first() { <Entry option={option}/> }
   </section>
 }

@@ -177,3 +177,5 @@ pub fn Appraisal.best_first(self) -> List<Option> {
 }
 
 pub fn Appraisal.ruled_out(self) -> List<Option> { @options.filter(option => not option.qualifies) }
+
+pub fn Appraisal.has_mixture(self) -> Bool { @options.any(option => option.candidate.is_mixed()) }

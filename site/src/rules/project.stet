@@ -2,7 +2,7 @@
 import fields
 import json { Json }
 import ./appraisal { Appraisal, appraise }
-import ./candidate { Candidate }
+import ./candidate { Candidate, Fitting }
 import ./lantern { Lantern }
 import ./names { read_alike }
 import ./option { Brief, assess, is_bright_enough, lights_both_ends }
@@ -366,23 +366,6 @@ pub fn Project.remove_lantern(edit self, name: Str) {
   _ = @catalogue.remove(@find_lantern(name) else return)
 }
 
-spec fn Project.is_ticked(self, candidate: Candidate) -> Bool {
-  any listing in @catalogue {
-    listing.is_candidate and candidate == Candidate.of(listing.lantern)
-  }
-}
-
-pub fn Project.candidates(self) -> List<Candidate> {
-  claim every candidate in result { @is_ticked(candidate) }
-  claim every listing in @catalogue {
-    not listing.is_candidate or result.has(Candidate.of(listing.lantern))
-  }
-
-  claim result.all_distinct(candidate => candidate.name)
-
-  @catalogue.filter(listing => listing.is_candidate).map(listing => Candidate.of(listing.lantern))
-}
-
 pub fn Project.set_candidate(edit self, name: Str, is_candidate: Bool) {
   claim differ_only_in(old self, self, name, none) and @schemes == old @schemes
   claim @catalogue.size == old @catalogue.size
@@ -491,36 +474,87 @@ pub fn Project.tick_scheme(edit self, street: Str, name: Str, is_candidate: Bool
   @schemes[@find_scheme(street, name) else return].is_candidate = is_candidate
 }
 
+// The schemes of the chosen street, oldest first.
+pub fn Project.schemes_here(self) -> List<Scheme> {
+  @schemes.filter(scheme => scheme.street == @street().name)
+}
+
+fn lantern_named(catalogue: [Listing], name: Str) -> Lantern {
+  proved require is_listed(catalogue, name)
+
+  listing = catalogue.first_where(it => it.lantern.name == name) else panic("it's listed")
+  listing.lantern
+}
+
+// A scheme with the data that the catalogue now has for its lanterns, ticked or not.
+pub fn look_up(scheme: Scheme, catalogue: [Listing]) -> Candidate {
+  require has_lanterns_of(catalogue, scheme)
+  claim result.name == scheme.name and result.is_scheme and result.main.name == scheme.main
+  claim every column: Column {
+    result.lantern_on(column).name == scheme.lantern_on(column)
+      and any listing in catalogue { listing.lantern == result.lantern_on(column) }
+  }
+
+  Candidate {
+    name: scheme.name,
+    is_scheme: true,
+    main: lantern_named(catalogue, scheme.main),
+    others: scheme.others.map(other => Fitting { column: other.column, lantern: lantern_named(catalogue, other.lantern) }),
+  }
+}
+
+// All that could light the chosen street, ticked or not.
+pub fn Project.on_offer(self) -> List<Candidate> {
+  @catalogue.map(listing => Candidate.of(listing.lantern))
+    + @schemes_here().map(scheme => look_up(scheme, @catalogue))
+}
+
+// It's a ticked lantern, or a ticked scheme of the chosen street.
+spec fn Project.is_ticked(self, candidate: Candidate) -> Bool {
+  (any listing in @catalogue { listing.is_candidate and candidate == Candidate.of(listing.lantern) })
+    or any scheme in @schemes {
+      scheme.is_candidate and scheme.street == @streets[@chosen].name and candidate == look_up(scheme, @catalogue)
+    }
+}
+
+pub fn Project.candidates(self) -> List<Candidate> {
+  claim every candidate: Candidate { result.has(candidate) == @is_ticked(candidate) }
+  claim result.all_distinct(candidate => candidate.name)
+
+  // Schemes follow the lanterns.
+  claim every i in 1..result.size { result[i].is_scheme or not result[i - 1].is_scheme }
+
+  lanterns = @catalogue.filter(listing => listing.is_candidate)
+  schemes = @schemes.filter(scheme => scheme.is_candidate and scheme.street == @street().name)
+  lanterns.map(listing => Candidate.of(listing.lantern)) + schemes.map(scheme => look_up(scheme, @catalogue))
+}
+
 // This is the appraisal that every screen shows.
 pub fn Project.appraisal(self) -> Appraisal {
   spec street = @streets[@chosen]
   claim result.brief == @brief and result.has_distinct_names()
 
-  // Its options are exactly the ticked lanterns, each assessed by itself on the chosen street.
+  // Its options are exactly what's ticked, each assessed by itself on the chosen street.
   claim every option in result.options {
     @is_ticked(option.candidate) and option == assess(street, option.candidate, @brief)
   }
 
-  claim every listing in @catalogue {
-    not listing.is_candidate
-      or any option in result.options { option.candidate == Candidate.of(listing.lantern) }
+  claim every candidate: Candidate {
+    not @is_ticked(candidate) or any option in result.options { option.candidate == candidate }
   }
 
   // One is recommended whenever any is bright enough, and it's never one that isn't.
   claim if result.recommended() is some(best) { is_bright_enough(street, best.candidate, @brief) }
   claim if result.recommended() is some(best) { lights_both_ends(street, best.candidate, @brief) }
   claim if result.recommended() is none {
-    every listing in @catalogue {
-      not listing.is_candidate
-        or not is_bright_enough(street, Candidate.of(listing.lantern), @brief)
-    }
+    every candidate: Candidate { not @is_ticked(candidate) or not is_bright_enough(street, candidate, @brief) }
   }
 
   appraise(@street(), @candidates(), @brief)
 }
 
-// After a lantern is ticked, unticked, added, edited or deleted, every other option is still there,
-// with the same figures, scores and points.
+// After a lantern is ticked, unticked, added, edited or deleted, every other lantern that was an
+// option is still there, with the same figures, scores and points.
 pub proof fn the_others_keep_their_scores(
   before: Project,
   after: Project,
@@ -531,7 +565,8 @@ pub proof fn the_others_keep_their_scores(
 
   claim if before.appraisal() returns was and after.appraisal() returns now {
     every option in was.options {
-      option.name == name
+      option.candidate.is_scheme
+        or option.name == name
         or other_name == option.name
         or (now.options.has(option) and now.tally(option) == was.tally(option))
     }

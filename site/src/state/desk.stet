@@ -33,14 +33,16 @@ pub live is_unreadable =
 
 pub live street = @project.street()
 pub live brief = @project.brief
+pub live schemes = @project.schemes_here()
+pub live on_offer = @project.on_offer()
 pub live appraisal = @project.appraisal()
 pub live sensitivities = sensitivity.of_each_weight(@appraisal)
 
 pub live can_undo = @history.can_undo()
 pub live can_redo = @history.can_redo()
 
-// Which of the style sheet's ten colours a lantern has.
-pub fn colour_of(name: Str) -> Int { (@project.find_lantern(name) else 0) % 10 }
+// Which of the style sheet's ten colours a lantern or a scheme has.
+pub fn colour_of(name: Str) -> Int { (@on_offer.find_where(it => it.name == name) else 0) % 10 }
 
 pub fn change<E>(make_change: pure fn(edit Project) fails E, control: Control? = none) fails E {
   before = copy @project

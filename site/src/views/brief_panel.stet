@@ -4,7 +4,7 @@ import ../rules/sensitivity { Sensitivity }
 import ../rules/weights { max_weight }
 import ../state/desk
 import ../words/findings
-import ./lanterns { CandidateBox }
+import ./lanterns { CandidateBox, SchemeBox }
 import ./scales_form { ScalesForm }
 
 pub view BriefPanel() {
@@ -26,6 +26,7 @@ pub view BriefPanel() {
         for listing in desk.project.catalogue key listing.lantern.name {
           <CandidateBox listing={listing}/>
         }
+        for scheme in desk.schemes key scheme.name { <SchemeBox scheme={scheme}/> }
       </div>
     </section>
   </aside>

@@ -27,6 +27,7 @@ fn dragged(street: Street, drag: Drag?) -> Street? {
 pub view ColumnPlan(candidate: Candidate) {
   var drag: Drag? = none
   live shown = dragged(desk.street, @drag) else desk.street
+  live fitted = if @drag is some(held) { candidate.with_column_moved(held.from, held.to) } else { candidate }
 
   fn follow(pointer: PointerEvent) {
     held = @drag else return
@@ -50,7 +51,7 @@ pub view ColumnPlan(candidate: Candidate) {
   >
     <Strip
       street={@shown}
-      candidate={candidate}
+      candidate={@fitted}
       night={all_working}
       minimum={desk.brief.minimum}
       orientation={:level}

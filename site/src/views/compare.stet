@@ -27,7 +27,7 @@ pub view Compare() {
         <div class="options">
           for option in desk.appraisal.options { <OptionCard option={option}/> }
         </div>
-        <Key minimum={desk.brief.minimum}/>
+        <Key minimum={desk.brief.minimum} has_mixture={desk.appraisal.has_mixture()}/>
       }
     </section>
     <BriefPanel/>

@@ -23,7 +23,7 @@ header {
 }
 
 h3 { font-size: 1.2rem }
-header p { width: 100% }
+header p { width: 100%; overflow-wrap: anywhere }
 
 .points {
   container-type: inline-size;

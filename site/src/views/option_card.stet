@@ -3,6 +3,7 @@ import ../rules/criteria { Criterion }
 import ../rules/option { Option }
 import ../rules/weights { full_marks }
 import ../state/desk
+import ../words/schemes
 import ../words/units
 import ./trial_strip { TrialStrip }
 
@@ -17,7 +18,13 @@ pub view OptionCard(option: Option) {
     <header>
       <h3>{option.name}</h3>
       <Standing option={option}/>
-      <p class="hint">"{@candidate.main.watts} W · {@candidate.main.lumens.with_commas()} lm"</p>
+      <p class="hint">
+        if @candidate.is_scheme {
+          {schemes.what_goes_where(@candidate, desk.street, desk.project.catalogue)}
+        } else {
+          "{@candidate.main.watts} W · {@candidate.main.lumens.with_commas()} lm"
+        }
+      </p>
     </header>
     <TrialStrip candidate={@candidate}/>
     <Points option={option}/>

@@ -1,7 +1,6 @@
 // The screen on which a street and its columns are entered.
 import icons { Icon }
 import widgets/dialog
-import ../rules/candidate { Candidate }
 import ../rules/street { Street }
 import ../state/desk
 import ../words/streets
@@ -46,6 +45,7 @@ action delete(name: Text) {
 
   if await dialog.confirm(
     "Delete {name} and its columns?",
+    detail: if desk.schemes.is_empty() { "" } else { "Its schemes will be deleted too." },
     accept: "Delete",
     is_destructive: true,
   ) {
@@ -57,18 +57,18 @@ action delete(name: Text) {
 view Preview() {
   var name = desk.appraisal.recommended()?.name else ""
 
-  listing = desk.project.catalogue.get(desk.project.find_lantern(@name) else 0) else return
+  shown = desk.on_offer.first_where(it => it.name == @name) else desk.on_offer.first() else return
 
   <div class="row">
-    <select aria-label="Lantern shown" value={listing.lantern.name} on.change={@name = value}>
-      for other in desk.project.catalogue key other.lantern.name {
-        <option value={other.lantern.name}>"Lit by {other.lantern.name}"</option>
+    <select aria-label="Lantern shown" value={shown.name} on.change={@name = value}>
+      for other in desk.on_offer {
+        <option value={other.name}>"Lit by {other.name}"</option>
       }
     </select>
     <p class="hint">
       "The left side is at the top. To move a column, drag it, use the arrow keys or type below."
     </p>
   </div>
-  <ColumnPlan candidate={Candidate.of(listing.lantern)}/>
-  <Key minimum={desk.brief.minimum}/>
+  <ColumnPlan candidate={shown}/>
+  <Key minimum={desk.brief.minimum} has_mixture={shown.is_mixed()}/>
 }

@@ -22,6 +22,7 @@ svg { width: 100%; height: 100% }
 .distance { --inward: 0.35rem }
 .upright .spot { margin-left: var(--inward) }
 .level .spot { margin-top: var(--inward) }
+.other-lantern { --lamp-corners: 0 }
 
 .patch {
   border: 1px solid var(--dark-patch);
@@ -58,5 +59,6 @@ svg { width: 100%; height: 100% }
 .key > span { display: flex; align-items: center; gap: 0.4rem }
 .key i { width: 1.4rem; height: 0.85rem }
 .lit-front { border-bottom: 3px solid var(--lamplight); background: #252e42 }
+.key .square-marker { flex: none; width: 0.85rem; border: 1px solid #5c4813; background: #fffbea }
 .bands { display: flex; font-size: 0.65rem }
 .bands span { width: 1.7rem; border-top: 0.55rem solid var(--band, transparent) }

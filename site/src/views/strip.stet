@@ -31,7 +31,7 @@ pub view Strip(
     }
     for i, column in street.columns key i {
       across = column.side.sign * street.layout.to_kerb()
-      <Placed class="spot kerb-{column.side.name}" area={@frame.spot(F64(column.position), across)}>
+      <Placed class="spot kerb-{column.side.name}" class.other-lantern={not candidate.has_main_on(column)} area={@frame.spot(F64(column.position), across)}>
         marker(column)
       </Placed>
     }
@@ -132,7 +132,7 @@ view Distances(frame: Frame) {
   }
 }
 
-pub view Key(minimum: Lux) {
+pub view Key(minimum: Lux, has_mixture: Bool) {
   <div class="key hint">
     <div class="bands" role="img" aria-label="Paler ground is brighter">
       for band, level in band_levels key band { <span class="band-{band}">"{level}"</span> }
@@ -140,6 +140,9 @@ pub view Key(minimum: Lux) {
     </div>
     <span><i class="patch unlit"></i>"Pavement below {minimum} lux"</span>
     <span><i class="lit-front"></i>"Spill on a house front"</span>
+    if has_mixture {
+      <span><i class="square-marker"></i>"A square marker is a column without its scheme's main lantern"</span>
+    }
     <span>
       "The pavements are between the thin lines. Widths and short patches are not to scale."
     </span>

@@ -1,6 +1,25 @@
 // Sentences about schemes.
-import ../rules/project { InUse }
+import ../rules/candidate { Candidate }
+import ../rules/project { InUse, Listing }
+import ../rules/street { Street }
 import ./findings { listed }
+
+// The lanterns other than the main one come in the catalogue's order.
+pub fn what_goes_where(scheme: Candidate, street: Street, catalogue: [Listing]) -> Text {
+  changed = street.in_order().filter(column => not scheme.has_main_on(column))
+  var groups = List<Text>()
+  for listing in catalogue {
+    name = listing.lantern.name
+    columns = changed.filter(column => scheme.lantern_on(column).name == name)
+    if columns.is_empty() { continue }
+    noun = if columns.size == 1 { "column" } else { "columns" }
+    groups.push("{name} on {noun} {listed(columns.map(column => "{street.number_of(column)}"))}")
+  }
+
+  last = groups.pop() else return "{scheme.main.name} on every column"
+  if groups.is_empty() { return "{scheme.main.name}, with {last}" }
+  "{scheme.main.name}, with {groups.join(", ")}, and {last}"
+}
 
 pub fn cant_delete(lantern: Str, refusal: InUse) -> Text {
   users = refusal.schemes.map(scheme => "{scheme.name} on {scheme.street}")

@@ -1,0 +1,182 @@
+// How schemes are compared, and what becomes of them when other things change.
+import test_tabs { BrowserTab, css }
+import ../rules/fixtures { dunlin_with, with_gap_mix }
+import ../rules/samples { sample_project }
+import ../rules/scheme { Scheme }
+import ./opening { open_with }
+
+with test_tabs
+
+fn on_card(tab: BrowserTab, selector: Str, name: Str = "Gap mix") -> List<Text> {
+  tab.texts(css("[aria-label='{name}'] :is({selector})"))
+}
+
+// What goes where, the badge and the total.
+fn summary(tab: BrowserTab, name: Str = "Gap mix") -> List<Text> {
+  tab.click("Compare")
+  ["header p", ".badge", ".total"].flat_map(selector => on_card(tab, selector, name: name))
+}
+
+const gap_mix: List<Text> = ["Dunlin, with Bittern on columns 3 and 6", "Recommended", "65.55"]
+
+test "a scheme is scored and ranked like a lantern, on its own street only" {
+  tab = open_with(with_gap_mix())
+  expect summary(tab) == gap_mix
+  expect tab.texts(css(".verdict h2")) == ["Gap mix is recommended for Alder Road"]
+  expect tab.has_text(css(".verdict p"), "which is 6.75 more than Curlew.")
+  expect tab.texts(css(".total")) == ["56.50", "57.05", "58.80", "67.85", "65.55"]
+  expect on_card(tab, ".contribution") == ["18.90", "18.50", "19.00", "9.15"]
+  expect on_card(tab, ".working") == [
+    "31.6% earns 54% of 35",
+    "69.3 kWh earns 74% of 25",
+    "£991 earns 76% of 25",
+    "3.12 lux earns 61% of 15",
+  ]
+
+  safe = "This weight can't change the result."
+  expect tab.texts(css(".tipping")) == ["Bittern wins at 85.", safe, safe, "Curlew wins at 53."]
+  tab.type("Street to appraise", "Foundry Terrace")
+  expect tab.count(css(".option")) == 4 and tab.count(css(".candidate")) == 7
+}
+
+test "just the columns without the main lantern have the other marker, which the key explains" {
+  tab = open_with(with_gap_mix())
+  for section in ["Compare", "Street", "Report"] {
+    tab.click(section)
+    expect tab.texts(css("[aria-label='Plan with Gap mix'] .other-lantern .lamp")) == ["3", "6"]
+    expect tab.count(css(".other-lantern")) == 2
+    expect tab.has_text(
+      css(".key"),
+      "A square marker is a column without its scheme's main lantern",
+    )
+  }
+
+  for control in ["Compare", "Compare Gap mix"] { tab.click(control) }
+  expect tab.count(css(".other-lantern, .square-marker")) == 0
+  tab.click("Street")
+  tab.type("Lantern shown", "Lit by Gap mix")
+  expect tab.count(css(".other-lantern, .square-marker")) == 3
+}
+
+test "a scheme is tried like a lantern, and held to the late minimum" {
+  tab = open_with(with_gap_mix())
+  lamp = css("[aria-label='Gap mix'] [aria-label='Knock out lamp 3']")
+  tab.click(lamp)
+  expect on_card(tab, ".caption strong") == ["95 m dark in 2 patches"]
+  expect tab.attribute(lamp, "aria-pressed") == "true" and summary(tab) == gap_mix
+
+  // Ticking a scheme isn't a change to the street, so the lamp stays out.
+  for _ in 0..2 { tab.click("Compare Gap mix") }
+  expect tab.value("Failed lamp") == "3"
+
+  tab.click("Hold the minimum late at night too")
+  expect summary(tab) == [gap_mix[0], "Dark when dimmed", "65.55"]
+  expect tab.texts(css(".leader h3")) == ["Bittern"]
+}
+
+test "a column keeps its lantern as it moves, and a new one gets the main lantern" {
+  tab = open_with(with_gap_mix())
+  tab.click("Street")
+  tab.type("Position of column 3", "120")
+  tab.press("enter")
+  expect summary(tab) == ["Dunlin, with Bittern on columns 4 and 6", "Below minimum", "45.00"]
+  expect on_card(tab, ".caption strong") == ["81 m dark in 2 patches"]
+
+  for control in ["Undo", "Street", "Remove column 6"] { tab.click(control) }
+  tab.type("Positions (m)", "168")
+  tab.type("Side of the road", "Right")
+  tab.click("Add")
+  expect summary(tab) == ["Dunlin, with Bittern on column 3", "Below minimum", "65.05"]
+  for _ in 0..2 { tab.click("Undo") }
+  expect summary(tab) == gap_mix
+  tab.reload()
+  expect summary(tab) == gap_mix
+
+  for control in ["Save to a file", "Start again", "Replace them"] { tab.click(control) }
+  expect tab.count(css(".option")) == 4
+  tab.add_file("saved.json", "application/json", tab.downloads()[0].body)
+  tab.type(css("input[type=file]"), "saved.json")
+  tab.click("Replace them")
+  expect summary(tab) == gap_mix
+
+  tab.click("Street")
+  tab.type("Side of column 3", "Right")
+  expect summary(tab)[0] == gap_mix[0]
+}
+
+test "a column keeps its lantern while it's being dragged" {
+  set_time_limit(2m)
+  tab = open_with(with_gap_mix())
+  tab.click("Street")
+  tab.hover("Move column 3")
+  tab.pointer_down()
+  tab.point_at(css(".plan"), tab.bounding_box(css(".plan")).width * 120.0 / 180.0, 100.0)
+  expect tab.texts(css(".other-lantern .lamp")) == ["4", "6"]
+    and tab.count(css(".plan .patch")) == 2
+}
+
+fn rename_egret(tab: BrowserTab) {
+  tab.click("Edit Egret")
+  tab.type("Name", "gap  MIX")
+  tab.click("Save")
+}
+
+test "a scheme follows its lanterns, and keeps them and its name while its street is there" {
+  tab = open_with(with_gap_mix())
+  for control in ["Lanterns", "Edit Bittern"] { tab.click(control) }
+  tab.type("Name", "Heron")
+  tab.type("Price (£)", "610")
+  tab.click("Save")
+  expect summary(tab) == ["Dunlin, with Heron on columns 3 and 6", "Recommended", "64.30"]
+  expect on_card(tab, ".working")[2] == "£1,057 earns 71% of 25"
+
+  tab.click("Compare Gap mix")
+  tab.type("Street to appraise", "Limes Avenue")
+  tab.click("Lanterns")
+  for name in ["Heron", "Dunlin"] {
+    tab.click("Delete {name}")
+    expect tab.is_visible("{name} can't be deleted, because it's used by Gap mix on Alder Road.")
+  }
+
+  rename_egret(tab)
+  expect tab.is_visible("A scheme on Alder Road has this name.")
+  tab.click("Cancel")
+  expect tab.count(css(".candidate")) == 7
+
+  tab.type("Street to appraise", "Alder Road")
+  for control in ["Street", "Delete street"] { tab.click(control) }
+  expect tab.is_visible("Its schemes will be deleted too.")
+  for control in ["Delete", "Lanterns", "Delete Heron", "Delete", "Delete Dunlin", "Delete"] {
+    tab.click(control)
+  }
+
+  rename_egret(tab)
+  expect tab.texts(css(".candidate")) == ["Avocet", "Curlew", "gap MIX", "Fulmar", "Godwit"]
+}
+
+test "a tie goes to the lantern, and then to the older scheme" {
+  var project = sample_project()
+  project.save_scheme(Scheme("Alder Road", "Older", "Curlew"))
+  project.save_scheme(Scheme("Alder Road", "Newer", "Curlew"))
+  project.save_scheme(Scheme("Alder Road", "Still older", "Curlew"), replaces: "Older")
+  tab = open_with(project)
+  expect tab.texts(css(".option h3"))[4..] == ["Still older", "Newer"]
+  expect tab.texts(css(".option .badge"))[2..]
+    == ["Recommended", "Below minimum", "Ranked 2", "Ranked 3"]
+}
+
+test "strips in one row stay level, however much a scheme's card has to say" {
+  set_time_limit(2m)
+  var project = sample_project()
+  project.save_scheme(dunlin_with("Medley", [
+    (1, "Avocet"), (2, "Bittern"), (3, "Curlew"), (4, "Egret"), (5, "Fulmar"),
+  ]))
+  project.set_candidate("Avocet", false)
+  tab = open_with(project)
+  for width in [360, 768, 1440] {
+    tab.resize(width, 800)
+    (cards, strips) =
+      (tab.bounding_boxes(css(".option")), tab.bounding_boxes(css(".option .strip")))
+    expect cards[3].y == cards[2].y and strips[3].y == strips[2].y
+  }
+}
