@@ -22,6 +22,7 @@ pub view Scoring() {
       "{findings.the_minimum(desk.brief)}. Each figure earns a whole percentage of its weight, on a "
       "straight scale that does not depend on the other options. Equal totals go to the option whose "
       "darkest point is brighter, and then to the first in the catalogue."
+      if desk.appraisal.has_scheme() { " Schemes come after the lanterns, oldest first." }
     </p>
     <Table
       label="Scales"
@@ -52,18 +53,22 @@ pub view Assumptions() {
   <section class="assumptions together">
     <h3>"Assumptions"</h3>
     <p>"This is a simplified model for comparing options. It is not a lighting design."</p>
-    <ol type="a"><LightAssumptions/><CostAssumptions running={desk.brief.running}/></ol>
+    <ol type="a">
+      <LightAssumptions/>
+      <CostAssumptions running={desk.brief.running}/>
+      if desk.appraisal.has_scheme() { <SchemeAssumptions/> }
+    </ol>
     <Table
       label="Lantern data"
       headings={[
-        "Option",
+        if desk.appraisal.has_scheme() { "Lantern" } else { "Option" },
         "Lumens",
         "Watts",
         "Price",
         "Life in years",
         "Reach along, across, behind",
       ]}
-      rows={desk.appraisal.best_first().map(option => data_row(option.candidate.main))}
+      rows={desk.appraisal.lanterns().map(data_row)}
       figures={5}
     />
   </section>
@@ -111,5 +116,14 @@ view CostAssumptions(running: lantern.Running) {
     "A lantern is replaced when its life ends. Fitting one costs {pounds(lantern.fitting_pounds)}, "
     "and upkeep is {pounds(lantern.upkeep_pounds_a_year)} a year. Costs are at today's prices, with "
     "no discounting, and no credit for life that is left at the end."
+  </li>
+}
+
+view SchemeAssumptions() {
+  <li>
+    "In a scheme, each column gives its own lantern's light. Energy and lifetime cost are scored on "
+    "the mean of the columns' figures, rounded to 0.01 kWh and to the pound, with halves rounded up. "
+    "For a scheme, the financial table adds up the columns' own figures and does not multiply the "
+    "rounded mean, so the two may differ slightly."
   </li>
 }

@@ -4,6 +4,7 @@ import ../rules/option { Option }
 import ../state/desk
 import ../views/option_card { Points, Standing }
 import ../views/strip { Key, Strip }
+import ../words/schemes
 import ../words/units
 
 pub view Options() {
@@ -19,17 +20,23 @@ pub view Options() {
 }
 
 view Entry(option: Option) {
-  (lantern, survey, minimum) = (option.candidate.main, option.at_full, desk.brief.minimum)
+  (candidate, survey, minimum) = (option.candidate, option.at_full, desk.brief.minimum)
 
   <div class="entry">
     <header>
       <h4>{option.name}</h4>
-      <span class="hint">{lantern.description}</span>
+      <span class="hint">
+        if candidate.is_scheme {
+          {schemes.what_goes_where(candidate, desk.street, desk.project.catalogue)}
+        } else {
+          {candidate.main.description}
+        }
+      </span>
       <Standing option={option}/>
     </header>
     <Strip
       street={desk.street}
-      candidate={option.candidate}
+      candidate={candidate}
       night={all_working}
       minimum={minimum}
       orientation={:level}
@@ -37,7 +44,7 @@ view Entry(option: Option) {
       view marker(column) { <span class="lamp">"{desk.street.number_of(column)}"</span> }
     </Strip>
     <p class="levels hint">
-      "{lantern.watts} W and {lantern.lumens.with_commas()} lumens. "
+      if not candidate.is_scheme { "{candidate.main.watts} W and {candidate.main.lumens.with_commas()} lumens. " }
       "The pavements average {survey.average} lux, and {survey.darkest()} at their darkest. "
       "{units.darkness(survey, minimum)}."
     </p>

@@ -9,6 +9,7 @@ import ../words/streets
 import ./implications { Costs, Darkness }
 import ./method { Assumptions, Scoring }
 import ./options { Options }
+import ./schedule { Schedule }
 import ./tipping { TippingPoints }
 
 pub view Report() {
@@ -30,6 +31,9 @@ pub view Report() {
         <p>{Side.all.map(side => streets.positions(desk.street, side)).join(" ")}</p>
       </section>
       if not desk.appraisal.options.is_empty() and not desk.street.columns.is_empty() {
+        if desk.appraisal.recommended() is some(best) and best.candidate.is_scheme {
+          <Schedule scheme={best.candidate} street={desk.street}/>
+        }
         <Options/>
         if desk.appraisal.leader is not none { <TippingPoints/> }
         <Darkness/>

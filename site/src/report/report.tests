@@ -1,4 +1,7 @@
 import test_tabs { BrowserTab, css, open_tab, wait }
+import ../rules/fixtures { dunlin_with, with_gap_mix }
+import ../rules/samples { sample_project }
+import ../views/opening { open_with }
 
 with test_tabs
 
@@ -214,4 +217,39 @@ test "a lantern that's named by its product code doesn't push the report off a p
   for control in ["Save", "Report"] { tab.click(control) }
   tab.resize(360, 740)
   expect not tab.overflows_horizontally(css("html"))
+}
+
+test "a recommended scheme has its figures, a schedule, and the data of its unticked lantern" {
+  tab = open_with(with_gap_mix())
+  for control in ["Compare Bittern", "Report"] { tab.click(control) }
+  expect tab.texts(css(".entry header > *"))[..3]
+    == ["Gap mix", "Dunlin, with Bittern on columns 3 and 6", "Recommended"]
+  expect tab.texts(css(".total"))[0] == "65.55"
+  expect tab.texts(css(".levels"))[0]
+    == "The pavements average 3.63 lux, and 1.15 at their darkest. No dark patches."
+  expect rows(tab, "darkness")[0] == "Gap mix | None | 43 m | 95 m (lamp 3)"
+  expect rows(tab, "costs")[0] == "Gap mix | 415.8 kWh | £2,040 | £2,704 | £1,200 | £5,944"
+  expect rows(tab, "column-schedule") == [
+    "1 | 10 m | Left | Dunlin",
+    "2 | 34 m | Right | Dunlin",
+    "3 | 62 m | Left | Bittern",
+    "4 | 110 m | Right | Dunlin",
+    "5 | 136 m | Left | Dunlin",
+    "6 | 168 m | Right | Bittern",
+  ]
+
+  expect tab.texts(css(".assumptions tbody tr > :first-child"))
+    == ["Dunlin", "Bittern", "Curlew", "Avocet"]
+  expect tab.has_text(css(".assumptions"), "adds up the columns' own figures")
+  expect tab.has_text(css(".scoring"), "Schemes come after the lanterns, oldest first.")
+}
+
+test "a scheme that isn't recommended has no schedule, and a report without one says nothing of them" {
+  var project = sample_project()
+  project.save_scheme(dunlin_with("Thrifty", [(3, "Egret")]))
+  tab = open_with(project)
+  tab.click("Report")
+  expect tab.count(css(".column-schedule")) == 0 and rows(tab, "assumptions").size == 5
+  for control in ["Compare", "Compare Thrifty", "Report"] { tab.click(control) }
+  expect not tab.screen().lower_ascii().contains("scheme") and rows(tab, "assumptions").size == 4
 }

@@ -1,6 +1,7 @@
 // Ranks the options, and decides which one is recommended.
 import ./candidate { Candidate }
 import ./criteria { Criterion }
+import ./lantern { Lantern }
 import ./option { Brief, Option, assess, is_bright_enough }
 import ./scoring { Tally }
 import ./street { Street }
@@ -179,3 +180,17 @@ pub fn Appraisal.best_first(self) -> List<Option> {
 pub fn Appraisal.ruled_out(self) -> List<Option> { @options.filter(option => not option.qualifies) }
 
 pub fn Appraisal.has_mixture(self) -> Bool { @options.any(option => option.candidate.is_mixed()) }
+
+pub fn Appraisal.has_scheme(self) -> Bool { @options.any(option => option.candidate.is_scheme) }
+
+// Each lantern that any option uses, once, from the best option's down.
+pub fn Appraisal.lanterns(self) -> List<Lantern> {
+  var found = List<Lantern>()
+  for option in @best_first() {
+    for lantern in [option.candidate.main] + option.candidate.others.map(other => other.lantern) {
+      if not found.has(lantern) { found.push(lantern) }
+    }
+  }
+
+  found
+}
