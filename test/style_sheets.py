@@ -23,6 +23,14 @@ READ_RULES = """names => {
 
 def tour(tab):
     tab.open_afresh()
+    tab.click("[role=tab]", "Lanterns")
+    tab.click("button", "Add a scheme")
+    tab.enter("Lantern on column 3", "Bittern")
+    tab.click("dialog [name=name]")
+    tab.call("Input.insertText", text="Mix")
+    yield
+    tab.click("dialog button", "Save")
+    tab.click("[role=tab]", "Compare")
     tab.enter("Failed lamp", "Lamp 1 out")
     for section in ["Compare", "Report", "Lanterns", "Street"]:
         tab.click("[role=tab]", section)

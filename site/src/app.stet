@@ -10,6 +10,7 @@ import ./state/desk
 import ./state/navigation { Section }
 import ./views/compare { Compare }
 import ./views/lanterns { Lanterns }
+import ./views/scheme_list { SchemeList }
 import ./views/street_editor { StreetEditor }
 import ./views/tools { Tools }
 
@@ -44,7 +45,10 @@ view Page() {
       <tabs.Panel id="sections">
         match navigation.section {
           :street => <StreetEditor/>
-          :lanterns => <Lanterns/>
+          :lanterns => {
+            <Lanterns/>
+            <SchemeList/>
+          }
           :compare => <Compare/>
           :report => <Report/>
         }

@@ -5,7 +5,7 @@ import ./appraisal { Appraisal, appraise }
 import ./candidate { Candidate, Fitting }
 import ./lantern { Lantern }
 import ./names { read_alike }
-import ./option { Brief, assess, is_bright_enough, lights_both_ends }
+import ./option { Brief, Option, assess, is_bright_enough, lights_both_ends }
 import ./scheme { Scheme }
 import ./street { Column, Layout, Street, StreetName }
 
@@ -551,6 +551,12 @@ pub fn Project.appraisal(self) -> Appraisal {
   }
 
   appraise(@street(), @candidates(), @brief)
+}
+
+// How a scheme would do if it were saved. It's none if one of its lanterns has gone.
+pub fn Project.preview(self, scheme: Scheme, street: Street) -> Option? {
+  if not has_lanterns_of(@catalogue, scheme) { return none }
+  assess(street, look_up(scheme, @catalogue), @brief)
 }
 
 // After a lantern is ticked, unticked, added, edited or deleted, every other lantern that was an

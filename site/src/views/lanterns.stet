@@ -59,6 +59,7 @@ pub view Lanterns() {
             "actions" => <Actions
               name={listing.lantern.name}
               on.open={@open_form = :editing(listing.lantern)}
+              on.delete={delete(listing.lantern.name)}
             />
             else => "{@table.cell_text(listing, field)}"
           }
@@ -74,12 +75,12 @@ pub view Lanterns() {
   }
 }
 
-view Actions(name: Text, on.open) {
+pub view Actions(name: Text, on.open, on.delete) {
   <div class="row-actions">
     <button class="ghost icon small" aria-label="Edit {name}" on.click={on.open()}>
       <Icon name={icons.pencil}/>
     </button>
-    <button class="ghost icon small" aria-label="Delete {name}" on.click={delete(name)}>
+    <button class="ghost icon small" aria-label="Delete {name}" on.click={on.delete()}>
       <Icon name={icons.trash_2}/>
     </button>
   </div>

@@ -1,0 +1,56 @@
+// What the engineer has chosen in a scheme's form. It's laid over the saved scheme, so whatever she
+// hasn't touched follows another tab's changes.
+import ./lantern { LanternName }
+import ./scheme { Scheme, Swap }
+import ./street { Column, Street }
+
+type Pick = main | other(LanternName)
+
+pub type Choices { main: LanternName? = none, picks: Map<Column, Pick> = Map() }
+
+pub fn Choices.new() -> Choices { Choices {} }
+
+pub fn Choices.main_lantern(self, saved: Scheme) -> LanternName { @main else saved.main }
+
+pub fn Choices.lantern_on(self, column: Column, saved: Scheme) -> LanternName {
+  match @pick_for(column, saved) {
+    :main => @main_lantern(saved)
+    :other(lantern) => lantern
+  }
+}
+
+fn Choices.pick_for(self, column: Column, saved: Scheme) -> Pick {
+  lantern = saved.lantern_on(column)
+  @picks.get(column) else if lantern == saved.main { :main } else { :other(lantern) }
+}
+
+pub fn Choices.over(self, saved: Scheme, street: Street) -> Scheme {
+  claim result == Scheme { ..saved, main: @main_lantern(saved), others: result.others }
+  claim every column in street.columns { result.lantern_on(column) == @lantern_on(column, saved) }
+
+  main = @main_lantern(saved)
+  swaps = street.columns.map(column => Swap { column, lantern: @lantern_on(column, saved) })
+  Scheme { ..saved, main, others: swaps.filter(swap => swap.lantern != main) }
+}
+
+pub fn Choices.put(edit self, lantern: LanternName, column: Column) {
+  @picks[column] = :other(lantern)
+}
+
+pub fn Choices.set_main(edit self, lantern: LanternName, saved: Scheme, street: Street) {
+  spec before = old self
+  claim @main_lantern(saved) == lantern
+
+  // It changes the columns that had the main lantern, and no others.
+  claim every column in street.columns {
+    had = before.lantern_on(column, saved)
+    @lantern_on(column, saved) == if had == before.main_lantern(saved) { lantern } else { had }
+  }
+
+  replaced = Pick.other(@main_lantern(saved))
+  for column in street.columns {
+    if @pick_for(column, saved) == replaced { @picks[column] = :main }
+  }
+
+  @main = lantern
+}

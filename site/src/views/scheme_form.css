@@ -1,0 +1,17 @@
+.wide-form { width: 52rem; max-width: calc(100vw - 1rem) }
+.each-column { display: grid; grid-template-columns: repeat(auto-fill, minmax(7.5rem, 1fr)); gap: 0.5rem }
+.each-column label { margin: 0; font-size: 0.8rem }
+.each-column small { display: block }
+select { min-width: 0 }
+
+.preview {
+  --strip-height: 7rem;
+  --lamp-size: 1.1rem;
+  display: grid;
+  grid-template-columns: minmax(0, 1fr);
+  gap: 0.4rem;
+}
+
+.mixture { font-weight: 600; overflow-wrap: anywhere }
+.outcome { display: flex; flex-wrap: wrap; align-items: baseline; gap: 0 1.25rem }
+.total { font-size: 1.25rem }

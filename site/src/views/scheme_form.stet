@@ -1,0 +1,146 @@
+import calls
+import widgets/dialog
+import ../rules/choices { Choices }
+import ../rules/lantern { LanternName }
+import ../rules/light { all_working }
+import ../rules/option { Option }
+import ../rules/project { Gone, NameOfLantern, NameTaken }
+import ../rules/scheme { Scheme }
+import ../rules/street { Street }
+import ../rules/weights { full_marks }
+import ../state/desk
+import ../words/schemes
+import ../words/units
+import ./forms { SaveOrCancel, ask_before_leaving, gone_message }
+import ./strip { Key, Strip }
+
+const lantern_gone =
+  "One of its lanterns has been renamed or deleted in another tab. Choose another."
+
+// Edits a scheme, or adds one to the chosen street if there's no `existing` scheme.
+pub view SchemeForm(existing: Scheme?, on.close) {
+  // The form stays with its street, even if another tab chooses a different one.
+  var first_street = desk.street
+  var opened = existing else Scheme(desk.street.name, "the new scheme", desk.on_offer[0].main.name)
+  var choices = Choices()
+
+  live street = desk.project.streets.first_where(it => it.name == @opened.street) else @first_street
+  live saved = desk.project.schemes.first_where(
+    it => existing is not none and it.is_called(@opened.street, @opened.name)
+  ) else @opened
+  live shown = @choices.over(@saved, @street)
+  live preview = desk.project.preview(@shown, @street)
+
+  task guard_choices {
+    run while @shown != Choices().over(@saved, @street)
+
+    ask_before_leaving()
+  }
+
+  fn save(name: LanternName) {
+    if @preview is none {
+      fail calls.invalid("It can't be saved with a lantern that has gone.")
+    }
+
+    scheme = Scheme { ..@shown, name: name.trim() }
+    old_name = existing?.name
+    desk.change(it => it.save_scheme(scheme, replaces: old_name)) catch problem {
+      match problem {
+        NameTaken(_) =>
+          fail calls.invalid("Another scheme on this street has this name.", field: "name")
+        NameOfLantern(_) => fail calls.invalid("A lantern has this name.", field: "name")
+        Gone(_) => fail calls.invalid(gone_message)
+      }
+    }
+
+    on.close()
+  }
+
+  <dialog.AlertDialog class="wide-form" aria-label="Scheme" on.close={on.close()}>
+    // allow(unchecked-edit): Only what she has chosen can differ from what's saved.
+    <form id="scheme-form" on.submit={save(form)}>
+      <h2>
+        if existing is some(scheme) {
+          "Edit {scheme.name}"
+        } else {
+          "New scheme for {@opened.street}"
+        }
+      </h2>
+      <div class="fields">
+        <div><label>"Name" <input name="name" value={existing?.name}/></label></div>
+        <label>
+          "Main lantern"
+          <LanternSelect
+            label="Main lantern"
+            chosen={@shown.main}
+            on.choose={@choices.set_main(value, @saved, @street)}
+          />
+        </label>
+      </div>
+      <div class="each-column">
+        for column in @street.in_order() key column {
+          number = @street.number_of(column)
+          <label>
+            <span>
+              "Column {number} "
+              <small>"{units.metres(column.position)}, {column.side.name}"</small>
+            </span>
+            <LanternSelect
+              label="Lantern on column {number}"
+              chosen={@shown.lantern_on(column)}
+              on.choose={@choices.put(value, column)}
+            />
+          </label>
+        }
+      </div>
+      if @preview is some(option) {
+        <Preview option={option} street={@street}/>
+      } else {
+        <p class="alert warning">{lantern_gone}</p>
+      }
+      <SaveOrCancel form_id="scheme-form" on.cancel={on.close()}/>
+    </form>
+  </dialog.AlertDialog>
+}
+
+view LanternSelect(label: Str, chosen: LanternName, on.choose: LanternName) {
+  <select aria-label={label} value={chosen} on.change={on.choose(value)}>
+    if desk.project.find_lantern(chosen) is none {
+      <option value={chosen}>"{chosen} (gone)"</option>
+    }
+    for listing in desk.project.catalogue key listing.lantern.name {
+      <option value={listing.lantern.name}>{listing.lantern.name}</option>
+    }
+  </select>
+}
+
+view Preview(option: Option, street: Street) {
+  live candidate = option.candidate
+
+  (minimum, weights) = (desk.brief.minimum, desk.brief.weights)
+
+  <div class="preview">
+    <p class="mixture">{schemes.what_goes_where(@candidate, street, desk.project.catalogue)}</p>
+    <Strip
+      street={street}
+      candidate={@candidate}
+      night={all_working}
+      minimum={minimum}
+      orientation={:level}
+    >
+      view marker(column) { <span class="lamp">"{street.number_of(column)}"</span> }
+    </Strip>
+    <p class="outcome" aria-live="polite">
+      <span class="darkness">{units.darkness(option.at_full, minimum)}</span>
+      if desk.brief.holds_when_dimmed {
+        <span class="darkness">"{units.darkness(option.when_dimmed, minimum)} late at night"</span>
+      }
+      <span class="end">
+        "Total "
+        <strong class="total">"{option.tally(weights).total}"</strong>
+        " out of {full_marks(weights)}"
+      </span>
+    </p>
+    <Key minimum={minimum} has_mixture={@candidate.is_mixed()}/>
+  </div>
+}

@@ -1,0 +1,115 @@
+import test_tabs { BrowserTab, css, open_tab }
+import ../rules/fixtures { with_gap_mix }
+import ./opening { open_with }
+
+with test_tabs
+
+fn begin(tab: BrowserTab, name: Str, main: Str = "Dunlin") {
+  for control in ["Lanterns", "Add a scheme"] { tab.click(control) }
+  tab.type("Name", name)
+  tab.type("Main lantern", main)
+}
+
+fn edit_scheme(tab: BrowserTab, name: Str = "Gap mix") {
+  for control in ["Lanterns", "Edit {name}"] { tab.click(control) }
+}
+
+// What goes where, the dark patches and the total.
+fn in_form(tab: BrowserTab) -> List<Text> {
+  tab.texts(css("dialog :is(.mixture, .darkness, .total)"))
+}
+
+fn save_and_compare(tab: BrowserTab) {
+  for control in ["Save", "Compare"] { tab.click(control) }
+}
+
+fn on_last_card(tab: BrowserTab, selector: Str) -> List<Text> {
+  tab.texts(css(".option:last-child :is({selector})"))
+}
+
+test "a scheme is made by hand, and edited" {
+  tab = open_tab("/")
+  begin(tab, " By hand ")
+  for number in [3, 4] { tab.type("Lantern on column {number}", "Bittern") }
+  expect in_form(tab) == ["Dunlin, with Bittern on columns 3 and 4", "1 m dark in 1 patch", "60.15"]
+  expect tab.texts(css("dialog .other-lantern")) == ["3", "4"] and tab.is_disabled("Undo")
+  save_and_compare(tab)
+  expect tab.texts(css(".total")) == ["56.50", "57.05", "58.80", "67.85", "60.15"]
+  expect on_last_card(tab, "h3, .badge, .caption > *")
+    == ["By hand", "Below minimum", "1 m dark in 1 patch", "Darkest 0.95 lux"]
+  expect tab.attribute(css("[aria-label='By hand'] .patch"), "aria-label")
+    == "Left pavement dark from 179 to 180 m"
+  expect tab.texts(css(".leader h3")) == ["Curlew"]
+
+  edit_scheme(tab, name: "By hand")
+  tab.type("Lantern on column 3", "Avocet")
+  tab.type("Lantern on column 4", "Dunlin")
+  save_and_compare(tab)
+  expect on_last_card(tab, ".working")[1..3] == ["55 kWh earns 83% of 25", "£834 earns 85% of 25"]
+  tab.click("Report")
+  expect tab.texts(css(".costs tbody tr:last-child > *"))
+    == ["By hand", "330 kWh", "£1,655", "£2,146", "£1,200", "£5,001"]
+
+  edit_scheme(tab, name: "By hand")
+  tab.type("Main lantern", "Curlew")
+  save_and_compare(tab)
+  expect on_last_card(tab, "header p") == ["Curlew, with Avocet on column 3"]
+}
+
+test "a scheme of one lantern ties with it, and has a name of its own on its street" {
+  tab = open_tab("/")
+  begin(tab, "All Curlew", main: "Curlew")
+  save_and_compare(tab)
+  expect on_last_card(tab, ".badge, header p, .total")
+    == ["Ranked 2", "Curlew on every column", "58.80"]
+  expect on_last_card(tab, ".points, .caption") == tab.texts(css(".leader :is(.points, .caption)"))
+
+  for (name, message) in [
+    ("all curlew", "Another scheme on this street has this name."),
+    ("Godwit", "A lantern has this name."),
+    ("W".repeat(31), "Give a name of up to 30 letters."),
+    (" ", "Give a name of up to 30 letters."),
+  ] {
+    begin(tab, name)
+    tab.click("Save")
+    expect tab.is_visible(message)
+    tab.click("Cancel")
+  }
+
+  tab.type("Street to appraise", "Foundry Terrace")
+  begin(tab, "All Curlew", main: "Curlew")
+  save_and_compare(tab)
+  expect on_last_card(tab, "h3") == ["All Curlew"] and tab.count(css(".option")) == 5
+}
+
+test "a scheme is unticked, keeps that through an edit, and is deleted once that's confirmed" {
+  tab = open_with(with_gap_mix())
+  edit_scheme(tab)
+  tab.click("Save")
+  expect tab.count(css("dialog")) == 0 and tab.is_disabled("Undo")
+  expect tab.texts(css(".schemes .mixture")) == ["Dunlin, with Bittern on columns 3 and 6"]
+
+  for control in ["Compare Gap mix", "Edit Gap mix"] { tab.click(control) }
+  tab.type("Name", "Spare")
+  tab.click("Save")
+  expect not tab.is_checked("Compare Spare")
+  for control in ["Delete Spare", "Cancel", "Delete Spare", "Delete"] { tab.click(control) }
+  expect tab.is_visible("This street has no schemes yet.")
+  tab.click("Undo")
+  expect tab.texts(css(".schemes .candidate")) == ["Spare"]
+}
+
+test "the browser asks before it leaves a scheme's form, just while that has unsaved choices" {
+  (field, entry, does_ask) = each(
+    ("Name", "Other", true),
+    ("Main lantern", "Avocet", true),
+    ("Lantern on column 3", "Dunlin", true),
+    ("Lantern on column 3", "Bittern", false),
+  )
+
+  tab = open_with(with_gap_mix())
+  edit_scheme(tab)
+  tab.type(field, entry)
+  tab.reload()
+  expect tab.browser_messages().has("Leave site?") == does_ask
+}

@@ -1,0 +1,2 @@
+.schemes { margin-top: 1.75rem }
+.mixture { overflow-wrap: anywhere }
