@@ -1,5 +1,6 @@
 // What the engineer has chosen in a scheme's form. It's laid over the saved scheme, so whatever she
 // hasn't touched follows another tab's changes.
+import ./candidate { Candidate }
 import ./lantern { LanternName }
 import ./scheme { Scheme, Swap }
 import ./street { Column, Street }
@@ -35,6 +36,14 @@ pub fn Choices.over(self, saved: Scheme, street: Street) -> Scheme {
 
 pub fn Choices.put(edit self, lantern: LanternName, column: Column) {
   @picks[column] = :other(lantern)
+}
+
+// Only the columns that a fill has changed count as touched.
+pub fn Choices.take_on(edit self, filled: Candidate, saved: Scheme, street: Street) {
+  for column in street.columns {
+    lantern = filled.lantern_on(column).name
+    if lantern != @lantern_on(column, saved) { @put(lantern, column) }
+  }
 }
 
 pub fn Choices.set_main(edit self, lantern: LanternName, saved: Scheme, street: Street) {

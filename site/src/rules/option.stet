@@ -54,7 +54,7 @@ pub data Option {
 
 // With all lamps working, no metre of either pavement is below the minimum. This asks the light
 // model itself, so a survey that missed a dark metre couldn't satisfy it.
-spec fn lights_every_metre(
+pub spec fn lights_every_metre(
   street: Street,
   candidate: Candidate,
   output: DimmedPercent,

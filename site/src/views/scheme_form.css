@@ -3,6 +3,9 @@
 .each-column label { margin: 0; font-size: 0.8rem }
 .each-column small { display: block }
 select { min-width: 0 }
+.fill { display: flex; flex-wrap: wrap; align-items: center; gap: 0.5rem 0.75rem }
+.fill label { display: flex; align-items: center; gap: 0.5rem; min-width: 0; margin: 0; white-space: nowrap }
+.fill p { overflow-wrap: anywhere }
 
 .preview {
   --strip-height: 7rem;

@@ -1,6 +1,8 @@
 import calls
 import widgets/dialog
+import ../rules/candidate { Candidate }
 import ../rules/choices { Choices }
+import ../rules/fill { fill_gaps }
 import ../rules/lantern { LanternName }
 import ../rules/light { all_working }
 import ../rules/option { Option }
@@ -94,6 +96,11 @@ pub view SchemeForm(existing: Scheme?, on.close) {
         }
       </div>
       if @preview is some(option) {
+        <Fill
+          scheme={option.candidate}
+          street={@street}
+          on.fill={@choices.take_on(value, @saved, @street)}
+        />
         <Preview option={option} street={@street}/>
       } else {
         <p class="alert warning">{lantern_gone}</p>
@@ -112,6 +119,42 @@ view LanternSelect(label: Str, chosen: LanternName, on.choose: LanternName) {
       <option value={listing.lantern.name}>{listing.lantern.name}</option>
     }
   </select>
+}
+
+view Fill(scheme: Candidate, street: Street, on.fill: Candidate) {
+  var name = ""
+  var note = ""
+  live fillers =
+    desk.project.catalogue.map(it => it.lantern).filter(it => it.name != scheme.main.name)
+  live chosen = @fillers.first_where(it => it.name == @name) else @fillers.first()
+
+  task clear_note {
+    restart on scheme, street, desk.brief, @chosen
+
+    @note = ""
+  }
+
+  fn fill() {
+    filler = @chosen else return
+    match fill_gaps(street, scheme, filler, desk.brief) {
+      none => @note = "{filler.name} can't fill the gaps."
+      some(filled) if filled == scheme => @note = "There are no gaps to fill."
+      some(filled) => on.fill(filled)
+    }
+  }
+
+  if @chosen is some(filler) {
+    <div class="fill">
+      <label>
+        "Fill with"
+        <select aria-label="Fill with" value={filler.name} on.change={@name = value}>
+          for other in @fillers { <option value={other.name}>{other.name}</option> }
+        </select>
+      </label>
+      <button type="button" on.click={fill()}>"Fill the gaps"</button>
+      <p role="status">{@note}</p>
+    </div>
+  }
 }
 
 view Preview(option: Option, street: Street) {

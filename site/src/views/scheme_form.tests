@@ -1,5 +1,7 @@
 import test_tabs { BrowserTab, css, open_tab }
-import ../rules/fixtures { with_gap_mix }
+import ../rules/fixtures { left, with_gap_mix }
+import ../rules/samples { sample_project }
+import ../rules/street { Layout, Metres }
 import ./opening { open_with }
 
 with test_tabs
@@ -112,4 +114,77 @@ test "the browser asks before it leaves a scheme's form, just while that has uns
   tab.type(field, entry)
   tab.reload()
   expect tab.browser_messages().has("Leave site?") == does_ask
+}
+
+fn fill_with(tab: BrowserTab, lantern: Str) {
+  tab.type("Fill with", lantern)
+  tab.click("Fill the gaps")
+}
+
+test "the gaps are filled when she asks, and again once the minimum is held late at night" {
+  tab = open_tab("/")
+  begin(tab, "Gap mix")
+  tab.type("Fill with", "Bittern")
+  expect in_form(tab) == ["Dunlin on every column", "35 m dark in 3 patches", "67.85"]
+  tab.click("Fill the gaps")
+  expect in_form(tab) == ["Dunlin, with Bittern on columns 3 and 6", "No dark patches", "65.55"]
+  expect tab.value("Lantern on column 6") == "Bittern"
+  save_and_compare(tab)
+  expect tab.is_visible("Gap mix is recommended for Alder Road")
+
+  tab.click("Hold the minimum late at night too")
+  edit_scheme(tab)
+  expect in_form(tab)[..2] == ["Dunlin, with Bittern on columns 3 and 6", "No dark patches"]
+  expect in_form(tab)[2].starts_with("43 m dark in ")
+  fill_with(tab, "Bittern")
+  expect in_form(tab)[2] == "No dark patches late at night"
+  save_and_compare(tab)
+  expect on_last_card(tab, ".badge, header p, .total")
+    == ["Recommended", "Dunlin, with Bittern on columns 1, 3, 4 and 6", "67.50"]
+}
+
+test "a fill that fails changes nothing, and one that works keeps what she chose by hand" {
+  tab = open_tab("/")
+  begin(tab, "Mix")
+  fill_with(tab, "Fulmar")
+  expect tab.is_visible("Fulmar can't fill the gaps.")
+    and in_form(tab)[0] == "Dunlin on every column"
+  tab.type("Lantern on column 3", "Curlew")
+  expect not tab.is_visible("Fulmar can't fill the gaps.")
+  fill_with(tab, "Bittern")
+  expect in_form(tab) == [
+    "Dunlin, with Bittern on columns 4 and 6, and Curlew on column 3",
+    "No dark patches",
+    "62.00",
+  ]
+}
+
+test "a fill changes nothing where nothing is dark" {
+  tab = open_tab("/")
+  tab.type("Street to appraise", "Foundry Terrace")
+  begin(tab, "Mix")
+  fill_with(tab, "Bittern")
+  expect tab.is_visible("There are no gaps to fill.")
+    and in_form(tab)[0] == "Dunlin on every column"
+}
+
+test "a long street is filled at its two ends" {
+  set_time_limit(2m)
+  var project = sample_project()
+  project.save_street("Long Road", Layout {
+    length: 400,
+    road: 7,
+    pavement: 1.5,
+    garden: 6,
+    column_height: 6,
+  })
+
+  project.add_columns(List.filled_by(27, i => left(Metres(5 + 15 * i))))
+  project.brief.minimum = 3
+  tab = open_with(project)
+  begin(tab, "Ends")
+  fill_with(tab, "Godwit")
+  save_and_compare(tab)
+  expect on_last_card(tab, ".badge, header p, .total")
+    == ["Recommended", "Dunlin, with Godwit on columns 1 and 27", "78.55"]
 }
