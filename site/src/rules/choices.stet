@@ -63,3 +63,19 @@ pub fn Choices.set_main(edit self, lantern: LanternName, saved: Scheme, street: 
 
   @main = lantern
 }
+
+// After another tab has changed a street's columns, a pick moves with its column or goes with it.
+// A column that's moved keeps its place in the list.
+pub fn Choices.follow(edit self, before: [Column], after: [Column]) {
+  var picks = Map<Column, Pick>()
+  for entry, column in before {
+    pick = @picks.get(column) else continue
+    if after.has(column) {
+      picks[column] = pick
+    } else if after.size == before.size and not before.has(after[entry]) {
+      picks[after[entry]] = pick
+    }
+  }
+
+  @picks = picks
+}

@@ -1,4 +1,5 @@
-.wide-form { width: 52rem; max-width: calc(100vw - 1rem) }
+/* On a phone, this leaves the plan the least length that drawing/spacing counts on. */
+.wide-form { width: 52rem; max-width: calc(100vw - 1rem); padding-inline: min(4vw, 1.5rem) }
 .each-column { display: grid; grid-template-columns: repeat(auto-fill, minmax(7.5rem, 1fr)); gap: 0.5rem }
 .each-column label { margin: 0; font-size: 0.8rem }
 .each-column small { display: block }

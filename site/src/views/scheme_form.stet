@@ -22,16 +22,23 @@ const lantern_gone =
 // Edits a scheme, or adds one to the chosen street if there's no `existing` scheme.
 pub view SchemeForm(existing: Scheme?, on.close) {
   // The form stays with its street, even if another tab chooses a different one.
-  var first_street = desk.street
+  var last_seen = desk.street
   var opened = existing else Scheme(desk.street.name, "the new scheme", desk.on_offer[0].main.name)
   var choices = Choices()
 
-  live street = desk.project.streets.first_where(it => it.name == @opened.street) else @first_street
+  live street = desk.project.streets.first_where(it => it.name == @opened.street) else @last_seen
   live saved = desk.project.schemes.first_where(
     it => existing is not none and it.is_called(@opened.street, @opened.name)
   ) else @opened
   live shown = @choices.over(@saved, @street)
   live preview = desk.project.preview(@shown, @street)
+
+  task follow_columns {
+    restart on @street
+
+    @choices.follow(@last_seen.columns, @street.columns)
+    @last_seen = copy @street
+  }
 
   task guard_choices {
     run while @shown != Choices().over(@saved, @street)

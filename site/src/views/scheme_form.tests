@@ -188,3 +188,83 @@ test "a long street is filled at its two ends" {
   expect on_last_card(tab, ".badge, header p, .total")
     == ["Recommended", "Dunlin, with Godwit on columns 1 and 27", "78.55"]
 }
+
+// The first tab has put Curlew on column 2 of Gap mix, and hasn't saved that.
+fn two_tabs() -> (BrowserTab, BrowserTab) {
+  first = open_with(with_gap_mix())
+  edit_scheme(first)
+  first.type("Lantern on column 2", "Curlew")
+  (first, open_tab("/", browser: "tab"))
+}
+
+test "two tabs that edit one scheme at once keep each other's changes" {
+  (first, second) = two_tabs()
+  edit_scheme(second)
+  second.type("Main lantern", "Avocet")
+  second.type("Lantern on column 6", "Godwit")
+  for control in ["Save", "Compare Gap mix"] { second.click(control) }
+  second.type("Street to appraise", "Limes Avenue")
+
+  both = "Avocet, with Bittern on column 3, Curlew on column 2, and Godwit on column 6"
+  expect in_form(first)[0] == both
+  first.click("Save")
+  expect second.count(css(".schemes .mixture")) == 0
+  second.type("Street to appraise", "Alder Road")
+  expect second.texts(css(".schemes .mixture")) == [both]
+    and not second.is_checked("Compare Gap mix")
+}
+
+test "an unsaved choice stays with its column while another tab changes the street" {
+  (first, second) = two_tabs()
+  if each(false, true) { first.hide() }
+  second.click("Street")
+  second.type("Position of column 2", "120")
+  second.press("enter")
+  second.click("Remove column 1")
+  first.show()
+  expect in_form(first)[0] == "Dunlin, with Bittern on columns 1 and 5, and Curlew on column 3"
+
+  second.click("Remove column 3")
+  second.type("Positions (m)", "120")
+  second.type("Side of the road", "Right")
+  second.click("Add")
+  first.click("Save")
+  expect first.texts(css(".schemes .mixture")) == ["Dunlin, with Bittern on columns 1 and 5"]
+}
+
+test "a form saves nothing once another tab has renamed or deleted its scheme or its street" {
+  (first, second) = two_tabs()
+  steps = each(
+    "Lanterns,Edit Gap mix,Name,Save",
+    "Lanterns,Delete Gap mix,Delete",
+    "Street,Edit street,Name,Save",
+    "Street,Delete street,Delete",
+  )
+
+  for step in steps.split(',') {
+    if step == "Name" { second.type(step, "Renamed") } else { second.click(step) }
+  }
+
+  first.click("Save")
+  expect first.is_visible(gone_message) and first.value("Lantern on column 2") == "Curlew"
+  expect first.is_disabled("Undo")
+}
+
+test "a lantern that another tab deletes has to be replaced before the scheme is saved" {
+  (first, second) = two_tabs()
+  for control in ["Lanterns", "Delete Curlew", "Delete"] { second.click(control) }
+  first.click("Save")
+  expect first.is_visible(lantern_gone) and first.is_disabled("Undo")
+  first.type("Lantern on column 2", "Egret")
+  first.click("Save")
+  expect second.texts(css(".schemes .mixture"))
+    == ["Dunlin, with Bittern on columns 3 and 6, and Egret on column 2"]
+}
+
+test "a lantern isn't deleted if another tab puts it in a scheme while she's being asked" {
+  (first, second) = two_tabs()
+  for control in ["Lanterns", "Delete Curlew"] { second.click(control) }
+  first.click("Save")
+  second.click("Delete")
+  expect second.is_visible("Curlew can't be deleted, because it's used by Gap mix on Alder Road.")
+}
