@@ -3,7 +3,7 @@
 import itertools
 import unittest
 
-from chromium import open_tab
+from chromium import enter_scheme, open_tab
 
 BLACK, WHITE = "rgb(0, 0, 0)", "rgb(255, 255, 255)"
 PINK, GREY, NIGHT = "rgb(255, 143, 174)", "rgb(180, 189, 208)", "rgb(13, 20, 36)"
@@ -27,6 +27,7 @@ READ_CARDS = """() => {
         { fill: it.backgroundColor, ring: it.border, ink: it.color, line: it.textDecorationLine }
       )),
       shadows: lamps.map(it => it.boxShadow),
+      corners: lamps.map(it => it.borderRadius),
       patches: all(".patch").length,
       band: style(card.querySelector(".caption")).backgroundColor,
       lines: all(".caption > *").map(it => [it.textContent, style(it).color]),
@@ -83,6 +84,16 @@ class CardColours(unittest.TestCase):
         self.assertEqual(avocet["lines"][0], ["38 m dark in 2 patches", PINK])
         self.assertEqual(bittern["lines"], [["No dark patches", WHITE], ["Darkest 1.01 lux", GREY]])
         self.assertEqual(tab.texts(".leader h3, .leader .total"), ["Curlew", "58.80"])
+
+    def test_a_schemes_other_lanterns_have_square_markers_whether_lit_or_out(self):
+        enter_scheme(tab, "Gap mix", "Dunlin", {3: "Bittern", 6: "Bittern"})
+        tab.click("dialog button", "Save")
+        tab.click("[role=tab]", "Compare")
+        tab.enter("Failed lamp", "Lamp 3 out")
+        self.expect_out(3)
+        self.assertEqual(self.first_lines()[4], ["95 m dark in 2 patches", PINK])
+        corners = [card["corners"] for card in tab.run(READ_CARDS)]
+        self.assertEqual(corners, [["50%"] * 6] * 4 + [["50%", "50%", "0px"] * 2])
 
     def test_a_dimmed_lamp_is_not_out(self):
         tab.click("button", "Late night")

@@ -113,6 +113,17 @@ class Tab:
         self.wait_until_drawn()
 
 
+def enter_scheme(tab, name, main, others):
+    """Fills in the form for a new scheme, and leaves it open."""
+    tab.click("[role=tab]", "Lanterns")
+    tab.click("button", "Add a scheme")
+    tab.click("dialog [name=name]")
+    tab.call("Input.insertText", text=name)
+    tab.enter("Main lantern", main)
+    for number, lantern in others.items():
+        tab.enter(f"Lantern on column {number}", lantern)
+
+
 class QuietHandler(http.server.SimpleHTTPRequestHandler):
     def log_message(self, *_):
         pass

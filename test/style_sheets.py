@@ -7,7 +7,7 @@ markup is in another file. If a new rule needs a state that the tour doesn't rea
 import pathlib
 import unittest
 
-from chromium import open_tab
+from chromium import enter_scheme, open_tab
 
 # A build marks the rules of option_card.css with an attribute such as data-css-optioncardb73245.
 READ_RULES = """names => {
@@ -23,11 +23,7 @@ READ_RULES = """names => {
 
 def tour(tab):
     tab.open_afresh()
-    tab.click("[role=tab]", "Lanterns")
-    tab.click("button", "Add a scheme")
-    tab.enter("Lantern on column 3", "Bittern")
-    tab.click("dialog [name=name]")
-    tab.call("Input.insertText", text="Mix")
+    enter_scheme(tab, "Mix", "Dunlin", {3: "Bittern"})
     yield
     tab.click("dialog button", "Save")
     tab.click("[role=tab]", "Compare")

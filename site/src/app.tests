@@ -1,4 +1,5 @@
 import test_tabs { BrowserTab, css, open_tab }
+import ./rules/fixtures { dunlin_with }
 import ./rules/lantern { Lantern }
 import ./rules/samples { sample_project }
 import ./rules/scoring { Points }
@@ -49,7 +50,7 @@ test "every section copes with an empty catalogue" {
     tab.click("Delete")
   }
 
-  expect tab.is_visible("There are no lanterns yet.")
+  expect tab.is_visible("There are no lanterns yet.") and tab.is_disabled("Add a scheme")
   tab.click("Street")
   expect tab.count(css(".gap")) == 6
   for section in ["Compare", "Report"] {
@@ -99,6 +100,7 @@ test "nothing is said only in a title, which a keyboard can't bring up" {
 // Every name and description is as wide as it can be, and has nowhere to break.
 fn open_with_widest_names() -> BrowserTab {
   var project = sample_project()
+  project.save_scheme(dunlin_with("W".repeat(30), [(3, "Bittern"), (6, "Bittern")]))
   project.save_street("W".repeat(60), copy project.street().layout, replaces: "Alder Road")
   for i, listing in sample_project().catalogue {
     wide = Lantern { ..listing.lantern, name: "{"W".repeat(29)}{i}", description: "W".repeat(80) }
@@ -117,6 +119,10 @@ test "with the widest names, every section fits a phone and a desk" {
       tab.click(section.label)
       expect not tab.overflows_horizontally(css("html"))
     }
+
+    for control in ["Lanterns", "Add a scheme"] { tab.click(control) }
+    expect not tab.overflows_horizontally(css("dialog"))
+    tab.click("Cancel")
   }
 }
 
@@ -127,7 +133,7 @@ test "with the widest names, no table or badge runs off an A4 sheet" {
   tab.resize(657, 1000)
   tab.set_printing(true)
   boxes = tab.bounding_boxes(css(".paper table, .paper .badge"))
-  expect boxes.size == 9
+  expect boxes.size == 11
 
   // A table's padding hangs ten pixels into each margin.
   for box in boxes { expect box.x + box.width <= 657.0 + 10.0 }

@@ -44,7 +44,9 @@ view Entry(option: Option) {
       view marker(column) { <span class="lamp">"{desk.street.number_of(column)}"</span> }
     </Strip>
     <p class="levels hint">
-      if not candidate.is_scheme { "{candidate.main.watts} W and {candidate.main.lumens.with_commas()} lumens. " }
+      if not candidate.is_scheme {
+        "{candidate.main.watts} W and {candidate.main.lumens.with_commas()} lumens. "
+      }
       "The pavements average {survey.average} lux, and {survey.darkest()} at their darkest. "
       "{units.darkness(survey, minimum)}."
     </p>

@@ -5,12 +5,14 @@ import ../words/units { metres }
 import ./table { Table }
 
 pub view Schedule(scheme: Candidate, street: Street) {
-  rows = street.in_order().map(column => [
-    "{street.number_of(column)}",
-    metres(column.position),
-    column.side.label,
-    scheme.lantern_on(column).name,
-  ].list())
+  rows = street.in_order().map(
+    column => [
+      "{street.number_of(column)}",
+      metres(column.position),
+      column.side.label,
+      scheme.lantern_on(column).name,
+    ].list()
+  )
 
   <section class="column-schedule together">
     <h3>"Schedule of lanterns"</h3>

@@ -25,11 +25,14 @@ pub fn Candidate.lanterns_in(self, street: Street) -> List<Lantern> {
   street.columns.map(column => @lantern_on(column))
 }
 
-pub fn Candidate.has_main_on(self, column: Column) -> Bool { @lantern_on(column).name == @main.name }
+pub fn Candidate.has_main_on(self, column: Column) -> Bool {
+  @lantern_on(column).name == @main.name
+}
 
 pub fn Candidate.is_mixed(self) -> Bool { @others.any(other => other.lantern.name != @main.name) }
 
 pub fn Candidate.with_column_moved(self, from: Column, to: Column) -> Candidate {
-  others = @others.map(other => if other.column == from { Fitting { ..other, column: to } } else { other })
+  others =
+    @others.map(other => if other.column == from { Fitting { ..other, column: to } } else { other })
   Candidate { ..self, others }
 }

@@ -499,7 +499,10 @@ pub fn look_up(scheme: Scheme, catalogue: [Listing]) -> Candidate {
     name: scheme.name,
     is_scheme: true,
     main: lantern_named(catalogue, scheme.main),
-    others: scheme.others.map(other => Fitting { column: other.column, lantern: lantern_named(catalogue, other.lantern) }),
+    others: scheme.others.map(other => Fitting {
+      column: other.column,
+      lantern: lantern_named(catalogue, other.lantern),
+    }),
   }
 }
 
@@ -511,9 +514,13 @@ pub fn Project.on_offer(self) -> List<Candidate> {
 
 // It's a ticked lantern, or a ticked scheme of the chosen street.
 spec fn Project.is_ticked(self, candidate: Candidate) -> Bool {
-  (any listing in @catalogue { listing.is_candidate and candidate == Candidate.of(listing.lantern) })
+  (any listing in @catalogue {
+    listing.is_candidate and candidate == Candidate.of(listing.lantern)
+  })
     or any scheme in @schemes {
-      scheme.is_candidate and scheme.street == @streets[@chosen].name and candidate == look_up(scheme, @catalogue)
+      scheme.is_candidate
+        and scheme.street == @streets[@chosen].name
+        and candidate == look_up(scheme, @catalogue)
     }
 }
 
@@ -526,7 +533,8 @@ pub fn Project.candidates(self) -> List<Candidate> {
 
   lanterns = @catalogue.filter(listing => listing.is_candidate)
   schemes = @schemes.filter(scheme => scheme.is_candidate and scheme.street == @street().name)
-  lanterns.map(listing => Candidate.of(listing.lantern)) + schemes.map(scheme => look_up(scheme, @catalogue))
+  lanterns.map(listing => Candidate.of(listing.lantern))
+    + schemes.map(scheme => look_up(scheme, @catalogue))
 }
 
 // This is the appraisal that every screen shows.
@@ -547,7 +555,9 @@ pub fn Project.appraisal(self) -> Appraisal {
   claim if result.recommended() is some(best) { is_bright_enough(street, best.candidate, @brief) }
   claim if result.recommended() is some(best) { lights_both_ends(street, best.candidate, @brief) }
   claim if result.recommended() is none {
-    every candidate: Candidate { not @is_ticked(candidate) or not is_bright_enough(street, candidate, @brief) }
+    every candidate: Candidate {
+      not @is_ticked(candidate) or not is_bright_enough(street, candidate, @brief)
+    }
   }
 
   appraise(@street(), @candidates(), @brief)

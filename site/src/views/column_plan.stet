@@ -27,7 +27,11 @@ fn dragged(street: Street, drag: Drag?) -> Street? {
 pub view ColumnPlan(candidate: Candidate) {
   var drag: Drag? = none
   live shown = dragged(desk.street, @drag) else desk.street
-  live fitted = if @drag is some(held) { candidate.with_column_moved(held.from, held.to) } else { candidate }
+  live fitted = if @drag is some(held) {
+    candidate.with_column_moved(held.from, held.to)
+  } else {
+    candidate
+  }
 
   fn follow(pointer: PointerEvent) {
     held = @drag else return

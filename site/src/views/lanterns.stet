@@ -102,16 +102,29 @@ action delete(name: Text) {
 pub view CandidateBox(listing: Listing) {
   name = listing.lantern.name
 
-  <Tick name={name} is_ticked={listing.is_candidate} on.tick={desk.change(it => it.set_candidate(name, value))}/>
+  <Tick
+    name={name}
+    is_ticked={listing.is_candidate}
+    on.tick={desk.change(it => it.set_candidate(name, value))}
+  />
 }
 
 pub view SchemeBox(scheme: Scheme) {
-  <Tick name={scheme.name} is_ticked={scheme.is_candidate} on.tick={desk.change(it => it.tick_scheme(scheme.street, scheme.name, value))}/>
+  <Tick
+    name={scheme.name}
+    is_ticked={scheme.is_candidate}
+    on.tick={desk.change(it => it.tick_scheme(scheme.street, scheme.name, value))}
+  />
 }
 
 view Tick(name: Str, is_ticked: Bool, on.tick: Bool) {
   <label class="candidate">
-    <input type="checkbox" aria-label="Compare {name}" checked={is_ticked} on.change={on.tick(checked)}/>
+    <input
+      type="checkbox"
+      aria-label="Compare {name}"
+      checked={is_ticked}
+      on.change={on.tick(checked)}
+    />
     {name}
   </label>
 }

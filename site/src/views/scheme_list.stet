@@ -28,7 +28,9 @@ pub view SchemeList() {
     Row { scheme, mixture: what_goes_where(look_up(scheme, catalogue), desk.street, catalogue) }
   })
 
-  live table = data_table.table(@rows, row => row.scheme.name, @columns, Query { page_size: max(@rows.size, 1) })
+  live table = data_table.table(@rows, row => row.scheme.name, @columns, Query {
+    page_size: max(@rows.size, 1),
+  })
 
   <section class="sheet schemes">
     <header>
@@ -46,7 +48,11 @@ pub view SchemeList() {
           match field {
             "scheme.name" => <SchemeBox scheme={row.scheme}/>
             "mixture" => <span class="mixture">{row.mixture}</span>
-            else => <Actions name={row.scheme.name} on.open={@open_form = :editing(row.scheme)} on.delete={delete(row.scheme)}/>
+            else => <Actions
+              name={row.scheme.name}
+              on.open={@open_form = :editing(row.scheme)}
+              on.delete={delete(row.scheme)}
+            />
           }
         }
       </data_table.Table>

@@ -31,7 +31,11 @@ pub view Strip(
     }
     for i, column in street.columns key i {
       across = column.side.sign * street.layout.to_kerb()
-      <Placed class="spot kerb-{column.side.name}" class.other-lantern={not candidate.has_main_on(column)} area={@frame.spot(F64(column.position), across)}>
+      <Placed
+        class="spot kerb-{column.side.name}"
+        class.other-lantern={not candidate.has_main_on(column)}
+        area={@frame.spot(F64(column.position), across)}
+      >
         marker(column)
       </Placed>
     }
@@ -141,7 +145,9 @@ pub view Key(minimum: Lux, has_mixture: Bool) {
     <span><i class="patch unlit"></i>"Pavement below {minimum} lux"</span>
     <span><i class="lit-front"></i>"Spill on a house front"</span>
     if has_mixture {
-      <span><i class="square-marker"></i>"A square marker is a column without its scheme's main lantern"</span>
+      <span>
+        <i class="square-marker"></i>"A square marker is a column without its scheme's main lantern"
+      </span>
     }
     <span>
       "The pavements are between the thin lines. Widths and short patches are not to scale."

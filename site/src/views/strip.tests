@@ -3,6 +3,7 @@ import test_tabs { BoundingBox, BrowserTab, css, open_tab, wait }
 import ../rules/fixtures { globe, left }
 import ../rules/project { Listing }
 import ../rules/samples { sample_project }
+import ../rules/scheme { Scheme, Swap }
 import ../rules/street { Metres, max_columns }
 import ./opening { open_with }
 import ../rules/lantern { Lantern }
@@ -167,4 +168,26 @@ test "on every plan of any street, each patch shows, and each marker is by its c
       expect_markers_by_their_columns(tab, plan, street, section == "Compare")
     }
   }
+}
+
+test "square markers leave each patch clear too, on a scheme's card and in its form" {
+  set_time_limit(3m)
+  street = awkward_street(each(0, 4))
+  var project = sample_project()
+  project.add_street(street)
+  project.add_listing(Listing { lantern: spotlight, is_candidate: false })
+  for name in ["Avocet", "Bittern", "Curlew", "Dunlin"] { project.set_candidate(name, false) }
+  others = street.columns[1..].map(column => Swap { column, lantern: "Spotlight" })
+  project.save_scheme(Scheme { ..Scheme(street.name, "Spots", "Dunlin"), others })
+  count = project.appraisal().options[0].at_full.all_patches(project.brief.minimum).size
+
+  tab = open_with(project)
+  tab.resize(360, 640)
+  expect_patches_to_show(tab, ".strip", count)
+  expect_markers_by_their_columns(tab, ".strip", street, true)
+  for control in ["Lanterns", "Edit Spots"] { tab.click(control) }
+  wait(1s)
+  expect tab.bounding_box(css(".strip")).width >= 280.0
+  expect_patches_to_show(tab, ".strip", count)
+  expect_markers_by_their_columns(tab, ".strip", street, false)
 }
