@@ -20,6 +20,19 @@ pub fn Candidate.lantern_on(self, column: Column) -> read Lantern {
   @others[index].lantern
 }
 
+pub fn Candidate.put(edit self, lantern: Lantern, column: Column) {
+  claim @name == old @name and @is_scheme == old @is_scheme and @main == old @main
+  claim every other: Column {
+    @lantern_on(other) == if other == column { lantern } else { (old self).lantern_on(other) }
+  }
+
+  if @others.find_where(other => other.column == column) is some(index) {
+    @others[index].lantern = lantern
+  } else {
+    @others.push(Fitting { column, lantern })
+  }
+}
+
 // One lantern for each column.
 pub fn Candidate.lanterns_in(self, street: Street) -> List<Lantern> {
   street.columns.map(column => @lantern_on(column))

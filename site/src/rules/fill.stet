@@ -1,9 +1,9 @@
 // "Fill the gaps", which puts another lantern on the columns that are nearest to the dark.
-import ./candidate { Candidate, Fitting }
+import ./candidate { Candidate }
 import ./lantern { Lantern }
 import ./light { all_working }
 import ./option { Brief, lights_every_metre }
-import ./street { Street }
+import ./street { Column, Street }
 import ./survey { Lux, Survey }
 
 // It's none if the columns with the main lantern run out first.
@@ -24,11 +24,17 @@ pub fn fill_gaps(street: Street, scheme: Candidate, filler: Lantern, brief: Brie
   night = if brief.holds_when_dimmed { brief.late_night() } else { all_working }
   var filled = copy scheme, spare = street.in_order().filter(column => scheme.has_main_on(column))
   loop {
+    invariant every column in spare { scheme.has_main_on(column) }
+    invariant every column: Column {
+      filled.lantern_on(column) == scheme.lantern_on(column)
+        or (scheme.has_main_on(column) and filled.lantern_on(column) == filler)
+    }
+
     metre = darkest_gap(Survey(street, filled, night), brief.minimum) else return filled
 
     // Positions are in tenths of a metre. Of two that are as near, this finds the lower number.
     nearest = try spare.find_min_by(column => (column.position.units - (10 * metre + 5)).abs())
-    filled.others.insert(0, Fitting { column: spare.remove(nearest), lantern: filler })
+    filled.put(filler, spare.remove(nearest))
   }
 }
 

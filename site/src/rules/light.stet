@@ -62,6 +62,18 @@ pub fn Lighting.new(street: Street, candidate: Candidate, night: Night) -> Light
   Lighting { lamps, height: F64(street.layout.column_height) }
 }
 
+pub proof fn same_lanterns_shine_the_same(
+  street: Street,
+  a: Candidate,
+  b: Candidate,
+  night: Night,
+) {
+  require every column in street.columns { a.lantern_on(column) == b.lantern_on(column) }
+  claim if Lighting(street, a, night) returns first and Lighting(street, b, night) returns second {
+    identical(first, second)
+  }
+}
+
 // The lux from one lamp on a level surface that's `drop` metres below it.
 fn Lighting.from_lamp(self, lamp: Lamp, along: F64, across: F64, drop: F64) -> F64 {
   behind = (across - lamp.across) * lamp.outward

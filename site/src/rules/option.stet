@@ -5,7 +5,7 @@ import ./lantern { Cost, DimmedPercent, Lantern, Running }
 import ./light { Lighting, Night, all_working }
 import ./scoring { Figure, Scale, Score, Tally }
 import ./street { Side, Street }
-import ./survey { Lux, Survey, least_across, level }
+import ./survey { Lux, Survey, least_across, level, same_lanterns_read_the_same }
 import ./weights { Weights, can_be_chosen, least_weight, max_weight, with_weight }
 
 pub type Minimum = Lux where 0.01 <= it <= 50, "Enter 0.01 to 50 lux."
@@ -161,3 +161,24 @@ fn evenness(survey: Survey) -> Figure {
 }
 
 pub fn Option.tally(self, weights: Weights) -> Tally { Tally(@scores, weights) }
+
+// A scheme with the same lantern on every column has exactly that lantern's figures and scores.
+pub proof fn one_lantern_throughout_is_that_lantern(
+  street: Street,
+  scheme: Candidate,
+  lantern: Lantern,
+  brief: Brief,
+) {
+  require every column in street.columns { scheme.lantern_on(column) == lantern }
+  require not street.columns.is_empty() or scheme.main == lantern
+
+  claim if assess(street, scheme, brief) returns mixed
+      and assess(street, Candidate.of(lantern), brief) returns alone {
+    Option { ..mixed, name: alone.name, candidate: alone.candidate } == alone
+  }
+
+  spec single = Candidate.of(lantern)
+  prove scheme.lanterns_in(street) == single.lanterns_in(street)
+  proof same_lanterns_read_the_same(street, scheme, single, all_working)
+  proof same_lanterns_read_the_same(street, scheme, single, brief.late_night())
+}

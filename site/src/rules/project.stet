@@ -6,7 +6,7 @@ import ./candidate { Candidate, Fitting }
 import ./lantern { Lantern }
 import ./names { read_alike }
 import ./option { Brief, Option, assess, is_bright_enough, lights_both_ends }
-import ./scheme { Scheme }
+import ./scheme { Scheme, a_scheme_fits_without_a_column, lanterns_move_with_their_columns }
 import ./street { Column, Layout, Street, StreetName }
 
 pub data Listing { lantern: Lantern, is_candidate: Bool }
@@ -45,16 +45,16 @@ pub type Project {
   claim every scheme in @schemes {
     has_lanterns_of(@catalogue, scheme) and any street in @streets { scheme.fits(street) }
   }
-  // A scheme can't be mistaken for any other option on its street.
+  // No scheme has the name of another option on its street.
   // allow(slow-guard): Both lists are short.
   claim every scheme in @schemes {
-    every listing in @catalogue { not read_alike(listing.lantern.name, scheme.name) }
+    every listing in @catalogue { listing.lantern.name != scheme.name }
   }
   // allow(slow-guard): The list is short.
   claim every later in 0..@schemes.size {
     every earlier in 0..later {
       @schemes[earlier].street != @schemes[later].street
-        or not read_alike(@schemes[earlier].name, @schemes[later].name)
+        or @schemes[earlier].name != @schemes[later].name
     }
   }
 
@@ -83,6 +83,16 @@ pub data Gone {}
 
 pub fn Project.new(street: Street, brief: Brief) -> Project {
   Project { streets: [street], chosen: 0, catalogue: [], brief }
+}
+
+// Reading checks the claims above. A scheme's name also has to be one that its form would take.
+pub fn Project.from_file(text: Str) -> Project? {
+  project = try json.try_decode<Project>(text)
+  for scheme in project.schemes {
+    project.check_scheme_name(scheme, scheme.name) catch _ { return none }
+  }
+
+  project
 }
 
 pub fn Project.street(self) -> read Street { @streets[@chosen] }
@@ -237,6 +247,18 @@ pub fn Project.move_column(edit self, from: Column, to: Column) {
 
   name = copy @street().name
   @streets[@chosen].move(from, to)
+  spec moved = @streets[@chosen]
+  prove every it in @schemes {
+    it.street != name
+      or (it.with_column_moved(from, to).fits(moved) and every entry, column in street.columns {
+        it.with_column_moved(from, to).lantern_on(moved.columns[entry]) == it.lantern_on(column)
+      })
+  } by {
+    if it.street == name {
+      lanterns_move_with_their_columns(it, street, moved, from, to)
+    }
+  }
+
   @schemes = @schemes.map(it => if it.street == name { it.with_column_moved(from, to) } else { it })
 }
 
@@ -254,7 +276,17 @@ pub fn Project.remove_column(edit self, column: Column) {
   }
 
   name = copy @street().name
+  spec before = @streets[@chosen]
   @streets[@chosen].remove(column)
+  spec after = @streets[@chosen]
+  prove every it in @schemes { it.street != name or it.without_column(column).fits(after) } by {
+    if it.street == name { a_scheme_fits_without_a_column(it, before, after, column) }
+  }
+
+  prove every it in @schemes {
+    it.street == name or any street in @streets { it.fits(street) }
+  }
+
   @schemes = @schemes.map(it => if it.street == name { it.without_column(column) } else { it })
 }
 
@@ -334,6 +366,10 @@ pub fn Project.save_lantern(edit self, lantern: Lantern, replaces: Str? = none) 
           == if replaces == was.lantern_on(column) { lantern.name } else { was.lantern_on(column) }
       }
     }
+  }
+
+  claim every i, was in old @schemes {
+    @schemes[i] == Scheme { ..was, main: @schemes[i].main, others: @schemes[i].others }
   }
 
   // A scheme that doesn't use it is just as it was.
@@ -490,6 +526,13 @@ fn lantern_named(catalogue: [Listing], name: Str) -> Lantern {
 pub fn look_up(scheme: Scheme, catalogue: [Listing]) -> Candidate {
   require has_lanterns_of(catalogue, scheme)
   claim result.name == scheme.name and result.is_scheme and result.main.name == scheme.main
+  claim result.main == lantern_named(catalogue, scheme.main)
+    and result.others.size == scheme.others.size
+  claim every i, other in scheme.others {
+    result.others[i]
+      == Fitting { column: other.column, lantern: lantern_named(catalogue, other.lantern) }
+  }
+
   claim every column: Column {
     result.lantern_on(column).name == scheme.lantern_on(column)
       and any listing in catalogue { listing.lantern == result.lantern_on(column) }
@@ -569,8 +612,8 @@ pub fn Project.preview(self, scheme: Scheme, street: Street) -> Option? {
   assess(street, look_up(scheme, @catalogue), @brief)
 }
 
-// After a lantern is ticked, unticked, added, edited or deleted, every other lantern that was an
-// option is still there, with the same figures, scores and points.
+// After a lantern or a scheme is ticked, unticked, added, edited or deleted, every other lantern
+// that was an option is still there, with the same figures, scores and points.
 pub proof fn the_others_keep_their_scores(
   before: Project,
   after: Project,
@@ -586,5 +629,46 @@ pub proof fn the_others_keep_their_scores(
         or other_name == option.name
         or (now.options.has(option) and now.tally(option) == was.tally(option))
     }
+  }
+}
+
+// So is every other scheme, unless one of its own lanterns was edited.
+pub proof fn a_scheme_keeps_its_scores(before: Project, after: Project, scheme: Scheme) {
+  require after.streets == before.streets
+    and after.chosen == before.chosen
+    and after.brief == before.brief
+  require scheme.street == before.street().name
+    and before.schemes.has(scheme)
+    and after.schemes.has(scheme)
+  require every was in before.catalogue {
+    not scheme.uses(was.lantern.name)
+      or any listing in after.catalogue { listing.lantern == was.lantern }
+  }
+
+  claim if before.appraisal() returns was and after.appraisal() returns now {
+    every option in was.options {
+      option.name != scheme.name
+        or (now.options.has(option) and now.tally(option) == was.tally(option))
+    }
+  }
+
+  prove lantern_named(before.catalogue, scheme.main) == lantern_named(after.catalogue, scheme.main)
+  prove every other in scheme.others {
+    lantern_named(before.catalogue, other.lantern) == lantern_named(after.catalogue, other.lantern)
+  }
+
+  spec (first, second) = (look_up(scheme, before.catalogue), look_up(scheme, after.catalogue))
+  prove first.others.size == scheme.others.size and second.others.size == scheme.others.size
+  prove every i in 0..scheme.others.size { first.others[i] == second.others[i] }
+  prove first.others == second.others
+  prove look_up(scheme, before.catalogue) == look_up(scheme, after.catalogue)
+  prove every candidate: Candidate {
+    not before.is_ticked(candidate)
+      or candidate.name != scheme.name
+      or (scheme.is_candidate and candidate == look_up(scheme, before.catalogue))
+  }
+
+  prove every candidate: Candidate {
+    not before.is_ticked(candidate) or candidate.name != scheme.name or after.is_ticked(candidate)
   }
 }

@@ -17,14 +17,14 @@ test "any project reads back as it was saved" (
 test "work that was saved before there were schemes opens with none" {
   project = samples.sample_project()
   earlier = json.encode(project).replace(`"schemes":[],`, "")
-  expect not earlier.contains("schemes") and json.try_decode<Project>(earlier) == project
+  expect not earlier.contains("schemes") and Project.from_file(earlier) == project
 }
 
 test "a file is refused if a scheme has something that isn't there, or another option's name" {
   var project = with_gap_mix()
   project.save_scheme(dunlin_with("Plain", []))
   file = json.encode(project)
-  expect json.try_decode<Project>(file) == project
+  expect Project.from_file(file) == project
 
   third = `{"column":{"position":62.0,"side":"left"}`
   (good, bad) = each(
@@ -41,7 +41,7 @@ test "a file is refused if a scheme has something that isn't there, or another o
     ("Plain", " "),
   )
 
-  expect json.try_decode<Project>(file.replace(good, bad)) is none
+  expect Project.from_file(file.replace(good, bad)) is none
 }
 
 test "a scheme's name is its own among the lanterns and its street's schemes" {

@@ -47,8 +47,48 @@ pub fn Scheme.with_column_moved(self, from: Column, to: Column) -> Scheme {
   Scheme { ..self, others }
 }
 
+// Once a column has moved, the scheme fits the street as it now is, and no lantern has changed.
+pub proof fn lanterns_move_with_their_columns(
+  scheme: Scheme,
+  before: Street,
+  after: Street,
+  from: Column,
+  to: Column,
+) {
+  require scheme.fits(before)
+    and after.name == before.name
+    and after.columns.size == before.columns.size
+  require to == from or not before.columns.has(to)
+  require every i, was in before.columns {
+    after.columns[i] == if was == from { to } else { was }
+  }
+
+  spec moved = scheme.with_column_moved(from, to)
+  claim moved.fits(after)
+  claim every i, was in before.columns {
+    moved.lantern_on(after.columns[i]) == scheme.lantern_on(was)
+  }
+}
+
 pub fn Scheme.without_column(self, column: Column) -> Scheme {
+  claim result == Scheme { ..self, others: result.others }
+  claim every other in result.others { other.column != column and @others.has(other) }
+  claim every other: Column {
+    other == column or result.lantern_on(other) == @lantern_on(other)
+  }
+
   Scheme { ..self, others: @others.filter(other => other.column != column) }
+}
+
+pub proof fn a_scheme_fits_without_a_column(
+  scheme: Scheme,
+  before: Street,
+  after: Street,
+  gone: Column,
+) {
+  require scheme.fits(before) and after.name == before.name
+  require every column in before.columns { column == gone or after.columns.has(column) }
+  claim scheme.without_column(gone).fits(after)
 }
 
 pub fn Scheme.with_lantern_renamed(self, from: Str, to: LanternName) -> Scheme {

@@ -1,6 +1,6 @@
 // Walks both pavements with a light meter, and finds the dark patches.
 import ./candidate { Candidate }
-import ./light { Lighting, Night }
+import ./light { Lighting, Night, same_lanterns_shine_the_same }
 import ./street { Column, Layout, Side, Street }
 
 pub type Lux = Decimal(2)
@@ -53,6 +53,15 @@ pub fn Survey.new(street: Street, candidate: Candidate, night: Night) -> Survey 
     average: to_lux(mean, :half_up),
     brightest_window: to_lux(brightest_window(lighting, street.layout), :half_up),
   }
+}
+
+pub proof fn same_lanterns_read_the_same(street: Street, a: Candidate, b: Candidate, night: Night) {
+  require every column in street.columns { a.lantern_on(column) == b.lantern_on(column) }
+  claim if Survey(street, a, night) returns first and Survey(street, b, night) returns second {
+    first == second
+  }
+
+  proof same_lanterns_shine_the_same(street, a, b, night)
 }
 
 // The light in the middle of each metre.

@@ -44,7 +44,7 @@ action open_file(file: File) {
   queue if running
 
   text = await Files.read_text(file)
-  opened = json.try_decode<Project>(text else "") else {
+  opened = Project.from_file(text else "") else {
     toasts.show("That file isn't a saved appraisal, so nothing has changed.", kind: :error)
     return
   }

@@ -1,4 +1,5 @@
 import test_tabs { TabStorageArea, css, open_blank_tab, open_tab }
+import ../rules/fixtures { with_gap_mix }
 
 with test_tabs
 
@@ -60,14 +61,12 @@ test "a file that breaks a rule is refused" {
     (`"length":180`, `"length":100`),
     (`"evenness":35`, `"evenness":101`),
     ("streets", "roads"),
+    (`"lantern":"Bittern"`, `"lantern":"Heron"`),
+    ("Gap mix", "curlew"),
   )
 
   tab = open_tab("/")
-  tab.add_file(
-    "bad.json",
-    "application/json",
-    json.encode(sample_project()).replace(good, bad).bytes,
-  )
+  tab.add_file("bad.json", "application/json", json.encode(with_gap_mix()).replace(good, bad).bytes)
   tab.type(css("input[type=file]"), "bad.json")
   expect tab.is_visible("That file isn't a saved appraisal, so nothing has changed.")
   expect tab.is_disabled("Undo")
