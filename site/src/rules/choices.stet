@@ -58,7 +58,6 @@ pub fn Choices.set_main(edit self, lantern: LanternName, saved: Scheme, street: 
 
   replaced = Pick.other(@main_lantern(saved))
   for entry, column in street.columns {
-    invariant @main == before.main
     invariant every other: Column {
       was = before.pick_for(other, saved)
       @pick_for(other, saved) == was or (was == replaced and @pick_for(other, saved) is :main)

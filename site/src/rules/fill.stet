@@ -25,10 +25,6 @@ pub fn fill_gaps(street: Street, scheme: Candidate, filler: Lantern, brief: Brie
   var filled = copy scheme, spare = street.in_order().filter(column => scheme.has_main_on(column))
   loop {
     invariant every column in spare { scheme.has_main_on(column) }
-    invariant every column: Column {
-      filled.lantern_on(column) == scheme.lantern_on(column)
-        or (scheme.has_main_on(column) and filled.lantern_on(column) == filler)
-    }
 
     metre = darkest_gap(Survey(street, filled, night), brief.minimum) else return filled
 

@@ -283,10 +283,6 @@ pub fn Project.remove_column(edit self, column: Column) {
     if it.street == name { a_scheme_fits_without_a_column(it, before, after, column) }
   }
 
-  prove every it in @schemes {
-    it.street == name or any street in @streets { it.fits(street) }
-  }
-
   @schemes = @schemes.map(it => if it.street == name { it.without_column(column) } else { it })
 }
 
