@@ -26,7 +26,7 @@ test "with no columns, or no brighter lantern, the gaps can't be filled" {
   expect fill_gaps(fixtures.short_street(), mixed(candle, []), candle, brief()) is none
 }
 
-// The ticket's steps, one by one, on a list that has each numbered column's lantern.
+// The fill's steps, one by one, on a list that has each numbered column's lantern.
 fn plain_fill(
   street: Street,
   start: [Lantern],

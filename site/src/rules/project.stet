@@ -229,7 +229,7 @@ pub fn Project.add_columns(edit self, columns: [Column]) {
 
 pub fn Project.move_column(edit self, from: Column, to: Column) {
   spec street = (old self).street()
-  claim differ_only_in_columns(old self, self)
+  claim differ_only_in_columns(old self, self) and @street().columns.size == street.columns.size
   claim if fails {
     identical(self, old self)
   } else {

@@ -187,6 +187,10 @@ test "a long street is filled at its two ends" {
   save_and_compare(tab)
   expect on_last_card(tab, ".badge, header p, .total")
     == ["Recommended", "Dunlin, with Godwit on columns 1 and 27", "78.55"]
+
+  tab.click("Report")
+  expect tab.texts(css(".column-schedule tbody tr > :last-child"))
+    == List<Text>.filled_by(27, i => if i == 0 or i == 26 { "Godwit" } else { "Dunlin" })
 }
 
 // The first tab has put Curlew on column 2 of Gap mix, and hasn't saved that.
