@@ -7,7 +7,7 @@ import ./scoring { Tally }
 import ./street { Street }
 import ./weights { Weights }
 
-// An option's total, in hundredths of a point.
+// An option's total, before it's scaled or rounded.
 pub spec fn points(option: Option, weights: Weights) -> Int {
   opaque
 
@@ -39,8 +39,8 @@ pub spec fn wins(options: [Option], weights: Weights, best: Int) -> Bool {
 pub fn outranks(a: Option, b: Option, weights: Weights) -> Bool {
   claim result == is_better(a, b, weights)
 
-  (a_total, b_total) = (a.tally(weights).total, b.tally(weights).total)
-  a_total > b_total or (a_total == b_total and a.darkest > b.darkest)
+  (a_merit, b_merit) = (a.merit(weights), b.merit(weights))
+  a_merit > b_merit or (a_merit == b_merit and a.darkest > b.darkest)
 }
 
 // The position of the best option that qualifies. Of those that can't be parted, it's the first.
@@ -48,7 +48,7 @@ pub fn find_leader(options: [Option], weights: Weights) -> Int? {
   claim (result is none) == every option in options { not option.qualifies }
   claim if result is some(best) {
     0 <= best < options.size and options[best].qualifies and every option in options {
-      not option.qualifies or option.tally(weights).total <= options[best].tally(weights).total
+      not option.qualifies or option.merit(weights) <= options[best].merit(weights)
     }
   }
 

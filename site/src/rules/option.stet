@@ -160,6 +160,8 @@ fn evenness(survey: Survey) -> Figure {
   Figure.units(survey.darkest().units * 1000 / survey.average.units * 10)
 }
 
+pub fn Option.merit(self, weights: Weights) -> Int { scoring.merit(@scores, weights) }
+
 pub fn Option.tally(self, weights: Weights) -> Tally { Tally(@scores, weights) }
 
 // A scheme with the same lantern on every column has exactly that lantern's figures and scores.

@@ -1,7 +1,7 @@
 // Turns measured figures into scores, and scores into points. A figure is scored on a fixed scale,
 // and never against the best or worst of the candidates, so no candidate can affect another.
 import ./criteria { ByCriterion, Criterion, by_criterion }
-import ./weights { Weights, full_marks }
+import ./weights { Weights, weight_sum }
 
 // A measurement in its criterion's own unit.
 pub type Figure = Decimal(2)
@@ -37,6 +37,11 @@ pub proof fn better_never_scores_less(scale: Scale, criterion: Criterion, a: Fig
   claim scale.score(criterion, a) >= scale.score(criterion, b)
 }
 
+// Each score times its weight, added up. Options are ranked by this, since it's never rounded.
+pub fn merit(scores: ByCriterion<Score>, weights: Weights) -> Int {
+  Criterion.all.sum(criterion => weights.at(criterion) * scores.at(criterion))
+}
+
 // A score is a whole percentage of a whole weight, which is exact to two places. So points are
 // never rounded, and a printed total can't drift from its printed parts.
 pub type Points = Decimal(2)
@@ -50,7 +55,7 @@ pub fn Tally.new(scores: ByCriterion<Score>, weights: Weights) -> Tally {
     result.contributions.at(criterion).units == weights.at(criterion) * scores.at(criterion)
   }
 
-  claim 0 <= result.total.units <= 100 * full_marks(weights)
+  claim 0 <= result.total.units <= 100 * weight_sum(weights)
 
   parts = by_criterion(criterion => Points.units(weights.at(criterion) * scores.at(criterion)))
   Tally { contributions: parts, total: parts.evenness + parts.energy + parts.cost + parts.spill }

@@ -11,5 +11,5 @@ test "each contribution is a weight times a score" {
   scores = ByCriterion<Score> { evenness: 71, energy: 33, cost: 99, spill: 1 }
   tally = Tally(scores, weights_of(33, 27, 21, 19))
   expect Criterion.all.map(it => tally.contributions.at(it)) == [23.43, 8.91, 20.79, 0.19]
-  expect tally.total == 53.32
+  expect tally.total == 53.32 and merit(scores, weights_of(33, 27, 21, 19)) == 5332
 }

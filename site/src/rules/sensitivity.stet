@@ -105,8 +105,8 @@ fn passing_weight(rival: Option, leader: Option, weights: Weights, criterion: Cr
 
   gain = rival.scores.at(criterion) - leader.scores.at(criterion)
   if not rival.qualifies or gain <= 0 { return none }
-  gap = leader.tally(weights).total - rival.tally(weights).total
-  weights.at(criterion) + gap.units / gain + 1
+  gap = leader.merit(weights) - rival.merit(weights)
+  weights.at(criterion) + gap / gain + 1
 }
 
 // Moving one weight changes a lead in proportion to the difference in the scores on that criterion.

@@ -9,19 +9,18 @@ pub const max_weight = 100
 pub type Weight = Int where it >= 0
 pub type Weights = ByCriterion<Weight>
 
-// The total of an option that scored 100 on everything.
-pub fn full_marks(weights: Weights) -> Int {
+pub fn weight_sum(weights: Weights) -> Int {
   weights.evenness + weights.energy + weights.cost + weights.spill
 }
 
 // Weights that were all nothing would leave nothing to choose between the options.
 pub fn can_be_chosen(weights: Weights) -> Bool {
-  Criterion.all.all(criterion => weights.at(criterion) <= max_weight) and full_marks(weights) > 0
+  Criterion.all.all(criterion => weights.at(criterion) <= max_weight) and weight_sum(weights) > 0
 }
 
 // A weight can fall to nothing, unless it's the only one left.
 pub fn least_weight(weights: Weights, criterion: Criterion) -> Weight {
-  if full_marks(weights) == weights.at(criterion) { 1 } else { 0 }
+  if weight_sum(weights) == weights.at(criterion) { 1 } else { 0 }
 }
 
 // The tipping points' claims skip any weight below the least, so that mustn't hide a real setting.

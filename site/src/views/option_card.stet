@@ -1,7 +1,7 @@
 // One candidate's column in the comparison.
 import ../rules/criteria { Criterion }
 import ../rules/option { Option }
-import ../rules/weights { full_marks }
+import ../rules/weights { weight_sum }
 import ../state/desk
 import ../words/schemes
 import ../words/units
@@ -49,7 +49,7 @@ pub view Points(option: Option) {
 
   <div class="points" class.ruled-out={not option.qualifies}>
     <p>
-      <span class="hint">"Total out of {full_marks(desk.brief.weights)}"</span>
+      <span class="hint">"Total out of {weight_sum(desk.brief.weights)}"</span>
       <strong class="total">"{tally.total}"</strong>
     </p>
     <dl>

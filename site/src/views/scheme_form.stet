@@ -9,7 +9,7 @@ import ../rules/option { Option }
 import ../rules/project { Gone, NameOfLantern, NameTaken }
 import ../rules/scheme { Scheme }
 import ../rules/street { Street }
-import ../rules/weights { full_marks }
+import ../rules/weights { weight_sum }
 import ../state/desk
 import ../words/schemes
 import ../words/units
@@ -188,7 +188,7 @@ view Preview(option: Option, street: Street) {
       <span class="end">
         "Total "
         <strong class="total">"{option.tally(weights).total}"</strong>
-        " out of {full_marks(weights)}"
+        " out of {weight_sum(weights)}"
       </span>
     </p>
     <Key minimum={minimum} has_mixture={@candidate.is_mixed()}/>

@@ -3,7 +3,7 @@ import ../rules/appraisal { Appraisal }
 import ../rules/option { Brief, Option }
 import ../rules/sensitivity { Sensitivity, smallest_change }
 import ../rules/street { Street }
-import ../rules/weights { full_marks, max_weight }
+import ../rules/weights { weight_sum, max_weight }
 import ../rules/criteria { Criterion }
 
 pub fn headline(appraisal: Appraisal, street: Street) -> Text {
@@ -31,7 +31,7 @@ pub fn the_minimum(brief: Brief) -> Text {
 fn margin(appraisal: Appraisal) -> Text {
   ranking = appraisal.ranking()
   total = appraisal.tally(ranking[0]).total
-  points = "It has {total} points out of {full_marks(appraisal.brief.weights)}"
+  points = "It has {total} points out of {weight_sum(appraisal.brief.weights)}"
   second = ranking.get(1) else return "{points}, and is the only candidate that is bright enough."
   lead = total - appraisal.tally(second).total
   if lead > 0 {
