@@ -5,7 +5,7 @@ import ./lantern { Lantern }
 import ./option { Brief, Option, assess, is_bright_enough }
 import ./scoring { Tally }
 import ./street { Street }
-import ./weights { Weights }
+import ./weights { Weights, weight_sum }
 
 // An option's total, before it's scaled or rounded.
 pub spec fn points(option: Option, weights: Weights) -> Int {
@@ -111,9 +111,14 @@ pub proof fn rivals_make_no_difference(
 }
 
 pub fn Appraisal.tally(self, option: Option) -> Tally {
-  claim every criterion: Criterion {
-    result.contributions.at(criterion).units
-      == @brief.weights.at(criterion) * option.scores.at(criterion)
+  claim result == Tally(option.scores, @brief.weights)
+
+  // While the weights add up to 100, a contribution is exactly a score's percentage of a weight.
+  claim if weight_sum(@brief.weights) == 100 {
+    every criterion: Criterion {
+      result.contributions.at(criterion).units
+        == @brief.weights.at(criterion) * option.scores.at(criterion)
+    }
   }
 
   option.tally(@brief.weights)

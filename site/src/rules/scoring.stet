@@ -42,21 +42,67 @@ pub fn merit(scores: ByCriterion<Score>, weights: Weights) -> Int {
   Criterion.all.sum(criterion => weights.at(criterion) * scores.at(criterion))
 }
 
-// A score is a whole percentage of a whole weight, which is exact to two places. So points are
-// never rounded, and a printed total can't drift from its printed parts.
 pub type Points = Decimal(2)
 
+// What an option would get if it scored 100 on everything, whatever the weights add up to.
+pub const full_marks = 100
+
+// The points that a merit is worth, to the nearest hundredth. A half goes up.
+fn out_of_100(amount: Int, weights: Weights) -> Points {
+  require amount >= 0 and weight_sum(weights) > 0
+
+  sum = weight_sum(weights)
+  Points.units((2 * full_marks * amount + sum) / (2 * sum))
+}
+
+// The points that a score of 100 on this criterion is worth.
+pub fn share(weights: Weights, criterion: Criterion) -> Points {
+  require weight_sum(weights) > 0
+
+  spec sum = weights.evenness + weights.energy + weights.cost + weights.spill
+  claim -sum < 2 * (result.units * sum - 10_000 * weights.at(criterion)) <= sum
+
+  out_of_100(100 * weights.at(criterion), weights)
+}
+
+// An option's points as they're shown. A printed total can't drift from its printed parts.
 pub type Tally { pub readonly contributions: ByCriterion<Points>, pub readonly total: Points }
   claim @total
     == @contributions.evenness + @contributions.energy + @contributions.cost + @contributions.spill
 
 pub fn Tally.new(scores: ByCriterion<Score>, weights: Weights) -> Tally {
-  claim every criterion: Criterion {
-    result.contributions.at(criterion).units == weights.at(criterion) * scores.at(criterion)
+  require weight_sum(weights) > 0
+
+  spec whole = weights.evenness + weights.energy + weights.cost + weights.spill
+  spec earned = weights.evenness * scores.evenness
+    + weights.energy * scores.energy
+    + weights.cost * scores.cost
+    + weights.spill * scores.spill
+
+  // The total is out of 100, to the nearest hundredth, and a half goes up.
+  claim -whole < 2 * (result.total.units * whole - 100 * earned) <= whole
+  claim 0 <= result.total <= 100
+
+  // A contribution is less than a hundredth from its exact value, so one that needs no rounding
+  // gets none.
+  claim every it: Criterion {
+    (result.contributions.at(it).units * whole - 100 * weights.at(it) * scores.at(it)).abs() < whole
   }
 
-  claim 0 <= result.total.units <= 100 * weight_sum(weights)
+  // Four parts that were each rounded to the nearest might not add up to the total. So they're
+  // rounded down, and the spare hundredths go to those that lost most, or to the first of equals.
+  sum = weight_sum(weights)
+  total = out_of_100(merit(scores, weights), weights)
+  scaled = by_criterion(it => full_marks * weights.at(it) * scores.at(it))
+  lost = by_criterion(it => scaled.at(it) % sum)
+  spare = total.units - Criterion.all.sum(it => scaled.at(it) / sum)
+  contributions = by_criterion(it => {
+    ahead = Criterion.all.count(other => {
+      lost.at(other) > lost.at(it) or (lost.at(other) == lost.at(it) and Int(other) < Int(it))
+    })
 
-  parts = by_criterion(criterion => Points.units(weights.at(criterion) * scores.at(criterion)))
-  Tally { contributions: parts, total: parts.evenness + parts.energy + parts.cost + parts.spill }
+    Points.units(scaled.at(it) / sum + if ahead < spare { 1 } else { 0 })
+  })
+
+  Tally { contributions, total }
 }

@@ -1,7 +1,8 @@
-// A criterion's weight is the most points that it can add to a total.
+// A criterion's weight says how much it counts against the other three.
 //
 // The weights aren't made to add up to 100. Moving one would then mean rounding the other three,
-// and in a close race that rounding is enough to pass the lead back and forth.
+// and in a close race that rounding is enough to pass the lead back and forth. Only the points
+// that are shown are scaled to 100.
 import ./criteria { ByCriterion, Criterion }
 
 pub const max_weight = 100

@@ -57,19 +57,21 @@ test "the lead changes at the stated weight, and not one before" {
   expect tab.texts(css(".leader h3")) == [winner]
 }
 
-test "a typed weight stops at 100, and changes only its own contribution" {
+test "a typed weight stops at 100, and moves no other slider" {
   tab = open_tab("/")
   tab.type("Spill weight", "250")
   tab.press("enter")
   expect tab.value("Spill weight") == "100" and tab.value("Spill slider") == "100"
-  expect tab.texts(css(".leader .contribution")) == ["14.70", "16.75", "15.50", "79.00"]
-  expect tab.texts(css(".leader .points p > *")) == ["Total out of 185", "125.95"]
+  expect ["Evenness", "Energy", "Lifetime cost"].map(name => tab.value("{name} slider"))
+    == ["35", "25", "25"]
+  expect tab.texts(css(".leader .contribution")) == ["7.95", "9.05", "8.38", "42.70"]
+  expect tab.texts(css(".leader .points p > *")) == ["Total out of 100", "68.08"]
 }
 
 test "the last weight can't be taken away" {
   tab = open_tab("/")
   for name in ["Evenness", "Energy", "Lifetime cost", "Spill"] { tab.type("{name} slider", "0") }
-  expect tab.value("Spill slider") == "1" and tab.texts(css(".leader .total")) == ["0.79"]
+  expect tab.value("Spill slider") == "1" and tab.texts(css(".leader .total")) == ["79.00"]
 }
 
 test "the minimum decides who may be recommended" {

@@ -1,7 +1,7 @@
 // One candidate's column in the comparison.
 import ../rules/criteria { Criterion }
 import ../rules/option { Option }
-import ../rules/weights { weight_sum }
+import ../rules/scoring { full_marks }
 import ../state/desk
 import ../words/schemes
 import ../words/units
@@ -49,7 +49,7 @@ pub view Points(option: Option) {
 
   <div class="points" class.ruled-out={not option.qualifies}>
     <p>
-      <span class="hint">"Total out of {weight_sum(desk.brief.weights)}"</span>
+      <span class="hint">"Total out of {full_marks}"</span>
       <strong class="total">"{tally.total}"</strong>
     </p>
     <dl>
@@ -60,7 +60,7 @@ pub view Points(option: Option) {
           <dt>{criterion.label}</dt>
           <dd class="contribution">"{tally.contributions.at(criterion)}"</dd>
           <dd class="working hint">
-            "{measured} earns {score}% of {desk.brief.weights.at(criterion)}"
+            "{measured} earns {score}% of {units.share(desk.brief.weights, criterion)}"
           </dd>
           <dd class="bar" aria-hidden="true"><span style.width="{score}%"></span></dd>
         </div>

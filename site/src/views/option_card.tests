@@ -1,5 +1,6 @@
 // The figures here come from a separate implementation of the report's stated method.
 import test_tabs { BrowserTab, css, open_tab }
+import ./opening { open_with_weights }
 
 with test_tabs
 
@@ -14,6 +15,73 @@ test "each total is printed above its contributions and their working" {
     "£1,215 earns 62% of 25",
     "1.67 lux earns 79% of 15",
   ]
+}
+
+fn expect_verdict(tab: BrowserTab, leader: Str, sentence: Str) {
+  expect tab.texts(css(".leader h3")) == [leader]
+  expect tab.texts(css(".verdict p")) == [
+    "{sentence} Dunlin is ruled out, whatever its score, for falling below the minimum of 1.00 lux.",
+  ]
+}
+
+test "doubling every weight changes nothing on the cards" {
+  tab = open_with_weights([70, 50, 50, 30])
+  expect tab.texts(css(".option")) == open_tab("/", browser: "other").texts(css(".option"))
+  expect tab.texts(css("[aria-label=Avocet] .points :is(p > *, dd)"))[..4]
+    == ["Total out of 100", "56.50", "12.95", "24.6% earns 37% of 35"]
+  expect_verdict(tab, "Curlew", "It has 58.80 points out of 100, which is 1.75 more than Bittern.")
+  expect tab.value("Evenness slider") == "70"
+  expect tab.texts(css(".weight-evenness .tipping")) == ["Bittern wins at 83."]
+}
+
+test "weights that add up to more than 100 give marks out of 100" {
+  tab = open_with_weights([35, 30, 25, 15])
+  expect tab.texts(css(".total")) == ["56.90", "56.57", "59.19", "68.76"]
+  expect_verdict(tab, "Curlew", "It has 59.19 points out of 100, which is 2.29 more than Avocet.")
+  expect tab.texts(css(".leader .contribution")) == ["14.00", "19.14", "14.76", "11.29"]
+  expect tab.texts(css(".leader .working"))[1] == "79.2 kWh earns 67% of 28.57"
+}
+
+test "weights that add up to less than 100 give marks out of 100" {
+  tab = open_with_weights([35, 0, 25, 15])
+  expect tab.texts(css(".total")) == ["53.67", "60.40", "56.07", "61.47"]
+  expect_verdict(tab, "Bittern", "It has 60.40 points out of 100, which is 4.33 more than Curlew.")
+  expect tab.texts(css(".leader .contribution")) == ["33.13", "0.00", "16.67", "10.60"]
+  expect tab.texts(css(".leader .working"))[3] == "3.79 lux earns 53% of 20"
+}
+
+test "a weight that's the only one has all the marks" {
+  tab = open_with_weights([0, 1, 0, 0])
+  expect tab.texts(css(".total")) == ["65.00", "47.00", "67.00", "87.00"]
+  expect tab.texts(css("[aria-label=Curlew] .working"))[..2]
+    == ["26.8% earns 42% of 0", "79.2 kWh earns 67% of 100"]
+}
+
+test "a lead that's too small to show still wins, though the runner-up is brighter" {
+  tab = open_with_weights([61, 45, 40, 15])
+  expect tab.texts(css(".total"))[1..3] == ["57.40", "57.40"]
+  expect_verdict(
+    tab,
+    "Curlew",
+    "It has 57.40 points out of 100, which is less than 0.01 more than Bittern.",
+  )
+
+  expect tab.texts(css(".weight-evenness .tipping")) == ["Avocet wins at 1 and Bittern wins at 62."]
+}
+
+test "a true tie goes to the brighter darkest point" {
+  expect_verdict(
+    open_with_weights([0, 5, 10, 5]),
+    "Curlew",
+    "It has 67.50 points out of 100, as does Avocet, "
+      + "and is preferred because its darkest point is brighter.",
+  )
+}
+
+test "the printed contributions add up where their nearest hundredths wouldn't" {
+  tab = open_with_weights([35, 28, 25, 15])
+  expect tab.texts(css(".leader :is(.total, .contribution)"))
+    == ["59.04", "14.27", "18.21", "15.05", "11.51"]
 }
 
 test "the highest total is ruled out, and its strip shows why" {

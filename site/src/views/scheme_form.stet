@@ -8,8 +8,8 @@ import ../rules/light { all_working }
 import ../rules/option { Option }
 import ../rules/project { Gone, NameOfLantern, NameTaken }
 import ../rules/scheme { Scheme }
+import ../rules/scoring { full_marks }
 import ../rules/street { Street }
-import ../rules/weights { weight_sum }
 import ../state/desk
 import ../words/schemes
 import ../words/units
@@ -188,7 +188,7 @@ view Preview(option: Option, street: Street) {
       <span class="end">
         "Total "
         <strong class="total">"{option.tally(weights).total}"</strong>
-        " out of {weight_sum(weights)}"
+        " out of {full_marks}"
       </span>
     </p>
     <Key minimum={minimum} has_mixture={@candidate.is_mixed()}/>

@@ -58,6 +58,21 @@ test "a scheme is made by hand, and edited" {
   expect on_last_card(tab, "header p") == ["Curlew, with Avocet on column 3"]
 }
 
+test "a scheme is marked out of 100 in its form and on its card, and the weights are kept as set" {
+  tab = open_tab("/")
+  tab.type("Spill slider", "40")
+  begin(tab, "Gap mix")
+  for number in [3, 6] { tab.type("Lantern on column {number}", "Bittern") }
+  expect tab.texts(css("dialog .outcome .end")) == ["Total 64.64 out of 100"]
+  save_and_compare(tab)
+  expect on_last_card(tab, ".badge, .total, .contribution")
+    == ["Recommended", "64.64", "15.12", "14.80", "15.20", "19.52"]
+  expect tab.has_text(css(".verdict p"), "which is 1.80 more than Curlew.")
+  tab.reload()
+  expect ["Evenness", "Energy", "Lifetime cost", "Spill"].map(name => tab.value("{name} weight"))
+    == ["35", "25", "25", "40"]
+}
+
 test "a scheme of one lantern ties with it, and has a name of its own on its street" {
   tab = open_tab("/")
   begin(tab, "All Curlew", main: "Curlew")

@@ -1,9 +1,10 @@
 // The appraisal's findings in sentences, which the comparison and the report share.
 import ../rules/appraisal { Appraisal }
 import ../rules/option { Brief, Option }
+import ../rules/scoring { full_marks }
 import ../rules/sensitivity { Sensitivity, smallest_change }
 import ../rules/street { Street }
-import ../rules/weights { weight_sum, max_weight }
+import ../rules/weights { max_weight }
 import ../rules/criteria { Criterion }
 
 pub fn headline(appraisal: Appraisal, street: Street) -> Text {
@@ -31,11 +32,13 @@ pub fn the_minimum(brief: Brief) -> Text {
 fn margin(appraisal: Appraisal) -> Text {
   ranking = appraisal.ranking()
   total = appraisal.tally(ranking[0]).total
-  points = "It has {total} points out of {weight_sum(appraisal.brief.weights)}"
+  points = "It has {total} points out of {full_marks}"
   second = ranking.get(1) else return "{points}, and is the only candidate that is bright enough."
   lead = total - appraisal.tally(second).total
   if lead > 0 {
     "{points}, which is {lead} more than {second.name}."
+  } else if ranking[0].merit(appraisal.brief.weights) > second.merit(appraisal.brief.weights) {
+    "{points}, which is less than 0.01 more than {second.name}."
   } else if ranking[0].darkest > second.darkest {
     "{points}, as does {second.name}, and is preferred because its darkest point is brighter."
   } else {

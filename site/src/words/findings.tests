@@ -13,9 +13,9 @@ fn reasons_for(candidates: [Lantern]) -> Text {
 test "a tie is admitted, with what settled it" {
   twin = Lantern { ..globe, name: "Twin" }
   expect reasons_for([globe, twin])
-    == "It has 27.00 points out of 50, as does Twin, and is preferred only because it is listed first."
+    == "It has 54.00 points out of 100, as does Twin, and is preferred only because it is listed first."
   expect reasons_for([globe, Lantern { ..twin, lumens: 5000 }])
-    == "It has 27.00 points out of 50, as does Globe, and is preferred because its darkest point is brighter."
+    == "It has 54.00 points out of 100, as does Globe, and is preferred because its darkest point is brighter."
 }
 
 test "an empty appraisal says what's missing" {
@@ -127,7 +127,7 @@ test "a tie goes to the brighter of two that read the same when dimmed" {
   expect appraisal.options.map(option => option.at_full.darkest()) == [1.02, 1.03]
   expect appraisal.options.map(option => option.when_dimmed.darkest()) == [0.51, 0.51]
   expect reasons(appraisal, short_street())
-    == "It has 27.00 points out of 50, as does Twin, and is preferred because its darkest point is brighter."
+    == "It has 54.00 points out of 100, as does Twin, and is preferred because its darkest point is brighter."
 }
 
 test "the nearest miss is given at the output where the minimum is held" {

@@ -3,6 +3,7 @@ import ../rules/criteria { Criterion }
 import ../rules/scoring { Figure }
 import ../rules/street { Metres }
 import ../rules/survey { Lux, Survey }
+import ../rules/weights { Weights }
 
 pub const reach_explained = "A reach is the distance, in column heights, at which the light on the ground has fallen to a quarter."
 
@@ -17,6 +18,10 @@ fn trimmed(decimal: Str) -> Str {
 pub fn metres(distance: Metres) -> Text { "{trimmed("{distance}")} m" }
 
 pub fn pounds(amount: Int) -> Text { "£{amount.with_commas()}" }
+
+pub fn share(weights: Weights, criterion: Criterion) -> Text {
+  trimmed("{scoring.share(weights, criterion)}")
+}
 
 // A figure is written in full, so that a reader can work out its score.
 pub fn figure(criterion: Criterion, amount: Figure) -> Text {
