@@ -10,8 +10,14 @@ import ./table { Table }
 
 fn scale_row(criterion: Criterion, brief: Brief) -> List<Text> {
   (worst, best) = brief.scales.at(criterion).worst_and_best(criterion)
-  weight = "{brief.weights.at(criterion)}"
-  [criterion.label, criterion.measure, figure(criterion, worst), figure(criterion, best), weight]
+  [
+    criterion.label,
+    criterion.measure,
+    figure(criterion, worst),
+    figure(criterion, best),
+    "{brief.weights.at(criterion)}",
+    units.share(brief.weights, criterion),
+  ]
 }
 
 pub view Scoring() {
@@ -19,17 +25,23 @@ pub view Scoring() {
     <h3>"How the options were scored"</h3>
     <p>
       "An option is ruled out if, with all lamps working, any metre of pavement is below "
-      "{findings.the_minimum(desk.brief)}. Each figure earns a whole percentage of its weight, on a "
-      "straight scale that does not depend on the other options. Equal totals go to the option whose "
-      "darkest point is brighter, and then to the first in the catalogue."
+      "{findings.the_minimum(desk.brief)}. Each figure earns a whole percentage of its criterion's "
+      "share, on a straight scale that does not depend on the other options. Options are ranked on "
+      "their totals before rounding. Totals that are exactly equal go to the option whose darkest "
+      "point is brighter, and then to the first in the catalogue."
       if desk.appraisal.has_scheme() { " Schemes come after the lanterns, oldest first." }
     </p>
     <Table
       label="Scales"
-      headings={["Criterion", "Measure", "Earns nothing", "Earns 100%", "Weight"]}
+      headings={["Criterion", "Measure", "Earns nothing", "Earns 100%", "Weight", "Share"]}
       rows={Criterion.all.map(criterion => scale_row(criterion, desk.brief))}
-      figures={3}
+      figures={4}
     />
+    <p class="shares">
+      "A criterion's share of the 100 points is its weight, times 100, over the sum of the four "
+      "weights. Shares and totals are rounded to the nearest 0.01, so the shares may not add up to "
+      "exactly 100. Each contribution is rounded up or down so that the four add up to their total."
+    </p>
     for criterion in Criterion.all {
       warning = findings.off_the_scale(desk.appraisal, criterion) else continue
       <p class="off-scale">{warning}</p>

@@ -1,7 +1,7 @@
 import test_tabs { BrowserTab, css, open_tab, wait }
 import ../rules/fixtures { dunlin_with, with_gap_mix }
 import ../rules/samples { sample_project }
-import ../views/opening { open_with }
+import ../views/opening { open_with, open_with_weights }
 
 with test_tabs
 
@@ -146,10 +146,10 @@ test "the street's costs are six times a column's" {
 test "the report states its scales, and any figure that's off one" {
   tab = open_report()
   expect rows(tab, "scoring") == [
-    "Evenness | Darkest point against the average | 10% | 50% | 35",
-    "Energy | Per column, per year | 180 kWh | 30 kWh | 25",
-    "Lifetime cost | Per column, over 25 years | £2,200 | £600 | 25",
-    "Spill | On the brightest house front | 8.00 lux | 0.00 lux | 15",
+    "Evenness | Darkest point against the average | 10% | 50% | 35 | 35",
+    "Energy | Per column, per year | 180 kWh | 30 kWh | 25 | 25",
+    "Lifetime cost | Per column, over 25 years | £2,200 | £600 | 25 | 25",
+    "Spill | On the brightest house front | 8.00 lux | 0.00 lux | 15 | 15",
   ]
 
   expect tab.count(css(".off-scale")) == 0
@@ -157,6 +157,33 @@ test "the report states its scales, and any figure that's off one" {
   for control in ["Compare", "Compare Egret", "Report"] { tab.click(control) }
   expect tab.texts(css(".off-scale"))
     == ["Spill is off the scale for Egret, and is scored as if it were at the end."]
+}
+
+test "the report gives marks out of 100, each weight's share, and tipping points as weights" {
+  tab = open_with_weights([35, 30, 25, 15])
+  tab.click("Report")
+  expect tab.has_text(
+    css(".recommendation"),
+    "It has 59.19 points out of 100, which is 2.29 more than Avocet.",
+  )
+
+  expect tab.texts(css(".total")) == ["59.19", "56.90", "56.57", "68.76"]
+  expect tab.count(css(".points span", text: "Total out of 100")) == 4
+  expect tab.texts(css(".contribution"))[..4] == ["14.00", "19.14", "14.76", "11.29"]
+  expect tab.texts(css(".working"))[1] == "79.2 kWh earns 67% of 28.57"
+  expect tab.texts(css(".scoring thead th"))[4..] == ["Weight", "Share"]
+  expect tab.texts(css(".scoring tbody tr > :nth-child(n + 5)"))
+    == ["35", "33.33", "30", "28.57", "25", "23.81", "15", "14.29"]
+  expect tab.has_text(css(".shares"), "its weight, times 100, over the sum of the four weights.")
+  expect rows(tab, "tipping-points")[1] == "Energy | 30 | By 14, to 16: Bittern wins | No change"
+}
+
+test "the report says why totals that look alike needn't go to the brighter option" {
+  tab = open_with_weights([61, 45, 40, 15])
+  tab.click("Report")
+  expect tab.texts(css(".entry :is(h4, .total)"))[..4] == ["Curlew", "57.40", "Bittern", "57.40"]
+  expect tab.has_text(css(".recommendation"), "which is less than 0.01 more than Bittern.")
+  expect tab.has_text(css(".scoring"), "Options are ranked on their totals before rounding.")
 }
 
 test "the assumptions follow the engineer's settings" {

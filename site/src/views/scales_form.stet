@@ -15,7 +15,7 @@ fn scale(criterion: Criterion, ends: Ends) -> Scale {
   )
 }
 
-// Sets the figures that earn none of a criterion's weight, and all of it.
+// Sets the figures that earn none of a criterion's share, and all of it.
 pub view ScalesForm(on.close) {
   fn save(ends: ByCriterion<Ends>) {
     scales = ByCriterion {
