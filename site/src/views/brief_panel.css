@@ -49,7 +49,7 @@ input:invalid { border-color: var(--destructive); outline-color: var(--destructi
 }
 
 .leads span + span { box-shadow: inset 1px 0 var(--card) }
-.tipping { margin-inline: 7px; overflow-wrap: anywhere }
+.tipping, .off-scale { margin-inline: 7px; overflow-wrap: anywhere }
 
 .candidates {
   display: grid;

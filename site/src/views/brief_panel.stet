@@ -67,6 +67,11 @@ view WeightSlider(found: Sensitivity) {
       }
     </div>
     <p class="tipping hint">{findings.tipping_note(found, desk.appraisal.options)}</p>
+    // A street with no columns has no cards, and no figures to speak of.
+    if not desk.street.columns.is_empty()
+        and findings.off_the_scale(desk.appraisal, criterion) is some(warning) {
+      <p class="off-scale hint">{warning}</p>
+    }
   </div>
 }
 

@@ -74,6 +74,26 @@ test "the last weight can't be taken away" {
   expect tab.value("Spill slider") == "1" and tab.texts(css(".leader .total")) == ["79.00"]
 }
 
+test "a figure that's off its scale is pointed out under that slider alone" {
+  tab = open_tab("/")
+  tab.type("Street to appraise", "Foundry Terrace")
+  expect tab.count(css(".off-scale")) == 0
+  for name in ["Egret", "Godwit"] { tab.click("Compare {name}") }
+  expect tab.texts(css(".weight-spill .off-scale"))
+    == ["Spill is off the scale for Egret and Godwit, and is scored as if it were at the end."]
+  expect tab.count(css(".off-scale")) == 1
+  for name in ["Egret", "Godwit"] { tab.click("Compare {name}") }
+  expect tab.count(css(".off-scale")) == 0
+}
+
+test "as in the report, nothing is called off the scale on a street with no columns" {
+  var project = sample_project()
+  project.add_street(Street("Bare Lane", layout))
+  tab = open_with(project)
+  expect tab.is_visible("Enter the columns") and tab.count(css(".weight")) == 4
+  expect tab.count(css(".off-scale")) == 0
+}
+
 test "the minimum decides who may be recommended" {
   (minimum, leader) = each(("0.68", "Dunlin"), ("0.69", "Curlew"), ("1.22", "Bittern"))
   tab = open_tab("/")
