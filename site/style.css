@@ -38,9 +38,10 @@ h1, h2, h3 { font-family: var(--font-heading); letter-spacing: 0; overflow-wrap:
 .lantern-4 { --lantern: #b03f68 }
 .lantern-5 { --lantern: #66721c }
 .lantern-6 { --lantern: #55657a }
-.lantern-7 { --lantern: #b23c2a }
+.lantern-7 { --lantern: #2b7d1f }
 .lantern-8 { --lantern: #4b4fc0 }
 .lantern-9 { --lantern: #7a5a48 }
+.lantern-10 { --lantern: #24508f }
 
 .panel {
   padding: 1rem;

@@ -1,6 +1,8 @@
 #!/usr/bin/env -S python3 -B
-"""Reads back the colours that Chromium gives the lamps and captions on Compare."""
+"""Reads back the colours that Chromium gives the lamps, captions, frames and bands on Compare."""
+import colorsys
 import itertools
+import re
 import unittest
 
 from chromium import enter_scheme, open_tab
@@ -34,6 +36,18 @@ READ_CARDS = """() => {
     }
   })
 }"""
+
+READ_FRAMES_AND_BANDS = """name => ({
+  frames: [...document.querySelectorAll(".option")].map(it => getComputedStyle(it).borderTopColor),
+  bands: [...document.querySelectorAll(`.leads [title^="${name} wins"]`)]
+    .map(it => getComputedStyle(it).backgroundColor),
+})"""
+
+
+def is_red(colour):
+    """Counts anything within 25 degrees of red, which takes in rose and brick."""
+    hue, _, _ = colorsys.rgb_to_hsv(*map(int, re.findall(r"\d+", colour)))
+    return not 25 < hue * 360 < 335
 
 
 def lamp(lantern, number):
@@ -94,6 +108,25 @@ class CardColours(unittest.TestCase):
         self.assertEqual(self.first_lines()[4], ["95 m dark in 2 patches", PINK])
         corners = [card["corners"] for card in tab.run(READ_CARDS)]
         self.assertEqual(corners, [["50%"] * 6] * 4 + [["50%", "50%", "0px"] * 2])
+
+    def test_the_first_scheme_has_a_colour_of_its_own_that_is_not_red_as_the_catalogue_shrinks(self):
+        tab.enter("Spill slider", "40")
+        enter_scheme(tab, "Gap mix", "Dunlin", {3: "Bittern", 6: "Bittern"})
+        tab.click("dialog button", "Save")
+        for deleted in [None, "Godwit", "Fulmar", "Egret", "Avocet"]:
+            if deleted:
+                tab.click("[role=tab]", "Lanterns")
+                tab.click(f"[aria-label='Delete {deleted}']")
+                tab.click("dialog button", "Delete")
+            tab.click("[role=tab]", "Compare")
+            with self.subTest(deleted=deleted):
+                self.assertEqual(tab.texts(".leader h3"), ["Gap mix"])
+                self.assertNotIn(deleted, tab.texts(".candidate"))
+                seen = tab.run(READ_FRAMES_AND_BANDS, "Gap mix")
+                *lanterns, scheme = seen["frames"]
+                self.assertFalse(is_red(scheme), scheme)
+                self.assertNotIn(scheme, lanterns)
+                self.assertEqual(seen["bands"], [scheme] * 4)
 
     def test_a_dimmed_lamp_is_not_out(self):
         tab.click("button", "Late night")
