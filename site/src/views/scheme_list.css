@@ -1,2 +1,2 @@
 .schemes { margin-top: 1.75rem }
-.mixture { overflow-wrap: anywhere }
+.mixture, .schemes :global(.candidate) { overflow-wrap: anywhere }

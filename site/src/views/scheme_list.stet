@@ -18,7 +18,7 @@ Row is fields.Fields
 pub view SchemeList() {
   var open_form: Form<Scheme> = :closed
   live columns = [
-    column("scheme.name", "Candidate", sortable: false),
+    column("scheme.name", "Candidate", sortable: false, cell_class: "wrap"),
     column("mixture", "What goes where", sortable: false, cell_class: "wrap"),
     data_table.actions_column("Actions", width: 96),
   ]

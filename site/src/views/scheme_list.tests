@@ -1,0 +1,45 @@
+import test_tabs { BrowserTab, css }
+import ../rules/fixtures { layout, left }
+import ../rules/lantern { LanternName }
+import ../rules/samples { sample_project }
+import ../rules/scheme { Scheme, Swap }
+import ../rules/street { Layout, Metres }
+import ./opening { open_with }
+
+with test_tabs
+
+// The scheme has each of the seven lanterns on four or five of 30 columns.
+fn open_long_scheme(name: LanternName) -> BrowserTab {
+  var project = sample_project()
+  project.save_street("Long Road", Layout { ..layout, length: 400 })
+  columns = List.filled_by(30, i => left(Metres(5 + 13 * i)))
+  project.add_columns(columns)
+  swaps = List.filled_by(30, i => Swap {
+    column: columns[i],
+    lantern: project.catalogue[i % 7].lantern.name,
+  })
+
+  others = swaps.filter(swap => swap.lantern != "Avocet")
+  project.save_scheme(Scheme { ..Scheme("Long Road", name, "Avocet"), others })
+  tab = open_with(project)
+  tab.click("Lanterns")
+  tab
+}
+
+test "a long name is shown whole, beside a long account of what goes where" {
+  set_time_limit(2m)
+  name = each("Scheme number 1 of the long st", "WWWWWWWWWWWWWWWWWWWWWWWWWWWWWW")
+  tab = open_long_scheme(name)
+  for width in [1280, 800, 360] {
+    tab.resize(width, 900)
+    expect tab.texts(css(".schemes .candidate")) == [name]
+    for part in [".schemes .candidate", ".schemes tbody tr > :has(.candidate)", "html"] {
+      expect not tab.overflows_horizontally(css(part))
+    }
+
+    (row, label) =
+      (tab.bounding_box(css(".schemes tbody tr")), tab.bounding_box(css(".schemes .candidate")))
+    expect label.y >= row.y and label.y + label.height <= row.y + row.height
+    expect row.x + row.width <= F64(width)
+  }
+}
