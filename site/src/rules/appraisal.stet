@@ -124,6 +124,20 @@ pub fn Appraisal.tally(self, option: Option) -> Tally {
   option.tally(@brief.weights)
 }
 
+// Rounding may make two totals look alike, but it never shows the better option with fewer points,
+// and never parts two that are tied.
+pub proof fn totals_keep_their_order(a: Option, b: Option, weights: Weights) {
+  require weight_sum(weights) > 0 and points(a, weights) >= points(b, weights)
+
+  claim if a.tally(weights) returns first and b.tally(weights) returns second {
+    first.total >= second.total
+  }
+
+  prove if a.tally(weights) returns first and b.tally(weights) returns second {
+    (second.total.units - first.total.units) * weight_sum(weights) < weight_sum(weights)
+  }
+}
+
 pub fn Appraisal.recommended(self) -> read Option? {
   claim (result is none) == (@leader is none)
   claim if @leader is some(best) { result == @options[best] }

@@ -39,7 +39,8 @@ pub proof fn better_never_scores_less(scale: Scale, criterion: Criterion, a: Fig
 
 // Each score times its weight, added up. Options are ranked by this, since it's never rounded.
 pub fn merit(scores: ByCriterion<Score>, weights: Weights) -> Int {
-  Criterion.all.sum(criterion => weights.at(criterion) * scores.at(criterion))
+  parts = by_criterion(criterion => weights.at(criterion) * scores.at(criterion))
+  parts.evenness + parts.energy + parts.cost + parts.spill
 }
 
 pub type Points = Decimal(2)
@@ -70,17 +71,20 @@ pub type Tally { pub readonly contributions: ByCriterion<Points>, pub readonly t
   claim @total
     == @contributions.evenness + @contributions.energy + @contributions.cost + @contributions.spill
 
+spec fn earned(scores: ByCriterion<Score>, weights: Weights) -> Int {
+  weights.evenness * scores.evenness
+    + weights.energy * scores.energy
+    + weights.cost * scores.cost
+    + weights.spill * scores.spill
+}
+
 pub fn Tally.new(scores: ByCriterion<Score>, weights: Weights) -> Tally {
   require weight_sum(weights) > 0
 
   spec whole = weights.evenness + weights.energy + weights.cost + weights.spill
-  spec earned = weights.evenness * scores.evenness
-    + weights.energy * scores.energy
-    + weights.cost * scores.cost
-    + weights.spill * scores.spill
 
   // The total is out of 100, to the nearest hundredth, and a half goes up.
-  claim -whole < 2 * (result.total.units * whole - 100 * earned) <= whole
+  claim -whole < 2 * (result.total.units * whole - 100 * earned(scores, weights)) <= whole
   claim 0 <= result.total <= 100
 
   // A contribution is less than a hundredth from its exact value, so one that needs no rounding
@@ -90,19 +94,74 @@ pub fn Tally.new(scores: ByCriterion<Score>, weights: Weights) -> Tally {
   }
 
   // Four parts that were each rounded to the nearest might not add up to the total. So they're
-  // rounded down, and the spare hundredths go to those that lost most, or to the first of equals.
+  // rounded down, and then given the hundredths that are spare.
   sum = weight_sum(weights)
   total = out_of_100(merit(scores, weights), weights)
   scaled = by_criterion(it => full_marks * weights.at(it) * scores.at(it))
-  lost = by_criterion(it => scaled.at(it) % sum)
-  spare = total.units - Criterion.all.sum(it => scaled.at(it) / sum)
-  contributions = by_criterion(it => {
+  (kept, lost) = (by_criterion(it => scaled.at(it) / sum), by_criterion(it => scaled.at(it) % sum))
+  spare = total.units - (kept.evenness + kept.energy + kept.cost + kept.spill)
+  prove -sum < 2 * (spare * sum - (lost.evenness + lost.energy + lost.cost + lost.spill)) <= sum
+  extra = hand_out(spare, lost, sum)
+  Tally { contributions: by_criterion(it => Points.units(kept.at(it) + extra.at(it))), total }
+}
+
+// One each goes to those that lost most, or to the first of those that lost the same.
+fn hand_out(spare: Int, lost: ByCriterion<Int>, sum: Int) -> ByCriterion<Int> {
+  proved require every it: Criterion { 0 <= lost.at(it) < sum }
+  proved require -sum
+    < 2 * (spare * sum - (lost.evenness + lost.energy + lost.cost + lost.spill))
+    <= sum
+  claim result.evenness + result.energy + result.cost + result.spill == spare
+  claim every it: Criterion {
+    result.at(it) == 0 or (result.at(it) == 1 and lost.at(it) > 0)
+  }
+
+  by_criterion(it => {
     ahead = Criterion.all.count(other => {
       lost.at(other) > lost.at(it) or (lost.at(other) == lost.at(it) and Int(other) < Int(it))
     })
 
-    Points.units(scaled.at(it) / sum + if ahead < spare { 1 } else { 0 })
+    if ahead < spare { 1 } else { 0 }
   })
+}
 
-  Tally { contributions, total }
+// Multiplying all four weights by one number changes no total. The number may be a fraction.
+pub proof fn only_proportions_matter(
+  scores: ByCriterion<Score>,
+  weights: Weights,
+  multiplied: Weights,
+  numerator: Int,
+  denominator: Int,
+) {
+  require weight_sum(weights) > 0 and weight_sum(multiplied) > 0
+  require numerator > 0 and denominator > 0
+  require every it: Criterion {
+    multiplied.at(it) * denominator == weights.at(it) * numerator
+  }
+
+  claim if Tally(scores, weights) returns before and Tally(scores, multiplied) returns after {
+    after.total == before.total
+  }
+
+  spec (first, second) = (earned(scores, weights), earned(scores, multiplied))
+  prove second * denominator == first * numerator
+  prove weight_sum(multiplied) * denominator == weight_sum(weights) * numerator
+  prove second * weight_sum(weights) == first * weight_sum(multiplied)
+  proof equal_fractions_round_alike(
+    100 * first,
+    weight_sum(weights),
+    100 * second,
+    weight_sum(multiplied),
+  )
+}
+
+proof fn equal_fractions_round_alike(a: Int, under_a: Int, b: Int, under_b: Int) {
+  require a >= 0 and b >= 0 and under_a > 0 and under_b > 0 and a * under_b == b * under_a
+  claim (2 * a + under_a) / (2 * under_a) == (2 * b + under_b) / (2 * under_b)
+
+  spec rounded = (2 * a + under_a) / (2 * under_a)
+  spec rest = 2 * a + under_a - rounded * 2 * under_a
+  spec other_rest = 2 * b + under_b - rounded * 2 * under_b
+  prove other_rest * under_a == rest * under_b
+  prove 0 <= other_rest < 2 * under_b
 }

@@ -62,3 +62,18 @@ test "no other four contributions that make the total are nearer to the exact on
     }
   }
 }
+
+type Tenth = Int where 0 <= it <= 10
+type Factor = Int where 2 <= it <= 10
+
+test "multiplying all four weights changes no contribution or share" (
+  scores: ByCriterion<Score>,
+  settings: [Tenth; 4],
+  factor: Factor,
+) {
+  weights = weights_of(settings[0], settings[1], settings[2], settings[3])
+  if weight_sum(weights) == 0 { return }
+  multiplied: Weights = by_criterion(it => weights.at(it) * factor)
+  expect Tally(scores, multiplied) == Tally(scores, weights)
+  for it in Criterion.all { expect share(multiplied, it) == share(weights, it) }
+}
