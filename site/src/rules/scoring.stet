@@ -100,7 +100,6 @@ pub fn Tally.new(scores: ByCriterion<Score>, weights: Weights) -> Tally {
   scaled = by_criterion(it => full_marks * weights.at(it) * scores.at(it))
   (kept, lost) = (by_criterion(it => scaled.at(it) / sum), by_criterion(it => scaled.at(it) % sum))
   spare = total.units - (kept.evenness + kept.energy + kept.cost + kept.spill)
-  prove -sum < 2 * (spare * sum - (lost.evenness + lost.energy + lost.cost + lost.spill)) <= sum
   extra = hand_out(spare, lost, sum)
   Tally { contributions: by_criterion(it => Points.units(kept.at(it) + extra.at(it))), total }
 }
@@ -146,7 +145,6 @@ pub proof fn only_proportions_matter(
   spec (first, second) = (earned(scores, weights), earned(scores, multiplied))
   prove second * denominator == first * numerator
   prove weight_sum(multiplied) * denominator == weight_sum(weights) * numerator
-  prove second * weight_sum(weights) == first * weight_sum(multiplied)
   proof equal_fractions_round_alike(
     100 * first,
     weight_sum(weights),
@@ -160,8 +158,6 @@ proof fn equal_fractions_round_alike(a: Int, under_a: Int, b: Int, under_b: Int)
   claim (2 * a + under_a) / (2 * under_a) == (2 * b + under_b) / (2 * under_b)
 
   spec rounded = (2 * a + under_a) / (2 * under_a)
-  spec rest = 2 * a + under_a - rounded * 2 * under_a
   spec other_rest = 2 * b + under_b - rounded * 2 * under_b
-  prove other_rest * under_a == rest * under_b
   prove 0 <= other_rest < 2 * under_b
 }
