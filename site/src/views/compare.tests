@@ -180,3 +180,17 @@ test "strips in one row stay level, however much a scheme's card has to say" {
     expect cards[3].y == cards[2].y and strips[3].y == strips[2].y
   }
 }
+
+test "contributions in one row stay level when a long share takes one card's working onto two lines" {
+  set_time_limit(2m)
+  tab = open_with(with_gap_mix())
+  tab.type("Spill slider", "41")
+  for width in [360, 375, 390, 1265, 1280] {
+    tab.resize(width, 800)
+    tops = ["Avocet", "Bittern"].map(name => {
+      tab.bounding_boxes(css("[aria-label={name}] .contribution")).map(box => box.y.round())
+    })
+
+    expect tops[0].size == 4 and tops[0] == tops[1]
+  }
+}

@@ -47,6 +47,11 @@ dl > div { display: grid; grid-template-columns: 1fr auto; margin-top: 0.45rem; 
 .bar { height: 3px; margin-top: 2px; background: var(--secondary); print-color-adjust: exact }
 .bar span { display: block; height: 100%; background: var(--lantern) }
 
+/* A line of working may wrap on one card only. Rows of one height keep the cards level. */
+.option .points { display: grid; grid-template-rows: auto 1fr }
+.option dl { display: grid; grid-auto-rows: 1fr }
+.option dl > div { align-content: start }
+
 @container (width < 11.5rem) {
   .hint { font-size: 0.68rem }
   .total { font-size: 1.25rem }
