@@ -45,6 +45,10 @@ test "the patch beside a failed lamp can be pointed at, on a crowded street" {
   box = tab.bounding_box(patch_on("Dunlin", extent))
   expect box.width >= 5.0 and box.height >= 5.0
 
+  // A scroll hides a tooltip, so the strip is brought into view before the patch is pointed at.
+  tab.hover(css("[aria-label=Dunlin] .strip"))
+  wait(1s)
+
   // Pointing fails if anything else is on top there.
   for x in [1.0, box.width - 1.0] {
     for y in [1.0, box.height - 1.0] { tab.point_at(patch_on("Dunlin", extent), x, y) }
