@@ -53,3 +53,65 @@ Each of these was seen, and may be deliberate.
 5. **Separate changes to one weight are undone together.** Type 50 for evenness and press Enter, look
    at the report, and then do the same with 60. Undo goes to 35, and not to 50.
 6. **Escape discards a filled-in form without asking,** though a reload asks first.
+
+## 8 January 2027, a second review, at 2d4bec9
+
+One small bug was found, which shows only in a high-contrast theme. No saved work was lost. The code
+hasn't changed since the first review, so its bug and its questions still stand.
+
+### What was tried
+
+All of it was on the built page, in Chromium, in places that the first review doesn't list.
+
+- The pools of light, as drawn. At 24,000 points on 60 generated streets, the colour's band was
+  within 10% of the light that a separate model gives.
+- 100 generated projects were opened one over another, 25 on each screen. Each time, the text, fields
+  and plans were the same as on a freshly loaded page.
+- Dragging a column past and onto another, off the plan, in the middle of typing, with Escape and by
+  touch. Holding Enter on Remove, double-clicking Add and Delete, and Ctrl+Z after a deletion.
+- Killing the browser half a second after a change, with two tabs open. Coming back by Back, or
+  waking a frozen tab, after another tab's change. Saved work that's unreadable, or stored as an
+  earlier version did, and a file with a byte order mark.
+- Refused numbers, invisible names, names such as `__proto__`, and editing in a sorted list.
+- Printing in dark mode, with a message on the screen, and with tables that run over a page. Light
+  and dark high-contrast themes.
+- By the separate model, every mixture of two sample lanterns on the sample streets, against the
+  steps of **Fill the gaps**.
+
+### Bugs
+
+1. **In a light high-contrast theme, the darkest ground is drawn white, and dark patches all but
+   vanish.**
+   - *Input:* Turn on forced colours with a light scheme, as a Windows contrast theme does. This was
+     seen with Chromium's emulation of `forced-colors: active`. On a fresh page, knock out lamp 3.
+   - *Right answer:* The unlit stretch is the darkest part of each strip, and its patches stand out.
+     SPEC.md has her knock out a lamp "to see where the pavement goes dark", and README.md says that
+     every patch that a caption counts can be seen.
+   - *What it did:* Ground below 0.25 lux is pure white, while the pools keep their colours. So
+     Dunlin, which is darkest at 0.17 lux, has a white band right across the road that looks brighter
+     than any pool. The patches lose their pink hatching, and are thin black outlines on navy. The
+     key's ten colours are one black bar. The captions and scores are right.
+
+### For the owner to decide
+
+Each of these was seen, and may be deliberate.
+
+1. **"Curlew can't fill the gaps" can be untrue, and hide the winner.** On Foundry Terrace, set the
+   minimum to 2.3, add a scheme of Avocet, and fill it with Curlew. It says that, and changes nothing.
+   Yet Curlew on columns 2, 3 and 4, chosen by hand, leaves no dark patch, and is recommended by 7.90
+   over Bittern. The steps and the sentence are the ones that the ticket asked for, and on the samples
+   they miss only when the minimum is within 0.06 lux of the best mixture. Should it say only that it
+   found no way?
+2. **"Side of the road" goes back to Left after each Add.** On Alder Road, choose Right, type 85 and
+   press Enter, then type 150 and press Enter. The second column is on the left. Should the side stay?
+3. **Looking at another street ends Redo.** Add a street, press Undo, and choose Limes Avenue. The
+   new street can't be brought back. This is the first review's fourth question, within one tab.
+4. **A price of 24.86p a kWh is refused without a reason.** Tariffs are often quoted so. The hint says
+   only "Up to 200", the message is "This isn't valid.", and the field goes back to 26.0. Should it
+   take two places, or say that it takes one?
+5. **The report can name a weight that she can't set.** Tick only Curlew, Dunlin, Fulmar and Godwit.
+   It says that Godwit would win if evenness "rose from 35 to 316", and never that weights stop at
+   100. README.md says so, but a committee might ask her to try it.
+6. **Two colours can mislead.** With only Dunlin and Egret ticked, Egret is recommended in the rose
+   that schemes avoid because it looks ruled out. And with the sample lanterns, a street's fourth
+   scheme has exactly Avocet's blue, even when only five options are ticked.
