@@ -108,3 +108,29 @@ test "any other comma parts two columns" {
   tab.click("Add")
   expect tab.count(css(".gap")) == 6 + added
 }
+
+fn sides(tab: BrowserTab) -> List<Text> {
+  List.filled_by(tab.count(css(".gap")), i => tab.value("Side of column {i + 1}"))
+}
+
+test "columns that are typed one at a time all go on the side that she chose" {
+  tab = open_street()
+  tab.type("Street to appraise", "Limes Avenue")
+  for number in [6, 4, 2] { tab.click("Remove column {number}") }
+  tab.type("Side of the road", "Right")
+  for position in ["48", "156", "249"] {
+    tab.type("Positions (m)", position)
+    tab.press("enter")
+  }
+
+  expect sides(tab) == ["left", "right", "left", "right", "left", "right"]
+  expect tab.value("Positions (m)") == "" and tab.value("Side of the road") == "right"
+  tab.click("Compare")
+  expect tab.texts(css(".leader :is(h3, .total)")) == ["Bittern", "66.40"]
+  tab.click("Street")
+  expect tab.value("Side of the road") == "right"
+
+  tab.reload()
+  tab.click("Street")
+  expect tab.browser_messages().is_empty() and tab.value("Side of the road") == "left"
+}
