@@ -134,3 +134,34 @@ test "columns that are typed one at a time all go on the side that she chose" {
   tab.click("Street")
   expect tab.browser_messages().is_empty() and tab.value("Side of the road") == "left"
 }
+
+type Errand = add | add_a_mistake | remove | undo | look_away | switch_street
+
+fn add_at(tab: BrowserTab, position: Int) {
+  tab.type(css("[name=positions]"), "{position}")
+  tab.click("Add")
+}
+
+test "whatever else she does, a new column goes on the side that she last chose" {
+  set_time_limit(2m)
+  side = each(Side.left, :right)
+  tab = open_street()
+  tab.type("Side of the road", side.label)
+  for i, errand in Errand.all {
+    match errand {
+      :add => add_at(tab, 100)
+      :add_a_mistake => add_at(tab, 500)
+      :remove => tab.click("Remove column 2")
+      :undo => tab.click("Undo")
+      :look_away => for section in ["Lanterns", "Street"] { tab.click(section) }
+      :switch_street => tab.type("Street to appraise", "Foundry Terrace")
+    }
+
+    expect tab.value("Side of the road") == side.name
+
+    // Each is nearer the start than any column so far, so it becomes column 1.
+    add_at(tab, 7 - i)
+    expect tab.value("Position of column 1") == "{7 - i}.0"
+    expect tab.value("Side of column 1") == side.name and tab.value("Positions (m)") == ""
+  }
+}
