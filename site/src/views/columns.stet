@@ -92,7 +92,7 @@ fn add_columns(positions: Text, side: Side) {
   }
 }
 
-// These are outside the view, so that a list that's half typed outlasts a look at another section.
+// These are outside the view, so that they outlast a look at another section or street.
 var typed_positions = ""
 var typed_side = Side.left
 
@@ -108,7 +108,6 @@ pub view AddColumns() {
     on.submit={
       add_columns(form)
       @typed_positions = ""
-      @typed_side = :left
     }
   >
     <h3>"Add columns"</h3>
