@@ -171,6 +171,33 @@ pub fn Appraisal.ranking(self) -> List<Option> {
   [@options[best]] + rest
 }
 
+// It's no worse in any of the five figures that the report prints, and better in at least one.
+spec fn is_plainly_better(a: Option, b: Option) -> Bool {
+  gains = [
+    a.darkest.units - b.darkest.units,
+    b.cost.total() - a.cost.total(),
+    b.energy.units - a.energy.units,
+    b.figures.spill.units - a.figures.spill.units,
+    a.figures.evenness.units - b.figures.evenness.units,
+  ]
+
+  gains.all(gain => gain >= 0) and gains.any(gain => gain > 0)
+}
+
+// Whatever the weights and scales, no option is ranked above one that's plainly better.
+pub proof fn the_plainly_better_is_ranked_higher(
+  street: Street,
+  candidates: [Candidate],
+  brief: Brief,
+) {
+  claim if appraise(street, candidates, brief) returns appraisal
+      and appraisal.ranking() returns ranking {
+    every later in 0..ranking.size {
+      every earlier in 0..later { not is_plainly_better(ranking[later], ranking[earlier]) }
+    }
+  }
+}
+
 pub spec fn Appraisal.has_distinct_names(self) -> Bool {
   @options.all_distinct(option => option.name)
 }

@@ -1,5 +1,5 @@
-import ./fixtures { brief, globe, scored, short_street, singly, weights_of }
-import ./lantern { Lantern }
+import ./fixtures { brief, globe, mixed, right, scored, short_street, singly, weights_of }
+import ./lantern { Heights, Lantern, LanternName }
 
 const candle = Lantern { ..globe, name: "Candle", lumens: 1000, watts: 5, price: 10 }
 const thrifty = Lantern { ..globe, name: "Thrifty", watts: 20 }
@@ -60,6 +60,48 @@ test "an option's place counts those with more points, more light or an earlier 
       expect appraisal.place_of(option) == 1 + qualifying.count(other => other < merits[i])
     } else {
       expect appraisal.place_of(option) is none
+    }
+  }
+}
+
+// Each grade is too small a change to move a score by much, so equal totals are common.
+data Tweak { lumens: Grade, watts: Grade, price: Grade, reach: Grade }
+
+fn Tweak.lantern(self, name: LanternName) -> Lantern {
+  Lantern {
+    ..globe,
+    name,
+    lumens: 4500 + 4 * @lumens,
+    watts: 30 + @watts,
+    price: 210 + @price,
+    reach_behind: 1 + Heights.units(@reach),
+  }
+}
+
+test "no option is ranked below one that it beats or equals in every figure" (
+  tweaks: [Tweak; 3],
+  settings: [Grade; 4],
+) {
+  var street = short_street(), asked = brief()
+  street.add(right(5))
+  for criterion in Criterion.all { asked.set_weight(criterion, settings[Int(criterion)]) }
+  lanterns = List.filled_by(3, i => tweaks[i].lantern("No. {i}"))
+  scheme = mixed(lanterns[0], [(right(5), lanterns[1])])
+  ranking = appraise(street, singly(lanterns) + [scheme], asked).ranking()
+  expect ranking.size == 4
+
+  // For each of these, more is better.
+  figures = ranking.map(it => [
+    it.at_full.darkest().units,
+    -it.cost.total(),
+    -it.energy.units,
+    -it.figures.spill.units,
+    it.figures.evenness.units,
+  ])
+
+  for place, lower in figures {
+    for higher in figures[..place] {
+      expect higher == lower or [0, 1, 2, 3, 4].any(i => higher[i] > lower[i])
     }
   }
 }
