@@ -27,8 +27,10 @@ pub view Scoring() {
       "An option is ruled out if, with all lamps working, any metre of pavement is below "
       "{findings.the_minimum(desk.brief)}. Each figure earns a whole percentage of its criterion's "
       "share, on a straight scale that does not depend on the other options. Options are ranked on "
-      "their totals before rounding. Totals that are exactly equal go to the option whose darkest "
-      "point is brighter, and then to the first in the catalogue."
+      "their totals before rounding. Totals that are exactly equal go to the first of these that "
+      "parts them, whatever the weights: the brighter darkest point at full output, the lower "
+      "lifetime cost for the whole street, less energy for the whole street, the lower spill figure, "
+      "the higher evenness figure, and then the first in the catalogue."
       if desk.appraisal.has_scheme() { " Schemes come after the lanterns, oldest first." }
     </p>
     <Table

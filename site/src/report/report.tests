@@ -186,6 +186,18 @@ test "the report says why totals that look alike needn't go to the brighter opti
   expect tab.has_text(css(".scoring"), "Options are ranked on their totals before rounding.")
 }
 
+test "the report gives the order in which equal totals are settled" {
+  tab = open_tab("/")
+  tab.click("Report")
+  expect tab.has_text(
+    css(".scoring"),
+    "Totals that are exactly equal go to the first of these that parts them, whatever the weights: "
+      + "the brighter darkest point at full output, the lower lifetime cost for the whole street, "
+      + "less energy for the whole street, the lower spill figure, the higher evenness figure, and "
+      + "then the first in the catalogue.",
+  )
+}
+
 test "the assumptions follow the engineer's settings" {
   tab = open_tab("/")
   tab.type("Late-night output (%)", "45")

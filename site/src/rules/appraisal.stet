@@ -2,9 +2,10 @@
 import ./candidate { Candidate }
 import ./criteria { Criterion }
 import ./lantern { Lantern }
-import ./option { Brief, Option, assess, is_bright_enough }
+import ./option { Brief, Option, assess, is_bright_enough, no_worse_never_scores_less }
 import ./scoring { Tally }
 import ./street { Street }
+import ./ties { reason_to_prefer, wins_a_tie }
 import ./weights { Weights, weight_sum }
 
 // An option's total, before it's scaled or rounded.
@@ -20,7 +21,7 @@ pub spec fn points(option: Option, weights: Weights) -> Int {
 
 pub spec fn is_better(a: Option, b: Option, weights: Weights) -> Bool {
   lead = points(a, weights) - points(b, weights)
-  if lead == 0 { a.darkest > b.darkest } else { lead > 0 }
+  if lead == 0 { wins_a_tie(a, b) } else { lead > 0 }
 }
 
 // The option at `best` qualifies, no other that does is better, and any as good is listed later.
@@ -35,12 +36,11 @@ pub spec fn wins(options: [Option], weights: Weights, best: Int) -> Bool {
   }
 }
 
-// Equal totals are settled by the brighter darkest reading.
 pub fn outranks(a: Option, b: Option, weights: Weights) -> Bool {
   claim result == is_better(a, b, weights)
 
   (a_merit, b_merit) = (a.merit(weights), b.merit(weights))
-  a_merit > b_merit or (a_merit == b_merit and a.darkest > b.darkest)
+  a_merit > b_merit or (a_merit == b_merit and reason_to_prefer(a, b) is not none)
 }
 
 // The position of the best option that qualifies. Of those that can't be parted, it's the first.
@@ -184,16 +184,41 @@ spec fn is_plainly_better(a: Option, b: Option) -> Bool {
   gains.all(gain => gain >= 0) and gains.any(gain => gain > 0)
 }
 
+proof fn plainly_better_is_better(street: Street, a: Candidate, b: Candidate, brief: Brief) {
+  require not street.columns.is_empty()
+
+  claim if assess(street, a, brief) returns first
+      and assess(street, b, brief) returns second
+      and is_plainly_better(first, second) {
+    is_better(first, second, brief.weights)
+  }
+
+  no_worse_never_scores_less(street, a, b, brief)
+}
+
 // Whatever the weights and scales, no option is ranked above one that's plainly better.
 pub proof fn the_plainly_better_is_ranked_higher(
   street: Street,
   candidates: [Candidate],
   brief: Brief,
 ) {
+  // Nothing is ranked on a street that has no lamps.
+  require not street.columns.is_empty()
+
   claim if appraise(street, candidates, brief) returns appraisal
       and appraisal.ranking() returns ranking {
     every later in 0..ranking.size {
       every earlier in 0..later { not is_plainly_better(ranking[later], ranking[earlier]) }
+    }
+  }
+
+  if appraise(street, candidates, brief) returns appraisal {
+    prove every i, a in appraisal.options {
+      every j, b in appraisal.options {
+        not is_plainly_better(a, b) or is_better(a, b, brief.weights)
+      }
+    } by {
+      plainly_better_is_better(street, candidates[i], candidates[j], brief)
     }
   }
 }

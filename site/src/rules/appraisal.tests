@@ -1,4 +1,6 @@
-import ./fixtures { brief, globe, mixed, right, scored, short_street, singly, weights_of }
+import ./fixtures {
+  brief, globe, mixed, right, scored, short_street, singly, street_with, weights_of,
+}
 import ./lantern { Heights, Lantern, LanternName }
 
 const candle = Lantern { ..globe, name: "Candle", lumens: 1000, watts: 5, price: 10 }
@@ -17,7 +19,12 @@ test "nothing is recommended from no candidates, or from dark ones" {
   expect appraise(short_street(), singly([candle]), brief()).leader is none
 }
 
-test "a tie goes to the brighter option, and then to the first" {
+test "nothing is ranked on a street with no columns" (lantern: Lantern) {
+  least = Brief { ..brief(), minimum: 0.01 }
+  expect appraise(street_with([]), singly([lantern]), least).ranking().is_empty()
+}
+
+test "a tie goes to the brighter option, or to the first if no figure parts them" {
   even = weights_of(25, 25, 25, 25)
   (a, b) = (scored(10, 20, 30, 40), scored(40, 30, 20, 10))
   expect find_leader([a, b], even) == 0

@@ -51,7 +51,7 @@ pub fn Lantern.purchases(self) -> Int {
 }
 
 // What one column costs over the period, in whole pounds.
-pub data Cost { lanterns: Int, electricity: Int, upkeep: Int }
+pub data Cost { lanterns: Size, electricity: Size, upkeep: Size }
 
 pub fn Cost.total(self) -> Int { @lanterns + @electricity + @upkeep }
 

@@ -3,7 +3,7 @@ import ./candidate { Candidate }
 import ./criteria { ByCriterion, Criterion, by_criterion }
 import ./lantern { Cost, DimmedPercent, Lantern, Running }
 import ./light { Lighting, Night, all_working }
-import ./scoring { Figure, Scale, Score, Tally }
+import ./scoring { Figure, Scale, Score, Tally, better_never_scores_less }
 import ./street { Side, Street }
 import ./survey { Lux, Survey, least_across, level, same_lanterns_read_the_same }
 import ./weights { Weights, can_be_chosen, least_weight, max_weight, with_weight }
@@ -110,8 +110,10 @@ pub fn assess(street: Street, candidate: Candidate, brief: Brief) -> Option {
   scored: List<Lantern> = if lanterns.is_empty() { [candidate.main] } else { copy lanterns }
   figures = ByCriterion {
     evenness: evenness(at_full),
-    energy: Figure.units(mean(scored.map(lantern => energy_units(lantern, brief.running)))),
-    cost: Figure(mean(scored.map(lantern => lantern.cost(brief.running).total()))),
+    energy: Figure.units(
+      mean(scored.sum(lantern => energy_units(lantern, brief.running)), scored.size)
+    ),
+    cost: Figure(mean(scored.sum(lantern => lantern.cost(brief.running).total()), scored.size)),
     spill: Figure.units(at_full.brightest_window.units),
   }
 
@@ -137,16 +139,18 @@ fn energy_units(lantern: Lantern, running: Running) -> Int {
   lantern.watt_hours_a_year(running) / 10
 }
 
-fn mean(amounts: [Int]) -> Int {
-  require not amounts.is_empty()
+fn mean(sum: Int, count: Int) -> Int {
+  require count > 0
 
   // It's the nearest whole number, and a half goes up.
-  claim -amounts.size < 2 * (result * amounts.size - amounts.sum()) <= amounts.size
+  claim -count < 2 * (result * count - sum) <= count
 
-  (2 * amounts.sum() + amounts.size).floor_div(2 * amounts.size)
+  (2 * sum + count).floor_div(2 * count)
 }
 
 fn sum_of(costs: [Cost]) -> Cost {
+  claim result.total() == costs.sum(cost => cost.total())
+
   Cost {
     lanterns: costs.sum(cost => cost.lanterns),
     electricity: costs.sum(cost => cost.electricity),
@@ -163,6 +167,58 @@ fn evenness(survey: Survey) -> Figure {
 pub fn Option.merit(self, weights: Weights) -> Int { scoring.merit(@scores, weights) }
 
 pub fn Option.tally(self, weights: Weights) -> Tally { Tally(@scores, weights) }
+
+proof fn scores_come_from_the_means(street: Street, candidate: Candidate, brief: Brief) {
+  require not street.columns.is_empty()
+
+  claim if assess(street, candidate, brief) returns option {
+    option.figures.energy.units == mean(option.energy.units, street.columns.size)
+      and option.figures.cost.units == 100 * mean(option.cost.total(), street.columns.size)
+      and every it: Criterion {
+        option.scores.at(it) == brief.scales.at(it).score(it, option.figures.at(it))
+      }
+  }
+}
+
+proof fn means_keep_their_order(less: Int, more: Int, count: Int) {
+  require count > 0 and less <= more
+  claim if mean(less, count) returns first and mean(more, count) returns second { first <= second }
+}
+
+// It's no worse in any figure that's scored. Energy and cost are the whole street's.
+pub spec fn is_no_worse(a: Option, b: Option) -> Bool {
+  a.figures.evenness >= b.figures.evenness
+    and a.energy <= b.energy
+    and a.cost.total() <= b.cost.total()
+    and a.figures.spill <= b.figures.spill
+}
+
+pub proof fn no_worse_never_scores_less(street: Street, a: Candidate, b: Candidate, brief: Brief) {
+  require not street.columns.is_empty()
+
+  claim if assess(street, a, brief) returns first
+      and assess(street, b, brief) returns second
+      and is_no_worse(first, second) {
+    every it: Criterion { first.scores.at(it) >= second.scores.at(it) }
+  }
+
+  scores_come_from_the_means(street, a, brief)
+  scores_come_from_the_means(street, b, brief)
+  if assess(street, a, brief) returns first
+      and assess(street, b, brief) returns second
+      and is_no_worse(first, second) {
+    means_keep_their_order(first.energy.units, second.energy.units, street.columns.size)
+    means_keep_their_order(first.cost.total(), second.cost.total(), street.columns.size)
+    better_never_scores_less(
+      brief.scales.evenness, :evenness, first.figures.evenness, second.figures.evenness,
+    )
+    better_never_scores_less(
+      brief.scales.energy, :energy, first.figures.energy, second.figures.energy,
+    )
+    better_never_scores_less(brief.scales.cost, :cost, first.figures.cost, second.figures.cost)
+    better_never_scores_less(brief.scales.spill, :spill, first.figures.spill, second.figures.spill)
+  }
+}
 
 // A scheme with the same lantern on every column has exactly that lantern's figures and scores.
 pub proof fn one_lantern_throughout_is_that_lantern(

@@ -4,6 +4,7 @@ import ../rules/option { Brief, Option }
 import ../rules/scoring { full_marks }
 import ../rules/sensitivity { Sensitivity, smallest_change }
 import ../rules/street { Street }
+import ../rules/ties { TieBreak, reason_to_prefer }
 import ../rules/weights { max_weight }
 import ../rules/criteria { Criterion }
 
@@ -39,11 +40,19 @@ fn margin(appraisal: Appraisal) -> Text {
     "{points}, which is {lead} more than {second.name}."
   } else if ranking[0].merit(appraisal.brief.weights) > second.merit(appraisal.brief.weights) {
     "{points}, which is less than 0.01 more than {second.name}."
-  } else if ranking[0].darkest > second.darkest {
-    "{points}, as does {second.name}, and is preferred because its darkest point is brighter."
   } else {
-    "{points}, as does {second.name}, and is preferred only because it is listed first."
+    reason = preference(reason_to_prefer(ranking[0], second))
+    "{points}, as does {second.name}, and is preferred {reason}."
   }
+}
+
+table preference(reason: TieBreak?) -> Str {
+  some(:darkest)  => "because its darkest point is brighter"
+  some(:cost)     => "because it costs less"
+  some(:energy)   => "because it uses less energy"
+  some(:spill)    => "because it spills less light"
+  some(:evenness) => "because its light is more even"
+  none            => "only because it is listed first"
 }
 
 fn exclusions(appraisal: Appraisal) -> Text? {

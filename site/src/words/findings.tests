@@ -39,10 +39,18 @@ test "a note with two tipping points ends with the one that's beyond the slider"
 }
 
 fn plain_leader(options: [Option], weights: Weights) -> Text {
-  var best = (-1, 0, 0)
+  var best = (-1, [0; 5], 0)
   for i, option in options {
     total = Criterion.all.sum(it => weights.at(it) * option.scores.at(it))
-    if option.qualifies { best = max(best, (total, option.darkest.units, -i)) }
+    figures = [
+      option.darkest.units,
+      -option.cost.total(),
+      -option.energy.units,
+      -option.figures.spill.units,
+      option.figures.evenness.units,
+    ]
+
+    if option.qualifies { best = max(best, (total, figures, -i)) }
   }
 
   options[-best.2].name
