@@ -183,6 +183,47 @@ test "a fill changes nothing where nothing is dark" {
     and in_form(tab)[0] == "Dunlin on every column"
 }
 
+test "trying each main lantern in turn keeps the columns that have their own" {
+  set_time_limit(2m)
+  given = each("by hand", "by a fill", "when saved")
+  tab = open_tab("/")
+  begin(tab, "Gap mix")
+  if given == "by a fill" {
+    fill_with(tab, "Bittern")
+  } else {
+    for number in [3, 6] { tab.type("Lantern on column {number}", "Bittern") }
+  }
+
+  if given == "when saved" {
+    tab.click("Save")
+    edit_scheme(tab)
+  }
+
+  for (main, mixture, total) in [
+    ("Curlew", "Curlew, with Bittern on columns 3 and 6", "58.15"),
+    ("Bittern", "Bittern on every column", "57.05"),
+    ("Avocet", "Avocet, with Bittern on columns 3 and 6", "57.55"),
+  ] {
+    tab.type("Main lantern", main)
+    expect tab.texts(css("dialog :is(.mixture, .total)")) == [mixture, total]
+  }
+}
+
+test "a column follows again once it's given the main lantern, or is saved with it" {
+  tab = open_tab("/")
+  begin(tab, "Gap mix")
+  for number in [3, 6] { tab.type("Lantern on column {number}", "Bittern") }
+  tab.type("Lantern on column 6", "Dunlin")
+  tab.type("Main lantern", "Avocet")
+  expect in_form(tab)[0] == "Avocet, with Bittern on column 3"
+
+  tab.type("Main lantern", "Bittern")
+  tab.click("Save")
+  edit_scheme(tab)
+  tab.type("Main lantern", "Curlew")
+  expect in_form(tab)[0] == "Curlew on every column"
+}
+
 test "a long street is filled at its two ends" {
   set_time_limit(2m)
   var project = sample_project()
