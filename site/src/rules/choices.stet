@@ -86,3 +86,35 @@ pub fn Choices.follow(edit self, before: [Column], after: [Column]) {
 
   @picks = picks
 }
+
+spec fn with_main(
+  choices: Choices,
+  lantern: LanternName,
+  saved: Scheme,
+  street: Street,
+) -> Choices {
+  var changed = choices
+  changed.set_main(lantern, saved, street)
+  changed
+}
+
+// A main lantern that she only passes through leaves no trace, and nor does changing it back.
+pub proof fn trying_a_main_lantern_loses_nothing(
+  choices: Choices,
+  tried: LanternName,
+  wanted: LanternName,
+  saved: Scheme,
+  street: Street,
+) {
+  spec direct = with_main(choices, wanted, saved, street)
+  spec roundabout = with_main(with_main(choices, tried, saved, street), wanted, saved, street)
+  claim every column in street.columns {
+    roundabout.lantern_on(column, saved) == direct.lantern_on(column, saved)
+  }
+
+  claim if wanted == choices.main_lantern(saved) {
+    every column in street.columns {
+      roundabout.lantern_on(column, saved) == choices.lantern_on(column, saved)
+    }
+  }
+}

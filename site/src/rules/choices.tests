@@ -1,33 +1,39 @@
 import ./fixtures { Third, left, right, street_with }
 
-type Step = set_main(Third) | put(Third, column: Third)
+type Step = set_main(Third) | put(Third, column: Third) | save_and_reopen
 
-test "a form's choices match a plain list of each column's lantern" (
+test "a form's choices match a plain list of the columns' own lanterns" (
   start: [Third; 3],
   steps: List<Step>,
 ) {
   street = street_with([left(50), right(10), left(10)])
   others = List.filled_by(3, i => Swap { column: street.columns[i], lantern: "No. {start[i]}" })
-  saved = Scheme { ..Scheme(street.name, "Mix", "No. 0"), others }
-  var choices = Choices(), main = 0, lanterns = copy start
+  var saved = Scheme { ..Scheme(street.name, "Mix", "No. 0"), others }
+  var choices = Choices(), main = 0
+
+  // It's none for a column that follows the main lantern.
+  var own = start.map(lantern => if lantern == 0 { none } else { some(lantern) })
   for step in steps {
     match step {
       :set_main(next) => {
         choices.set_main("No. {next}", saved, street)
-        for edit lantern in lanterns {
-          if lantern == main { lantern = next }
-        }
-
         main = next
       }
       :put(next, i) => {
         choices.put("No. {next}", street.columns[i])
-        lanterns[i] = next
+        own[i] = if next == main { none } else { next }
+      }
+      :save_and_reopen => {
+        saved = choices.over(saved, street)
+        choices = Choices()
+        for edit lantern in own {
+          if lantern == main { lantern = none }
+        }
       }
     }
-  }
 
-  scheme = choices.over(saved, street)
-  expect scheme.main == "No. {main}" and scheme.fits(street)
-  for i, column in street.columns { expect scheme.lantern_on(column) == "No. {lanterns[i]}" }
+    scheme = choices.over(saved, street)
+    expect scheme.main == "No. {main}" and scheme.fits(street)
+    for i, column in street.columns { expect scheme.lantern_on(column) == "No. {own[i] else main}" }
+  }
 }
