@@ -5,7 +5,12 @@ import ./lantern { LanternName }
 import ./scheme { Scheme, Swap }
 import ./street { Column, Street }
 
-type Pick = main | other(LanternName)
+// A column keeps its own lantern even while that's the main one, so she can try each in turn.
+type Pick = follows | own(LanternName)
+
+fn pick_of(lantern: LanternName, main: LanternName) -> Pick {
+  if lantern == main { :follows } else { :own(lantern) }
+}
 
 pub type Choices { main: LanternName? = none, picks: Map<Column, Pick> = Map() }
 
@@ -15,14 +20,13 @@ pub fn Choices.main_lantern(self, saved: Scheme) -> LanternName { @main else sav
 
 pub fn Choices.lantern_on(self, column: Column, saved: Scheme) -> LanternName {
   match @pick_for(column, saved) {
-    :main => @main_lantern(saved)
-    :other(lantern) => lantern
+    :follows => @main_lantern(saved)
+    :own(lantern) => lantern
   }
 }
 
 fn Choices.pick_for(self, column: Column, saved: Scheme) -> Pick {
-  lantern = saved.lantern_on(column)
-  @picks.get(column) else if lantern == saved.main { :main } else { :other(lantern) }
+  @picks.get(column) else pick_of(saved.lantern_on(column), saved.main)
 }
 
 pub fn Choices.over(self, saved: Scheme, street: Street) -> Scheme {
@@ -34,38 +38,36 @@ pub fn Choices.over(self, saved: Scheme, street: Street) -> Scheme {
   Scheme { ..saved, main, others: swaps.filter(swap => swap.lantern != main) }
 }
 
-pub fn Choices.put(edit self, lantern: LanternName, column: Column) {
-  @picks[column] = :other(lantern)
+pub fn Choices.put(edit self, lantern: LanternName, column: Column, saved: Scheme) {
+  claim @lantern_on(column, saved) == lantern and @main == old @main
+  claim (@pick_for(column, saved) is :follows) == (lantern == @main_lantern(saved))
+  claim every other: Column {
+    other == column or @pick_for(other, saved) == (old self).pick_for(other, saved)
+  }
+
+  @picks[column] = pick_of(lantern, @main_lantern(saved))
 }
 
 // Only the columns that a fill has changed count as touched.
 pub fn Choices.take_on(edit self, filled: Candidate, saved: Scheme, street: Street) {
   for column in street.columns {
     lantern = filled.lantern_on(column).name
-    if lantern != @lantern_on(column, saved) { @put(lantern, column) }
+    if lantern != @lantern_on(column, saved) { @put(lantern, column, saved) }
   }
 }
 
-pub fn Choices.set_main(edit self, lantern: LanternName, saved: Scheme, street: Street) {
-  spec before = old self
-  claim @main_lantern(saved) == lantern
+pub fn Choices.set_main(edit self, lantern: LanternName) {
+  claim every saved: Scheme { @main_lantern(saved) == lantern }
 
-  // It changes the columns that had the main lantern, and no others.
-  claim every column in street.columns {
-    had = before.lantern_on(column, saved)
-    @lantern_on(column, saved) == if had == before.main_lantern(saved) { lantern } else { had }
-  }
-
-  replaced = Pick.other(@main_lantern(saved))
-  for entry, column in street.columns {
-    invariant every other: Column {
-      was = before.pick_for(other, saved)
-      @pick_for(other, saved) == was or (was == replaced and @pick_for(other, saved) is :main)
+  // It changes the columns that follow, and they go on following. The rest keep their own.
+  claim every saved: Scheme {
+    every column: Column {
+      @pick_for(column, saved) == (old self).pick_for(column, saved)
+        and @lantern_on(column, saved) == match @pick_for(column, saved) {
+          :follows => lantern
+          :own(kept) => kept
+        }
     }
-
-    invariant every done in street.columns[..entry] { @pick_for(done, saved) != replaced }
-
-    if @pick_for(column, saved) == replaced { @picks[column] = :main }
   }
 
   @main = lantern
@@ -87,14 +89,9 @@ pub fn Choices.follow(edit self, before: [Column], after: [Column]) {
   @picks = picks
 }
 
-spec fn with_main(
-  choices: Choices,
-  lantern: LanternName,
-  saved: Scheme,
-  street: Street,
-) -> Choices {
-  var changed = choices
-  changed.set_main(lantern, saved, street)
+spec fn Choices.with_main(self, lantern: LanternName) -> Choices {
+  var changed = self
+  changed.set_main(lantern)
   changed
 }
 
@@ -104,17 +101,9 @@ pub proof fn trying_a_main_lantern_loses_nothing(
   tried: LanternName,
   wanted: LanternName,
   saved: Scheme,
-  street: Street,
+  column: Column,
 ) {
-  spec direct = with_main(choices, wanted, saved, street)
-  spec roundabout = with_main(with_main(choices, tried, saved, street), wanted, saved, street)
-  claim every column in street.columns {
-    roundabout.lantern_on(column, saved) == direct.lantern_on(column, saved)
-  }
-
-  claim if wanted == choices.main_lantern(saved) {
-    every column in street.columns {
-      roundabout.lantern_on(column, saved) == choices.lantern_on(column, saved)
-    }
-  }
+  spec after = choices.with_main(tried).with_main(wanted).lantern_on(column, saved)
+  claim after == choices.with_main(wanted).lantern_on(column, saved)
+  claim if wanted == choices.main_lantern(saved) { after == choices.lantern_on(column, saved) }
 }

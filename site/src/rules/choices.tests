@@ -16,11 +16,11 @@ test "a form's choices match a plain list of the columns' own lanterns" (
   for step in steps {
     match step {
       :set_main(next) => {
-        choices.set_main("No. {next}", saved, street)
+        choices.set_main("No. {next}")
         main = next
       }
       :put(next, i) => {
-        choices.put("No. {next}", street.columns[i])
+        choices.put("No. {next}", street.columns[i], saved)
         own[i] = if next == main { none } else { next }
       }
       :save_and_reopen => {

@@ -82,7 +82,7 @@ pub view SchemeForm(existing: Scheme?, on.close) {
           <LanternSelect
             label="Main lantern"
             chosen={@shown.main}
-            on.choose={@choices.set_main(value, @saved, @street)}
+            on.choose={@choices.set_main(value)}
           />
         </label>
       </div>
@@ -97,7 +97,7 @@ pub view SchemeForm(existing: Scheme?, on.close) {
             <LanternSelect
               label="Lantern on column {number}"
               chosen={@shown.lantern_on(column)}
-              on.choose={@choices.put(value, column)}
+              on.choose={@choices.put(value, column, @saved)}
             />
           </label>
         }

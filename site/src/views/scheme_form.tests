@@ -224,6 +224,16 @@ test "a column follows again once it's given the main lantern, or is saved with 
   expect in_form(tab)[0] == "Curlew on every column"
 }
 
+test "a fill on the way through a main lantern leaves the other columns their own" {
+  tab = open_tab("/")
+  begin(tab, "Mix", main: "Avocet")
+  tab.type("Lantern on column 1", "Dunlin")
+  tab.type("Main lantern", "Dunlin")
+  fill_with(tab, "Bittern")
+  tab.type("Main lantern", "Curlew")
+  expect in_form(tab)[0] == "Curlew, with Bittern on columns 3 and 6, and Dunlin on column 1"
+}
+
 test "a long street is filled at its two ends" {
   set_time_limit(2m)
   var project = sample_project()
