@@ -1,4 +1,7 @@
-import test_tabs { css, open_tab }
+import test_tabs { BrowserTab, css, open_tab }
+import ../rules/lantern { Description, Lantern, LanternName }
+import ../rules/samples { sample_project }
+import ./opening { open_with }
 
 with test_tabs
 
@@ -32,4 +35,45 @@ test "with no candidates, the page leads to the catalogue" {
   tab.click("Compare Godwit")
   tab.click("Compare")
   expect tab.is_visible("Godwit is recommended for Alder Road")
+}
+
+// Opens the list, with these lanterns added after the samples.
+fn open_with_lanterns(names: [LanternName], description: Description) -> BrowserTab {
+  var project = sample_project()
+  for name in names {
+    project.save_lantern(Lantern { ..project.catalogue[0].lantern, name, description })
+  }
+
+  tab = open_with(project)
+  tab.click("Lanterns")
+  tab
+}
+
+test "names that differ only at their ends are shown whole, beside a long description" {
+  set_time_limit(2m)
+  names: List<LanternName> = [
+    "Northlight Urbis 24LED 3000K",
+    "Northlight Urbis 24LED 4000K",
+    "NORTHLIGHTURBIS24LED4000KNEMA7",
+  ]
+
+  tab = open_with_lanterns(
+    names,
+    "Side-entry, asymmetric optic with rear shield and a 7-pin NEMA socket",
+  )
+  for width in [1280, 1024, 800, 360] {
+    tab.resize(width, 900)
+    expect tab.texts(css(".candidate"))[7..] == names
+    for part in [".candidate", "tbody tr > *", "html"] {
+      expect not tab.overflows_horizontally(css(part))
+    }
+
+    // In a narrow window, the figures and buttons may have to be scrolled to.
+    tab.scroll_by(css(".candidate", text: "Godwit"), 2000.0, 0.0)
+    for button in tab.bounding_boxes(css(".row-actions button")) {
+      expect button.x >= 0.0 and button.x + button.width <= F64(width)
+    }
+
+    for control in ["Delete {names[2]}", "Cancel"] { tab.click(control) }
+  }
 }
