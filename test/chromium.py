@@ -64,6 +64,11 @@ class Tab:
     def wait_until_drawn(self):
         self.run("async () => { for (const _ of [1, 2]) await new Promise(requestAnimationFrame) }")
 
+    def resize(self, width, height=900):
+        size = {"width": width, "height": height, "deviceScaleFactor": 1, "mobile": False}
+        self.call("Emulation.setDeviceMetricsOverride", **size)
+        self.wait_until_drawn()
+
     def texts(self, selector):
         return self.run(
             "selector => [...document.querySelectorAll(selector)].map(it => it.textContent)",
