@@ -15,7 +15,7 @@ import ./lantern_form { LanternForm }
 pub view Lanterns() {
   var open_form: Form<Lantern> = :closed
   live columns = [
-    column("lantern.name", "Candidate"),
+    column("lantern.name", "Candidate", cell_class: "wrap"),
     column("lantern.description", "Description", sortable: false, cell_class: "wrap"),
     column("lantern.lumens", "Lumens"),
     column("lantern.watts", "Watts"),

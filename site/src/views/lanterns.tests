@@ -69,7 +69,10 @@ test "names that differ only at their ends are shown whole, beside a long descri
     }
 
     // In a narrow window, the figures and buttons may have to be scrolled to.
-    tab.scroll_by(css(".candidate", text: "Godwit"), 2000.0, 0.0)
+    if width < 1024 {
+      tab.scroll_by(css(".candidate", text: "Godwit"), 2000.0, 0.0)
+    }
+
     for button in tab.bounding_boxes(css(".row-actions button")) {
       expect button.x >= 0.0 and button.x + button.width <= F64(width)
     }

@@ -1,2 +1,2 @@
 .schemes { margin-top: 1.75rem }
-.mixture, .schemes :global(.candidate) { overflow-wrap: anywhere }
+.mixture { overflow-wrap: anywhere }
