@@ -2,11 +2,18 @@
 """Checks the page under Chromium's forced colours, which stand in for a high-contrast theme."""
 import unittest
 
-from chromium import open_tab
+from chromium import enter_scheme, open_tab
 
 NIGHT, PINK, PALE = "rgb(13, 20, 36)", "rgb(255, 92, 138)", "rgb(255, 251, 234)"
 BLACK, TEAL, BROWN = "rgb(0, 0, 0)", "rgb(24, 122, 102)", "rgb(168, 90, 20)"
 THEMES = ["light", "dark"]
+
+# Colour is what these mean.
+PICTURES = ".strip, .strip *, .leads, .leads *, .key i"
+PAINTS = ["color", "background", "border", "boxShadow", "fill", "stroke", "textDecoration"]
+
+# Stet's look gives the chosen tab or button the theme's own colours by hand.
+UNTHEMED = f"body :not({PICTURES}, .bands, .bands *, svg, svg *, [aria-selected], [aria-pressed])"
 
 
 def set_theme(theme, is_forced):
@@ -29,6 +36,24 @@ def styles(selector, name):
     )
 
 
+def paints():
+    found = {name: styles(PICTURES, name) for name in PAINTS}
+    return {**found, "key": styles(".bands span", "borderTop")}
+
+
+def tour():
+    """Stops at each screen that has a plan."""
+    tab.open_afresh()
+    enter_scheme(tab, "Mix", "Dunlin", {3: "Bittern"})
+    yield "a scheme's form"
+    tab.click("dialog button", "Save")
+    tab.click("[role=tab]", "Compare")
+    tab.enter("Failed lamp", "Lamp 3 out")
+    for section in ["Compare", "Street", "Report"]:
+        tab.click("[role=tab]", section)
+        yield section
+
+
 class HighContrast(unittest.TestCase):
     def test_a_failed_lamp_leaves_dark_ground_and_pink_patches(self):
         for theme in THEMES:
@@ -49,6 +74,19 @@ class HighContrast(unittest.TestCase):
                 for name, colour in [("Curlew", TEAL), ("Bittern", BROWN)]:
                     band = f".weight-evenness [title^={name}]"
                     self.assertEqual(styles(band, "backgroundColor"), [colour])
+
+    def test_the_pictures_look_as_usual_and_the_rest_follows_the_theme(self):
+        for place, theme in ((place, theme) for place in tour() for theme in THEMES):
+            with self.subTest(place=place, theme=theme):
+                set_theme(theme, is_forced=False)
+                usual = paints()
+                self.assertTrue(all(usual.values()))
+                set_theme(theme, is_forced=True)
+                self.assertEqual([name for name, now in paints().items() if now != usual[name]], [])
+
+                self.assertEqual(set(styles(UNTHEMED, "forcedColorAdjust")), {"auto"})
+                ink = styles("main h2", "color")[0]
+                self.assertEqual(set(styles(".key span", "color")), {ink})
 
 
 with open_tab() as tab:
