@@ -34,6 +34,7 @@ input:invalid { border-color: var(--destructive); outline-color: var(--destructi
   overflow: hidden;
   border-radius: 3px;
   background: var(--secondary);
+  forced-color-adjust: none;
 }
 
 .leads span {

@@ -1,4 +1,12 @@
 .strip, .key { print-color-adjust: exact }
+
+/* A high-contrast theme would repaint the dark. Only the key's words follow it. */
+.strip, .key i, .bands { forced-color-adjust: none }
+
+@media (forced-colors: active) {
+  .bands { color: CanvasText }
+}
+
 .strip { position: relative; background: var(--band); user-select: none }
 
 /* drawing/spacing and drawing/plan count on a plan's least length and breadth. */
