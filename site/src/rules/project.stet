@@ -654,9 +654,7 @@ pub proof fn a_scheme_keeps_its_scores(before: Project, after: Project, scheme: 
   }
 
   spec (first, second) = (look_up(scheme, before.catalogue), look_up(scheme, after.catalogue))
-  prove first.others.size == scheme.others.size and second.others.size == scheme.others.size
   prove every i in 0..scheme.others.size { first.others[i] == second.others[i] }
-  prove first.others == second.others
   prove look_up(scheme, before.catalogue) == look_up(scheme, after.catalogue)
   prove every candidate: Candidate {
     not before.is_ticked(candidate)

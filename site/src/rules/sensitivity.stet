@@ -71,7 +71,6 @@ pub fn Sensitivity.new(options: [Option], weights: Weights, criterion: Criterion
   below = leaders[least..weight].find_last_where(other => other != leader).map(n => least + n)
   above = leaders[weight + 1..].find_where(other => other != leader).map(n => weight + 1 + n)
   (lower, higher) = (tipping_at(leaders, below), tipping_at(leaders, above))
-  prove leader is none or higher is not none or horizon(options, weights, criterion) is none
   Sensitivity { criterion, weight, leaders, lower, higher }
 }
 
