@@ -14,6 +14,33 @@ test "any project reads back as it was saved" (
   expect json.try_decode<Project>(json.encode(project)) == project
 }
 
+// This is what the page saves. It must go on opening, whatever the types and fields come to be
+// called.
+const saved_file = [
+  `{"streets":[{"name":"Mill Lane","layout":{"length":140,"road":5.5,"pavement":1.8,"garden":3.0,`,
+  `"column_height":6.0},"columns":[{"position":12.0,"side":"left"},`,
+  `{"position":33.5,"side":"right"}]}],"chosen":0,`,
+  `"catalogue":[{"lantern":{"name":"Globe","description":"","lumens":4500,"watts":30,"price":210,`,
+  `"life":12,"reach_along":1.00,"reach_across":1.00,"reach_behind":1.00},"is_candidate":true},`,
+  `{"lantern":{"name":"Spare","description":"","lumens":4500,"watts":30,"price":210,`,
+  `"life":12,"reach_along":1.00,"reach_across":1.00,"reach_behind":1.00},"is_candidate":false}],`,
+  `"schemes":[{"street":"Mill Lane","name":"Mix","is_candidate":true,"main":"Globe",`,
+  `"others":[{"column":{"position":33.5,"side":"right"},"lantern":"Spare"}]}],`,
+  `"brief":{"minimum":1.00,"holds_when_dimmed":false,`,
+  `"weights":{"evenness":40,"energy":30,"cost":20,"spill":10},`,
+  `"scales":{"evenness":{"low":0.00,"high":50.00},"energy":{"low":0.00,"high":200.00},`,
+  `"cost":{"low":1000.00,"high":2000.00},"spill":{"low":0.00,"high":20.00}},`,
+  `"running":{"dimmed_percent":50,"tariff":25.0}},`,
+  `"cover":{"committee":"Highways Committee","author":"Borough Lighting Engineer"}}`,
+].join("")
+
+test "a saved file opens, and is written back just as it was" {
+  project = Project.from_file(saved_file) else panic("it was refused")
+  expect project.candidates().map(it => it.name) == ["Globe", "Mix"]
+  expect project.street().columns.map(it => project.schemes[0].lantern_on(it)) == ["Globe", "Spare"]
+  expect json.encode(project) == saved_file
+}
+
 test "work that was saved before there were schemes opens with none" {
   project = samples.sample_project()
   earlier = json.encode(project).replace(`"schemes":[],`, "")

@@ -62,3 +62,21 @@ test "the plan can be lit by any lantern" {
   tab.type("Lantern shown", "Lit by Dunlin")
   expect tab.count(css(".plan .patch")) == 3
 }
+
+test "the plan keeps its lantern when a moved column changes the lead, until she comes back" {
+  tab = open_tab("/")
+  tab.click("Street")
+  expect tab.value("Lantern shown") == "Curlew"
+  for (number, position) in [(4, "100"), (6, "170")] {
+    tab.type("Position of column {number}", position)
+    tab.press("enter")
+  }
+
+  expect tab.value("Lantern shown") == "Curlew"
+  expect tab.attribute(css(".strip"), "aria-label") == "Plan with Curlew"
+  tab.click("Compare")
+  expect tab.texts(css(".leader :is(h3, .total)")) == ["Dunlin", "79.75"]
+  tab.click("Street")
+  expect tab.value("Lantern shown") == "Dunlin"
+  expect tab.attribute(css(".strip"), "aria-label") == "Plan with Dunlin"
+}

@@ -80,3 +80,20 @@ test "names that differ only at their ends are shown whole, beside a long descri
     for control in ["Delete {names[2]}", "Cancel"] { tab.click(control) }
   }
 }
+
+test "a sorted list follows an edit, and the cards keep the catalogue's order" {
+  tab = open_tab("/")
+  for control in ["Lanterns", "Watts"] { tab.click(control) }
+  expect tab.texts(css(".candidate"))
+    == ["Dunlin", "Curlew", "Avocet", "Bittern", "Fulmar", "Godwit", "Egret"]
+
+  for control in ["Compare Fulmar", "Edit Dunlin"] { tab.click(control) }
+  tab.type(css("dialog [name=watts]"), "40")
+  tab.click("Save")
+  expect tab.texts(css(".candidate"))
+    == ["Curlew", "Avocet", "Bittern", "Fulmar", "Dunlin", "Godwit", "Egret"]
+
+  tab.click("Compare")
+  expect tab.texts(css(".option h3")) == ["Avocet", "Bittern", "Curlew", "Dunlin", "Fulmar"]
+  expect tab.texts(css(".total")) == ["56.50", "57.05", "58.80", "45.60", "33.70"]
+}

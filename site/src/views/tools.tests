@@ -24,6 +24,19 @@ test "one undo takes back the whole of a slider's move" {
   expect tab.value("Evenness slider") == "60"
 }
 
+test "just the last 200 changes can be undone" {
+  set_time_limit(5m)
+  tab = open_tab("/")
+  tab.click("Lanterns")
+  for _ in 0..201 { tab.click("Compare Egret") }
+  for _ in 0..200 {
+    expect not tab.is_disabled("Undo")
+    tab.click("Undo")
+  }
+
+  expect tab.is_disabled("Undo") and tab.is_checked("Compare Egret")
+}
+
 test "two tabs keep each other's changes, and neither can undo the other's" {
   (first, second) = (open_tab("/"), open_tab("/"))
   first.type("Evenness slider", "60")
