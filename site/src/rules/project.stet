@@ -1,17 +1,13 @@
 // Everything that the engineer has entered, which is what the page saves.
-import fields
 import json { Json }
 import ./appraisal { Appraisal, appraise }
-import ./candidate { Candidate, Fitting }
+import ./candidate { Candidate }
+import ./catalogue { Listing, find_lantern, has_lanterns_of, lantern_named, look_up }
 import ./lantern { Lantern }
 import ./names { read_alike }
 import ./option { Brief, Option, assess, is_bright_enough, lights_both_ends }
 import ./scheme { Scheme, a_scheme_fits_without_a_column, lanterns_move_with_their_columns }
 import ./street { Column, Layout, Street, StreetName }
-
-pub data Listing { lantern: Lantern, is_candidate: Bool }
-
-pub Listing is fields.Fields
 
 // Who the report is to and from.
 pub data Cover {
@@ -59,15 +55,6 @@ pub type Project {
   }
 
 pub Project is Json
-
-fn is_listed(catalogue: [Listing], name: Str) -> Bool {
-  catalogue.any(listing => listing.lantern.name == name)
-}
-
-pub fn has_lanterns_of(catalogue: [Listing], scheme: Scheme) -> Bool {
-  is_listed(catalogue, scheme.main)
-    and scheme.others.all(other => is_listed(catalogue, other.lantern))
-}
 
 pub data NameTaken {}
 
@@ -374,7 +361,7 @@ pub fn Project.save_lantern(edit self, lantern: Lantern, replaces: Str? = none) 
   }
 
   old_name = replaces else return @add_listing(Listing { lantern, is_candidate: true })
-  index = @find_lantern(old_name) else fail Gone {}
+  index = find_lantern(@catalogue, old_name) else fail Gone {}
   @check_lantern_name(lantern.name, replaces: replaces)
   @catalogue[index].lantern = lantern
   @schemes = @schemes.map(scheme => scheme.with_lantern_renamed(old_name, lantern.name))
@@ -395,7 +382,7 @@ pub fn Project.remove_lantern(edit self, name: Str) {
   }
 
   @check_unused(name)
-  _ = @catalogue.remove(@find_lantern(name) else return)
+  _ = @catalogue.remove(find_lantern(@catalogue, name) else return)
 }
 
 pub fn Project.set_candidate(edit self, name: Str, is_candidate: Bool) {
@@ -405,11 +392,7 @@ pub fn Project.set_candidate(edit self, name: Str, is_candidate: Bool) {
     @catalogue[i] == if was.lantern.name == name { Listing { ..was, is_candidate } } else { was }
   }
 
-  @catalogue[@find_lantern(name) else return].is_candidate = is_candidate
-}
-
-pub fn Project.find_lantern(self, name: Str) -> Int? {
-  @catalogue.find_where(listing => listing.lantern.name == name)
+  @catalogue[find_lantern(@catalogue, name) else return].is_candidate = is_candidate
 }
 
 fn Project.find_scheme(self, street: Str, name: Str) -> Int? {
@@ -509,40 +492,6 @@ pub fn Project.tick_scheme(edit self, street: Str, name: Str, is_candidate: Bool
 // The schemes of the chosen street, oldest first.
 pub fn Project.schemes_here(self) -> List<Scheme> {
   @schemes.filter(scheme => scheme.street == @street().name)
-}
-
-fn lantern_named(catalogue: [Listing], name: Str) -> Lantern {
-  proved require is_listed(catalogue, name)
-
-  listing = catalogue.first_where(it => it.lantern.name == name) else panic("it's listed")
-  listing.lantern
-}
-
-// A scheme with the data that the catalogue now has for its lanterns, ticked or not.
-pub fn look_up(scheme: Scheme, catalogue: [Listing]) -> Candidate {
-  require has_lanterns_of(catalogue, scheme)
-  claim result.name == scheme.name and result.is_scheme and result.main.name == scheme.main
-  claim result.main == lantern_named(catalogue, scheme.main)
-    and result.others.size == scheme.others.size
-  claim every i, other in scheme.others {
-    result.others[i]
-      == Fitting { column: other.column, lantern: lantern_named(catalogue, other.lantern) }
-  }
-
-  claim every column: Column {
-    result.lantern_on(column).name == scheme.lantern_on(column)
-      and any listing in catalogue { listing.lantern == result.lantern_on(column) }
-  }
-
-  Candidate {
-    name: scheme.name,
-    is_scheme: true,
-    main: lantern_named(catalogue, scheme.main),
-    others: scheme.others.map(other => Fitting {
-      column: other.column,
-      lantern: lantern_named(catalogue, other.lantern),
-    }),
-  }
 }
 
 // All that could light the chosen street, ticked or not.

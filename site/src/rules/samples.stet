@@ -1,8 +1,9 @@
 // The fictional streets and lanterns that a first visit begins with.
+import ./catalogue { Listing }
 import ./criteria { ByCriterion }
 import ./lantern { Lantern, Life, Lumens, Price, Reach, Running, Watts }
 import ./option { Brief }
-import ./project { Listing, Project }
+import ./project { Project }
 import ./scoring { Scale }
 import ./street { Column, Layout, Metres, Street, StreetName }
 

@@ -1,5 +1,6 @@
 import calls
 import widgets/dialog
+import ../rules/catalogue { find_lantern }
 import ../rules/lantern { Lantern }
 import ../rules/project { Gone, NameOfScheme, NameTaken }
 import ../state/desk
@@ -24,8 +25,12 @@ pub view LanternForm(existing: Lantern?, on.close) {
   }
 
   // A field that she hasn't touched follows what's saved, so Save can't undo another tab's change.
-  shown = desk.project.catalogue.first_where(it => existing?.name == it.lantern.name)?.lantern
-    else existing
+  catalogue = desk.project.catalogue
+  shown = if existing is some(lantern) and find_lantern(catalogue, lantern.name) is some(index) {
+    some(catalogue[index].lantern)
+  } else {
+    existing
+  }
 
   title = if existing is some(lantern) { "Edit {lantern.name}" } else { "New lantern" }
 

@@ -3,8 +3,8 @@ import icons { Icon }
 import extra/data_table { Query, column }
 import widgets/dialog
 import widgets/toasts
+import ../rules/catalogue { Listing }
 import ../rules/lantern { Lantern }
-import ../rules/project { Listing }
 import ../rules/scheme { Scheme }
 import ../state/desk
 import ../words/schemes

@@ -1,6 +1,7 @@
 import calls
 import widgets/dialog
 import ../rules/candidate { Candidate }
+import ../rules/catalogue { is_listed }
 import ../rules/choices { Choices }
 import ../rules/fill { fill_gaps }
 import ../rules/lantern { LanternName }
@@ -119,7 +120,7 @@ pub view SchemeForm(existing: Scheme?, on.close) {
 
 view LanternSelect(label: Str, chosen: LanternName, on.choose: LanternName) {
   <select aria-label={label} value={chosen} on.change={on.choose(value)}>
-    if desk.project.find_lantern(chosen) is none {
+    if not is_listed(desk.project.catalogue, chosen) {
       <option value={chosen}>"{chosen} (gone)"</option>
     }
     for listing in desk.project.catalogue key listing.lantern.name {

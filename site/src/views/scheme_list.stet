@@ -3,7 +3,7 @@ import fields
 import icons { Icon }
 import extra/data_table { Query, column }
 import widgets/dialog
-import ../rules/project { look_up }
+import ../rules/catalogue { look_up }
 import ../rules/scheme { Scheme }
 import ../state/desk
 import ../words/schemes { what_goes_where }

@@ -1,7 +1,7 @@
 import random
 import test_tabs { BoundingBox, BrowserTab, css, open_tab, wait }
+import ../rules/catalogue { Listing }
 import ../rules/fixtures { globe, left }
-import ../rules/project { Listing }
 import ../rules/samples { sample_project }
 import ../rules/scheme { Scheme, Swap }
 import ../rules/street { Metres, max_columns }

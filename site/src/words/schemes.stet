@@ -1,6 +1,7 @@
 // Sentences about schemes.
 import ../rules/candidate { Candidate }
-import ../rules/project { InUse, Listing }
+import ../rules/catalogue { Listing }
+import ../rules/project { InUse }
 import ../rules/street { Street }
 import ./findings { listed }
 

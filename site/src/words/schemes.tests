@@ -1,6 +1,6 @@
+import ../rules/catalogue { look_up }
 import ../rules/fixtures { dunlin_with }
 import ../rules/lantern { LanternName }
-import ../rules/project { look_up }
 import ../rules/samples { sample_project }
 
 fn describe(others: [(Int, LanternName)]) -> Text {

@@ -1,0 +1,57 @@
+// The lanterns that the engineer can choose from, and how they're found by name.
+import fields
+import ./candidate { Candidate, Fitting }
+import ./lantern { Lantern }
+import ./scheme { Scheme }
+import ./street { Column }
+
+pub data Listing { lantern: Lantern, is_candidate: Bool }
+
+pub Listing is fields.Fields
+
+pub fn find_lantern(catalogue: [Listing], name: Str) -> Int? {
+  catalogue.find_where(listing => listing.lantern.name == name)
+}
+
+pub fn is_listed(catalogue: [Listing], name: Str) -> Bool {
+  find_lantern(catalogue, name) is not none
+}
+
+pub fn lantern_named(catalogue: [Listing], name: Str) -> Lantern {
+  proved require is_listed(catalogue, name)
+
+  index = find_lantern(catalogue, name) else panic("it's listed")
+  catalogue[index].lantern
+}
+
+pub fn has_lanterns_of(catalogue: [Listing], scheme: Scheme) -> Bool {
+  is_listed(catalogue, scheme.main)
+    and scheme.others.all(other => is_listed(catalogue, other.lantern))
+}
+
+// A scheme with the data that the catalogue now has for its lanterns, ticked or not.
+pub fn look_up(scheme: Scheme, catalogue: [Listing]) -> Candidate {
+  require has_lanterns_of(catalogue, scheme)
+  claim result.name == scheme.name and result.is_scheme and result.main.name == scheme.main
+  claim result.main == lantern_named(catalogue, scheme.main)
+    and result.others.size == scheme.others.size
+  claim every i, other in scheme.others {
+    result.others[i]
+      == Fitting { column: other.column, lantern: lantern_named(catalogue, other.lantern) }
+  }
+
+  claim every column: Column {
+    result.lantern_on(column).name == scheme.lantern_on(column)
+      and any listing in catalogue { listing.lantern == result.lantern_on(column) }
+  }
+
+  Candidate {
+    name: scheme.name,
+    is_scheme: true,
+    main: lantern_named(catalogue, scheme.main),
+    others: scheme.others.map(other => Fitting {
+      column: other.column,
+      lantern: lantern_named(catalogue, other.lantern),
+    }),
+  }
+}
