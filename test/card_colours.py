@@ -121,7 +121,7 @@ class CardColours(unittest.TestCase):
             tab.click("[role=tab]", "Compare")
             with self.subTest(deleted=deleted):
                 self.assertEqual(tab.texts(".leader h3"), ["Gap mix"])
-                self.assertNotIn(deleted, tab.texts(".candidate"))
+                self.assertNotIn(deleted, tab.texts(".tick-box"))
                 seen = tab.run(READ_FRAMES_AND_BANDS, "Gap mix")
                 *lanterns, scheme = seen["frames"]
                 self.assertFalse(is_red(scheme), scheme)

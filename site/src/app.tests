@@ -45,7 +45,7 @@ test "whatever is pressed, each total is the sum of what's printed beneath it" {
 test "every section copes with an empty catalogue" {
   tab = open_tab("/")
   tab.click("Lanterns")
-  for name in tab.texts(css(".candidate")) {
+  for name in tab.texts(css(".tick-box")) {
     tab.click("Delete {name}")
     tab.click("Delete")
   }

@@ -1,13 +1,17 @@
 // The lanterns that the engineer can choose from, and how they're found by name.
 import fields
+import json { Json }
 import ./candidate { Candidate, Fitting }
 import ./lantern { Lantern }
 import ./scheme { Scheme }
 import ./street { Column }
 
-pub data Listing { lantern: Lantern, is_candidate: Bool }
+pub data Listing { lantern: Lantern, is_ticked: Bool }
 
 pub Listing is fields.Fields
+
+// Saved work has an older name for the tick.
+pub Listing is Json { is_ticked as "is_candidate" }
 
 pub fn find_lantern(catalogue: [Listing], name: Str) -> Int? {
   catalogue.find_where(listing => listing.lantern.name == name)

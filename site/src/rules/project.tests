@@ -36,7 +36,7 @@ const saved_file = [
 
 test "a saved file opens, and is written back just as it was" {
   project = Project.from_file(saved_file) else panic("it was refused")
-  expect project.candidates().map(it => it.name) == ["Globe", "Mix"]
+  expect project.ticked_candidates().map(it => it.name) == ["Globe", "Mix"]
   expect project.street().columns.map(it => project.schemes[0].lantern_on(it)) == ["Globe", "Spare"]
   expect json.encode(project) == saved_file
 }

@@ -41,7 +41,7 @@ fn Model.listing(self) -> Listing {
     reach_behind: @behind,
   }
 
-  Listing { lantern, is_candidate: self is :avocet | :bittern | :curlew | :dunlin }
+  Listing { lantern, is_ticked: self is :avocet | :bittern | :curlew | :dunlin }
 }
 
 fn streets() -> List<Street> {

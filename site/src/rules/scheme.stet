@@ -1,5 +1,6 @@
 // A mixture of lanterns for one street, as it's saved. It only names them, so it follows their
 // edits.
+import json { Json }
 import ./lantern { LanternName }
 import ./street { Column, Street, StreetName }
 
@@ -9,13 +10,16 @@ pub data Swap { column: Column, lantern: LanternName }
 pub data Scheme {
   street: StreetName,
   name: LanternName,
-  is_candidate: Bool,
+  is_ticked: Bool,
   main: LanternName,
   others: List<Swap>,
 }
 
+// Saved work has an older name for the tick.
+pub Scheme is Json { is_ticked as "is_candidate" }
+
 pub fn Scheme.new(street: StreetName, name: LanternName, main: LanternName) -> Scheme {
-  Scheme { street, name, is_candidate: true, main, others: [] }
+  Scheme { street, name, is_ticked: true, main, others: [] }
 }
 
 pub fn Scheme.is_called(self, street: Str, name: Str) -> Bool {

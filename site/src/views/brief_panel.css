@@ -52,7 +52,7 @@ input:invalid { border-color: var(--destructive); outline-color: var(--destructi
 .leads span + span { box-shadow: inset 1px 0 var(--card) }
 .tipping, .off-scale { margin-inline: 7px; overflow-wrap: anywhere }
 
-.candidates {
+.tick-boxes {
   display: grid;
   grid-template-columns: repeat(auto-fill, minmax(7.5rem, 1fr));
   gap: 0.25rem;

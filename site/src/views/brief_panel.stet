@@ -4,8 +4,8 @@ import ../rules/sensitivity { Sensitivity }
 import ../rules/weights { max_weight }
 import ../state/desk
 import ../words/findings
-import ./lanterns { CandidateBox, SchemeBox }
 import ./scales_form { ScalesForm }
+import ./tick_boxes { LanternBox, SchemeBox }
 
 pub view BriefPanel() {
   var is_editing_scales = false
@@ -22,9 +22,9 @@ pub view BriefPanel() {
     <Requirements brief={desk.brief}/>
     <section class="panel">
       <h2>"Candidates"</h2>
-      <div class="candidates">
+      <div class="tick-boxes">
         for listing in desk.project.catalogue key listing.lantern.name {
-          <CandidateBox listing={listing}/>
+          <LanternBox listing={listing}/>
         }
         for scheme in desk.schemes key scheme.name { <SchemeBox scheme={scheme}/> }
       </div>

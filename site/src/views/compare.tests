@@ -36,7 +36,7 @@ test "a scheme is scored and ranked like a lantern, on its own street only" {
   safe = "This weight can't change the result."
   expect tab.texts(css(".tipping")) == ["Bittern wins at 85.", safe, safe, "Curlew wins at 53."]
   tab.type("Street to appraise", "Foundry Terrace")
-  expect tab.count(css(".option")) == 4 and tab.count(css(".candidate")) == 7
+  expect tab.count(css(".option")) == 4 and tab.count(css(".tick-box")) == 7
 }
 
 test "just the columns without the main lantern have the other marker, which the key explains" {
@@ -141,7 +141,7 @@ test "a scheme follows its lanterns, and keeps them and its name while its stree
   rename_egret(tab)
   expect tab.is_visible("A scheme on Alder Road has this name.")
   tab.click("Cancel")
-  expect tab.count(css(".candidate")) == 7
+  expect tab.count(css(".tick-box")) == 7
 
   tab.type("Street to appraise", "Alder Road")
   for control in ["Street", "Delete street"] { tab.click(control) }
@@ -151,7 +151,7 @@ test "a scheme follows its lanterns, and keeps them and its name while its stree
   }
 
   rename_egret(tab)
-  expect tab.texts(css(".candidate")) == ["Avocet", "Curlew", "gap MIX", "Fulmar", "Godwit"]
+  expect tab.texts(css(".tick-box")) == ["Avocet", "Curlew", "gap MIX", "Fulmar", "Godwit"]
 }
 
 test "a tie goes to the lantern, and then to the older scheme" {
@@ -171,7 +171,7 @@ test "strips in one row stay level, however much a scheme's card has to say" {
   project.save_scheme(dunlin_with("Medley", [
     (1, "Avocet"), (2, "Bittern"), (3, "Curlew"), (4, "Egret"), (5, "Fulmar"),
   ]))
-  project.set_candidate("Avocet", false)
+  project.tick_lantern("Avocet", false)
   tab = open_with(project)
   for width in [360, 768, 1440] {
     tab.resize(width, 800)

@@ -3,14 +3,14 @@ import icons { Icon }
 import extra/data_table { Query, column }
 import widgets/dialog
 import widgets/toasts
-import ../rules/catalogue { Listing }
 import ../rules/lantern { Lantern }
-import ../rules/scheme { Scheme }
 import ../state/desk
 import ../words/schemes
 import ../words/units
 import ./forms { Form }
 import ./lantern_form { LanternForm }
+import ./row_actions { RowActions }
+import ./tick_boxes { LanternBox }
 
 pub view Lanterns() {
   var open_form: Form<Lantern> = :closed
@@ -53,10 +53,10 @@ pub view Lanterns() {
       <data_table.Table table={@table} label="Lanterns" empty="There are no lanterns yet.">
         view cell(listing, field) {
           match field {
-            "lantern.name" => <CandidateBox listing={listing}/>
+            "lantern.name" => <LanternBox listing={listing}/>
             "lantern.lumens" => "{listing.lantern.lumens.with_commas()}"
             "lantern.price" => "{units.pounds(listing.lantern.price)}"
-            "actions" => <Actions
+            "actions" => <RowActions
               name={listing.lantern.name}
               on.open={@open_form = :editing(listing.lantern)}
               on.delete={delete(listing.lantern.name)}
@@ -75,17 +75,6 @@ pub view Lanterns() {
   }
 }
 
-pub view Actions(name: Text, on.open, on.delete) {
-  <div class="row-actions">
-    <button class="ghost icon small" aria-label="Edit {name}" on.click={on.open()}>
-      <Icon name={icons.pencil}/>
-    </button>
-    <button class="ghost icon small" aria-label="Delete {name}" on.click={on.delete()}>
-      <Icon name={icons.trash_2}/>
-    </button>
-  </div>
-}
-
 action delete(name: Text) {
   skip if running
 
@@ -97,34 +86,4 @@ action delete(name: Text) {
   } catch refusal {
     toasts.show(schemes.cant_delete(name, refusal), kind: :error)
   }
-}
-
-pub view CandidateBox(listing: Listing) {
-  name = listing.lantern.name
-
-  <Tick
-    name={name}
-    is_ticked={listing.is_candidate}
-    on.tick={desk.change(it => it.set_candidate(name, value))}
-  />
-}
-
-pub view SchemeBox(scheme: Scheme) {
-  <Tick
-    name={scheme.name}
-    is_ticked={scheme.is_candidate}
-    on.tick={desk.change(it => it.tick_scheme(scheme.street, scheme.name, value))}
-  />
-}
-
-view Tick(name: Str, is_ticked: Bool, on.tick: Bool) {
-  <label class="candidate">
-    <input
-      type="checkbox"
-      aria-label="Compare {name}"
-      checked={is_ticked}
-      on.change={on.tick(checked)}
-    />
-    {name}
-  </label>
 }

@@ -63,15 +63,13 @@ test "names that differ only at their ends are shown whole, beside a long descri
   )
   for width in [1280, 1024, 800, 360] {
     tab.resize(width, 900)
-    expect tab.texts(css(".candidate"))[7..] == names
-    for part in [".candidate", "tbody tr > *", "html"] {
+    expect tab.texts(css(".tick-box"))[7..] == names
+    for part in [".tick-box", "tbody tr > *", "html"] {
       expect not tab.overflows_horizontally(css(part))
     }
 
     // In a narrow window, the figures and buttons may have to be scrolled to.
-    if width < 1024 {
-      tab.scroll_by(css(".candidate", text: "Godwit"), 2000.0, 0.0)
-    }
+    if width < 1024 { tab.scroll_by(css(".tick-box", text: "Godwit"), 2000.0, 0.0) }
 
     for button in tab.bounding_boxes(css(".row-actions button")) {
       expect button.x >= 0.0 and button.x + button.width <= F64(width)
@@ -84,13 +82,13 @@ test "names that differ only at their ends are shown whole, beside a long descri
 test "a sorted list follows an edit, and the cards keep the catalogue's order" {
   tab = open_tab("/")
   for control in ["Lanterns", "Watts"] { tab.click(control) }
-  expect tab.texts(css(".candidate"))
+  expect tab.texts(css(".tick-box"))
     == ["Dunlin", "Curlew", "Avocet", "Bittern", "Fulmar", "Godwit", "Egret"]
 
   for control in ["Compare Fulmar", "Edit Dunlin"] { tab.click(control) }
   tab.type(css("dialog [name=watts]"), "40")
   tab.click("Save")
-  expect tab.texts(css(".candidate"))
+  expect tab.texts(css(".tick-box"))
     == ["Curlew", "Avocet", "Bittern", "Fulmar", "Dunlin", "Godwit", "Egret"]
 
   tab.click("Compare")

@@ -113,7 +113,7 @@ test "a scheme is unticked, keeps that through an edit, and is deleted once that
   for control in ["Delete Spare", "Cancel", "Delete Spare", "Delete"] { tab.click(control) }
   expect tab.is_visible("This street has no schemes yet.")
   tab.click("Undo")
-  expect tab.texts(css(".schemes .candidate")) == ["Spare"]
+  expect tab.texts(css(".schemes .tick-box")) == ["Spare"]
 }
 
 test "the browser asks before it leaves a scheme's form, just while that has unsaved choices" {

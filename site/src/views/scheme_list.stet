@@ -8,8 +8,9 @@ import ../rules/scheme { Scheme }
 import ../state/desk
 import ../words/schemes { what_goes_where }
 import ./forms { Form }
-import ./lanterns { Actions, SchemeBox }
+import ./row_actions { RowActions }
 import ./scheme_form { SchemeForm }
+import ./tick_boxes { SchemeBox }
 
 data Row { scheme: Scheme, mixture: Text }
 
@@ -48,7 +49,7 @@ pub view SchemeList() {
           match field {
             "scheme.name" => <SchemeBox scheme={row.scheme}/>
             "mixture" => <span class="mixture">{row.mixture}</span>
-            else => <Actions
+            else => <RowActions
               name={row.scheme.name}
               on.open={@open_form = :editing(row.scheme)}
               on.delete={delete(row.scheme)}

@@ -32,13 +32,13 @@ test "a long name is shown whole, beside a long account of what goes where" {
   tab = open_long_scheme(name)
   for width in [1280, 800, 360] {
     tab.resize(width, 900)
-    expect tab.texts(css(".schemes .candidate")) == [name]
-    for part in [".schemes .candidate", ".schemes tbody tr > :has(.candidate)", "html"] {
+    expect tab.texts(css(".schemes .tick-box")) == [name]
+    for part in [".schemes .tick-box", ".schemes tbody tr > :has(.tick-box)", "html"] {
       expect not tab.overflows_horizontally(css(part))
     }
 
     (row, label) =
-      (tab.bounding_box(css(".schemes tbody tr")), tab.bounding_box(css(".schemes .candidate")))
+      (tab.bounding_box(css(".schemes tbody tr")), tab.bounding_box(css(".schemes .tick-box")))
     expect label.y >= row.y and label.y + label.height <= row.y + row.height
     expect row.x + row.width <= F64(width)
   }

@@ -149,8 +149,8 @@ test "on every plan of any street, each patch shows, and each marker is by its c
   street = awkward_street(each(0..8))
   var project = sample_project()
   project.add_street(street)
-  project.add_listing(Listing { lantern: spotlight, is_candidate: true })
-  for name in ["Avocet", "Bittern", "Curlew"] { project.set_candidate(name, false) }
+  project.add_listing(Listing { lantern: spotlight, is_ticked: true })
+  for name in ["Avocet", "Bittern", "Curlew"] { project.tick_lantern(name, false) }
   tab = open_with(project)
 
   for (section, width, is_printed) in [
@@ -179,8 +179,8 @@ test "square markers leave each patch clear too, on a scheme's card and in its f
   street = awkward_street(each(0, 4))
   var project = sample_project()
   project.add_street(street)
-  project.add_listing(Listing { lantern: spotlight, is_candidate: false })
-  for name in ["Avocet", "Bittern", "Curlew", "Dunlin"] { project.set_candidate(name, false) }
+  project.add_listing(Listing { lantern: spotlight, is_ticked: false })
+  for name in ["Avocet", "Bittern", "Curlew", "Dunlin"] { project.tick_lantern(name, false) }
   others = street.columns[1..].map(column => Swap { column, lantern: "Spotlight" })
   project.save_scheme(Scheme { ..Scheme(street.name, "Spots", "Dunlin"), others })
   count = project.appraisal().options[0].at_full.all_patches(project.brief.minimum).size

@@ -54,7 +54,7 @@ test "a brighter darkest point counts before a lower cost" {
 
 test "at the same cost, less energy settles a tie, even when it has no weight" {
   var project = with_heron(Lantern { ..curlew(), watts: 23, price: 432 })
-  for name in ["Avocet", "Bittern", "Dunlin"] { project.set_candidate(name, false) }
+  for name in ["Avocet", "Bittern", "Dunlin"] { project.tick_lantern(name, false) }
   project.brief.set_weight(:energy, 0)
   tab = open_with(project)
   expect_tie(tab, "Heron", "Curlew", "56.07", "because it uses less energy.")

@@ -28,7 +28,7 @@ fn make(change: Change, tab: BrowserTab) {
       tab.type("Minimum light (lux)", "{tenths / 10}.{tenths % 10}")
       tab.press("enter")
     }
-    :tick(row) => tab.click("Compare {tab.texts(css(".candidate"))[row]}")
+    :tick(row) => tab.click("Compare {tab.texts(css(".tick-box"))[row]}")
     :hold_late => tab.click("Hold the minimum late at night too")
     :undo => if not tab.is_disabled("Undo") { tab.click("Undo") }
   }

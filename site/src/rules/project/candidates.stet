@@ -8,26 +8,26 @@ pub fn Project.on_offer(self) -> List<Candidate> {
 }
 
 // It's a ticked lantern, or a ticked scheme of the chosen street.
-spec fn Project.is_ticked(self, candidate: Candidate) -> Bool {
+spec fn Project.has_ticked(self, candidate: Candidate) -> Bool {
   (any listing in @catalogue {
-    listing.is_candidate and candidate == Candidate.of(listing.lantern)
+    listing.is_ticked and candidate == Candidate.of(listing.lantern)
   })
     or any scheme in @schemes {
-      scheme.is_candidate
+      scheme.is_ticked
         and scheme.street == @streets[@chosen].name
         and candidate == look_up(scheme, @catalogue)
     }
 }
 
-pub fn Project.candidates(self) -> List<Candidate> {
-  claim every candidate: Candidate { result.has(candidate) == @is_ticked(candidate) }
+pub fn Project.ticked_candidates(self) -> List<Candidate> {
+  claim every candidate: Candidate { result.has(candidate) == @has_ticked(candidate) }
   claim result.all_distinct(candidate => candidate.name)
 
   // Schemes follow the lanterns.
   claim every i in 1..result.size { result[i].is_scheme or not result[i - 1].is_scheme }
 
-  lanterns = @catalogue.filter(listing => listing.is_candidate)
-  schemes = @schemes.filter(scheme => scheme.is_candidate and scheme.street == @street().name)
+  lanterns = @catalogue.filter(listing => listing.is_ticked)
+  schemes = @schemes.filter(scheme => scheme.is_ticked and scheme.street == @street().name)
   lanterns.map(listing => Candidate.of(listing.lantern))
     + schemes.map(scheme => look_up(scheme, @catalogue))
 }
@@ -39,11 +39,11 @@ pub fn Project.appraisal(self) -> Appraisal {
 
   // Its options are exactly what's ticked, each assessed by itself on the chosen street.
   claim every option in result.options {
-    @is_ticked(option.candidate) and option == assess(street, option.candidate, @brief)
+    @has_ticked(option.candidate) and option == assess(street, option.candidate, @brief)
   }
 
   claim every candidate: Candidate {
-    not @is_ticked(candidate) or any option in result.options { option.candidate == candidate }
+    not @has_ticked(candidate) or any option in result.options { option.candidate == candidate }
   }
 
   // One is recommended whenever any is bright enough, and it's never one that isn't.
@@ -51,11 +51,11 @@ pub fn Project.appraisal(self) -> Appraisal {
   claim if result.recommended() is some(best) { lights_both_ends(street, best.candidate, @brief) }
   claim if result.recommended() is none {
     every candidate: Candidate {
-      not @is_ticked(candidate) or not is_bright_enough(street, candidate, @brief)
+      not @has_ticked(candidate) or not is_bright_enough(street, candidate, @brief)
     }
   }
 
-  appraise(@street(), @candidates(), @brief)
+  appraise(@street(), @ticked_candidates(), @brief)
 }
 
 // How a scheme would do if it were saved. It's none if one of its lanterns has gone.

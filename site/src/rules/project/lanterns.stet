@@ -43,7 +43,7 @@ pub fn Project.add_listing(edit self, listing: Listing) {
   @catalogue.push(listing)
 }
 
-// A lantern that replaces none is added as a candidate.
+// A lantern that replaces none is added with a tick.
 pub fn Project.save_lantern(edit self, lantern: Lantern, replaces: Str? = none) {
   claim differ_only_in_lantern(old self, self, lantern.name, replaces)
   claim if fails {
@@ -86,7 +86,7 @@ pub fn Project.save_lantern(edit self, lantern: Lantern, replaces: Str? = none) 
     (replaces is some(name) and was.uses(name)) or @schemes[i] == was
   }
 
-  old_name = replaces else return @add_listing(Listing { lantern, is_candidate: true })
+  old_name = replaces else return @add_listing(Listing { lantern, is_ticked: true })
   index = find_lantern(@catalogue, old_name) else fail Gone {}
   @check_lantern_name(lantern.name, replaces: replaces)
   @catalogue[index].lantern = lantern
@@ -111,12 +111,12 @@ pub fn Project.remove_lantern(edit self, name: Str) {
   _ = @catalogue.remove(find_lantern(@catalogue, name) else return)
 }
 
-pub fn Project.set_candidate(edit self, name: Str, is_candidate: Bool) {
+pub fn Project.tick_lantern(edit self, name: Str, is_ticked: Bool) {
   claim differ_only_in_lantern(old self, self, name, none) and @schemes == old @schemes
   claim @catalogue.size == old @catalogue.size
   claim every i, was in old @catalogue {
-    @catalogue[i] == if was.lantern.name == name { Listing { ..was, is_candidate } } else { was }
+    @catalogue[i] == if was.lantern.name == name { Listing { ..was, is_ticked } } else { was }
   }
 
-  @catalogue[find_lantern(@catalogue, name) else return].is_candidate = is_candidate
+  @catalogue[find_lantern(@catalogue, name) else return].is_ticked = is_ticked
 }

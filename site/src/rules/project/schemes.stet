@@ -74,12 +74,12 @@ pub fn Project.remove_scheme(edit self, street: Str, name: Str) {
   _ = @schemes.remove(@find_scheme(street, name) else return)
 }
 
-pub fn Project.tick_scheme(edit self, street: Str, name: Str, is_candidate: Bool) {
+pub fn Project.tick_scheme(edit self, street: Str, name: Str, is_ticked: Bool) {
   claim differ_only_in_scheme(old self, self, street, name, none)
   claim @schemes.size == old @schemes.size
   claim every i, was in old @schemes {
-    @schemes[i] == if was.is_called(street, name) { Scheme { ..was, is_candidate } } else { was }
+    @schemes[i] == if was.is_called(street, name) { Scheme { ..was, is_ticked } } else { was }
   }
 
-  @schemes[@find_scheme(street, name) else return].is_candidate = is_candidate
+  @schemes[@find_scheme(street, name) else return].is_ticked = is_ticked
 }

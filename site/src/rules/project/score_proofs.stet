@@ -51,12 +51,12 @@ pub proof fn a_scheme_keeps_its_scores(before: Project, after: Project, scheme: 
   prove every i in 0..scheme.others.size { first.others[i] == second.others[i] }
   prove look_up(scheme, before.catalogue) == look_up(scheme, after.catalogue)
   prove every candidate: Candidate {
-    not before.is_ticked(candidate)
+    not before.has_ticked(candidate)
       or candidate.name != scheme.name
-      or (scheme.is_candidate and candidate == look_up(scheme, before.catalogue))
+      or (scheme.is_ticked and candidate == look_up(scheme, before.catalogue))
   }
 
   prove every candidate: Candidate {
-    not before.is_ticked(candidate) or candidate.name != scheme.name or after.is_ticked(candidate)
+    not before.has_ticked(candidate) or candidate.name != scheme.name or after.has_ticked(candidate)
   }
 }

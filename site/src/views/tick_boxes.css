@@ -1,0 +1,1 @@
+.tick-box { margin: 0; font-weight: 600; overflow-wrap: anywhere }
