@@ -21,6 +21,7 @@ pub view Options() {
 
 view Entry(option: Option) {
   (candidate, survey, minimum) = (option.candidate, option.at_full, desk.brief.minimum)
+  main = candidate.lanterns.main
 
   <div class="entry">
     <header>
@@ -29,7 +30,7 @@ view Entry(option: Option) {
         if candidate.is_scheme {
           {schemes.what_goes_where(candidate, desk.street, desk.project.catalogue)}
         } else {
-          {candidate.main.description}
+          {main.description}
         }
       </span>
       <Standing option={option}/>
@@ -44,9 +45,7 @@ view Entry(option: Option) {
       view marker(column) { <span class="lamp">"{desk.street.number_of(column)}"</span> }
     </Strip>
     <p class="levels hint">
-      if not candidate.is_scheme {
-        "{candidate.main.watts} W and {candidate.main.lumens.with_commas()} lumens. "
-      }
+      if not candidate.is_scheme { "{main.watts} W and {main.lumens.with_commas()} lumens. " }
       "The pavements average {survey.average} lux, and {survey.darkest()} at their darkest. "
       "{units.darkness(survey, minimum)}."
     </p>

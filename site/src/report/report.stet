@@ -32,7 +32,7 @@ pub view Report() {
       </section>
       if not desk.appraisal.options.is_empty() and not desk.street.columns.is_empty() {
         if desk.appraisal.recommended() is some(best) and best.candidate.is_scheme {
-          <Schedule scheme={best.candidate} street={desk.street}/>
+          <Schedule candidate={best.candidate} street={desk.street}/>
         }
         <Options/>
         if desk.appraisal.leader is not none { <TippingPoints/> }

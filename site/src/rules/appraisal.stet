@@ -258,7 +258,8 @@ pub fn Appraisal.has_scheme(self) -> Bool { @options.any(option => option.candid
 pub fn Appraisal.lanterns(self) -> List<Lantern> {
   var found = List<Lantern>()
   for option in @best_first() {
-    for lantern in [option.candidate.main] + option.candidate.others.map(other => other.lantern) {
+    for lantern in [option.candidate.lanterns.main]
+        + option.candidate.lanterns.others.map(other => other.lantern) {
       if not found.has(lantern) { found.push(lantern) }
     }
   }

@@ -93,8 +93,8 @@ test "no option is ranked below one that it beats or equals in every figure" (
   street.add(right(5))
   for criterion in Criterion.all { asked.set_weight(criterion, settings[Int(criterion)]) }
   lanterns = List.filled_by(3, i => tweaks[i].lantern("No. {i}"))
-  scheme = mixed(lanterns[0], [(right(5), lanterns[1])])
-  ranking = appraise(street, singly(lanterns) + [scheme], asked).ranking()
+  mixture = mixed(lanterns[0], [(right(5), lanterns[1])])
+  ranking = appraise(street, singly(lanterns) + [mixture], asked).ranking()
   expect ranking.size == 4
 
   // For each of these, more is better.

@@ -1,7 +1,8 @@
 // The lanterns that the engineer can choose from, and how they're found by name.
 import fields
 import json { Json }
-import ./candidate { Candidate, Fitting }
+import ./allocation { Allocation, Fitting }
+import ./candidate { Candidate }
 import ./lantern { Lantern }
 import ./scheme { Scheme }
 import ./street { Column }
@@ -29,33 +30,35 @@ pub fn lantern_named(catalogue: [Listing], name: Str) -> Lantern {
 }
 
 pub fn has_lanterns_of(catalogue: [Listing], scheme: Scheme) -> Bool {
-  is_listed(catalogue, scheme.main)
-    and scheme.others.all(other => is_listed(catalogue, other.lantern))
+  is_listed(catalogue, scheme.lanterns().main)
+    and scheme.lanterns().others.all(other => is_listed(catalogue, other.lantern))
 }
 
 // A scheme with the data that the catalogue now has for its lanterns, ticked or not.
 pub fn look_up(scheme: Scheme, catalogue: [Listing]) -> Candidate {
   require has_lanterns_of(catalogue, scheme)
-  claim result.name == scheme.name and result.is_scheme and result.main.name == scheme.main
-  claim result.main == lantern_named(catalogue, scheme.main)
-    and result.others.size == scheme.others.size
-  claim every i, other in scheme.others {
-    result.others[i]
+
+  spec names = scheme.lanterns()
+  claim result.name == scheme.name and result.is_scheme and result.lanterns.main.name == names.main
+  claim result.lanterns.main == lantern_named(catalogue, names.main)
+    and result.lanterns.others.size == names.others.size
+  claim every i, other in names.others {
+    result.lanterns.others[i]
       == Fitting { column: other.column, lantern: lantern_named(catalogue, other.lantern) }
   }
 
   claim every column: Column {
-    result.lantern_on(column).name == scheme.lantern_on(column)
-      and any listing in catalogue { listing.lantern == result.lantern_on(column) }
+    result.lanterns.on(column).name == names.on(column)
+      and any listing in catalogue { listing.lantern == result.lanterns.on(column) }
   }
 
-  Candidate {
-    name: scheme.name,
-    is_scheme: true,
-    main: lantern_named(catalogue, scheme.main),
-    others: scheme.others.map(other => Fitting {
+  lanterns = Allocation {
+    main: lantern_named(catalogue, scheme.lanterns().main),
+    others: scheme.lanterns().others.map(other => Fitting {
       column: other.column,
       lantern: lantern_named(catalogue, other.lantern),
     }),
   }
+
+  Candidate { name: scheme.name, is_scheme: true, lanterns }
 }

@@ -1,8 +1,9 @@
 // What the engineer has chosen in a scheme's form. It's laid over the saved scheme, so whatever she
 // hasn't touched follows another tab's changes.
+import ./allocation { Allocation, Fitting }
 import ./candidate { Candidate }
 import ./lantern { LanternName }
-import ./scheme { Scheme, Swap }
+import ./scheme { Scheme }
 import ./street { Column, Street }
 
 // A column keeps its own lantern even while that's the main one, so she can try each in turn.
@@ -16,7 +17,7 @@ pub type Choices { main: LanternName? = none, picks: Map<Column, Pick> = Map() }
 
 pub fn Choices.new() -> Choices { Choices {} }
 
-pub fn Choices.main_lantern(self, saved: Scheme) -> LanternName { @main else saved.main }
+pub fn Choices.main_lantern(self, saved: Scheme) -> LanternName { @main else saved.lanterns().main }
 
 pub fn Choices.lantern_on(self, column: Column, saved: Scheme) -> LanternName {
   match @pick_for(column, saved) {
@@ -26,16 +27,19 @@ pub fn Choices.lantern_on(self, column: Column, saved: Scheme) -> LanternName {
 }
 
 fn Choices.pick_for(self, column: Column, saved: Scheme) -> Pick {
-  @picks.get(column) else pick_of(saved.lantern_on(column), saved.main)
+  @picks.get(column) else pick_of(saved.lanterns().on(column), saved.lanterns().main)
 }
 
 pub fn Choices.over(self, saved: Scheme, street: Street) -> Scheme {
-  claim result == Scheme { ..saved, main: @main_lantern(saved), others: result.others }
-  claim every column in street.columns { result.lantern_on(column) == @lantern_on(column, saved) }
+  claim result == Scheme { ..saved, flat_lanterns: result.flat_lanterns }
+  claim result.lanterns().main == @main_lantern(saved)
+  claim every column in street.columns {
+    result.lanterns().on(column) == @lantern_on(column, saved)
+  }
 
   main = @main_lantern(saved)
-  swaps = street.columns.map(column => Swap { column, lantern: @lantern_on(column, saved) })
-  Scheme { ..saved, main, others: swaps.filter(swap => swap.lantern != main) }
+  all = street.columns.map(column => Fitting { column, lantern: @lantern_on(column, saved) })
+  saved.with_lanterns(Allocation { main, others: all.filter(it => it.lantern != main) })
 }
 
 pub fn Choices.put(edit self, lantern: LanternName, column: Column, saved: Scheme) {
@@ -51,7 +55,7 @@ pub fn Choices.put(edit self, lantern: LanternName, column: Column, saved: Schem
 // Only the columns that a fill has changed count as touched.
 pub fn Choices.take_on(edit self, filled: Candidate, saved: Scheme, street: Street) {
   for column in street.columns {
-    lantern = filled.lantern_on(column).name
+    lantern = filled.lanterns.on(column).name
     if lantern != @lantern_on(column, saved) { @put(lantern, column, saved) }
   }
 }

@@ -1,4 +1,4 @@
-import ./fixtures { Third, left, right, street_with }
+import ./fixtures { Third, left, right, scheme_with, street_with }
 
 type Step = set_main(Third) | put(Third, column: Third) | save_and_reopen
 
@@ -7,8 +7,8 @@ test "a form's choices match a plain list of the columns' own lanterns" (
   steps: List<Step>,
 ) {
   street = street_with([left(50), right(10), left(10)])
-  others = List.filled_by(3, i => Swap { column: street.columns[i], lantern: "No. {start[i]}" })
-  var saved = Scheme { ..Scheme(street.name, "Mix", "No. 0"), others }
+  others = List<(Column, LanternName)>.filled_by(3, i => (street.columns[i], "No. {start[i]}"))
+  var saved = scheme_with(street.name, "Mix", "No. 0", others)
   var choices = Choices(), main = 0
 
   // It's none for a column that follows the main lantern.
@@ -33,7 +33,9 @@ test "a form's choices match a plain list of the columns' own lanterns" (
     }
 
     scheme = choices.over(saved, street)
-    expect scheme.main == "No. {main}" and scheme.fits(street)
-    for i, column in street.columns { expect scheme.lantern_on(column) == "No. {own[i] else main}" }
+    expect scheme.lanterns().main == "No. {main}" and scheme.fits(street)
+    for i, column in street.columns {
+      expect scheme.lanterns().on(column) == "No. {own[i] else main}"
+    }
   }
 }

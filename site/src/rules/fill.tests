@@ -10,7 +10,7 @@ fn filled_on(columns: [Column]) -> List<Text>? {
   var street = Street("Short Street", Layout { ..layout, length: 20 })
   for column in columns { street.add(column) }
   filled = try fill_gaps(street, mixed(candle, []), beacon, brief())
-  street.in_order().map(column => filled.lantern_on(column).name)
+  street.in_order().map(column => filled.lanterns.on(column).name)
 }
 
 test "a tie goes to the first metre, and to the lower number" {
@@ -37,9 +37,9 @@ fn plain_fill(
   columns = street.in_order()
   var lanterns = start.list()
   loop {
-    scheme = mixed(main, List.filled_by(columns.size, i => (columns[i], lanterns[i])))
+    candidate = mixed(main, List.filled_by(columns.size, i => (columns[i], lanterns[i])))
     output_percent = if asked.holds_when_dimmed { asked.running.dimmed_percent } else { 100 }
-    survey = Survey(street, scheme, Night { output_percent })
+    survey = Survey(street, candidate, Night { output_percent })
     var dark = List<(Int, Int)>()
     for levels in [survey.left, survey.right] {
       for metre, lux in levels {
@@ -73,8 +73,8 @@ test "a fill changes the columns that following its steps by hand would" (
   asked = Brief { ..brief(), minimum: Lux.units(10 * minimum), holds_when_dimmed }
   columns = street.in_order()
   start = List.filled_by(columns.size, i => if picks[i] == 2 { globe } else { candle })
-  scheme = mixed(candle, List.filled_by(columns.size, i => (columns[i], start[i])))
-  filled = fill_gaps(street, scheme, beacon, asked)
-  expect filled.map(it => columns.map(column => copy it.lantern_on(column)))
+  candidate = mixed(candle, List.filled_by(columns.size, i => (columns[i], start[i])))
+  filled = fill_gaps(street, candidate, beacon, asked)
+  expect filled.map(it => columns.map(column => copy it.lanterns.on(column)))
     == plain_fill(street, start, candle, beacon, asked)
 }

@@ -1,13 +1,14 @@
 // A street and a lantern whose figures are easy to work out by hand.
-import ./candidate { Candidate, Fitting }
+import ./allocation { Allocation, Fitting }
+import ./candidate { Candidate }
 import ./criteria { ByCriterion }
 import ./lantern { Lantern, LanternName, Running }
 import ./option { Brief, Option, assess }
 import ./project { Project }
 import ./samples { sample_project }
-import ./scheme { Scheme, Swap }
+import ./scheme { Scheme }
 import ./scoring { Scale, Score }
-import ./street { Column, Layout, Metres, Side, Street }
+import ./street { Column, Layout, Metres, Side, Street, StreetName }
 import ./weights { Weight, Weights }
 
 pub const layout = Layout { length: 100, road: 6, pavement: 2, garden: 2.5, column_height: 6 }
@@ -90,7 +91,7 @@ pub fn singly(lanterns: [Lantern]) -> List<Candidate> { lanterns.map(Candidate.o
 
 pub fn mixed(main: Lantern, others: [(Column, Lantern)]) -> Candidate {
   fittings = others.map(((column, lantern)) => Fitting { column, lantern })
-  Candidate { name: "Mix", is_scheme: true, main, others: fittings }
+  Candidate { name: "Mix", is_scheme: true, lanterns: Allocation { main, others: fittings } }
 }
 
 pub type Third = Int where 0 <= it <= 2
@@ -109,11 +110,21 @@ pub fn Blend.on(self, street: Street) -> Candidate {
   mixed(@lanterns[0], others)
 }
 
+pub fn scheme_with(
+  street: StreetName,
+  name: LanternName,
+  main: LanternName,
+  others: [(Column, LanternName)],
+) -> Scheme {
+  fittings = others.map(((column, lantern)) => Fitting { column, lantern })
+  Scheme(street, name, main).with_lanterns(Allocation { main, others: fittings })
+}
+
 // A scheme of Dunlin on Alder Road, with other lanterns on these numbered columns.
 pub fn dunlin_with(name: LanternName, others: [(Int, LanternName)]) -> Scheme {
   columns = sample_project().street().in_order()
-  swaps = others.map(((number, lantern)) => Swap { column: columns[number - 1], lantern })
-  Scheme { ..Scheme("Alder Road", name, "Dunlin"), others: swaps }
+  placed = others.map(((number, lantern)) => (columns[number - 1], lantern))
+  scheme_with("Alder Road", name, "Dunlin", placed)
 }
 
 pub fn with_gap_mix() -> Project {

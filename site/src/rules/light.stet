@@ -39,7 +39,7 @@ pub type Lighting { lamps: List<Lamp>, height: F64 }
 
 spec fn lamp_on(column: Column, layout: Layout, candidate: Candidate, night: Night) -> Lamp {
   outward = if column.side is :left { -1.0 } else { 1.0 }
-  beam = Beam(candidate.lantern_on(column), night.output_percent)
+  beam = Beam(candidate.lanterns.on(column), night.output_percent)
   Lamp { along: F64(column.position), across: outward * layout.to_kerb(), outward, beam }
 }
 
@@ -56,7 +56,7 @@ pub fn Lighting.new(street: Street, candidate: Candidate, night: Night) -> Light
     along: F64(column.position),
     across: column.side.sign * street.layout.to_kerb(),
     outward: column.side.sign,
-    beam: Beam(candidate.lantern_on(column), night.output_percent),
+    beam: Beam(candidate.lanterns.on(column), night.output_percent),
   })
 
   Lighting { lamps, height: F64(street.layout.column_height) }
@@ -68,7 +68,7 @@ pub proof fn same_lanterns_shine_the_same(
   b: Candidate,
   night: Night,
 ) {
-  require every column in street.columns { a.lantern_on(column) == b.lantern_on(column) }
+  require every column in street.columns { a.lanterns.on(column) == b.lanterns.on(column) }
   claim if Lighting(street, a, night) returns first and Lighting(street, b, night) returns second {
     identical(first, second)
   }

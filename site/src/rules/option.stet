@@ -107,7 +107,12 @@ pub fn assess(street: Street, candidate: Candidate, brief: Brief) -> Option {
   darkest_held = if brief.holds_when_dimmed { min(darkest, when_dimmed.darkest()) } else { darkest }
 
   lanterns = candidate.lanterns_in(street)
-  scored: List<Lantern> = if lanterns.is_empty() { [candidate.main] } else { copy lanterns }
+  scored: List<Lantern> = if lanterns.is_empty() {
+    [candidate.lanterns.main]
+  } else {
+    copy lanterns
+  }
+
   figures = ByCriterion {
     evenness: evenness(at_full),
     energy: Figure.units(
@@ -223,20 +228,20 @@ pub proof fn no_worse_never_scores_less(street: Street, a: Candidate, b: Candida
 // A scheme with the same lantern on every column has exactly that lantern's figures and scores.
 pub proof fn one_lantern_throughout_is_that_lantern(
   street: Street,
-  scheme: Candidate,
+  candidate: Candidate,
   lantern: Lantern,
   brief: Brief,
 ) {
-  require every column in street.columns { scheme.lantern_on(column) == lantern }
-  require not street.columns.is_empty() or scheme.main == lantern
+  require every column in street.columns { candidate.lanterns.on(column) == lantern }
+  require not street.columns.is_empty() or candidate.lanterns.main == lantern
 
-  claim if assess(street, scheme, brief) returns mixed
+  claim if assess(street, candidate, brief) returns mixed
       and assess(street, Candidate.of(lantern), brief) returns alone {
     Option { ..mixed, name: alone.name, candidate: alone.candidate } == alone
   }
 
   spec single = Candidate.of(lantern)
-  prove scheme.lanterns_in(street) == single.lanterns_in(street)
-  proof same_lanterns_read_the_same(street, scheme, single, all_working)
-  proof same_lanterns_read_the_same(street, scheme, single, brief.late_night())
+  prove candidate.lanterns_in(street) == single.lanterns_in(street)
+  proof same_lanterns_read_the_same(street, candidate, single, all_working)
+  proof same_lanterns_read_the_same(street, candidate, single, brief.late_night())
 }

@@ -62,8 +62,8 @@ test "a mean that ends in a half goes up, and the street's figures don't use it"
   // At 11% late at night, a watt takes 2.32 kWh a year.
   asked = Brief { ..brief(), running: Running { dimmed_percent: 11, tariff: 0 } }
   street = street_with(List.filled_by(16, i => left(Metres(i))))
-  scheme = mixed(globe, [(left(3), Lantern { ..globe, watts: 31, price: 218 })])
-  option = assess(street, scheme, asked)
+  candidate = mixed(globe, [(left(3), Lantern { ..globe, watts: 31, price: 218 })])
+  option = assess(street, candidate, asked)
 
   // The means are 69.745 kWh and £1,101.50.
   expect (option.figures.energy, option.figures.cost) == (69.75, 1102)
@@ -98,7 +98,7 @@ test "any scheme is scored on its columns' mean, and costs their sum" (
 test "a scheme with one lantern on every column is that lantern, whatever its main one" {
   columns = [left(10), right(45), left(80)]
   (street, unused) = (street_with(columns), Lantern { ..globe, lumens: 900, watts: 7 })
-  scheme = assess(street, mixed(unused, columns.map(column => (column, globe))), brief())
+  throughout = assess(street, mixed(unused, columns.map(column => (column, globe))), brief())
   alone = assess(street, Candidate.of(globe), brief())
-  expect Option { ..scheme, name: alone.name, candidate: alone.candidate } == alone
+  expect Option { ..throughout, name: alone.name, candidate: alone.candidate } == alone
 }

@@ -10,7 +10,9 @@ import ./catalogue { Listing, find_lantern, has_lanterns_of, lantern_named, look
 import ./lantern { Lantern }
 import ./names { read_alike }
 import ./option { Brief, Option, assess, is_bright_enough, lights_both_ends }
-import ./scheme { Scheme, a_scheme_fits_without_a_column, lanterns_move_with_their_columns }
+import ./scheme {
+  Scheme, a_scheme_fits_without_a_column, differ_only_in_others, lanterns_move_with_their_columns,
+}
 import ./street { Column, Layout, Street, StreetName }
 
 // Who the report is to and from.

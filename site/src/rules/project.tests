@@ -37,7 +37,8 @@ const saved_file = [
 test "a saved file opens, and is written back just as it was" {
   project = Project.from_file(saved_file) else panic("it was refused")
   expect project.ticked_candidates().map(it => it.name) == ["Globe", "Mix"]
-  expect project.street().columns.map(it => project.schemes[0].lantern_on(it)) == ["Globe", "Spare"]
+  expect project.street().columns.map(it => project.schemes[0].lanterns().on(it))
+    == ["Globe", "Spare"]
   expect json.encode(project) == saved_file
 }
 
@@ -102,10 +103,9 @@ test "through any changes, each column has the lantern that's tied to its post" 
   var posts: List<(Column, Int)> = [(left(10), 1), (right(10), 2), (left(30), 0), (right(50), 1)]
   var project = Project(fixtures.street_with(posts.map(post => post.0)), fixtures.brief())
   for i in 0..3 { project.save_lantern(Lantern { ..globe, name: "No. {i}" }) }
-  others = posts
-    .filter(post => post.1 > 0)
-    .map(post => scheme.Swap { column: post.0, lantern: "No. {post.1}" })
-  project.save_scheme(Scheme { ..Scheme("Test Street", "Mix", "No. 0"), others })
+  others =
+    posts.filter(post => post.1 > 0).map(post => (post.0, project.catalogue[post.1].lantern.name))
+  project.save_scheme(fixtures.scheme_with("Test Street", "Mix", "No. 0", others))
 
   for step, change in changes {
     match change {
@@ -131,7 +131,7 @@ test "through any changes, each column has the lantern that's tied to its post" 
 
     expect project.street().columns == posts.map(post => post.0)
     for (column, i) in posts {
-      expect project.schemes[0].lantern_on(column) == project.catalogue[i].lantern.name
+      expect project.schemes[0].lanterns().on(column) == project.catalogue[i].lantern.name
     }
   }
 

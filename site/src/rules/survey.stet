@@ -56,7 +56,7 @@ pub fn Survey.new(street: Street, candidate: Candidate, night: Night) -> Survey 
 }
 
 pub proof fn same_lanterns_read_the_same(street: Street, a: Candidate, b: Candidate, night: Night) {
-  require every column in street.columns { a.lantern_on(column) == b.lantern_on(column) }
+  require every column in street.columns { a.lanterns.on(column) == b.lanterns.on(column) }
   claim if Survey(street, a, night) returns first and Survey(street, b, night) returns second {
     first == second
   }

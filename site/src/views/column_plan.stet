@@ -28,7 +28,7 @@ pub view ColumnPlan(candidate: Candidate) {
   var drag: Drag? = none
   live shown = dragged(desk.street, @drag) else desk.street
   live fitted = if @drag is some(held) {
-    candidate.with_column_moved(held.from, held.to)
+    Candidate { ..candidate, lanterns: candidate.lanterns.with_column_moved(held.from, held.to) }
   } else {
     candidate
   }

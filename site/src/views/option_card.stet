@@ -22,7 +22,8 @@ pub view OptionCard(option: Option) {
         if @candidate.is_scheme {
           {schemes.what_goes_where(@candidate, desk.street, desk.project.catalogue)}
         } else {
-          "{@candidate.main.watts} W · {@candidate.main.lumens.with_commas()} lm"
+          main = @candidate.lanterns.main
+          "{main.watts} W · {main.lumens.with_commas()} lm"
         }
       </p>
     </header>

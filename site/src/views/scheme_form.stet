@@ -24,7 +24,8 @@ const lantern_gone =
 pub view SchemeForm(existing: Scheme?, on.close) {
   // The form stays with its street, even if another tab chooses a different one.
   var last_seen = desk.street
-  var opened = existing else Scheme(desk.street.name, "the new scheme", desk.on_offer[0].main.name)
+  var opened =
+    existing else Scheme(desk.street.name, "the new scheme", desk.on_offer[0].lanterns.main.name)
   var choices = Choices()
 
   live street = desk.project.streets.first_where(it => it.name == @opened.street) else @last_seen
@@ -82,7 +83,7 @@ pub view SchemeForm(existing: Scheme?, on.close) {
           "Main lantern"
           <LanternSelect
             label="Main lantern"
-            chosen={@shown.main}
+            chosen={@shown.lanterns().main}
             on.choose={@choices.set_main(value)}
           />
         </label>
@@ -97,7 +98,7 @@ pub view SchemeForm(existing: Scheme?, on.close) {
             </span>
             <LanternSelect
               label="Lantern on column {number}"
-              chosen={@shown.lantern_on(column)}
+              chosen={@shown.lanterns().on(column)}
               on.choose={@choices.put(value, column, @saved)}
             />
           </label>
@@ -105,7 +106,7 @@ pub view SchemeForm(existing: Scheme?, on.close) {
       </div>
       if @preview is some(option) {
         <Fill
-          scheme={option.candidate}
+          candidate={option.candidate}
           street={@street}
           on.fill={@choices.take_on(value, @saved, @street)}
         />
@@ -129,24 +130,25 @@ view LanternSelect(label: Str, chosen: LanternName, on.choose: LanternName) {
   </select>
 }
 
-view Fill(scheme: Candidate, street: Street, on.fill: Candidate) {
+view Fill(candidate: Candidate, street: Street, on.fill: Candidate) {
   var name = ""
   var note = ""
-  live fillers =
-    desk.project.catalogue.map(it => it.lantern).filter(it => it.name != scheme.main.name)
+  live fillers = desk.project.catalogue
+    .map(it => it.lantern)
+    .filter(it => it.name != candidate.lanterns.main.name)
   live chosen = @fillers.first_where(it => it.name == @name) else @fillers.first()
 
   task clear_note {
-    restart on scheme, street, desk.brief, @chosen
+    restart on candidate, street, desk.brief, @chosen
 
     @note = ""
   }
 
   fn fill() {
     filler = @chosen else return
-    match fill_gaps(street, scheme, filler, desk.brief) {
+    match fill_gaps(street, candidate, filler, desk.brief) {
       none => @note = "{filler.name} can't fill the gaps."
-      some(filled) if filled == scheme => @note = "There are no gaps to fill."
+      some(filled) if filled == candidate => @note = "There are no gaps to fill."
       some(filled) => on.fill(filled)
     }
   }

@@ -1,8 +1,7 @@
 import test_tabs { BrowserTab, css }
-import ../rules/fixtures { layout, left }
+import ../rules/fixtures { layout, left, scheme_with }
 import ../rules/lantern { LanternName }
 import ../rules/samples { sample_project }
-import ../rules/scheme { Scheme, Swap }
 import ../rules/street { Layout, Metres }
 import ./opening { open_with }
 
@@ -14,13 +13,9 @@ fn open_long_scheme(name: LanternName) -> BrowserTab {
   project.save_street("Long Road", Layout { ..layout, length: 400 })
   columns = List.filled_by(30, i => left(Metres(5 + 13 * i)))
   project.add_columns(columns)
-  swaps = List.filled_by(30, i => Swap {
-    column: columns[i],
-    lantern: project.catalogue[i % 7].lantern.name,
-  })
-
-  others = swaps.filter(swap => swap.lantern != "Avocet")
-  project.save_scheme(Scheme { ..Scheme("Long Road", name, "Avocet"), others })
+  placed = List.filled_by(30, i => (columns[i], project.catalogue[i % 7].lantern.name))
+  others = placed.filter(it => it.1 != "Avocet")
+  project.save_scheme(scheme_with("Long Road", name, "Avocet", others))
   tab = open_with(project)
   tab.click("Lanterns")
   tab

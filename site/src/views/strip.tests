@@ -1,9 +1,8 @@
 import random
 import test_tabs { BoundingBox, BrowserTab, css, open_tab, wait }
 import ../rules/catalogue { Listing }
-import ../rules/fixtures { globe, left }
+import ../rules/fixtures { globe, left, scheme_with }
 import ../rules/samples { sample_project }
-import ../rules/scheme { Scheme, Swap }
 import ../rules/street { Metres, max_columns }
 import ./opening { open_with }
 import ../rules/lantern { Lantern }
@@ -181,8 +180,8 @@ test "square markers leave each patch clear too, on a scheme's card and in its f
   project.add_street(street)
   project.add_listing(Listing { lantern: spotlight, is_ticked: false })
   for name in ["Avocet", "Bittern", "Curlew", "Dunlin"] { project.tick_lantern(name, false) }
-  others = street.columns[1..].map(column => Swap { column, lantern: "Spotlight" })
-  project.save_scheme(Scheme { ..Scheme(street.name, "Spots", "Dunlin"), others })
+  others = street.columns[1..].map(column => (column, spotlight.name))
+  project.save_scheme(scheme_with(street.name, "Spots", "Dunlin", others))
   count = project.appraisal().options[0].at_full.all_patches(project.brief.minimum).size
 
   tab = open_with(project)

@@ -6,20 +6,21 @@ import ../rules/street { Street }
 import ./findings { listed }
 
 // The lanterns other than the main one come in the catalogue's order.
-pub fn what_goes_where(scheme: Candidate, street: Street, catalogue: [Listing]) -> Text {
-  changed = street.in_order().filter(column => not scheme.has_main_on(column))
+pub fn what_goes_where(candidate: Candidate, street: Street, catalogue: [Listing]) -> Text {
+  changed = street.in_order().filter(column => not candidate.has_main_on(column))
   var groups = List<Text>()
   for listing in catalogue {
     name = listing.lantern.name
-    columns = changed.filter(column => scheme.lantern_on(column).name == name)
+    columns = changed.filter(column => candidate.lanterns.on(column).name == name)
     if columns.is_empty() { continue }
     noun = if columns.size == 1 { "column" } else { "columns" }
     groups.push("{name} on {noun} {listed(columns.map(column => "{street.number_of(column)}"))}")
   }
 
-  last = groups.pop() else return "{scheme.main.name} on every column"
-  if groups.is_empty() { return "{scheme.main.name}, with {last}" }
-  "{scheme.main.name}, with {groups.join(", ")}, and {last}"
+  main = candidate.lanterns.main.name
+  last = groups.pop() else return "{main} on every column"
+  if groups.is_empty() { return "{main}, with {last}" }
+  "{main}, with {groups.join(", ")}, and {last}"
 }
 
 pub fn cant_delete(lantern: Str, refusal: InUse) -> Text {

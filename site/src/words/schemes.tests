@@ -5,8 +5,8 @@ import ../rules/samples { sample_project }
 
 fn describe(others: [(Int, LanternName)]) -> Text {
   project = sample_project()
-  scheme = look_up(dunlin_with("Mix", others), project.catalogue)
-  what_goes_where(scheme, project.street(), project.catalogue)
+  candidate = look_up(dunlin_with("Mix", others), project.catalogue)
+  what_goes_where(candidate, project.street(), project.catalogue)
 }
 
 test "lanterns are given in the catalogue's order, and columns in the street's" {

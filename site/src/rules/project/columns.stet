@@ -11,12 +11,11 @@ spec fn differ_only_in_columns(before: Project, after: Project) -> Bool {
     and (every i, was in before.streets { i == before.chosen or after.streets[i] == was })
     and after.schemes.size == before.schemes.size
     and every i, was in before.schemes {
-      after.schemes[i]
-        == if was.street == before.street().name {
-          Scheme { ..was, others: after.schemes[i].others }
-        } else {
-          was
-        }
+      if was.street == before.street().name {
+        differ_only_in_others(was, after.schemes[i])
+      } else {
+        after.schemes[i] == was
+      }
     }
 }
 
@@ -33,7 +32,7 @@ pub fn Project.add_columns(edit self, columns: [Column]) {
   claim if succeeds {
     every scheme in @schemes {
       scheme.street != @street().name
-        or every column in columns { scheme.lantern_on(column) == scheme.main }
+        or every column in columns { scheme.lanterns().on(column) == scheme.lanterns().main }
     }
   }
 
@@ -56,7 +55,7 @@ pub fn Project.move_column(edit self, from: Column, to: Column) {
   // Every column keeps its lantern, wherever it now stands.
   claim every i, was in old @schemes {
     was.street != street.name or every entry, column in street.columns {
-      @schemes[i].lantern_on(@street().columns[entry]) == was.lantern_on(column)
+      @schemes[i].lanterns().on(@street().columns[entry]) == was.lanterns().on(column)
     }
   }
 
@@ -66,7 +65,8 @@ pub fn Project.move_column(edit self, from: Column, to: Column) {
   prove every it in @schemes {
     it.street != name
       or (it.with_column_moved(from, to).fits(moved) and every entry, column in street.columns {
-        it.with_column_moved(from, to).lantern_on(moved.columns[entry]) == it.lantern_on(column)
+        it.with_column_moved(from, to).lanterns().on(moved.columns[entry])
+          == it.lanterns().on(column)
       })
   } by {
     if it.street == name {
@@ -86,7 +86,7 @@ pub fn Project.remove_column(edit self, column: Column) {
   // Every other column keeps its lantern.
   claim every i, was in old @schemes {
     every other: Column {
-      other == column or @schemes[i].lantern_on(other) == was.lantern_on(other)
+      other == column or @schemes[i].lanterns().on(other) == was.lanterns().on(other)
     }
   }
 

@@ -71,14 +71,14 @@ pub fn Project.save_lantern(edit self, lantern: Lantern, replaces: Str? = none) 
   claim if succeeds {
     every i, was in old @schemes {
       every column: Column {
-        @schemes[i].lantern_on(column)
-          == if replaces == was.lantern_on(column) { lantern.name } else { was.lantern_on(column) }
+        had = was.lanterns().on(column)
+        @schemes[i].lanterns().on(column) == if replaces == had { lantern.name } else { had }
       }
     }
   }
 
   claim every i, was in old @schemes {
-    @schemes[i] == Scheme { ..was, main: @schemes[i].main, others: @schemes[i].others }
+    @schemes[i] == Scheme { ..was, flat_lanterns: @schemes[i].flat_lanterns }
   }
 
   // A scheme that doesn't use it is just as it was.

@@ -42,13 +42,14 @@ pub proof fn a_scheme_keeps_its_scores(before: Project, after: Project, scheme: 
     }
   }
 
-  prove lantern_named(before.catalogue, scheme.main) == lantern_named(after.catalogue, scheme.main)
-  prove every other in scheme.others {
+  spec names = scheme.lanterns()
+  prove lantern_named(before.catalogue, names.main) == lantern_named(after.catalogue, names.main)
+  prove every other in names.others {
     lantern_named(before.catalogue, other.lantern) == lantern_named(after.catalogue, other.lantern)
   }
 
   spec (first, second) = (look_up(scheme, before.catalogue), look_up(scheme, after.catalogue))
-  prove every i in 0..scheme.others.size { first.others[i] == second.others[i] }
+  prove every i in 0..names.others.size { first.lanterns.others[i] == second.lanterns.others[i] }
   prove look_up(scheme, before.catalogue) == look_up(scheme, after.catalogue)
   prove every candidate: Candidate {
     not before.has_ticked(candidate)
