@@ -49,10 +49,10 @@ pub view Darkness() {
 }
 
 fn cost_row(option: Option) -> List<Text> {
-  cost = option.cost
+  cost = option.street_cost
   [
     option.name,
-    figure(:energy, option.energy),
+    figure(:energy, option.street_energy),
     pounds(cost.lanterns),
     pounds(cost.electricity),
     pounds(cost.upkeep),

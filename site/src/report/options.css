@@ -12,7 +12,7 @@ header .hint { flex: 1; min-width: 4rem }
 h4, header .hint { overflow-wrap: anywhere }
 h4 { margin: 0; font: bold 1.1rem var(--font-heading) }
 .levels { margin-top: 0.3rem }
-.entry :global(.points) { padding: 0 }
+.entry :global(.breakdown) { padding: 0 }
 .entry :global(.total) { font-size: 1.2rem }
 
 .entry :global(dl) {

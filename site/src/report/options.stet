@@ -2,7 +2,7 @@
 import ../rules/light { all_working }
 import ../rules/option { Option }
 import ../state/desk
-import ../views/option_card { Points, Standing }
+import ../views/option_card { Breakdown, Standing }
 import ../views/strip { Key, Strip }
 import ../words/schemes
 import ../words/units
@@ -49,6 +49,6 @@ view Entry(option: Option) {
       "The pavements average {survey.average} lux, and {survey.darkest()} at their darkest. "
       "{units.darkness(survey, minimum)}."
     </p>
-    <Points option={option}/>
+    <Breakdown option={option}/>
   </div>
 }

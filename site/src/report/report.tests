@@ -168,7 +168,7 @@ test "the report gives marks out of 100, each weight's share, and tipping points
   )
 
   expect tab.texts(css(".total")) == ["59.19", "56.90", "56.57", "68.76"]
-  expect tab.count(css(".points span", text: "Total out of 100")) == 4
+  expect tab.count(css(".breakdown span", text: "Total out of 100")) == 4
   expect tab.texts(css(".contribution"))[..4] == ["14.00", "19.14", "14.76", "11.29"]
   expect tab.texts(css(".working"))[1] == "79.2 kWh earns 67% of 28.57"
   expect tab.texts(css(".scoring thead th"))[4..] == ["Weight", "Share"]

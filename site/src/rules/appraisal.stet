@@ -3,24 +3,13 @@ import ./candidate { Candidate }
 import ./criteria { Criterion }
 import ./lantern { Lantern }
 import ./option { Brief, Option, assess, is_bright_enough, no_worse_never_scores_less }
-import ./scoring { Tally }
+import ./scoring { Tally, unscaled_total }
 import ./street { Street }
 import ./ties { reason_to_prefer, wins_a_tie }
 import ./weights { Weights, weight_sum }
 
-// An option's total, before it's scaled or rounded.
-pub spec fn points(option: Option, weights: Weights) -> Int {
-  opaque
-
-  scores = option.scores
-  weights.evenness * scores.evenness
-    + weights.energy * scores.energy
-    + weights.cost * scores.cost
-    + weights.spill * scores.spill
-}
-
 pub spec fn is_better(a: Option, b: Option, weights: Weights) -> Bool {
-  lead = points(a, weights) - points(b, weights)
+  lead = unscaled_total(a.scores, weights) - unscaled_total(b.scores, weights)
   if lead == 0 { wins_a_tie(a, b) } else { lead > 0 }
 }
 
@@ -127,7 +116,8 @@ pub fn Appraisal.tally(self, option: Option) -> Tally {
 // Rounding may make two totals look alike, but it never shows the better option with fewer points,
 // and never parts two that are tied.
 pub proof fn totals_keep_their_order(a: Option, b: Option, weights: Weights) {
-  require weight_sum(weights) > 0 and points(a, weights) >= points(b, weights)
+  require weight_sum(weights) > 0
+    and unscaled_total(a.scores, weights) >= unscaled_total(b.scores, weights)
 
   claim if a.tally(weights) returns first and b.tally(weights) returns second {
     first.total >= second.total
@@ -175,8 +165,8 @@ pub fn Appraisal.ranking(self) -> List<Option> {
 spec fn is_plainly_better(a: Option, b: Option) -> Bool {
   gains = [
     a.darkest.units - b.darkest.units,
-    b.cost.total() - a.cost.total(),
-    b.energy.units - a.energy.units,
+    b.street_cost.total() - a.street_cost.total(),
+    b.street_energy.units - a.street_energy.units,
     b.figures.spill.units - a.figures.spill.units,
     a.figures.evenness.units - b.figures.evenness.units,
   ]

@@ -100,8 +100,8 @@ test "no option is ranked below one that it beats or equals in every figure" (
   // For each of these, more is better.
   figures = ranking.map(it => [
     it.at_full.darkest().units,
-    -it.cost.total(),
-    -it.energy.units,
+    -it.street_cost.total(),
+    -it.street_energy.units,
     -it.figures.spill.units,
     it.figures.evenness.units,
   ])

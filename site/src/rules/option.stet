@@ -45,9 +45,10 @@ pub data Option {
   // The darkest reading that's held against the minimum, which may be a dimmed one.
   darkest_held: Lux,
   qualifies: Bool,
-  // The whole street's kWh a year, and its lifetime cost.
-  energy: Figure,
-  cost: Cost,
+  // The kWh a year and the lifetime cost of all the columns together.
+  street_energy: Figure,
+  street_cost: Cost,
+  // What's scored. The energy and the cost here are for one column, as the mean of them all.
   figures: ByCriterion<Figure>,
   scores: ByCriterion<Score>,
 }
@@ -132,8 +133,8 @@ pub fn assess(street: Street, candidate: Candidate, brief: Brief) -> Option {
     darkest,
     darkest_held,
     qualifies,
-    energy: Figure.units(lanterns.sum(lantern => energy_units(lantern, brief.running))),
-    cost: sum_of(lanterns.map(lantern => lantern.cost(brief.running))),
+    street_energy: Figure.units(lanterns.sum(lantern => energy_units(lantern, brief.running))),
+    street_cost: sum_of(lanterns.map(lantern => lantern.cost(brief.running))),
     figures,
     scores,
   }
@@ -177,8 +178,8 @@ proof fn scores_come_from_the_means(street: Street, candidate: Candidate, brief:
   require not street.columns.is_empty()
 
   claim if assess(street, candidate, brief) returns option {
-    option.figures.energy.units == mean(option.energy.units, street.columns.size)
-      and option.figures.cost.units == 100 * mean(option.cost.total(), street.columns.size)
+    option.figures.energy.units == mean(option.street_energy.units, street.columns.size)
+      and option.figures.cost.units == 100 * mean(option.street_cost.total(), street.columns.size)
       and every it: Criterion {
         option.scores.at(it) == brief.scales.at(it).score(it, option.figures.at(it))
       }
@@ -190,11 +191,11 @@ proof fn means_keep_their_order(less: Int, more: Int, count: Int) {
   claim if mean(less, count) returns first and mean(more, count) returns second { first <= second }
 }
 
-// It's no worse in any figure that's scored. Energy and cost are the whole street's.
+// It's no worse in any figure that's scored.
 pub spec fn is_no_worse(a: Option, b: Option) -> Bool {
   a.figures.evenness >= b.figures.evenness
-    and a.energy <= b.energy
-    and a.cost.total() <= b.cost.total()
+    and a.street_energy <= b.street_energy
+    and a.street_cost.total() <= b.street_cost.total()
     and a.figures.spill <= b.figures.spill
 }
 
@@ -212,8 +213,14 @@ pub proof fn no_worse_never_scores_less(street: Street, a: Candidate, b: Candida
   if assess(street, a, brief) returns first
       and assess(street, b, brief) returns second
       and is_no_worse(first, second) {
-    means_keep_their_order(first.energy.units, second.energy.units, street.columns.size)
-    means_keep_their_order(first.cost.total(), second.cost.total(), street.columns.size)
+    means_keep_their_order(
+      first.street_energy.units, second.street_energy.units, street.columns.size,
+    )
+    means_keep_their_order(
+      first.street_cost.total(),
+      second.street_cost.total(),
+      street.columns.size,
+    )
     better_never_scores_less(
       brief.scales.evenness, :evenness, first.figures.evenness, second.figures.evenness,
     )

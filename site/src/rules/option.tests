@@ -67,7 +67,7 @@ test "a mean that ends in a half goes up, and the street's figures don't use it"
 
   // The means are 69.745 kWh and £1,101.50.
   expect (option.figures.energy, option.figures.cost) == (69.75, 1102)
-  expect option.energy == 1115.92 and option.cost.total() == 17_624
+  expect option.street_energy == 1115.92 and option.street_cost.total() == 17_624
 }
 
 test "a scheme with no columns is scored on its main lantern" {
@@ -84,14 +84,14 @@ test "any scheme is scored on its columns' mean, and costs their sum" (
   option = assess(street, blend.on(street), asked)
   sheets = List.filled_by(street.columns.size, entry => blend.lantern_of(entry))
   alone = sheets.map(sheet => assess(short_street(), Candidate.of(sheet), asked))
-  expect option.energy == alone.sum(it => it.figures.energy)
-  expect option.cost.lanterns == alone.sum(it => it.cost.lanterns)
-  expect option.cost.electricity == alone.sum(it => it.cost.electricity)
-  expect option.cost.upkeep == 200 * alone.size
+  expect option.street_energy == alone.sum(it => it.figures.energy)
+  expect option.street_cost.lanterns == alone.sum(it => it.street_cost.lanterns)
+  expect option.street_cost.electricity == alone.sum(it => it.street_cost.electricity)
+  expect option.street_cost.upkeep == 200 * alone.size
   if alone.is_empty() { return }
 
   count = F64(alone.size)
-  expect F64(option.figures.energy.units) == (F64(option.energy.units) / count + 0.5).floor()
+  expect F64(option.figures.energy.units) == (F64(option.street_energy.units) / count + 0.5).floor()
   expect F64(option.figures.cost) == (alone.sum(it => F64(it.figures.cost)) / count + 0.5).floor()
 }
 

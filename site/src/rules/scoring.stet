@@ -37,12 +37,23 @@ pub proof fn better_never_scores_less(scale: Scale, criterion: Criterion, a: Fig
   claim scale.score(criterion, a) >= scale.score(criterion, b)
 }
 
+// What the claims mean by an option's total before it's scaled or rounded. `merit` works it out.
+pub spec fn unscaled_total(scores: ByCriterion<Score>, weights: Weights) -> Int {
+  opaque
+
+  weights.evenness * scores.evenness
+    + weights.energy * scores.energy
+    + weights.cost * scores.cost
+    + weights.spill * scores.spill
+}
+
 // Each score times its weight, added up. Options are ranked by this, since it's never rounded.
 pub fn merit(scores: ByCriterion<Score>, weights: Weights) -> Int {
   parts = by_criterion(criterion => weights.at(criterion) * scores.at(criterion))
   parts.evenness + parts.energy + parts.cost + parts.spill
 }
 
+// Marks out of 100, as they're shown.
 pub type Points = Decimal(2)
 
 // What an option would get if it scored 100 on everything, whatever the weights add up to.
@@ -71,20 +82,13 @@ pub type Tally { pub readonly contributions: ByCriterion<Points>, pub readonly t
   claim @total
     == @contributions.evenness + @contributions.energy + @contributions.cost + @contributions.spill
 
-spec fn earned(scores: ByCriterion<Score>, weights: Weights) -> Int {
-  weights.evenness * scores.evenness
-    + weights.energy * scores.energy
-    + weights.cost * scores.cost
-    + weights.spill * scores.spill
-}
-
 pub fn Tally.new(scores: ByCriterion<Score>, weights: Weights) -> Tally {
   require weight_sum(weights) > 0
 
   spec whole = weights.evenness + weights.energy + weights.cost + weights.spill
 
   // The total is out of 100, to the nearest hundredth, and a half goes up.
-  claim -whole < 2 * (result.total.units * whole - 100 * earned(scores, weights)) <= whole
+  claim -whole < 2 * (result.total.units * whole - 100 * unscaled_total(scores, weights)) <= whole
   claim 0 <= result.total <= 100
 
   // A contribution is less than a hundredth from its exact value, so one that needs no rounding
@@ -142,7 +146,7 @@ pub proof fn only_proportions_matter(
     after.total == before.total
   }
 
-  spec (first, second) = (earned(scores, weights), earned(scores, multiplied))
+  spec (first, second) = (unscaled_total(scores, weights), unscaled_total(scores, multiplied))
   prove second * denominator == first * numerator
   prove weight_sum(multiplied) * denominator == weight_sum(weights) * numerator
   proof equal_fractions_round_alike(

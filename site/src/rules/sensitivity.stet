@@ -1,8 +1,9 @@
 // How far each weight would have to move, by itself, before another option won. Every setting is
 // tried by the same rule that makes the recommendation, so the two can't disagree.
-import ./appraisal { Appraisal, find_leader, points, wins }
+import ./appraisal { Appraisal, find_leader, wins }
 import ./criteria { Criterion }
 import ./option { Option }
+import ./scoring { unscaled_total }
 import ./weights { Weight, Weights, least_weight, max_weight, with_weight }
 
 // The option at position `winner` would lead if the weight were `weight`.
@@ -96,7 +97,7 @@ fn horizon(options: [Option], weights: Weights, criterion: Criterion) -> Int? {
 // The weight at which a rival's total would first be above the leader's.
 fn passing_weight(rival: Option, leader: Option, weights: Weights, criterion: Criterion) -> Int? {
   spec slope = rival.scores.at(criterion) - leader.scores.at(criterion)
-  spec behind = points(leader, weights) - points(rival, weights)
+  spec behind = unscaled_total(leader.scores, weights) - unscaled_total(rival.scores, weights)
   claim (result is not none) == (rival.qualifies and slope > 0)
   claim if result is some(to) and behind >= 0 {
     weights.at(criterion) < to and behind < (to - weights.at(criterion)) * slope
@@ -118,10 +119,10 @@ proof fn leads_are_linear(
   claim every to: Weight {
     every rival in options {
       moved = with_weight(weights, criterion, to)
-      points(rival, moved) - points(leader, moved)
-        == points(rival, weights) - points(leader, weights) + (to - weights.at(criterion)) * (
-          rival.scores.at(criterion) - leader.scores.at(criterion)
-        )
+      lead = unscaled_total(rival.scores, weights) - unscaled_total(leader.scores, weights)
+      slope = rival.scores.at(criterion) - leader.scores.at(criterion)
+      unscaled_total(rival.scores, moved) - unscaled_total(leader.scores, moved)
+        == lead + (to - weights.at(criterion)) * slope
     }
   }
 }

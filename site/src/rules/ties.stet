@@ -6,8 +6,11 @@ pub type TieBreak = darkest | cost | energy | spill | evenness
 
 pub spec fn wins_a_tie(a: Option, b: Option) -> Bool {
   if a.darkest != b.darkest { return a.darkest > b.darkest }
-  if a.cost.total() != b.cost.total() { return a.cost.total() < b.cost.total() }
-  if a.energy != b.energy { return a.energy < b.energy }
+  if a.street_cost.total() != b.street_cost.total() {
+    return a.street_cost.total() < b.street_cost.total()
+  }
+
+  if a.street_energy != b.street_energy { return a.street_energy < b.street_energy }
   if a.figures.spill != b.figures.spill { return a.figures.spill < b.figures.spill }
   a.figures.evenness > b.figures.evenness
 }
@@ -15,8 +18,8 @@ pub spec fn wins_a_tie(a: Option, b: Option) -> Bool {
 fn TieBreak.favours(self, a: Option, b: Option) -> Bool {
   match self {
     :darkest => a.darkest > b.darkest
-    :cost => a.cost.total() < b.cost.total()
-    :energy => a.energy < b.energy
+    :cost => a.street_cost.total() < b.street_cost.total()
+    :energy => a.street_energy < b.street_energy
     :spill => a.figures.spill < b.figures.spill
     :evenness => a.figures.evenness > b.figures.evenness
   }

@@ -7,8 +7,8 @@ fn with_figures(is_better: [Bool; 5]) -> Option {
   steps = is_better.map(it => if it { 1 } else { 0 })
   var option = scored(50, 50, 50, 50)
   option.darkest += Lux.units(steps[0])
-  option.cost.electricity -= steps[1]
-  option.energy -= Figure.units(steps[2])
+  option.street_cost.electricity -= steps[1]
+  option.street_energy -= Figure.units(steps[2])
   option.figures.spill -= Figure.units(steps[3])
   option.figures.evenness += Figure.units(10 * steps[4])
   option

@@ -65,7 +65,7 @@ test "a typed weight stops at 100, and moves no other slider" {
   expect ["Evenness", "Energy", "Lifetime cost"].map(name => tab.value("{name} slider"))
     == ["35", "25", "25"]
   expect tab.texts(css(".leader .contribution")) == ["7.95", "9.05", "8.38", "42.70"]
-  expect tab.texts(css(".leader .points p > *")) == ["Total out of 100", "68.08"]
+  expect tab.texts(css(".leader .breakdown p > *")) == ["Total out of 100", "68.08"]
 }
 
 test "the last weight can't be taken away" {

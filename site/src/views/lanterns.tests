@@ -14,7 +14,7 @@ test "the catalogue shows each lantern's data" {
 
 test "adding and removing candidates leaves the others' scores alone" {
   tab = open_tab("/")
-  bittern = css("[aria-label=Bittern] .points")
+  bittern = css("[aria-label=Bittern] .breakdown")
   before = tab.texts(bittern)
   tab.click("Compare Godwit")
   expect tab.texts(css(".total")) == ["56.50", "57.05", "58.80", "67.85", "36.35"]

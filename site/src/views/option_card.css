@@ -25,7 +25,7 @@ header {
 h3 { font-size: 1.2rem }
 header p { width: 100%; overflow-wrap: anywhere }
 
-.points {
+.breakdown {
   container-type: inline-size;
   padding: 0.4rem 0.75rem 0.85rem;
   font-variant-numeric: tabular-nums;
@@ -33,7 +33,7 @@ header p { width: 100%; overflow-wrap: anywhere }
 
 .ruled-out { --lantern: var(--input); color: var(--muted-foreground) }
 
-.points > p {
+.breakdown > p {
   display: flex;
   align-items: baseline;
   justify-content: space-between;
@@ -48,7 +48,7 @@ dl > div { display: grid; grid-template-columns: 1fr auto; margin-top: 0.45rem; 
 .bar span { display: block; height: 100%; background: var(--lantern) }
 
 /* A line of working may wrap on one card only. Rows of one height keep the cards level. */
-.option .points { display: grid; grid-template-rows: auto 1fr }
+.option .breakdown { display: grid; grid-template-rows: auto 1fr }
 .option dl { display: grid; grid-auto-rows: 1fr }
 .option dl > div { align-content: start }
 

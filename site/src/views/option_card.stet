@@ -28,7 +28,7 @@ pub view OptionCard(option: Option) {
       </p>
     </header>
     <TrialStrip candidate={@candidate}/>
-    <Points option={option}/>
+    <Breakdown option={option}/>
   </article>
 }
 
@@ -45,10 +45,10 @@ pub view Standing(option: Option) {
 }
 
 // An option's total, and beneath it the contributions that it's the sum of.
-pub view Points(option: Option) {
+pub view Breakdown(option: Option) {
   tally = desk.appraisal.tally(option)
 
-  <div class="points" class.ruled-out={not option.qualifies}>
+  <div class="breakdown" class.ruled-out={not option.qualifies}>
     <p>
       <span class="hint">"Total out of {full_marks}"</span>
       <strong class="total">"{tally.total}"</strong>

@@ -27,7 +27,7 @@ fn expect_verdict(tab: BrowserTab, leader: Str, sentence: Str) {
 test "doubling every weight changes nothing on the cards" {
   tab = open_with_weights([70, 50, 50, 30])
   expect tab.texts(css(".option")) == open_tab("/", browser: "other").texts(css(".option"))
-  expect tab.texts(css("[aria-label=Avocet] .points :is(p > *, dd)"))[..4]
+  expect tab.texts(css("[aria-label=Avocet] .breakdown :is(p > *, dd)"))[..4]
     == ["Total out of 100", "56.50", "12.95", "24.6% earns 37% of 35"]
   expect_verdict(tab, "Curlew", "It has 58.80 points out of 100, which is 1.75 more than Bittern.")
   expect tab.value("Evenness slider") == "70"

@@ -79,7 +79,8 @@ test "a scheme of one lantern ties with it, and has a name of its own on its str
   save_and_compare(tab)
   expect on_last_card(tab, ".badge, header p, .total")
     == ["Ranked 2", "Curlew on every column", "58.80"]
-  expect on_last_card(tab, ".points, .caption") == tab.texts(css(".leader :is(.points, .caption)"))
+  expect on_last_card(tab, ".breakdown, .caption")
+    == tab.texts(css(".leader :is(.breakdown, .caption)"))
 
   for (name, message) in [
     ("all curlew", "Another scheme on this street has this name."),

@@ -66,15 +66,15 @@ test "with the same energy too, less spill settles a tie" {
   var project = with_heron(curlew())
   project.save_lantern(Lantern { ..curlew(), lumens: 3110 }, replaces: "Curlew")
   tab = open_with(project)
-  expect tab.has_text(css("[aria-label=Curlew] .points"), "1.68 lux")
-  expect tab.has_text(css("[aria-label=Heron] .points"), "1.67 lux")
+  expect tab.has_text(css("[aria-label=Curlew] .breakdown"), "1.68 lux")
+  expect tab.has_text(css("[aria-label=Heron] .breakdown"), "1.67 lux")
   expect_tie(tab, "Heron", "Curlew", "58.80", "because it spills less light.")
 }
 
 test "with the same spill too, more even light settles a tie" {
   tab = open_with(with_heron(Lantern { ..curlew(), lumens: 3095 }))
-  expect tab.has_text(css("[aria-label=Curlew] .points"), "26.8%")
-  expect tab.has_text(css("[aria-label=Heron] .points"), "26.9%")
+  expect tab.has_text(css("[aria-label=Curlew] .breakdown"), "26.8%")
+  expect tab.has_text(css("[aria-label=Heron] .breakdown"), "26.9%")
   expect_tie(tab, "Heron", "Curlew", "58.80", "because its light is more even.")
 }
 

@@ -50,7 +50,7 @@ test "the late-night level can be tried alone, or with a failed lamp" {
 
 test "no trial touches the ranking, the points or the tipping points" {
   tab = open_tab("/")
-  judgement = css(".verdict, .badge, .points, .tipping")
+  judgement = css(".verdict, .badge, .breakdown, .tipping")
   before = tab.texts(judgement)
   for output in ["Late night", "Full output"] {
     tab.click(output)

@@ -7,7 +7,7 @@ import ./opening { open_with }
 
 with test_tabs
 
-const judgement = ".verdict, .leader h3, .option h3, .badge, .points, .leads, .tipping"
+const judgement = ".verdict, .leader h3, .option h3, .badge, .breakdown, .leads, .tipping"
 
 table Road | title: Str {
   alder    | "Alder Road"

@@ -44,8 +44,8 @@ fn plain_leader(options: [Option], weights: Weights) -> Text {
     total = Criterion.all.sum(it => weights.at(it) * option.scores.at(it))
     figures = [
       option.darkest.units,
-      -option.cost.total(),
-      -option.energy.units,
+      -option.street_cost.total(),
+      -option.street_energy.units,
       -option.figures.spill.units,
       option.figures.evenness.units,
     ]
