@@ -1,8 +1,8 @@
 // The report's statement of how its figures were reached.
+import ../rules/brief { Brief }
 import ../rules/criteria { Criterion }
 import ../rules/lantern { Lantern }
 import ../rules/light
-import ../rules/option { Brief }
 import ../state/desk
 import ../words/findings
 import ../words/units { figure, pounds }

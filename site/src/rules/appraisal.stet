@@ -1,9 +1,12 @@
 // Ranks the options, and decides which one is recommended.
+part appraisal/plainly_better, appraisal/total_proofs
+
+import ./brief { Brief }
 import ./candidate { Candidate }
 import ./criteria { Criterion }
 import ./lantern { Lantern }
-import ./option { Brief, Option, assess, is_bright_enough, no_worse_never_scores_less }
-import ./scoring { Tally, unscaled_total }
+import ./option { Option, assess, is_bright_enough, mean }
+import ./scoring { Tally, better_never_scores_less, unscaled_total }
 import ./street { Street }
 import ./ties { reason_to_prefer, wins_a_tie }
 import ./weights { Weights, weight_sum }
@@ -81,24 +84,6 @@ pub fn appraise(street: Street, candidates: [Candidate], brief: Brief) -> Apprai
   Appraisal { brief, options, leader }
 }
 
-// A candidate gets the same figures, scores and points in any two lists of candidates.
-pub proof fn rivals_make_no_difference(
-  street: Street,
-  brief: Brief,
-  before: [Candidate],
-  after: [Candidate],
-  i: Int,
-  j: Int,
-) {
-  require 0 <= i < before.size and 0 <= j < after.size and before[i] == after[j]
-
-  claim if appraise(street, before, brief) returns first
-      and appraise(street, after, brief) returns second {
-    first.options[i] == second.options[j]
-      and first.tally(first.options[i]) == second.tally(second.options[j])
-  }
-}
-
 pub fn Appraisal.tally(self, option: Option) -> Tally {
   claim result == Tally(option.scores, @brief.weights)
 
@@ -111,21 +96,6 @@ pub fn Appraisal.tally(self, option: Option) -> Tally {
   }
 
   option.tally(@brief.weights)
-}
-
-// Rounding may make two totals look alike, but it never shows the better option with fewer points,
-// and never parts two that are tied.
-pub proof fn totals_keep_their_order(a: Option, b: Option, weights: Weights) {
-  require weight_sum(weights) > 0
-    and unscaled_total(a.scores, weights) >= unscaled_total(b.scores, weights)
-
-  claim if a.tally(weights) returns first and b.tally(weights) returns second {
-    first.total >= second.total
-  }
-
-  prove if a.tally(weights) returns first and b.tally(weights) returns second {
-    (second.total.units - first.total.units) * weight_sum(weights) < weight_sum(weights)
-  }
 }
 
 pub fn Appraisal.recommended(self) -> read Option? {
@@ -159,58 +129,6 @@ pub fn Appraisal.ranking(self) -> List<Option> {
   prove rest.sorted((a, b) => outranks(a, b, @brief.weights))
   prove every rival in rest { not is_better(rival, @options[best], @brief.weights) }
   [@options[best]] + rest
-}
-
-// It's no worse in any of the five figures that the report prints, and better in at least one.
-spec fn is_plainly_better(a: Option, b: Option) -> Bool {
-  gains = [
-    a.darkest.units - b.darkest.units,
-    b.street_cost.total() - a.street_cost.total(),
-    b.street_energy.units - a.street_energy.units,
-    b.figures.spill.units - a.figures.spill.units,
-    a.figures.evenness.units - b.figures.evenness.units,
-  ]
-
-  gains.all(gain => gain >= 0) and gains.any(gain => gain > 0)
-}
-
-proof fn plainly_better_is_better(street: Street, a: Candidate, b: Candidate, brief: Brief) {
-  require not street.columns.is_empty()
-
-  claim if assess(street, a, brief) returns first
-      and assess(street, b, brief) returns second
-      and is_plainly_better(first, second) {
-    is_better(first, second, brief.weights)
-  }
-
-  no_worse_never_scores_less(street, a, b, brief)
-}
-
-// Whatever the weights and scales, no option is ranked above one that's plainly better.
-pub proof fn the_plainly_better_is_ranked_higher(
-  street: Street,
-  candidates: [Candidate],
-  brief: Brief,
-) {
-  // Nothing is ranked on a street that has no lamps.
-  require not street.columns.is_empty()
-
-  claim if appraise(street, candidates, brief) returns appraisal
-      and appraisal.ranking() returns ranking {
-    every later in 0..ranking.size {
-      every earlier in 0..later { not is_plainly_better(ranking[later], ranking[earlier]) }
-    }
-  }
-
-  if appraise(street, candidates, brief) returns appraisal {
-    prove every i, a in appraisal.options {
-      every j, b in appraisal.options {
-        not is_plainly_better(a, b) or is_better(a, b, brief.weights)
-      }
-    } by {
-      plainly_better_is_better(street, candidates[i], candidates[j], brief)
-    }
-  }
 }
 
 pub spec fn Appraisal.has_distinct_names(self) -> Bool {

@@ -1,8 +1,9 @@
 // "Fill the gaps", which puts another lantern on the columns that are nearest to the dark.
+import ./brief { Brief }
 import ./candidate { Candidate }
 import ./lantern { Lantern }
 import ./light { all_working }
-import ./option { Brief, lights_every_metre }
+import ./option { lights_every_metre }
 import ./street { Column, Street }
 import ./survey { Lux, Survey }
 

@@ -1,9 +1,10 @@
 // A street and a lantern whose figures are easy to work out by hand.
 import ./allocation { Allocation, Fitting }
+import ./brief { Brief }
 import ./candidate { Candidate }
 import ./criteria { ByCriterion }
 import ./lantern { Lantern, LanternName, Running }
-import ./option { Brief, Option, assess }
+import ./option { Option, assess }
 import ./project { Project }
 import ./samples { sample_project }
 import ./scheme { Scheme }

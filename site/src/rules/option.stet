@@ -1,39 +1,13 @@
 // An option is one candidate on one street, measured and scored by itself.
+import ./brief { Brief }
 import ./candidate { Candidate }
-import ./criteria { ByCriterion, Criterion, by_criterion }
+import ./criteria { ByCriterion, by_criterion }
 import ./lantern { Cost, DimmedPercent, Lantern, Running }
 import ./light { Lighting, Night, all_working }
-import ./scoring { Figure, Scale, Score, Tally, better_never_scores_less }
+import ./scoring { Figure, Score, Tally }
 import ./street { Side, Street }
 import ./survey { Lux, Survey, least_across, level, same_lanterns_read_the_same }
-import ./weights { Weights, can_be_chosen, least_weight, max_weight, with_weight }
-
-pub type Minimum = Lux where 0.01 <= it <= 50, "Enter 0.01 to 50 lux."
-
-// What the engineer asks of every option.
-pub data Brief {
-  minimum: Minimum,
-  holds_when_dimmed: Bool,
-  weights: Weights,
-  scales: ByCriterion<Scale>,
-  running: Running,
-} where can_be_chosen(weights)
-
-// A weight that's out of range stops at the nearest one that can be chosen.
-pub fn Brief.set_weight(edit self, criterion: Criterion, to: Int) {
-  claim @minimum == old @minimum and @holds_when_dimmed == old @holds_when_dimmed
-  claim @scales == old @scales and @running == old @running
-  claim every other: Criterion {
-    other == criterion or @weights.at(other) == (old @weights).at(other)
-  }
-
-  claim if 1 <= to <= 100 { @weights.at(criterion) == to }
-
-  least = least_weight(@weights, criterion)
-  @weights = with_weight(@weights, criterion, to.clamp(least, max_weight))
-}
-
-pub fn Brief.late_night(self) -> Night { Night { output_percent: @running.dimmed_percent } }
+import ./weights { Weights }
 
 pub data Option {
   key name: Text,
@@ -145,7 +119,7 @@ fn energy_units(lantern: Lantern, running: Running) -> Int {
   lantern.watt_hours_a_year(running) / 10
 }
 
-fn mean(sum: Int, count: Int) -> Int {
+pub fn mean(sum: Int, count: Int) -> Int {
   require count > 0
 
   // It's the nearest whole number, and a half goes up.
@@ -173,64 +147,6 @@ fn evenness(survey: Survey) -> Figure {
 pub fn Option.merit(self, weights: Weights) -> Int { scoring.merit(@scores, weights) }
 
 pub fn Option.tally(self, weights: Weights) -> Tally { Tally(@scores, weights) }
-
-proof fn scores_come_from_the_means(street: Street, candidate: Candidate, brief: Brief) {
-  require not street.columns.is_empty()
-
-  claim if assess(street, candidate, brief) returns option {
-    option.figures.energy.units == mean(option.street_energy.units, street.columns.size)
-      and option.figures.cost.units == 100 * mean(option.street_cost.total(), street.columns.size)
-      and every it: Criterion {
-        option.scores.at(it) == brief.scales.at(it).score(it, option.figures.at(it))
-      }
-  }
-}
-
-proof fn means_keep_their_order(less: Int, more: Int, count: Int) {
-  require count > 0 and less <= more
-  claim if mean(less, count) returns first and mean(more, count) returns second { first <= second }
-}
-
-// It's no worse in any figure that's scored.
-pub spec fn is_no_worse(a: Option, b: Option) -> Bool {
-  a.figures.evenness >= b.figures.evenness
-    and a.street_energy <= b.street_energy
-    and a.street_cost.total() <= b.street_cost.total()
-    and a.figures.spill <= b.figures.spill
-}
-
-pub proof fn no_worse_never_scores_less(street: Street, a: Candidate, b: Candidate, brief: Brief) {
-  require not street.columns.is_empty()
-
-  claim if assess(street, a, brief) returns first
-      and assess(street, b, brief) returns second
-      and is_no_worse(first, second) {
-    every it: Criterion { first.scores.at(it) >= second.scores.at(it) }
-  }
-
-  scores_come_from_the_means(street, a, brief)
-  scores_come_from_the_means(street, b, brief)
-  if assess(street, a, brief) returns first
-      and assess(street, b, brief) returns second
-      and is_no_worse(first, second) {
-    means_keep_their_order(
-      first.street_energy.units, second.street_energy.units, street.columns.size,
-    )
-    means_keep_their_order(
-      first.street_cost.total(),
-      second.street_cost.total(),
-      street.columns.size,
-    )
-    better_never_scores_less(
-      brief.scales.evenness, :evenness, first.figures.evenness, second.figures.evenness,
-    )
-    better_never_scores_less(
-      brief.scales.energy, :energy, first.figures.energy, second.figures.energy,
-    )
-    better_never_scores_less(brief.scales.cost, :cost, first.figures.cost, second.figures.cost)
-    better_never_scores_less(brief.scales.spill, :spill, first.figures.spill, second.figures.spill)
-  }
-}
 
 // A scheme with the same lantern on every column has exactly that lantern's figures and scores.
 pub proof fn one_lantern_throughout_is_that_lantern(

@@ -1,3 +1,4 @@
+import ./criteria { Criterion }
 import ./fixtures {
   Blend, Sketch, brief, globe, left, mixed, right, short_street, street_with, weights_of,
 }

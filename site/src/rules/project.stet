@@ -5,11 +5,12 @@ part project/candidates, project/score_proofs
 
 import json { Json }
 import ./appraisal { Appraisal, appraise }
+import ./brief { Brief }
 import ./candidate { Candidate }
 import ./catalogue { Listing, find_lantern, has_lanterns_of, lantern_named, look_up }
 import ./lantern { Lantern }
 import ./names { read_alike }
-import ./option { Brief, Option, assess, is_bright_enough, lights_both_ends }
+import ./option { Option, assess, is_bright_enough, lights_both_ends }
 import ./scheme {
   Scheme, a_scheme_fits_without_a_column, differ_only_in_others, lanterns_move_with_their_columns,
 }

@@ -1,8 +1,8 @@
 // The fictional streets and lanterns that a first visit begins with.
+import ./brief { Brief }
 import ./catalogue { Listing }
 import ./criteria { ByCriterion }
 import ./lantern { Lantern, Life, Lumens, Price, Reach, Running, Watts }
-import ./option { Brief }
 import ./project { Project }
 import ./scoring { Scale }
 import ./street { Column, Layout, Metres, Street, StreetName }

@@ -1,5 +1,5 @@
 // The controls for what the engineer asks of a lantern.
-import ../rules/option { Brief }
+import ../rules/brief { Brief }
 import ../rules/sensitivity { Sensitivity }
 import ../rules/weights { max_weight }
 import ../state/desk

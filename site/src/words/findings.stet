@@ -1,6 +1,7 @@
 // The appraisal's findings in sentences, which the comparison and the report share.
 import ../rules/appraisal { Appraisal }
-import ../rules/option { Brief, Option }
+import ../rules/brief { Brief }
+import ../rules/option { Option }
 import ../rules/scoring { full_marks }
 import ../rules/sensitivity { Sensitivity, smallest_change }
 import ../rules/street { Street }
