@@ -38,12 +38,6 @@ pub fn outranks(a: Option, b: Option, weights: Weights) -> Bool {
 // The position of the best option that qualifies. Of those that can't be parted, it's the first.
 pub fn find_leader(options: [Option], weights: Weights) -> Int? {
   claim (result is none) == every option in options { not option.qualifies }
-  claim if result is some(best) {
-    0 <= best < options.size and options[best].qualifies and every option in options {
-      not option.qualifies or option.merit(weights) <= options[best].merit(weights)
-    }
-  }
-
   claim if result is some(best) { wins(options, weights, best) }
 
   var leader: Int? = none
@@ -117,6 +111,8 @@ pub fn Appraisal.ranking(self) -> List<Option> {
   // The headline names the leader, and the sentence under it gives the points of the first here.
   claim if @leader is some(best) { result.first() == @options[best] } else { result.is_empty() }
 
+  // Sorting them all would give the same order, but would choose a leader a second time. Starting
+  // from the recommended one is what proves that it's first, even among those that can't be parted.
   best = @leader else return []
   var rest = (@options[..best] + @options[best + 1..]).filter(option => option.qualifies)
 

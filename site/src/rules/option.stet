@@ -82,18 +82,22 @@ pub fn assess(street: Street, candidate: Candidate, brief: Brief) -> Option {
   darkest_held = if brief.holds_when_dimmed { min(darkest, when_dimmed.darkest()) } else { darkest }
 
   lanterns = candidate.lanterns_in(street)
-  scored: List<Lantern> = if lanterns.is_empty() {
-    [candidate.lanterns.main]
+  street_energy = lanterns.sum(lantern => energy_units(lantern, brief.running))
+  street_cost = sum_of(lanterns.map(lantern => lantern.cost(brief.running)))
+
+  // A street with no columns has no mean, but a scheme's form still shows a total for it. That goes
+  // by the main lantern, which the first column would get.
+  (column_energy, column_cost) = if lanterns.is_empty() {
+    main = candidate.lanterns.main
+    (energy_units(main, brief.running), main.cost(brief.running).total())
   } else {
-    copy lanterns
+    (mean(street_energy, lanterns.size), mean(street_cost.total(), lanterns.size))
   }
 
   figures = ByCriterion {
     evenness: evenness(at_full),
-    energy: Figure.units(
-      mean(scored.sum(lantern => energy_units(lantern, brief.running)), scored.size)
-    ),
-    cost: Figure(mean(scored.sum(lantern => lantern.cost(brief.running).total()), scored.size)),
+    energy: Figure.units(column_energy),
+    cost: Figure(column_cost),
     spill: Figure.units(at_full.brightest_window.units),
   }
 
@@ -107,8 +111,8 @@ pub fn assess(street: Street, candidate: Candidate, brief: Brief) -> Option {
     darkest,
     darkest_held,
     qualifies,
-    street_energy: Figure.units(lanterns.sum(lantern => energy_units(lantern, brief.running))),
-    street_cost: sum_of(lanterns.map(lantern => lantern.cost(brief.running))),
+    street_energy: Figure.units(street_energy),
+    street_cost,
     figures,
     scores,
   }
