@@ -1,5 +1,5 @@
 // What the engineer has chosen in a scheme's form. It's laid over the saved scheme, so whatever she
-// hasn't touched follows another tab's changes.
+// hasn't touched takes another tab's changes.
 import ./allocation { Allocation, Fitting }
 import ./candidate { Candidate }
 import ./lantern { LanternName }
@@ -79,7 +79,7 @@ pub fn Choices.set_main(edit self, lantern: LanternName) {
 
 // After another tab has changed a street's columns, a pick moves with its column or goes with it.
 // A column that's moved keeps its place in the list.
-pub fn Choices.follow(edit self, before: [Column], after: [Column]) {
+pub fn Choices.move_with_columns(edit self, before: [Column], after: [Column]) {
   var picks = Map<Column, Pick>()
   for entry, column in before {
     pick = @picks.get(column) else continue

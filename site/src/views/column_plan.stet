@@ -33,7 +33,7 @@ pub view ColumnPlan(candidate: Candidate) {
     candidate
   }
 
-  fn follow(pointer: PointerEvent) {
+  fn drag_to(pointer: PointerEvent) {
     held = @drag else return
     share = (pointer.client_x - held.pressed_at) / pointer.width
     metres = (share * F64(desk.street.layout.length)).round().to_int() else return
@@ -48,7 +48,7 @@ pub view ColumnPlan(candidate: Candidate) {
 
   <div
     class="plan"
-    on.pointermove={follow(event)}
+    on.pointermove={drag_to(event)}
     on.pointerup={drop()}
     on.pointercancel={@drag = none}
     on.keydown.escape={@drag = none}

@@ -2,7 +2,7 @@ import calls
 import widgets/dialog
 import ../rules/candidate { Candidate }
 import ../rules/catalogue { is_listed }
-import ../rules/choices { Choices }
+import ../rules/draft { Draft }
 import ../rules/fill { fill_gaps }
 import ../rules/lantern { LanternName }
 import ../rules/light { all_working }
@@ -22,28 +22,19 @@ const lantern_gone =
 
 // Edits a scheme, or adds one to the chosen street if there's no `existing` scheme.
 pub view SchemeForm(existing: Scheme?, on.close) {
-  // The form stays with its street, even if another tab chooses a different one.
-  var last_seen = desk.street
-  var opened =
-    existing else Scheme(desk.street.name, "the new scheme", desk.on_offer[0].lanterns.main.name)
-  var choices = Choices()
+  var draft = Draft(desk.project, existing)
+  live street = @draft.street(desk.project)
+  live scheme = @draft.scheme(desk.project)
+  live preview = desk.project.preview(@scheme, @street)
 
-  live street = desk.project.streets.first_where(it => it.name == @opened.street) else @last_seen
-  live saved = desk.project.schemes.first_where(
-    it => existing is not none and it.is_called(@opened.street, @opened.name)
-  ) else @opened
-  live shown = @choices.over(@saved, @street)
-  live preview = desk.project.preview(@shown, @street)
-
-  task follow_columns {
+  task watch_street {
     restart on @street
 
-    @choices.follow(@last_seen.columns, @street.columns)
-    @last_seen = copy @street
+    @draft.catch_up_with(@street)
   }
 
   task guard_choices {
-    run while @shown != Choices().over(@saved, @street)
+    run while @draft.has_unsaved_choices(desk.project)
 
     ask_before_leaving()
   }
@@ -53,9 +44,9 @@ pub view SchemeForm(existing: Scheme?, on.close) {
       fail calls.invalid("It can't be saved with a lantern that has gone.")
     }
 
-    scheme = Scheme { ..@shown, name: name.trim() }
-    old_name = existing?.name
-    desk.change(it => it.save_scheme(scheme, replaces: old_name)) catch problem {
+    named = Scheme { ..@scheme, name: name.trim() }
+    old_name = @draft.replaces
+    desk.change(it => it.save_scheme(named, replaces: old_name)) catch problem {
       match problem {
         NameTaken(_) =>
           fail calls.invalid("Another scheme on this street has this name.", field: "name")
@@ -71,20 +62,16 @@ pub view SchemeForm(existing: Scheme?, on.close) {
     // allow(unchecked-edit): Only what she has chosen can differ from what's saved.
     <form id="scheme-form" on.submit={save(form)}>
       <h2>
-        if existing is some(scheme) {
-          "Edit {scheme.name}"
-        } else {
-          "New scheme for {@opened.street}"
-        }
+        if @draft.replaces is some(name) { "Edit {name}" } else { "New scheme for {@street.name}" }
       </h2>
       <div class="fields">
-        <div><label>"Name" <input name="name" value={existing?.name}/></label></div>
+        <div><label>"Name" <input name="name" value={@draft.replaces}/></label></div>
         <label>
           "Main lantern"
           <LanternSelect
             label="Main lantern"
-            chosen={@shown.lanterns().main}
-            on.choose={@choices.set_main(value)}
+            chosen={@scheme.lanterns().main}
+            on.choose={@draft.set_main(value)}
           />
         </label>
       </div>
@@ -98,8 +85,8 @@ pub view SchemeForm(existing: Scheme?, on.close) {
             </span>
             <LanternSelect
               label="Lantern on column {number}"
-              chosen={@shown.lanterns().on(column)}
-              on.choose={@choices.put(value, column, @saved)}
+              chosen={@scheme.lanterns().on(column)}
+              on.choose={@draft.put(value, column, desk.project)}
             />
           </label>
         }
@@ -108,7 +95,7 @@ pub view SchemeForm(existing: Scheme?, on.close) {
         <Fill
           candidate={option.candidate}
           street={@street}
-          on.fill={@choices.take_on(value, @saved, @street)}
+          on.fill={@draft.take_fill(value, desk.project)}
         />
         <Preview option={option} street={@street}/>
       } else {
