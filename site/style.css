@@ -30,18 +30,18 @@ h1, h2, h3 { font-family: var(--font-heading); letter-spacing: 0; overflow-wrap:
 .band-8 { --band: #f5d78c }
 .band-9 { --band: #fff0c0 }
 
-/* Each option has a colour, which goes by its place in the catalogue or among the schemes after it. */
-.lantern-0 { --lantern: #2f6fb0 }
-.lantern-1 { --lantern: #a85a14 }
-.lantern-2 { --lantern: #187a66 }
-.lantern-3 { --lantern: #8352b0 }
-.lantern-4 { --lantern: #b03f68 }
-.lantern-5 { --lantern: #66721c }
-.lantern-6 { --lantern: #55657a }
-.lantern-7 { --lantern: #2b7d1f }
-.lantern-8 { --lantern: #4b4fc0 }
-.lantern-9 { --lantern: #7a5a48 }
-.lantern-10 { --lantern: #24508f }
+/* Each option has one of these, which src/drawing/colours.stet chooses. */
+.colour-blue { --lantern: #2f6fb0 }
+.colour-amber { --lantern: #a85a14 }
+.colour-teal { --lantern: #187a66 }
+.colour-purple { --lantern: #8352b0 }
+.colour-rose { --lantern: #b03f68 }
+.colour-olive { --lantern: #66721c }
+.colour-slate { --lantern: #55657a }
+.colour-green { --lantern: #2b7d1f }
+.colour-indigo { --lantern: #4b4fc0 }
+.colour-brown { --lantern: #7a5a48 }
+.colour-navy { --lantern: #24508f }
 
 .panel {
   padding: 1rem;

@@ -41,16 +41,6 @@ pub live sensitivities = sensitivity.of_each_weight(@appraisal)
 pub live can_undo = @history.can_undo()
 pub live can_redo = @history.can_redo()
 
-const rose = 4
-const navy = 10
-
-// Which of the style sheet's colours a lantern or a scheme has. The first ten go round in turn, but
-// a scheme has navy in place of rose, which is red enough to make it look ruled out.
-pub fn colour_of(name: Str) -> Int {
-  colour = (@on_offer.find_where(it => it.name == name) else 0) % 10
-  if colour == rose and @schemes.any(it => it.name == name) { navy } else { colour }
-}
-
 pub fn change<E>(make_change: pure fn(edit Project) fails E, control: Control? = none) fails E {
   before = copy @project
   @store.change(make_change)

@@ -1,4 +1,5 @@
 // The controls for what the engineer asks of a lantern.
+import ../drawing/colours { colour_of }
 import ../rules/brief { Brief }
 import ../rules/sensitivity { Sensitivity }
 import ../rules/weights { max_weight }
@@ -58,7 +59,7 @@ view WeightSlider(found: Sensitivity) {
       for lead in found.leads() {
         name = desk.appraisal.options[lead.leader].name
         <span
-          class="lantern-{desk.colour_of(name)}"
+          class="colour-{colour_of(name, desk.on_offer).name}"
           style.flex-grow={lead.to - lead.from + 1}
           title="{name} wins from {lead.from} to {lead.to}"
         >

@@ -148,8 +148,8 @@ test "the dimming level and the tariff reach the energy and the cost" {
 test "a lantern keeps its colour, on its card and under the sliders, when another goes" {
   tab = open_tab("/")
   tab.click("Compare Avocet")
-  expect tab.texts(css(".option.lantern-2 h3")) == ["Curlew"]
-  expect tab.texts(css(".weight-spill .lantern-2")) == ["Curlew"]
+  expect tab.texts(css(".option.colour-teal h3")) == ["Curlew"]
+  expect tab.texts(css(".weight-spill .colour-teal")) == ["Curlew"]
 }
 
 test "a lantern that's too dark only at the street's very end is ruled out" {

@@ -1,4 +1,5 @@
 // One candidate's column in the comparison.
+import ../drawing/colours { colour_of }
 import ../rules/criteria { Criterion }
 import ../rules/option { Option }
 import ../rules/scoring { full_marks }
@@ -11,7 +12,7 @@ pub view OptionCard(option: Option) {
   live candidate = option.candidate
 
   <article
-    class="option lantern-{desk.colour_of(option.name)}"
+    class="option colour-{colour_of(option.name, desk.on_offer).name}"
     class.leader={desk.appraisal.recommended()?.name == option.name}
     aria-label={option.name}
   >

@@ -1,13 +1,14 @@
 // The appraisal's findings in sentences, which the comparison and the report share.
 import ../rules/appraisal { Appraisal }
 import ../rules/brief { Brief }
+import ../rules/criteria { Criterion }
 import ../rules/option { Option }
 import ../rules/scoring { full_marks }
 import ../rules/sensitivity { Sensitivity, smallest_change }
 import ../rules/street { Street }
 import ../rules/ties { TieBreak, reason_to_prefer }
 import ../rules/weights { max_weight }
-import ../rules/criteria { Criterion }
+import ./lists { listed }
 
 pub fn headline(appraisal: Appraisal, street: Street) -> Text {
   leader = appraisal.recommended() else return "No option can be recommended for {street.name}"
@@ -61,11 +62,6 @@ fn exclusions(appraisal: Appraisal) -> Text? {
   if names.is_empty() { return none }
   (verb, scores) = if names.size == 1 { ("is", "its score") } else { ("are", "their scores") }
   "{listed(names)} {verb} ruled out, whatever {scores}, for falling below {the_minimum(appraisal.brief)}."
-}
-
-pub fn listed(names: [Text]) -> Text {
-  if names.size < 2 { return names.join("") }
-  "{names[..names.size - 1].join(", ")} and {names[names.size - 1]}"
 }
 
 // The short note under a slider.

@@ -3,7 +3,7 @@ import ../rules/candidate { Candidate }
 import ../rules/catalogue { Listing }
 import ../rules/project { InUse }
 import ../rules/street { Street }
-import ./findings { listed }
+import ./lists { listed }
 
 // The lanterns other than the main one come in the catalogue's order.
 pub fn what_goes_where(candidate: Candidate, street: Street, catalogue: [Listing]) -> Text {

@@ -1,6 +1,6 @@
 // Sentences about a street and its columns.
 import ../rules/street { ListMistake, Refusal, Side, Street, max_columns }
-import ./findings { listed }
+import ./lists { listed }
 import ./units { metres }
 
 pub fn description(street: Street) -> Text {
