@@ -39,6 +39,7 @@ view Entry(option: Option) {
       street={desk.street}
       candidate={candidate}
       night={all_working}
+      survey={survey}
       minimum={minimum}
       orientation={:level}
     >

@@ -2,6 +2,7 @@
 import ../rules/candidate { Candidate }
 import ../rules/light { all_working }
 import ../rules/street { Column, Metres, Street }
+import ../rules/survey { Survey }
 import ../state/desk
 import ../words/units
 import ./columns { move_column }
@@ -33,6 +34,8 @@ pub view ColumnPlan(candidate: Candidate) {
     candidate
   }
 
+  live survey = Survey(@shown, @fitted, all_working)
+
   fn drag_to(pointer: PointerEvent) {
     held = @drag else return
     share = (pointer.client_x - held.pressed_at) / pointer.width
@@ -57,11 +60,14 @@ pub view ColumnPlan(candidate: Candidate) {
       street={@shown}
       candidate={@fitted}
       night={all_working}
+      survey={@survey}
       minimum={desk.brief.minimum}
       orientation={:level}
     >
       view marker(column) {
         number = @shown.number_of(column)
+        // Having an on.pointermove, even an empty one, makes the button hold the pointer. The moves
+        // then bubble to the plan's handler even once the pointer has left the plan.
         <button
           class="lamp"
           aria-label="Move column {number}"

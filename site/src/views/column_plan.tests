@@ -33,6 +33,13 @@ test "the readout of a drag lies in the road, clear of its marker" {
   expect readout.y + readout.height <= plan.y + 0.7 * plan.height
 }
 
+test "a drag goes on once the pointer has left the plan" {
+  tab = hold_at(100.0)
+  tab.point_at(css("hgroup h2"), 1.0, 1.0)
+  tab.pointer_up()
+  expect tab.value("Position of column 1") == "0.0" and tab.value("Side of column 1") == "right"
+}
+
 test "Escape abandons a drag" {
   tab = hold_at(90.0)
   tab.press("escape")

@@ -165,6 +165,7 @@ view Preview(option: Option, street: Street) {
       street={street}
       candidate={@candidate}
       night={all_working}
+      survey={option.at_full}
       minimum={minimum}
       orientation={:level}
     >

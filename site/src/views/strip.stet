@@ -10,24 +10,25 @@ import ../rules/survey { Lux, Survey }
 const brightest_front_lux = 6.0
 
 // The ground is an SVG that stretches to fit. What mustn't stretch is laid over it, including a
-// `marker` for each column.
+// `marker` for each column. `survey` has to be of this street, candidate and night. It's passed in
+// because it's slow to make, and most callers have one already.
 pub view Strip(
   street: Street,
   candidate: Candidate,
   night: Night,
+  survey: Survey,
   minimum: Lux,
   orientation: plan.Orientation,
   marker: view(Column),
 ) {
   live frame = Frame { layout: street.layout, orientation }
   live lighting = Lighting(street, candidate, night)
-  live survey = Survey(street, candidate, night)
 
   <div class="strip unlit {orientation.name}" role="group" aria-label="Plan with {candidate.name}">
     <Ground lighting={@lighting} frame={@frame}/>
     <Distances frame={@frame}/>
     for side in Side.all {
-      <Patches survey={@survey} side={side} minimum={minimum} frame={@frame}/>
+      <Patches survey={survey} side={side} minimum={minimum} frame={@frame}/>
     }
     for i, column in street.columns key i {
       across = column.side.sign * street.layout.to_kerb()

@@ -10,20 +10,21 @@ import ./strip { Strip }
 
 pub view TrialStrip(candidate: Candidate) {
   live minimum = desk.brief.minimum
-  live shown = Survey(desk.street, candidate, trial.night)
+  live survey = Survey(desk.street, candidate, trial.night)
 
   <Strip
     street={desk.street}
     candidate={candidate}
     night={trial.night}
+    survey={@survey}
     minimum={@minimum}
     orientation={:upright}
   >
     view marker(column) { <LampSwitch column={column}/> }
   </Strip>
-  <p class="caption unlit" class.has-dark={@shown.darkest() < @minimum}>
-    <strong>{units.darkness(@shown, @minimum)}</strong>
-    <span>"Darkest {@shown.darkest()} lux"</span>
+  <p class="caption unlit" class.has-dark={@survey.darkest() < @minimum}>
+    <strong>{units.darkness(@survey, @minimum)}</strong>
+    <span>"Darkest {@survey.darkest()} lux"</span>
   </p>
 }
 
