@@ -3,7 +3,7 @@ import ./rules/fixtures { dunlin_with }
 import ./rules/lantern { Lantern }
 import ./rules/samples { sample_project }
 import ./rules/scoring { Points }
-import ./views/opening { open_with }
+import ./views/helpers { open_at, open_with }
 
 with test_tabs
 
@@ -43,8 +43,7 @@ test "whatever is pressed, each total is the sum of what's printed beneath it" {
 }
 
 test "every section copes with an empty catalogue" {
-  tab = open_tab("/")
-  tab.click("Lanterns")
+  tab = open_at(["Lanterns"])
   for name in tab.texts(css(".tick-box")) {
     tab.click("Delete {name}")
     tab.click("Delete")

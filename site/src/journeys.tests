@@ -1,5 +1,6 @@
 // Whole jobs that cross several screens, each done with the controls from a fresh page.
 import test_tabs { BrowserTab, css, open_tab }
+import ./views/helpers { begin_scheme, on_card }
 
 with test_tabs
 
@@ -16,20 +17,10 @@ fn add_columns(tab: BrowserTab, positions: Str, side: Str) {
   tab.click("Add")
 }
 
-fn begin_scheme(tab: BrowserTab, name: Str, main: Str) {
-  for control in ["Lanterns", "Add a scheme"] { tab.click(control) }
-  tab.type("Name", name)
-  tab.type("Main lantern", main)
-}
-
 fn add_scheme(tab: BrowserTab, name: Str, main: Str, other: Str, columns: [Int]) {
-  begin_scheme(tab, name, main)
+  begin_scheme(tab, name, main: main)
   for number in columns { tab.type("Lantern on column {number}", other) }
   tab.click("Save")
-}
-
-fn on_card(tab: BrowserTab, name: Str, selector: Str) -> List<Text> {
-  tab.texts(css("[aria-label='{name}'] :is({selector})"))
 }
 
 // This is the example in README.md.
@@ -53,7 +44,7 @@ test "a new street is taken from its dimensions to the report's recommendation" 
   expect on_card(tab, "Dunlin", ".badge, .caption strong, .total")
     == ["Below minimum", "10 m dark in 3 patches", "69.95"]
 
-  begin_scheme(tab, "Mill mix", "Dunlin")
+  begin_scheme(tab, "Mill mix")
   tab.type("Fill with", "Bittern")
   tab.click("Fill the gaps")
   expect tab.texts(css("dialog .mixture")) == ["Dunlin, with Bittern on column 5"]
@@ -79,7 +70,7 @@ test "a scheme can be made before its street has any columns" {
   set_time_limit(2m)
   tab = open_tab("/")
   add_street(tab, [("Name", "New Close"), ("Length (m)", "80")])
-  begin_scheme(tab, "Early", "Dunlin")
+  begin_scheme(tab, "Early")
   expect tab.texts(css("dialog :is(.mixture, .darkness, .total)"))
     == ["Dunlin on every column", "160 m dark in 2 patches", "59.00"]
   tab.click("Save")

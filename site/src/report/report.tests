@@ -1,15 +1,9 @@
 import test_tabs { BrowserTab, css, open_tab, wait }
 import ../rules/fixtures { dunlin_with, with_gap_mix }
 import ../rules/samples { sample_project }
-import ../views/opening { open_with, open_with_weights }
+import ../views/helpers { field, open_at, open_with, open_with_weights }
 
 with test_tabs
-
-fn open_report() -> BrowserTab {
-  tab = open_tab("/")
-  tab.click("Report")
-  tab
-}
 
 // A section's table, with a bar between the cells of each row.
 fn rows(tab: BrowserTab, section: Str) -> List<Text> {
@@ -20,7 +14,7 @@ fn rows(tab: BrowserTab, section: Str) -> List<Text> {
 }
 
 test "the report names the leader and the nearest way to lose" {
-  expect open_report().texts(css(".recommendation p")) == [
+  expect open_at(["Report"]).texts(css(".recommendation p")) == [
     "Curlew is recommended for Alder Road.",
     "It has 58.80 points out of 100, which is 1.75 more than Bittern. "
       + "Dunlin is ruled out, whatever its score, for falling below the minimum of 1.00 lux.",
@@ -45,7 +39,7 @@ test "the report says when a weight would have to fall, or none could matter" {
 }
 
 test "the report gives the columns, and the options from the best down" {
-  tab = open_report()
+  tab = open_at(["Report"])
   expect tab.texts(css(".site p"))[1]
     == "On the left, columns stand at 10 m, 62 m and 136 m. "
       + "On the right, columns stand at 34 m, 110 m and 168 m."
@@ -57,7 +51,7 @@ test "the report gives the columns, and the options from the best down" {
 }
 
 test "the report says how far each weight would have to move" {
-  expect rows(open_report(), "tipping-points") == [
+  expect rows(open_at(["Report"]), "tipping-points") == [
     "Evenness | 35 | No change | By 7, to 42: Bittern wins",
     "Energy | 25 | By 9, to 16: Bittern wins | No change",
     "Lifetime cost | 25 | By 15, to 10: Bittern wins | By 33, to 58: Avocet wins",
@@ -82,7 +76,7 @@ test "a tipping point beyond the slider's end is reported, and not called safe" 
 }
 
 test "the street's ends count towards evenness, and not towards the average or the spill" {
-  tab = open_report()
+  tab = open_at(["Report"])
   tab.type("Street to appraise", "Foundry Terrace")
   expect tab.texts(css(".levels"))[0]
     == "15 W and 2,100 lumens. "
@@ -97,7 +91,7 @@ test "the street's ends count towards evenness, and not towards the average or t
 }
 
 test "a trial that's left on doesn't reach the report" {
-  tab = open_report()
+  tab = open_at(["Report"])
   before = tab.screen()
   tab.click("Compare")
   tab.click("Late night")
@@ -116,7 +110,7 @@ test "a report with nothing bright enough recommends nothing" {
 }
 
 test "the printed report has its author, and none of the controls" {
-  tab = open_report()
+  tab = open_at(["Report"])
   tab.type("Author", "R. Okafor")
   tab.press("enter")
   expect tab.is_visible("Print the report") and tab.is_visible("Compare")
@@ -126,7 +120,7 @@ test "the printed report has its author, and none of the controls" {
 }
 
 test "the report shows the dark pavement when dimmed, and with the worst lamp out" {
-  expect rows(open_report(), "darkness") == [
+  expect rows(open_at(["Report"]), "darkness") == [
     "Curlew | None | 38 m | 74 m (lamp 3)",
     "Bittern | None | None | 50 m (lamp 3)",
     "Avocet | None | 35 m | 75 m (lamp 3)",
@@ -136,7 +130,7 @@ test "the report shows the dark pavement when dimmed, and with the worst lamp ou
 
 test "the street's costs are six times a column's" {
   // A column takes 79.2 kWh a year, and costs £500 + £515 + £200.
-  tab = open_report()
+  tab = open_at(["Report"])
   expect rows(tab, "costs")[0] == "Curlew | 475.2 kWh | £3,000 | £3,090 | £1,200 | £7,290"
 
   // The street's 475.2 kWh would come to £3,089.
@@ -144,7 +138,7 @@ test "the street's costs are six times a column's" {
 }
 
 test "the report states its scales, and any figure that's off one" {
-  tab = open_report()
+  tab = open_at(["Report"])
   expect rows(tab, "scoring") == [
     "Evenness | Darkest point against the average | 10% | 50% | 35 | 35",
     "Energy | Per column, per year | 180 kWh | 30 kWh | 25 | 25",
@@ -187,8 +181,7 @@ test "the report says why totals that look alike needn't go to the brighter opti
 }
 
 test "the report gives the order in which equal totals are settled" {
-  tab = open_tab("/")
-  tab.click("Report")
+  tab = open_at(["Report"])
   expect tab.has_text(
     css(".scoring"),
     "Totals that are exactly equal go to the first of these that parts them, whatever the weights: "
@@ -213,7 +206,7 @@ test "the assumptions follow the engineer's settings" {
 }
 
 test "no table runs off the side of an A4 sheet" {
-  tab = open_report()
+  tab = open_at(["Report"])
   tab.resize(657, 1000)
   tab.set_printing(true)
   for section in ["tipping-points", "darkness", "costs", "scoring", "assumptions"] {
@@ -223,7 +216,7 @@ test "no table runs off the side of an A4 sheet" {
 }
 
 test "an author who's still being typed is printed, and outlasts a reload" {
-  tab = open_report()
+  tab = open_at(["Report"])
   tab.type("Author", "R. Okafor")
   expect tab.texts(css(".paper > header dd"))[1] == "R. Okafor"
   tab.reload()
@@ -232,7 +225,7 @@ test "an author who's still being typed is printed, and outlasts a reload" {
 }
 
 test "one undo takes back all that was typed in a field" {
-  tab = open_report()
+  tab = open_at(["Report"])
   for label in ["Committee", "Author"] {
     for so_far in ["R", "R.", "R. O"] { tab.type(label, so_far) }
   }
@@ -243,16 +236,15 @@ test "one undo takes back all that was typed in a field" {
 
 test "a report that's left open overnight has the new day's date" {
   set_time_limit(2m)
-  tab = open_report()
+  tab = open_at(["Report"])
   expect tab.is_visible("1 March 2027")
   wait(24h)
   expect tab.is_visible("2 March 2027")
 }
 
 test "a lantern that's named by its product code doesn't push the report off a phone" {
-  tab = open_tab("/")
-  for control in ["Lanterns", "Edit Curlew"] { tab.click(control) }
-  tab.type(css("dialog [name=name]"), "URBAN_LED_MK2_4000K_DW50_24W")
+  tab = open_at(["Lanterns", "Edit Curlew"])
+  tab.type(field("name"), "URBAN_LED_MK2_4000K_DW50_24W")
   for control in ["Save", "Report"] { tab.click(control) }
   tab.resize(360, 740)
   expect not tab.overflows_horizontally(css("html"))

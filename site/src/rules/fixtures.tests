@@ -133,3 +133,13 @@ pub fn with_gap_mix() -> Project {
   project.save_scheme(dunlin_with("Gap mix", [(3, "Bittern"), (6, "Bittern")]))
   project
 }
+
+// The samples, with the longest street that there can be as the chosen one. Its columns are all on
+// the left, and this many metres apart.
+pub fn with_long_road(columns: Int = 27, apart: Int = 15) -> Project {
+  var project = sample_project()
+  long = Layout { length: 400, road: 7, pavement: 1.5, garden: 6, column_height: 6 }
+  project.save_street("Long Road", long)
+  project.add_columns(List.filled_by(columns, i => left(Metres(5 + apart * i))))
+  project
+}

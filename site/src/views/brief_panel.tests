@@ -2,7 +2,7 @@ import test_tabs { css, open_tab }
 import ../rules/fixtures { layout, left }
 import ../rules/samples { sample_project }
 import ../rules/street { Layout, Metres, Street }
-import ./opening { open_with }
+import ./helpers { first_totals, open_with }
 
 with test_tabs
 
@@ -100,7 +100,7 @@ test "the minimum decides who may be recommended" {
   tab.type("Minimum light (lux)", minimum)
   tab.press("enter")
   expect tab.texts(css(".leader h3")) == [leader]
-  expect tab.texts(css(".total")) == ["56.50", "57.05", "58.80", "67.85"]
+  expect tab.texts(css(".total")) == first_totals
 }
 
 test "nothing is recommended when everything is too dark" {
@@ -134,13 +134,13 @@ test "holding the minimum late at night rules more out" {
 }
 
 test "the dimming level and the tariff reach the energy and the cost" {
-  (field, entry, energy, cost) = each(
+  (label, entry, energy, cost) = each(
     ("Late-night output (%)", "30", "64.8 kWh earns 77% of 25", "£1,121 earns 67% of 25"),
     ("Electricity (p per kWh)", "40", "79.2 kWh earns 67% of 25", "£1,492 earns 44% of 25"),
   )
 
   tab = open_tab("/")
-  tab.type(field, entry)
+  tab.type(label, entry)
   tab.press("enter")
   expect tab.texts(css("[aria-label=Curlew] .working"))[1..3] == [energy, cost]
 }

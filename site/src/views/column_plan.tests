@@ -1,11 +1,11 @@
-import test_tabs { BrowserTab, css, open_tab }
+import test_tabs { BrowserTab, css }
+import ./helpers { open_at }
 
 with test_tabs
 
 // Presses column 4, which is at 110 m, and holds it at another place.
 fn hold_at(metres: F64) -> BrowserTab {
-  tab = open_tab("/")
-  tab.click("Street")
+  tab = open_at(["Street"])
   tab.hover("Move column 4")
   tab.pointer_down()
   tab.point_at(css(".plan"), tab.bounding_box(css(".plan")).width * metres / 180.0, 100.0)
@@ -22,8 +22,7 @@ test "a drag past other columns is one change" {
 }
 
 test "the readout of a drag lies in the road, clear of its marker" {
-  tab = open_tab("/")
-  tab.click("Street")
+  tab = open_at(["Street"])
   marker = each("Move column 3", "Move column 4")
   tab.hover(marker)
   tab.pointer_down()
@@ -54,8 +53,7 @@ test "a column can't be dropped on another" {
 }
 
 test "a click moves nothing, and an arrow key moves a metre" {
-  tab = open_tab("/")
-  tab.click("Street")
+  tab = open_at(["Street"])
   tab.click("Move column 4")
   expect tab.is_disabled("Undo")
   for key in ["left", "left", "right"] { tab.press(key) }
@@ -63,16 +61,14 @@ test "a click moves nothing, and an arrow key moves a metre" {
 }
 
 test "the plan can be lit by any lantern" {
-  tab = open_tab("/")
-  tab.click("Street")
+  tab = open_at(["Street"])
   expect tab.value("Lantern shown") == "Curlew" and tab.count(css(".plan .patch")) == 0
   tab.type("Lantern shown", "Lit by Dunlin")
   expect tab.count(css(".plan .patch")) == 3
 }
 
 test "the plan keeps its lantern when a moved column changes the lead, until she comes back" {
-  tab = open_tab("/")
-  tab.click("Street")
+  tab = open_at(["Street"])
   expect tab.value("Lantern shown") == "Curlew"
   for (number, position) in [(4, "100"), (6, "170")] {
     tab.type("Position of column {number}", position)

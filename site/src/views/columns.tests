@@ -1,17 +1,12 @@
-import test_tabs { BrowserTab, css, open_tab }
+import test_tabs { BrowserTab, css }
+import ./helpers { open_at }
 
 with test_tabs
 
 const first_gaps: List<Text> = ["24 m", "28 m", "48 m", "26 m", "32 m", "–"]
 
-fn open_street() -> BrowserTab {
-  tab = open_tab("/")
-  tab.click("Street")
-  tab
-}
-
 test "the street is described, with the gaps between its columns" {
-  tab = open_street()
+  tab = open_at(["Street"])
   expect tab.texts(css(".gap")) == first_gaps
   expect tab.texts(css("hgroup p")) == [
     "Alder Road is 180 m long. The road is 6 m wide, with 2 m pavements and 4 m front gardens. "
@@ -20,7 +15,7 @@ test "the street is described, with the gaps between its columns" {
 }
 
 test "correcting a position changes the dark patches" {
-  tab = open_street()
+  tab = open_at(["Street"])
   tab.type("Position of column 4", "100")
   tab.click("Compare")
   expect tab.texts(css("[aria-label=Dunlin] .caption > *"))
@@ -28,7 +23,7 @@ test "correcting a position changes the dark patches" {
 }
 
 test "a column that passes another is renumbered, and keeps the focus" {
-  tab = open_street()
+  tab = open_at(["Street"])
   tab.type("Position of column 1", "40.5")
   tab.press("enter")
   expect tab.value("Position of column 2") == "40.5" and tab.is_focused("Position of column 2")
@@ -43,14 +38,14 @@ test "an impossible position is explained and put back" {
     ("62", "That would put two columns on the left at 62 m."),
   )
 
-  tab = open_street()
+  tab = open_at(["Street"])
   tab.type("Position of column 1", entry)
   tab.press("enter")
   expect tab.is_visible(message) and tab.value("Position of column 1") == "10.0"
 }
 
 test "several columns are added at once" {
-  tab = open_street()
+  tab = open_at(["Street"])
   tab.type("Positions (m)", "180, 86.5")
   tab.type("Side of the road", "Right")
   tab.click("Add")
@@ -60,7 +55,7 @@ test "several columns are added at once" {
 
 test "a list with a mistake in it adds nothing, and is kept for correcting" {
   entry = each("", "20, forty", "20, 500", "20, 20")
-  tab = open_street()
+  tab = open_at(["Street"])
   tab.type("Positions (m)", entry)
   tab.click("Add")
   expect tab.count(css(".field-error")) == 1 and tab.value(css("[name=positions]")) == entry
@@ -68,7 +63,7 @@ test "a list with a mistake in it adds nothing, and is kept for correcting" {
 }
 
 test "a double click removes one column, and Undo brings it back" {
-  tab = open_street()
+  tab = open_at(["Street"])
   tab.double_click("Remove column 2")
   expect tab.texts(css(".gap")) == ["52 m", "48 m", "26 m", "32 m", "–"]
   tab.click("Undo")
@@ -76,7 +71,7 @@ test "a double click removes one column, and Undo brings it back" {
 }
 
 test "a list that's half typed is still there after a look at another section" {
-  tab = open_street()
+  tab = open_at(["Street"])
   tab.type("Positions (m)", "20, 50, 70")
   tab.type("Side of the road", "Right")
   for section in ["Compare", "Street"] { tab.click(section) }
@@ -84,7 +79,7 @@ test "a list that's half typed is still there after a look at another section" {
 }
 
 test "once a list has been added, the browser leaves without asking" {
-  tab = open_street()
+  tab = open_at(["Street"])
   tab.type("Positions (m)", "20")
   tab.click("Add")
   tab.reload()
@@ -93,7 +88,7 @@ test "once a list has been added, the browser leaves without asking" {
 
 test "a list with a decimal comma adds nothing, and is kept with a word on how to write it" {
   entry = each("12,5", "20, 47,5, 80")
-  tab = open_street()
+  tab = open_at(["Street"])
   tab.type("Positions (m)", entry)
   tab.click("Add")
   expect tab.texts(css(".gap")) == first_gaps and tab.value(css("[name=positions]")) == entry
@@ -103,7 +98,7 @@ test "a list with a decimal comma adds nothing, and is kept with a word on how t
 
 test "any other comma parts two columns" {
   (entry, added) = each(("12.5", 1), ("12, 5", 2), ("12,47.5,80", 3), ("12,50", 2))
-  tab = open_street()
+  tab = open_at(["Street"])
   tab.type("Positions (m)", entry)
   tab.click("Add")
   expect tab.count(css(".gap")) == 6 + added
@@ -114,7 +109,7 @@ fn sides(tab: BrowserTab) -> List<Text> {
 }
 
 test "columns that are typed one at a time all go on the side that she chose" {
-  tab = open_street()
+  tab = open_at(["Street"])
   tab.type("Street to appraise", "Limes Avenue")
   for number in [6, 4, 2] { tab.click("Remove column {number}") }
   tab.type("Side of the road", "Right")
@@ -145,7 +140,7 @@ fn add_at(tab: BrowserTab, position: Int) {
 test "whatever else she does, a new column goes on the side that she last chose" {
   set_time_limit(2m)
   side = each(Side.left, :right)
-  tab = open_street()
+  tab = open_at(["Street"])
   tab.type("Side of the road", side.label)
   for i, errand in Errand.all {
     match errand {

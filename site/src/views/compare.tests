@@ -3,18 +3,14 @@ import test_tabs { BrowserTab, css }
 import ../rules/fixtures { dunlin_with, with_gap_mix }
 import ../rules/samples { sample_project }
 import ../rules/scheme { Scheme }
-import ./opening { open_with }
+import ./helpers { first_totals, on_card, open_with }
 
 with test_tabs
 
-fn on_card(tab: BrowserTab, selector: Str, name: Str = "Gap mix") -> List<Text> {
-  tab.texts(css("[aria-label='{name}'] :is({selector})"))
-}
-
-// What goes where, the badge and the total.
-fn summary(tab: BrowserTab, name: Str = "Gap mix") -> List<Text> {
+// What goes where, the badge and the total, on Gap mix's card.
+fn summary(tab: BrowserTab) -> List<Text> {
   tab.click("Compare")
-  ["header p", ".badge", ".total"].flat_map(selector => on_card(tab, selector, name: name))
+  ["header p", ".badge", ".total"].flat_map(selector => on_card(tab, "Gap mix", selector))
 }
 
 const gap_mix: List<Text> = ["Dunlin, with Bittern on columns 3 and 6", "Recommended", "65.55"]
@@ -24,9 +20,9 @@ test "a scheme is scored and ranked like a lantern, on its own street only" {
   expect summary(tab) == gap_mix
   expect tab.texts(css(".verdict h2")) == ["Gap mix is recommended for Alder Road"]
   expect tab.has_text(css(".verdict p"), "which is 6.75 more than Curlew.")
-  expect tab.texts(css(".total")) == ["56.50", "57.05", "58.80", "67.85", "65.55"]
-  expect on_card(tab, ".contribution") == ["18.90", "18.50", "19.00", "9.15"]
-  expect on_card(tab, ".working") == [
+  expect tab.texts(css(".total")) == first_totals + ["65.55"]
+  expect on_card(tab, "Gap mix", ".contribution") == ["18.90", "18.50", "19.00", "9.15"]
+  expect on_card(tab, "Gap mix", ".working") == [
     "31.6% earns 54% of 35",
     "69.3 kWh earns 74% of 25",
     "£991 earns 76% of 25",
@@ -62,7 +58,7 @@ test "a scheme is tried like a lantern, and held to the late minimum" {
   tab = open_with(with_gap_mix())
   lamp = css("[aria-label='Gap mix'] [aria-label='Knock out lamp 3']")
   tab.click(lamp)
-  expect on_card(tab, ".caption strong") == ["95 m dark in 2 patches"]
+  expect on_card(tab, "Gap mix", ".caption strong") == ["95 m dark in 2 patches"]
   expect tab.attribute(lamp, "aria-pressed") == "true" and summary(tab) == gap_mix
 
   // Ticking a scheme isn't a change to the street, so the lamp stays out.
@@ -80,7 +76,7 @@ test "a column keeps its lantern as it moves, and a new one gets the main lanter
   tab.type("Position of column 3", "120")
   tab.press("enter")
   expect summary(tab) == ["Dunlin, with Bittern on columns 4 and 6", "Below minimum", "45.00"]
-  expect on_card(tab, ".caption strong") == ["81 m dark in 2 patches"]
+  expect on_card(tab, "Gap mix", ".caption strong") == ["81 m dark in 2 patches"]
 
   for control in ["Undo", "Street", "Remove column 6"] { tab.click(control) }
   tab.type("Positions (m)", "168")
@@ -128,7 +124,7 @@ test "a scheme follows its lanterns, and keeps them and its name while its stree
   tab.type("Price (£)", "610")
   tab.click("Save")
   expect summary(tab) == ["Dunlin, with Heron on columns 3 and 6", "Recommended", "64.30"]
-  expect on_card(tab, ".working")[2] == "£1,057 earns 71% of 25"
+  expect on_card(tab, "Gap mix", ".working")[2] == "£1,057 earns 71% of 25"
 
   tab.click("Compare Gap mix")
   tab.type("Street to appraise", "Limes Avenue")

@@ -1,4 +1,5 @@
-import test_tabs { BrowserTab, css, open_tab }
+import test_tabs { BrowserTab, css }
+import ./helpers { field, open_at }
 
 with test_tabs
 
@@ -26,13 +27,8 @@ fn Editor.entries(self) -> List<(Text, Text)> {
 }
 
 fn Editor.open(self, browser: Str = "tab") -> BrowserTab {
-  tab = open_tab("/", browser: browser)
-  tab.click(@section)
-  tab.click(@opener)
-  tab
+  open_at([@section, @opener], browser: browser)
 }
-
-fn field(name: Str) -> Text { css("dialog [name='{name}']") }
 
 fn saved_work(tab: BrowserTab) -> Text? {
   tab.click("Save to a file")

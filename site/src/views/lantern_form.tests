@@ -1,18 +1,10 @@
-import test_tabs { BrowserTab, css, open_tab }
+import test_tabs { css }
+import ./helpers { field, open_at }
 
 with test_tabs
 
-fn open_catalogue() -> BrowserTab {
-  tab = open_tab("/")
-  tab.click("Lanterns")
-  tab
-}
-
-fn field(name: Str) -> Text { css("dialog [name={name}]") }
-
 test "a new lantern joins the comparison" {
-  tab = open_catalogue()
-  tab.click("Add a lantern")
+  tab = open_at(["Lanterns", "Add a lantern"])
 
   // This is Avocet's data sheet, and a new lantern starts with Avocet's optic.
   entries = [
@@ -25,15 +17,13 @@ test "a new lantern joins the comparison" {
 }
 
 test "saving a form that wasn't touched changes nothing" {
-  tab = open_catalogue()
-  tab.click("Edit Egret")
+  tab = open_at(["Lanterns", "Edit Egret"])
   tab.click("Save")
   expect tab.count(css("dialog")) == 0 and tab.is_disabled("Undo")
 }
 
 test "a new price changes that lantern's total and no other" {
-  tab = open_catalogue()
-  tab.click("Edit Curlew")
+  tab = open_at(["Lanterns", "Edit Curlew"])
   tab.type(field("price"), "570")
   tab.click("Save")
   tab.click("Compare")
@@ -50,8 +40,7 @@ test "a mistake is explained, and Cancel discards it" {
     ("reach_behind", "0", "Enter 0.2 to 4."),
   )
 
-  tab = open_catalogue()
-  tab.click("Edit Curlew")
+  tab = open_at(["Lanterns", "Edit Curlew"])
   tab.type(field(name), entry)
   tab.click("Save")
   expect tab.is_visible(message)
@@ -60,7 +49,7 @@ test "a mistake is explained, and Cancel discards it" {
 }
 
 test "a lantern is deleted only once that's confirmed" {
-  tab = open_catalogue()
+  tab = open_at(["Lanterns"])
   tab.click("Delete Curlew")
   tab.press("escape")
   tab.click("Delete Curlew")
@@ -70,7 +59,7 @@ test "a lantern is deleted only once that's confirmed" {
 }
 
 test "saving a form keeps the price that another tab changed while it was open" {
-  (first, second) = (open_catalogue(), open_catalogue())
+  (first, second) = (open_at(["Lanterns"]), open_at(["Lanterns"]))
   for tab in [first, second] { tab.click("Edit Curlew") }
   second.type(field("price"), "570")
   second.click("Save")
@@ -80,8 +69,7 @@ test "saving a form keeps the price that another tab changed while it was open" 
 }
 
 test "a name that's pasted with a no-break space is still taken" {
-  tab = open_catalogue()
-  tab.click("Edit Dunlin")
+  tab = open_at(["Lanterns", "Edit Dunlin"])
   tab.type(field("name"), "Curlew\u{a0}")
   tab.click("Save")
   expect tab.is_visible("Another lantern has this name.")

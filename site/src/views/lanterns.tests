@@ -1,13 +1,12 @@
 import test_tabs { BrowserTab, css, open_tab }
 import ../rules/lantern { Description, Lantern, LanternName }
 import ../rules/samples { sample_project }
-import ./opening { open_with }
+import ./helpers { field, first_totals, open_at, open_with }
 
 with test_tabs
 
 test "the catalogue shows each lantern's data" {
-  tab = open_tab("/")
-  tab.click("Lanterns")
+  tab = open_at(["Lanterns"])
   expect tab.texts(css("tr:has([aria-label='Compare Curlew']) > *")).first_items(9)
     == ["Curlew", "Shielded at the rear", "3,100", "24", "£410", "25", "2.50", "1.20", "0.42"]
 }
@@ -17,7 +16,7 @@ test "adding and removing candidates leaves the others' scores alone" {
   bittern = css("[aria-label=Bittern] .breakdown")
   before = tab.texts(bittern)
   tab.click("Compare Godwit")
-  expect tab.texts(css(".total")) == ["56.50", "57.05", "58.80", "67.85", "36.35"]
+  expect tab.texts(css(".total")) == first_totals + ["36.35"]
   for name in ["Dunlin", "Curlew", "Egret", "Avocet"] {
     tab.click("Compare {name}")
     expect tab.texts(bittern) == before
@@ -80,13 +79,12 @@ test "names that differ only at their ends are shown whole, beside a long descri
 }
 
 test "a sorted list follows an edit, and the cards keep the catalogue's order" {
-  tab = open_tab("/")
-  for control in ["Lanterns", "Watts"] { tab.click(control) }
+  tab = open_at(["Lanterns", "Watts"])
   expect tab.texts(css(".tick-box"))
     == ["Dunlin", "Curlew", "Avocet", "Bittern", "Fulmar", "Godwit", "Egret"]
 
   for control in ["Compare Fulmar", "Edit Dunlin"] { tab.click(control) }
-  tab.type(css("dialog [name=watts]"), "40")
+  tab.type(field("watts"), "40")
   tab.click("Save")
   expect tab.texts(css(".tick-box"))
     == ["Curlew", "Avocet", "Bittern", "Fulmar", "Dunlin", "Godwit", "Egret"]

@@ -1,13 +1,13 @@
 // The figures here come from a separate implementation of the report's stated method.
 import test_tabs { BrowserTab, css, open_tab }
-import ./opening { open_with_weights }
+import ./helpers { first_totals, open_with_weights }
 
 with test_tabs
 
 test "each total is printed above its contributions and their working" {
   tab = open_tab("/")
   expect tab.texts(css(".option h3")) == ["Avocet", "Bittern", "Curlew", "Dunlin"]
-  expect tab.texts(css(".total")) == ["56.50", "57.05", "58.80", "67.85"]
+  expect tab.texts(css(".total")) == first_totals
   expect tab.texts(css(".leader .contribution")) == ["14.70", "16.75", "15.50", "11.85"]
   expect tab.texts(css(".leader .working")) == [
     "26.8% earns 42% of 35",

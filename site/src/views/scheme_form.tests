@@ -1,16 +1,8 @@
 import test_tabs { BrowserTab, css, open_tab }
-import ../rules/fixtures { left, with_gap_mix }
-import ../rules/samples { sample_project }
-import ../rules/street { Layout, Metres }
-import ./opening { open_with }
+import ../rules/fixtures { with_gap_mix, with_long_road }
+import ./helpers { begin_scheme, first_totals, on_card, open_with }
 
 with test_tabs
-
-fn begin(tab: BrowserTab, name: Str, main: Str = "Dunlin") {
-  for control in ["Lanterns", "Add a scheme"] { tab.click(control) }
-  tab.type("Name", name)
-  tab.type("Main lantern", main)
-}
 
 fn edit_scheme(tab: BrowserTab, name: Str = "Gap mix") {
   for control in ["Lanterns", "Edit {name}"] { tab.click(control) }
@@ -25,20 +17,17 @@ fn save_and_compare(tab: BrowserTab) {
   for control in ["Save", "Compare"] { tab.click(control) }
 }
 
-fn on_last_card(tab: BrowserTab, selector: Str) -> List<Text> {
-  tab.texts(css(".option:last-child :is({selector})"))
-}
-
 test "a scheme is made by hand, and edited" {
   tab = open_tab("/")
-  begin(tab, " By hand ")
+  begin_scheme(tab, " By hand ")
   for number in [3, 4] { tab.type("Lantern on column {number}", "Bittern") }
   expect in_form(tab) == ["Dunlin, with Bittern on columns 3 and 4", "1 m dark in 1 patch", "60.15"]
   expect tab.texts(css("dialog .other-lantern")) == ["3", "4"] and tab.is_disabled("Undo")
   save_and_compare(tab)
-  expect tab.texts(css(".total")) == ["56.50", "57.05", "58.80", "67.85", "60.15"]
-  expect on_last_card(tab, "h3, .badge, .caption > *")
-    == ["By hand", "Below minimum", "1 m dark in 1 patch", "Darkest 0.95 lux"]
+  expect tab.texts(css(".total")) == first_totals + ["60.15"]
+  expect tab.texts(css(".option h3"))[4..] == ["By hand"]
+  expect on_card(tab, "By hand", ".badge, .caption > *")
+    == ["Below minimum", "1 m dark in 1 patch", "Darkest 0.95 lux"]
   expect tab.attribute(css("[aria-label='By hand'] .patch"), "aria-label")
     == "Left pavement dark from 179 to 180 m"
   expect tab.texts(css(".leader h3")) == ["Curlew"]
@@ -47,7 +36,8 @@ test "a scheme is made by hand, and edited" {
   tab.type("Lantern on column 3", "Avocet")
   tab.type("Lantern on column 4", "Dunlin")
   save_and_compare(tab)
-  expect on_last_card(tab, ".working")[1..3] == ["55 kWh earns 83% of 25", "£834 earns 85% of 25"]
+  expect on_card(tab, "By hand", ".working")[1..3]
+    == ["55 kWh earns 83% of 25", "£834 earns 85% of 25"]
   tab.click("Report")
   expect tab.texts(css(".costs tbody tr:last-child > *"))
     == ["By hand", "330 kWh", "£1,655", "£2,146", "£1,200", "£5,001"]
@@ -55,17 +45,17 @@ test "a scheme is made by hand, and edited" {
   edit_scheme(tab, name: "By hand")
   tab.type("Main lantern", "Curlew")
   save_and_compare(tab)
-  expect on_last_card(tab, "header p") == ["Curlew, with Avocet on column 3"]
+  expect on_card(tab, "By hand", "header p") == ["Curlew, with Avocet on column 3"]
 }
 
 test "a scheme is marked out of 100 in its form and on its card, and the weights are kept as set" {
   tab = open_tab("/")
   tab.type("Spill slider", "40")
-  begin(tab, "Gap mix")
+  begin_scheme(tab, "Gap mix")
   for number in [3, 6] { tab.type("Lantern on column {number}", "Bittern") }
   expect tab.texts(css("dialog .outcome .end")) == ["Total 64.64 out of 100"]
   save_and_compare(tab)
-  expect on_last_card(tab, ".badge, .total, .contribution")
+  expect on_card(tab, "Gap mix", ".badge, .total, .contribution")
     == ["Recommended", "64.64", "15.12", "14.80", "15.20", "19.52"]
   expect tab.has_text(css(".verdict p"), "which is 1.80 more than Curlew.")
   tab.reload()
@@ -75,11 +65,11 @@ test "a scheme is marked out of 100 in its form and on its card, and the weights
 
 test "a scheme of one lantern ties with it, and has a name of its own on its street" {
   tab = open_tab("/")
-  begin(tab, "All Curlew", main: "Curlew")
+  begin_scheme(tab, "All Curlew", main: "Curlew")
   save_and_compare(tab)
-  expect on_last_card(tab, ".badge, header p, .total")
+  expect on_card(tab, "All Curlew", ".badge, header p, .total")
     == ["Ranked 2", "Curlew on every column", "58.80"]
-  expect on_last_card(tab, ".breakdown, .caption")
+  expect on_card(tab, "All Curlew", ".breakdown, .caption")
     == tab.texts(css(".leader :is(.breakdown, .caption)"))
 
   for (name, message) in [
@@ -88,16 +78,16 @@ test "a scheme of one lantern ties with it, and has a name of its own on its str
     ("W".repeat(31), "Give a name of up to 30 letters."),
     (" ", "Give a name of up to 30 letters."),
   ] {
-    begin(tab, name)
+    begin_scheme(tab, name)
     tab.click("Save")
     expect tab.is_visible(message)
     tab.click("Cancel")
   }
 
   tab.type("Street to appraise", "Foundry Terrace")
-  begin(tab, "All Curlew", main: "Curlew")
+  begin_scheme(tab, "All Curlew", main: "Curlew")
   save_and_compare(tab)
-  expect on_last_card(tab, "h3") == ["All Curlew"] and tab.count(css(".option")) == 5
+  expect tab.texts(css(".option h3"))[4..] == ["All Curlew"]
 }
 
 test "a scheme is unticked, keeps that through an edit, and is deleted once that's confirmed" {
@@ -118,7 +108,7 @@ test "a scheme is unticked, keeps that through an edit, and is deleted once that
 }
 
 test "the browser asks before it leaves a scheme's form, just while that has unsaved choices" {
-  (field, entry, does_ask) = each(
+  (label, entry, does_ask) = each(
     ("Name", "Other", true),
     ("Main lantern", "Avocet", true),
     ("Lantern on column 3", "Dunlin", true),
@@ -127,7 +117,7 @@ test "the browser asks before it leaves a scheme's form, just while that has uns
 
   tab = open_with(with_gap_mix())
   edit_scheme(tab)
-  tab.type(field, entry)
+  tab.type(label, entry)
   tab.reload()
   expect tab.browser_messages().has("Leave site?") == does_ask
 }
@@ -139,7 +129,7 @@ fn fill_with(tab: BrowserTab, lantern: Str) {
 
 test "the gaps are filled when she asks, and again once the minimum is held late at night" {
   tab = open_tab("/")
-  begin(tab, "Gap mix")
+  begin_scheme(tab, "Gap mix")
   tab.type("Fill with", "Bittern")
   expect in_form(tab) == ["Dunlin on every column", "35 m dark in 3 patches", "67.85"]
   tab.click("Fill the gaps")
@@ -155,13 +145,13 @@ test "the gaps are filled when she asks, and again once the minimum is held late
   fill_with(tab, "Bittern")
   expect in_form(tab)[2] == "No dark patches late at night"
   save_and_compare(tab)
-  expect on_last_card(tab, ".badge, header p, .total")
+  expect on_card(tab, "Gap mix", ".badge, header p, .total")
     == ["Recommended", "Dunlin, with Bittern on columns 1, 3, 4 and 6", "67.50"]
 }
 
 test "a fill that fails changes nothing, and one that works keeps what she chose by hand" {
   tab = open_tab("/")
-  begin(tab, "Mix")
+  begin_scheme(tab, "Mix")
   fill_with(tab, "Fulmar")
   expect tab.is_visible("Fulmar can't fill the gaps.")
     and in_form(tab)[0] == "Dunlin on every column"
@@ -178,7 +168,7 @@ test "a fill that fails changes nothing, and one that works keeps what she chose
 test "a fill changes nothing where nothing is dark" {
   tab = open_tab("/")
   tab.type("Street to appraise", "Foundry Terrace")
-  begin(tab, "Mix")
+  begin_scheme(tab, "Mix")
   fill_with(tab, "Bittern")
   expect tab.is_visible("There are no gaps to fill.")
     and in_form(tab)[0] == "Dunlin on every column"
@@ -188,7 +178,7 @@ test "trying each main lantern in turn keeps the columns that have their own" {
   set_time_limit(2m)
   given = each("by hand", "by a fill", "when saved")
   tab = open_tab("/")
-  begin(tab, "Gap mix")
+  begin_scheme(tab, "Gap mix")
   if given == "by a fill" {
     fill_with(tab, "Bittern")
   } else {
@@ -212,7 +202,7 @@ test "trying each main lantern in turn keeps the columns that have their own" {
 
 test "a column follows again once it's given the main lantern, or is saved with it" {
   tab = open_tab("/")
-  begin(tab, "Gap mix")
+  begin_scheme(tab, "Gap mix")
   for number in [3, 6] { tab.type("Lantern on column {number}", "Bittern") }
   tab.type("Lantern on column 6", "Dunlin")
   tab.type("Main lantern", "Avocet")
@@ -227,7 +217,7 @@ test "a column follows again once it's given the main lantern, or is saved with 
 
 test "a fill on the way through a main lantern leaves the other columns their own" {
   tab = open_tab("/")
-  begin(tab, "Mix", main: "Avocet")
+  begin_scheme(tab, "Mix", main: "Avocet")
   tab.type("Lantern on column 1", "Dunlin")
   tab.type("Main lantern", "Dunlin")
   fill_with(tab, "Bittern")
@@ -237,22 +227,13 @@ test "a fill on the way through a main lantern leaves the other columns their ow
 
 test "a long street is filled at its two ends" {
   set_time_limit(2m)
-  var project = sample_project()
-  project.save_street("Long Road", Layout {
-    length: 400,
-    road: 7,
-    pavement: 1.5,
-    garden: 6,
-    column_height: 6,
-  })
-
-  project.add_columns(List.filled_by(27, i => left(Metres(5 + 15 * i))))
+  var project = with_long_road()
   project.brief.minimum = 3
   tab = open_with(project)
-  begin(tab, "Ends")
+  begin_scheme(tab, "Ends")
   fill_with(tab, "Godwit")
   save_and_compare(tab)
-  expect on_last_card(tab, ".badge, header p, .total")
+  expect on_card(tab, "Ends", ".badge, header p, .total")
     == ["Recommended", "Dunlin, with Godwit on columns 1 and 27", "78.55"]
 
   tab.click("Report")

@@ -1,18 +1,14 @@
 import test_tabs { BrowserTab, css }
-import ../rules/fixtures { layout, left, scheme_with }
+import ../rules/fixtures { scheme_with, with_long_road }
 import ../rules/lantern { LanternName }
-import ../rules/samples { sample_project }
-import ../rules/street { Layout, Metres }
-import ./opening { open_with }
+import ./helpers { open_with }
 
 with test_tabs
 
 // The scheme has each of the seven lanterns on four or five of 30 columns.
 fn open_long_scheme(name: LanternName) -> BrowserTab {
-  var project = sample_project()
-  project.save_street("Long Road", Layout { ..layout, length: 400 })
-  columns = List.filled_by(30, i => left(Metres(5 + 13 * i)))
-  project.add_columns(columns)
+  var project = with_long_road(columns: 30, apart: 13)
+  columns = project.street().in_order()
   placed = List.filled_by(30, i => (columns[i], project.catalogue[i % 7].lantern.name))
   others = placed.filter(it => it.1 != "Avocet")
   project.save_scheme(scheme_with("Long Road", name, "Avocet", others))

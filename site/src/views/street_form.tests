@@ -1,16 +1,10 @@
-import test_tabs { BrowserTab, css, open_tab }
+import test_tabs { css }
+import ./helpers { first_totals, open_at }
 
 with test_tabs
 
-fn open_form(button: Str) -> BrowserTab {
-  tab = open_tab("/")
-  tab.click("Street")
-  tab.click(button)
-  tab
-}
-
 test "a street entered from scratch is appraised like its twin" {
-  tab = open_form("Add a street")
+  tab = open_at(["Street", "Add a street"])
   tab.type("Name", "Twin Road")
   tab.type("Length (m)", "180")
   tab.click("Save")
@@ -26,11 +20,11 @@ test "a street entered from scratch is appraised like its twin" {
 
   tab.click("Compare")
   expect tab.is_visible("Curlew is recommended for Twin Road")
-  expect tab.texts(css(".total")) == ["56.50", "57.05", "58.80", "67.85"]
+  expect tab.texts(css(".total")) == first_totals
 }
 
 test "a street keeps its columns when its details change" {
-  tab = open_form("Edit street")
+  tab = open_at(["Street", "Edit street"])
   tab.type("Name", "Alder Way")
   tab.type("Road width (m)", "7.3")
   tab.type("Pavements (m)", "1.8")
@@ -45,14 +39,14 @@ test "a street keeps its columns when its details change" {
 }
 
 test "a refused change leaves the street as it was" {
-  (field, entry, message) = each(
+  (label, entry, message) = each(
     ("Length (m)", "150", "A column at 168 m would be outside the street."),
     ("Name", "Limes Avenue", "Another street has this name."),
     ("Column height (m)", "1.5", "Enter 4 to 12 metres."),
   )
 
-  tab = open_form("Edit street")
-  tab.type(field, entry)
+  tab = open_at(["Street", "Edit street"])
+  tab.type(label, entry)
   tab.click("Save")
   expect tab.is_visible(message)
   tab.click("Cancel")
@@ -60,7 +54,7 @@ test "a refused change leaves the street as it was" {
 }
 
 test "every street but the last can be deleted" {
-  tab = open_form("Delete street")
+  tab = open_at(["Street", "Delete street"])
   tab.click("Delete")
   tab.click("Delete street")
   tab.click("Delete")
@@ -68,7 +62,7 @@ test "every street but the last can be deleted" {
 }
 
 test "editing a street that another tab has renamed doesn't make an empty copy" {
-  (first, second) = (open_form("Edit street"), open_form("Edit street"))
+  (first, second) = (open_at(["Street", "Edit street"]), open_at(["Street", "Edit street"]))
   second.type("Name", "Alder Way")
   second.click("Save")
   first.type("Road width (m)", "7")
@@ -77,7 +71,7 @@ test "editing a street that another tab has renamed doesn't make an empty copy" 
 }
 
 test "a name that's typed with two spaces is still taken" {
-  tab = open_form("Add a street")
+  tab = open_at(["Street", "Add a street"])
   tab.type("Name", "Alder  Road")
   tab.click("Save")
   expect tab.is_visible("Another street has this name.")

@@ -1,11 +1,11 @@
 import random
 import test_tabs { BoundingBox, BrowserTab, css, open_tab, wait }
 import ../rules/catalogue { Listing }
-import ../rules/fixtures { globe, left, scheme_with }
+import ../rules/fixtures { globe, scheme_with, with_long_road }
+import ../rules/lantern { Lantern }
 import ../rules/samples { sample_project }
 import ../rules/street { Metres, max_columns }
-import ./opening { open_with }
-import ../rules/lantern { Lantern }
+import ./helpers { open_with }
 
 with test_tabs
 
@@ -19,11 +19,7 @@ test "the keyboard can find where a dark patch starts and ends" {
 
 // With a column every 15 m, the markers run together.
 fn open_crowded_street() -> BrowserTab {
-  layout = Layout { length: 400, road: 7, pavement: 1.5, garden: 6, column_height: 6 }
-  var street = Street("Long Road", layout), project = sample_project()
-  for i in 0..27 { street.add(left(Metres(5 + 15 * i))) }
-  project.add_street(street)
-  tab = open_with(project)
+  tab = open_with(with_long_road())
   tab.type("Minimum light (lux)", "4")
   tab.press("enter")
   tab.type("Failed lamp", "Lamp 14 out")

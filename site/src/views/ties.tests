@@ -3,7 +3,7 @@ import test_tabs { BrowserTab, css }
 import ../rules/lantern { Lantern }
 import ../rules/project { Project }
 import ../rules/samples { sample_project }
-import ./opening { open_with }
+import ./helpers { open_with }
 
 with test_tabs
 

@@ -1,5 +1,6 @@
 import test_tabs { TabStorageArea, css, open_blank_tab, open_tab }
 import ../rules/fixtures { with_gap_mix }
+import ./helpers { open_at }
 
 with test_tabs
 
@@ -26,8 +27,7 @@ test "one undo takes back the whole of a slider's move" {
 
 test "just the last 200 changes can be undone" {
   set_time_limit(5m)
-  tab = open_tab("/")
-  tab.click("Lanterns")
+  tab = open_at(["Lanterns"])
   for _ in 0..201 { tab.click("Compare Egret") }
   for _ in 0..200 {
     expect not tab.is_disabled("Undo")

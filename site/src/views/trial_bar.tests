@@ -2,7 +2,7 @@ import test_tabs { BrowserTab, css, open_tab }
 import ../rules/fixtures { left, right, street_with }
 import ../rules/samples { sample_project }
 import ../rules/street { Column, Metres }
-import ./opening { open_with }
+import ./helpers { open_with }
 
 with test_tabs
 

@@ -3,7 +3,7 @@ import random
 import test_tabs { BrowserTab, css }
 import ../rules/criteria { Criterion }
 import ../rules/samples { sample_project }
-import ./opening { open_with }
+import ./helpers { open_with }
 
 with test_tabs
 
