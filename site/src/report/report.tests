@@ -172,25 +172,6 @@ test "the report gives marks out of 100, each weight's share, and tipping points
   expect rows(tab, "tipping-points")[1] == "Energy | 30 | By 14, to 16: Bittern wins | No change"
 }
 
-test "the report says why totals that look alike needn't go to the brighter option" {
-  tab = open_with_weights([61, 45, 40, 15])
-  tab.click("Report")
-  expect tab.texts(css(".entry :is(h4, .total)"))[..4] == ["Curlew", "57.40", "Bittern", "57.40"]
-  expect tab.has_text(css(".recommendation"), "which is less than 0.01 more than Bittern.")
-  expect tab.has_text(css(".scoring"), "Options are ranked on their totals before rounding.")
-}
-
-test "the report gives the order in which equal totals are settled" {
-  tab = open_at(["Report"])
-  expect tab.has_text(
-    css(".scoring"),
-    "Totals that are exactly equal go to the first of these that parts them, whatever the weights: "
-      + "the brighter darkest point at full output, the lower lifetime cost for the whole street, "
-      + "less energy for the whole street, the lower spill figure, the higher evenness figure, and "
-      + "then the first in the catalogue.",
-  )
-}
-
 test "the assumptions follow the engineer's settings" {
   tab = open_tab("/")
   tab.type("Late-night output (%)", "45")

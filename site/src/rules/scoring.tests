@@ -7,7 +7,7 @@ test "a score runs between the scale's ends, and stops at them" {
   expect figures.map(figure => Int(scale.score(:energy, figure))) == [100, 100, 75, 75, 0, 0]
 }
 
-test "each contribution is a weight times a score" {
+test "while the weights add up to 100, each contribution is a score's percentage of its weight" {
   scores = ByCriterion<Score> { evenness: 71, energy: 33, cost: 99, spill: 1 }
   tally = Tally(scores, weights_of(33, 27, 21, 19))
   expect Criterion.all.map(it => tally.contributions.at(it)) == [23.43, 8.91, 20.79, 0.19]

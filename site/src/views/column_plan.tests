@@ -1,5 +1,6 @@
 import test_tabs { BrowserTab, css }
-import ./helpers { open_at }
+import ../rules/fixtures { with_gap_mix }
+import ./helpers { open_at, open_with }
 
 with test_tabs
 
@@ -82,4 +83,15 @@ test "the plan keeps its lantern when a moved column changes the lead, until she
   tab.click("Street")
   expect tab.value("Lantern shown") == "Dunlin"
   expect tab.attribute(css(".strip"), "aria-label") == "Plan with Dunlin"
+}
+
+test "a column keeps its lantern while it's being dragged" {
+  set_time_limit(2m)
+  tab = open_with(with_gap_mix())
+  tab.click("Street")
+  tab.hover("Move column 3")
+  tab.pointer_down()
+  tab.point_at(css(".plan"), tab.bounding_box(css(".plan")).width * 120.0 / 180.0, 100.0)
+  expect tab.texts(css(".other-lantern .lamp")) == ["4", "6"]
+    and tab.count(css(".plan .patch")) == 2
 }

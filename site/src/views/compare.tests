@@ -1,192 +1,101 @@
-// How schemes are compared, and what becomes of them when other things change.
-import test_tabs { BrowserTab, css }
-import ../rules/fixtures { dunlin_with, with_gap_mix }
+// The verdict, and which options it's drawn from.
+import test_tabs { css, open_tab }
+import ../rules/fixtures { layout, left }
 import ../rules/samples { sample_project }
-import ../rules/scheme { Scheme }
-import ./helpers { first_totals, on_card, open_with }
+import ../rules/street { Layout, Metres, Street }
+import ./helpers { first_totals, open_with }
 
 with test_tabs
 
-// What goes where, the badge and the total, on Gap mix's card.
-fn summary(tab: BrowserTab) -> List<Text> {
-  tab.click("Compare")
-  ["header p", ".badge", ".total"].flat_map(selector => on_card(tab, "Gap mix", selector))
-}
-
-const gap_mix: List<Text> = ["Dunlin, with Bittern on columns 3 and 6", "Recommended", "65.55"]
-
-test "a scheme is scored and ranked like a lantern, on its own street only" {
-  tab = open_with(with_gap_mix())
-  expect summary(tab) == gap_mix
-  expect tab.texts(css(".verdict h2")) == ["Gap mix is recommended for Alder Road"]
-  expect tab.has_text(css(".verdict p"), "which is 6.75 more than Curlew.")
-  expect tab.texts(css(".total")) == first_totals + ["65.55"]
-  expect on_card(tab, "Gap mix", ".contribution") == ["18.90", "18.50", "19.00", "9.15"]
-  expect on_card(tab, "Gap mix", ".working") == [
-    "31.6% earns 54% of 35",
-    "69.3 kWh earns 74% of 25",
-    "£991 earns 76% of 25",
-    "3.12 lux earns 61% of 15",
+test "the verdict names the leader, its margin and what was ruled out" {
+  tab = open_tab("/")
+  expect tab.texts(css(".verdict > *")) == [
+    "Curlew is recommended for Alder Road",
+    "It has 58.80 points out of 100, which is 1.75 more than Bittern. "
+      + "Dunlin is ruled out, whatever its score, for falling below the minimum of 1.00 lux.",
   ]
-
-  safe = "This weight can't change the result."
-  expect tab.texts(css(".tipping")) == ["Bittern wins at 85.", safe, safe, "Curlew wins at 53."]
-  tab.type("Street to appraise", "Foundry Terrace")
-  expect tab.count(css(".option")) == 4 and tab.count(css(".tick-box")) == 7
 }
 
-test "just the columns without the main lantern have the other marker, which the key explains" {
-  tab = open_with(with_gap_mix())
-  for section in ["Compare", "Street", "Report"] {
-    tab.click(section)
-    expect tab.texts(css("[aria-label='Plan with Gap mix'] .other-lantern .lamp")) == ["3", "6"]
-    expect tab.count(css(".other-lantern")) == 2
-    expect tab.has_text(
-      css(".key"),
-      "A square marker is a column without its scheme's main lantern",
-    )
+test "nothing is recommended when everything is too dark" {
+  tab = open_tab("/")
+  tab.type("Minimum light (lux)", "2")
+  tab.press("enter")
+  expect tab.count(css(".leader")) == 0 and tab.count(css(".leads span")) == 0
+  expect tab.texts(css(".verdict > *")) == [
+    "No option can be recommended for Alder Road",
+    "Every candidate falls below the minimum of 2.00 lux. The nearest is Bittern, at 1.96 lux.",
+  ]
+}
+
+test "with no candidates, the page leads to the catalogue" {
+  tab = open_tab("/")
+  for name in ["Avocet", "Bittern", "Curlew", "Dunlin"] { tab.click("Compare {name}") }
+  expect tab.is_visible("No candidates have been chosen.")
+  tab.click("Choose lanterns")
+  tab.click("Compare Godwit")
+  tab.click("Compare")
+  expect tab.is_visible("Godwit is recommended for Alder Road")
+}
+
+test "adding and removing candidates leaves the others' scores alone" {
+  tab = open_tab("/")
+  bittern = css("[aria-label=Bittern] .breakdown")
+  before = tab.texts(bittern)
+  tab.click("Compare Godwit")
+  expect tab.texts(css(".total")) == first_totals + ["36.35"]
+  for name in ["Dunlin", "Curlew", "Egret", "Avocet"] {
+    tab.click("Compare {name}")
+    expect tab.texts(bittern) == before
   }
 
-  for control in ["Compare", "Compare Gap mix"] { tab.click(control) }
-  expect tab.count(css(".other-lantern, .square-marker")) == 0
-  tab.click("Street")
-  tab.type("Lantern shown", "Lit by Gap mix")
-  expect tab.count(css(".other-lantern, .square-marker")) == 3
-}
-
-test "a scheme is tried like a lantern, and held to the late minimum" {
-  tab = open_with(with_gap_mix())
-  lamp = css("[aria-label='Gap mix'] [aria-label='Knock out lamp 3']")
-  tab.click(lamp)
-  expect on_card(tab, "Gap mix", ".caption strong") == ["95 m dark in 2 patches"]
-  expect tab.attribute(lamp, "aria-pressed") == "true" and summary(tab) == gap_mix
-
-  // Ticking a scheme isn't a change to the street, so the lamp stays out.
-  for _ in 0..2 { tab.click("Compare Gap mix") }
-  expect tab.value("Failed lamp") == "3"
-
-  tab.click("Hold the minimum late at night too")
-  expect summary(tab) == [gap_mix[0], "Dark when dimmed", "65.55"]
+  expect tab.texts(css(".option h3")) == ["Bittern", "Egret", "Godwit"]
   expect tab.texts(css(".leader h3")) == ["Bittern"]
 }
 
-test "a column keeps its lantern as it moves, and a new one gets the main lantern" {
-  tab = open_with(with_gap_mix())
-  tab.click("Street")
-  tab.type("Position of column 3", "120")
+test "a lantern that's too dark only at the street's very end is ruled out" {
+  tab = open_tab("/")
+  tab.type("Street to appraise", "Foundry Terrace")
+  tab.type("Minimum light (lux)", "1.40")
   tab.press("enter")
-  expect summary(tab) == ["Dunlin, with Bittern on columns 4 and 6", "Below minimum", "45.00"]
-  expect on_card(tab, "Gap mix", ".caption strong") == ["81 m dark in 2 patches"]
+  expect tab.texts(css(".option .badge"))
+    == ["Recommended", "Ranked 3", "Ranked 2", "Below minimum"]
+  expect tab.texts(css(".total")) == ["60.90", "53.55", "59.30", "73.05"]
+  expect tab.texts(css("[aria-label=Dunlin] .caption > *"))
+    == ["1 m dark in 1 patch", "Darkest 1.34 lux"]
+  expect tab.attribute(css(".option .patch"), "aria-label")
+    == "Right pavement dark from 119 to 120 m"
 
-  for control in ["Undo", "Street", "Remove column 6"] { tab.click(control) }
-  tab.type("Positions (m)", "168")
-  tab.type("Side of the road", "Right")
-  tab.click("Add")
-  expect summary(tab) == ["Dunlin, with Bittern on column 3", "Below minimum", "65.05"]
-  for _ in 0..2 { tab.click("Undo") }
-  expect summary(tab) == gap_mix
-  tab.reload()
-  expect summary(tab) == gap_mix
-
-  for control in ["Save to a file", "Start again", "Replace them"] { tab.click(control) }
-  expect tab.count(css(".option")) == 4
-  tab.add_file("saved.json", "application/json", tab.downloads()[0].body)
-  tab.type(css("input[type=file]"), "saved.json")
-  tab.click("Replace them")
-  expect summary(tab) == gap_mix
-
-  tab.click("Street")
-  tab.type("Side of column 3", "Right")
-  expect summary(tab)[0] == gap_mix[0]
-}
-
-test "a column keeps its lantern while it's being dragged" {
-  set_time_limit(2m)
-  tab = open_with(with_gap_mix())
-  tab.click("Street")
-  tab.hover("Move column 3")
-  tab.pointer_down()
-  tab.point_at(css(".plan"), tab.bounding_box(css(".plan")).width * 120.0 / 180.0, 100.0)
-  expect tab.texts(css(".other-lantern .lamp")) == ["4", "6"]
-    and tab.count(css(".plan .patch")) == 2
-}
-
-fn rename_egret(tab: BrowserTab) {
-  tab.click("Edit Egret")
-  tab.type("Name", "gap  MIX")
-  tab.click("Save")
-}
-
-test "a scheme follows its lanterns, and keeps them and its name while its street is there" {
-  tab = open_with(with_gap_mix())
-  for control in ["Lanterns", "Edit Bittern"] { tab.click(control) }
-  tab.type("Name", "Heron")
-  tab.type("Price (£)", "610")
-  tab.click("Save")
-  expect summary(tab) == ["Dunlin, with Heron on columns 3 and 6", "Recommended", "64.30"]
-  expect on_card(tab, "Gap mix", ".working")[2] == "£1,057 earns 71% of 25"
-
-  tab.click("Compare Gap mix")
-  tab.type("Street to appraise", "Limes Avenue")
-  tab.click("Lanterns")
-  for name in ["Heron", "Dunlin"] {
-    tab.click("Delete {name}")
-    expect tab.is_visible("{name} can't be deleted, because it's used by Gap mix on Alder Road.")
+  for (minimum, leader) in [("1.34", "Dunlin"), ("1.35", "Avocet")] {
+    tab.type("Minimum light (lux)", minimum)
+    tab.press("enter")
+    expect tab.texts(css(".leader h3")) == [leader]
   }
-
-  rename_egret(tab)
-  expect tab.is_visible("A scheme on Alder Road has this name.")
-  tab.click("Cancel")
-  expect tab.count(css(".tick-box")) == 7
-
-  tab.type("Street to appraise", "Alder Road")
-  for control in ["Street", "Delete street"] { tab.click(control) }
-  expect tab.is_visible("Its schemes will be deleted too.")
-  for control in ["Delete", "Lanterns", "Delete Heron", "Delete", "Delete Dunlin", "Delete"] {
-    tab.click(control)
-  }
-
-  rename_egret(tab)
-  expect tab.texts(css(".tick-box")) == ["Avocet", "Curlew", "gap MIX", "Fulmar", "Godwit"]
 }
 
-test "a tie goes to the lantern, and then to the older scheme" {
+test "the street's very end is held to the minimum late at night too" {
+  (minimum, avocet, leader) =
+    each(("1.36", "Recommended", "Avocet"), ("1.37", "Dark when dimmed", "Bittern"))
+
+  tab = open_tab("/")
+  tab.type("Street to appraise", "Foundry Terrace")
+  tab.click("Hold the minimum late at night too")
+  tab.type("Minimum light (lux)", minimum)
+  tab.press("enter")
+  expect tab.texts(css("[aria-label=Avocet] .badge")) == [avocet]
+  expect tab.texts(css(".leader h3")) == [leader]
+}
+
+test "a lantern that's too dark only at the street's very start is ruled out" {
+  var street = Street("Short Close", Layout { ..layout, length: 40, garden: 4 })
+  for position in [18, 35] { street.add(left(Metres(position))) }
   var project = sample_project()
-  project.save_scheme(Scheme("Alder Road", "Older", "Curlew"))
-  project.save_scheme(Scheme("Alder Road", "Newer", "Curlew"))
-  project.save_scheme(Scheme("Alder Road", "Still older", "Curlew"), replaces: "Older")
+  project.add_street(street)
   tab = open_with(project)
-  expect tab.texts(css(".option h3"))[4..] == ["Still older", "Newer"]
-  expect tab.texts(css(".option .badge"))[2..]
-    == ["Recommended", "Below minimum", "Ranked 2", "Ranked 3"]
-}
-
-test "strips in one row stay level, however much a scheme's card has to say" {
-  set_time_limit(2m)
-  var project = sample_project()
-  project.save_scheme(dunlin_with("Medley", [
-    (1, "Avocet"), (2, "Bittern"), (3, "Curlew"), (4, "Egret"), (5, "Fulmar"),
-  ]))
-  project.tick_lantern("Avocet", false)
-  tab = open_with(project)
-  for width in [360, 768, 1440] {
-    tab.resize(width, 800)
-    (cards, strips) =
-      (tab.bounding_boxes(css(".option")), tab.bounding_boxes(css(".option .strip")))
-    expect cards[3].y == cards[2].y and strips[3].y == strips[2].y
-  }
-}
-
-test "contributions in one row stay level when a long share takes one card's working onto two lines" {
-  set_time_limit(2m)
-  tab = open_with(with_gap_mix())
-  tab.type("Spill slider", "41")
-  for width in [360, 375, 390, 1265, 1280] {
-    tab.resize(width, 800)
-    tops = ["Avocet", "Bittern"].map(name => {
-      tab.bounding_boxes(css("[aria-label={name}] .contribution")).map(box => box.y.round())
-    })
-
-    expect tops[0].size == 4 and tops[0] == tops[1]
+  expect tab.texts(css(".leader h3, .leader .total")) == ["Bittern", "43.75"]
+  for (name, darkest) in [("Curlew", "0.98"), ("Avocet", "0.97")] {
+    expect tab.texts(css("[aria-label={name}] .caption > *"))
+      == ["1 m dark in 1 patch", "Darkest {darkest} lux"]
+    expect tab.attribute(css("[aria-label={name}] .patch"), "aria-label")
+      == "Right pavement dark from 0 to 1 m"
   }
 }

@@ -44,3 +44,11 @@ pub fn begin_scheme(tab: BrowserTab, name: Str, main: Str = "Dunlin") {
   tab.type("Name", name)
   tab.type("Main lantern", main)
 }
+
+// Checks the leader and all of the sentence beneath, while only Dunlin is ruled out.
+pub fn expect_verdict(tab: BrowserTab, leader: Str, sentence: Str) {
+  expect tab.texts(css(".leader h3")) == [leader]
+  expect tab.texts(css(".verdict p")) == [
+    "{sentence} Dunlin is ruled out, whatever its score, for falling below the minimum of 1.00 lux.",
+  ]
+}

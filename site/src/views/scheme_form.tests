@@ -63,15 +63,10 @@ test "a scheme is marked out of 100 in its form and on its card, and the weights
     == ["35", "25", "25", "40"]
 }
 
-test "a scheme of one lantern ties with it, and has a name of its own on its street" {
+test "a scheme has a name of its own on its street" {
   tab = open_tab("/")
   begin_scheme(tab, "All Curlew", main: "Curlew")
-  save_and_compare(tab)
-  expect on_card(tab, "All Curlew", ".badge, header p, .total")
-    == ["Ranked 2", "Curlew on every column", "58.80"]
-  expect on_card(tab, "All Curlew", ".breakdown, .caption")
-    == tab.texts(css(".leader :is(.breakdown, .caption)"))
-
+  tab.click("Save")
   for (name, message) in [
     ("all curlew", "Another scheme on this street has this name."),
     ("Godwit", "A lantern has this name."),

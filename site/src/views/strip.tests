@@ -1,7 +1,7 @@
 import random
 import test_tabs { BoundingBox, BrowserTab, css, open_tab, wait }
 import ../rules/catalogue { Listing }
-import ../rules/fixtures { globe, scheme_with, with_long_road }
+import ../rules/fixtures { globe, scheme_with, with_gap_mix, with_long_road }
 import ../rules/lantern { Lantern }
 import ../rules/samples { sample_project }
 import ../rules/street { Metres, max_columns }
@@ -189,4 +189,65 @@ test "square markers leave each patch clear too, on a scheme's card and in its f
   expect tab.bounding_box(css(".strip")).width >= 280.0
   expect_patches_to_show(tab, ".strip", count)
   expect_markers_by_their_columns(tab, ".strip", street, false)
+}
+
+test "each strip draws its own lantern's pools" {
+  tab = open_tab("/")
+
+  // Dunlin peaks at about 7 lux, and the eighth band begins at 7.5.
+  expect tab.attribute(css("[aria-label=Dunlin] .band-7"), "d") == ""
+  pools = tab.attribute(css("[aria-label=Avocet] .band-7"), "d") else ""
+  expect pools.bytes.count(letter => letter == 'M') == 6
+}
+
+// The middle of an element, in metres along Alder Road and to the right of its centre line as
+// they're drawn, which puts each kerb at 4.4.
+fn place_of(tab: BrowserTab, selector: Str) -> (F64, F64) {
+  strip = tab.bounding_box(css("[aria-label=Avocet] .strip"))
+  box = tab.bounding_box(css("[aria-label=Avocet] {selector}"))
+  along = 1.0 - (box.y + box.height / 2.0 - strip.y) / strip.height
+  across = (box.x + box.width / 2.0 - strip.x) / strip.width - 0.5
+  (along * 180.0, across * 22.0)
+}
+
+test "the lamps, and the pools beneath them, are drawn where the columns stand" {
+  tab = open_tab("/")
+  (along, across) = place_of(tab, "[aria-label='Knock out lamp 3']")
+
+  // The marker is 24 pixels wide, and stands 2 from the kerb.
+  metres_a_pixel = 22.0 / tab.bounding_box(css("[aria-label=Avocet] .strip")).width
+  expect along.is_near(62.0, 0.5) and across.is_near(-4.4 + 14.0 * metres_a_pixel, 0.1)
+
+  // Without the last lamp, the bright pools run from the one at 10 m to the one at 136 m.
+  tab.type("Failed lamp", "Lamp 6 out")
+  expect place_of(tab, ".band-7").0.is_near(73.0, 1.0)
+  expect place_of(tab, ".roadside-left").1.is_near(-7.7, 0.5)
+}
+
+test "each house front glows by the light that falls on it" {
+  tab = open_tab("/")
+
+  // Curlew's shield spares the house behind column 3, but not the one opposite.
+  (side, glow) = each(("left", "0.12"), ("right", "0.28"))
+  front = css("[aria-label=Curlew] .roadside-{side} .front[x='60.6']")
+  expect tab.attribute(front, "opacity") == glow
+}
+
+test "just the columns without the main lantern have the other marker, which the key explains" {
+  tab = open_with(with_gap_mix())
+  for section in ["Compare", "Street", "Report"] {
+    tab.click(section)
+    expect tab.texts(css("[aria-label='Plan with Gap mix'] .other-lantern .lamp")) == ["3", "6"]
+    expect tab.count(css(".other-lantern")) == 2
+    expect tab.has_text(
+      css(".key"),
+      "A square marker is a column without its scheme's main lantern",
+    )
+  }
+
+  for control in ["Compare", "Compare Gap mix"] { tab.click(control) }
+  expect tab.count(css(".other-lantern, .square-marker")) == 0
+  tab.click("Street")
+  tab.type("Lantern shown", "Lit by Gap mix")
+  expect tab.count(css(".other-lantern, .square-marker")) == 3
 }

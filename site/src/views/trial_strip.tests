@@ -1,11 +1,58 @@
-// Two browsers are given the same changes, and only one of them has a lamp out.
 import random
-import test_tabs { BrowserTab, css }
+import test_tabs { BrowserTab, css, open_tab }
 import ../rules/criteria { Criterion }
 import ../rules/samples { sample_project }
 import ./helpers { open_with }
 
 with test_tabs
+
+test "each caption gives its strip's darkest point, and a dark patch is drawn where it lies" {
+  tab = open_tab("/")
+  expect tab.texts(css(".caption span"))
+    == ["1.15", "1.96", "1.21", "0.68"].map(it => "Darkest {it} lux")
+  expect tab.texts(css(".has-dark strong")) == ["35 m dark in 3 patches"]
+  expect tab.count(css(".option .patch")) == 3
+
+  patch = css("[aria-label=Dunlin] [aria-label='Right pavement dark from 75 to 92 m']")
+  style = tab.attribute(patch, "style") else ""
+  for (name, percent) in [("left", 70.0), ("top", 48.89), ("width", 7.5), ("height", 9.44)] {
+    expect style.contains("{name}: calc({percent}% + 0px)")
+  }
+}
+
+test "on a phone, a caption's second line starts below its first, clear of the card's edge" {
+  tab = open_tab("/")
+  tab.resize(390, 800)
+  tab.type("Failed lamp", "Lamp 3 out")
+  card = tab.bounding_box(css("[aria-label=Avocet]"))
+  first = tab.bounding_box(css("[aria-label=Avocet] strong", text: "75 m dark in 2 patches"))
+  second = tab.bounding_box(css("[aria-label=Avocet] span", text: "Darkest 0.30 lux"))
+  expect second.y >= first.y + first.height and second.x == first.x
+  expect first.x >= card.x + 8.0
+}
+
+test "at any width, every caption is two lines, set in on a band that's joined to its strip" {
+  set_time_limit(2m)
+  tab = open_tab("/")
+  for name in ["Egret", "Fulmar", "Godwit"] { tab.click("Compare {name}") }
+  tab.type("Failed lamp", each("All lamps working", "Lamp 3 out"))
+  for width in [320, 360, 390, 768, 1024, 1280, 1920] {
+    tab.resize(width, 800)
+    strips = tab.bounding_boxes(css(".option .strip"))
+    bands = tab.bounding_boxes(css(".caption"))
+    lines = tab.bounding_boxes(css(".caption > *"))
+    expect (strips.size, bands.size, lines.size) == (7, 7, 14)
+
+    for i, strip in strips {
+      (band, first, second) = (bands[i], lines[2 * i], lines[2 * i + 1])
+      expect (band.x, band.y, band.width) == (strip.x, strip.y + strip.height, strip.width)
+      expect second.y >= first.y + first.height
+      for line in [first, second] {
+        expect line.x >= band.x + 8.0 and line.x + line.width <= band.x + band.width - 8.0
+      }
+    }
+  }
+}
 
 const judgement = ".verdict, .leader h3, .option h3, .badge, .breakdown, .leads, .tipping"
 
@@ -34,6 +81,7 @@ fn make(change: Change, tab: BrowserTab) {
   }
 }
 
+// Two browsers are given the same changes, and only one of them has a lamp out.
 fn expect_same_judgement(road: Road, lamp: LampNumber, is_late: Bool, changes: [Change]) {
   var project = sample_project()
   project.choose_street(road.title)
