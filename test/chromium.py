@@ -12,6 +12,7 @@ import subprocess
 import tempfile
 import threading
 import time
+import unittest
 
 
 class Tab:
@@ -118,17 +119,6 @@ class Tab:
         self.wait_until_drawn()
 
 
-def enter_scheme(tab, name, main, others):
-    """Fills in the form for a new scheme, and leaves it open."""
-    tab.click("[role=tab]", "Lanterns")
-    tab.click("button", "Add a scheme")
-    tab.click("dialog [name=name]")
-    tab.call("Input.insertText", text=name)
-    tab.enter("Main lantern", main)
-    for number, lantern in others.items():
-        tab.enter(f"Lantern on column {number}", lantern)
-
-
 class QuietHandler(http.server.SimpleHTTPRequestHandler):
     def log_message(self, *_):
         pass
@@ -155,8 +145,12 @@ def serve_site():
     return f"http://127.0.0.1:{server.server_port}"
 
 
-@contextlib.contextmanager
-def open_tab():
-    with tempfile.TemporaryDirectory(ignore_cleanup_errors=True) as profile:
-        with start_chromium(profile) as browser:
-            yield Tab(browser, serve_site())
+class PageTest(unittest.TestCase):
+    """Its tests share one tab, which is `self.tab`."""
+
+    @classmethod
+    def setUpClass(cls):
+        opened = contextlib.ExitStack()
+        cls.addClassCleanup(opened.close)
+        profile = opened.enter_context(tempfile.TemporaryDirectory(ignore_cleanup_errors=True))
+        cls.tab = Tab(opened.enter_context(start_chromium(profile)), serve_site())

@@ -7,7 +7,8 @@ markup is in another file. If a new rule needs a state that the tour doesn't rea
 import pathlib
 import unittest
 
-from chromium import enter_scheme, open_tab
+from chromium import PageTest
+from page import tour
 
 # A build marks the rules of option_card.css with an attribute such as data-css-optioncardb73245.
 READ_RULES = """names => {
@@ -21,28 +22,20 @@ READ_RULES = """names => {
 }"""
 
 
-def tour(tab):
-    tab.open_afresh()
-    enter_scheme(tab, "Mix", "Dunlin", {3: "Bittern"})
-    yield
-    tab.click("dialog button", "Save")
-    tab.click("[role=tab]", "Compare")
-    tab.enter("Failed lamp", "Lamp 1 out")
-    for section in ["Compare", "Report", "Lanterns", "Street"]:
-        tab.click("[role=tab]", section)
-        yield
+def stops(tab):
+    """The tour, and then the start of a drag."""
+    yield from tour(tab, ["Compare", "Report", "Lanterns", "Street"])
     tab.hover("[aria-label='Move column 1']")
     tab.mouse("mousePressed")
-    yield
+    yield "a drag"
 
 
-class StyleSheets(unittest.TestCase):
+class StyleSheets(PageTest):
     maxDiff = None
 
     def test_every_rule_styles_something(self):
         sheets = {path.stem for path in pathlib.Path("site/src").rglob("*.css")}
-        with open_tab() as tab:
-            seen = [rule for _ in tour(tab) for rule in tab.run(READ_RULES, list(sheets))]
+        seen = [rule for _ in stops(self.tab) for rule in self.tab.run(READ_RULES, list(sheets))]
 
         rules = {(sheet, selector) for sheet, selector, _ in seen}
         used = {(sheet, selector) for sheet, selector, is_used in seen if is_used}

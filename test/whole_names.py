@@ -2,7 +2,8 @@
 """Checks that no name is cut off, wherever it's written and however wide the window is."""
 import unittest
 
-from chromium import enter_scheme, open_tab
+from chromium import PageTest
+from page import enter_scheme
 
 LANTERNS = ["Northlight Urbis 24LED 3000K", "NORTHLIGHTURBIS24LED4000KNEMA7", "W" * 30]
 SCHEME = "M" * 30
@@ -51,7 +52,8 @@ def add_lantern(tab, **fields):
     tab.click("dialog button", "Save")
 
 
-def tour(tab):
+def places_with_names(tab):
+    """Stops wherever the long names are written, and gives those that should be there."""
     tab.open_afresh()
     tab.click("[role=tab]", "Lanterns")
     for name, description in zip(LANTERNS, DESCRIPTIONS):
@@ -68,17 +70,16 @@ def tour(tab):
         yield section, [*LANTERNS, SCHEME]
 
 
-class WholeNames(unittest.TestCase):
+class WholeNames(PageTest):
     def test_every_name_is_shown_whole(self):
         cut_off = {}
-        with open_tab() as tab:
-            for place, names in tour(tab):
-                for width in WIDTHS:
-                    tab.resize(width)
-                    found = tab.run(READ_NAMES, names)
-                    self.assertEqual({name for name, _ in found}, set(names), (place, width))
-                    if any(is_cut for _, is_cut in found):
-                        cut_off.setdefault(place, []).append(width)
+        for place, names in places_with_names(self.tab):
+            for width in WIDTHS:
+                self.tab.resize(width)
+                found = self.tab.run(READ_NAMES, names)
+                self.assertEqual({name for name, _ in found}, set(names), (place, width))
+                if any(is_cut for _, is_cut in found):
+                    cut_off.setdefault(place, []).append(width)
 
         self.assertFalse(cut_off)
 
