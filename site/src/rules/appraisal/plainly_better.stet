@@ -65,7 +65,7 @@ spec fn is_no_worse(a: Option, b: Option) -> Bool {
     and a.figures.spill <= b.figures.spill
 }
 
-proof fn no_worse_never_scores_less(street: Street, a: Candidate, b: Candidate, brief: Brief) {
+pub proof fn no_worse_never_scores_less(street: Street, a: Candidate, b: Candidate, brief: Brief) {
   require not street.columns.is_empty()
 
   claim if assess(street, a, brief) returns first
